@@ -1,6 +1,9 @@
-// Logging in and out. Nobody signs up by themselves.
+// Joining, and logging in and out. Only those whom a manager has invited can join.
+import json { Json }
+import server/account
 import server/http { Anyone, NoLimit, Request, Response }
 import server/members
+import server/password_reset
 import server/verbs { Verbs }
 import ./access { Worker }
 import ./state { database, manager_role, Person }
@@ -8,8 +11,11 @@ import ./state { database, manager_role, Person }
 pub fn add_routes(edit router: http.Router<Text>) {
   router.write("POST /logout", log_out)
 
-  // This hashes a password, so it gets a longer time limit.
-  router.with(members.slow, group => group.write("POST /login", log_in))
+  // These hash a password, so they get a longer time limit.
+  router.with(members.slow, group => {
+    group.write("POST /join", join)
+    group.write("POST /login", log_in)
+  })
 }
 
 // Adds the manager that the settings name, unless an earlier start has.
@@ -25,7 +31,20 @@ pub fn add_manager() {
   )
 }
 
-// server/members limits guessing itself.
+data Joining is Json { invitation: Text, password: account.Password }
+
+// Each person chooses their own password, so that a confirmation really comes from them. The
+// library limits guessing, here and in `log_in`.
+fn join(_: Anyone<NoLimit>, request: Request, joining: Joining) -> Response {
+  password_reset.finish(
+    request,
+    joining.invitation,
+    joining.password,
+    database,
+    respond: (_, _) => http.empty(204),
+  )
+}
+
 fn log_in(_: Anyone<NoLimit>, request: Request) -> Response {
   members.log_in_by_name(request, database)
 }

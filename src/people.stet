@@ -1,11 +1,21 @@
 // The routes for the staff list.
+import error
 import json { Json }
-import server/http { Request }
+import server/auth
+import server/http { Request, Response }
+import server/members
+import server/password_reset
 import server/verbs { Verbs }
-import ./access { Manager }
+import ./access { Manager, Worker }
 import ./state { database, Person }
 
-pub fn add_routes(edit router: http.Router<Text>) { router.read("GET /people", list) }
+pub fn add_routes(edit router: http.Router<Text>) {
+  router.read("GET /me", show_caller)
+  router.read("GET /people", list)
+  router.write("POST /people", invite)
+  router.write("POST /people/:name/invitation", invite_again)
+  router.write("PUT /people/:name/trust", set_trust)
+}
 
 data PersonView is Json { name: Text, trusted: Bool }
 data PeopleView is Json { people: List<PersonView> }
@@ -14,8 +24,52 @@ fn view(person: Person) -> PersonView {
   PersonView { name: person.name, trusted: person.is_trusted }
 }
 
+fn show_caller(caller: Worker) -> PersonView { view(database.state().person(caller.id)) }
+
 fn list(_: Manager, request: Request) -> PeopleView {
   database.read(request, state => {
     PeopleView { people: state.people.all_by(it => it.name).values().map(person => view(person)) }
+  })
+}
+
+data NewPerson is Json { name: Text, trusted: Bool }
+
+fn invite(manager: Manager, request: Request, new: NewPerson) -> Response {
+  code = auth.new_token()
+  database.write(request, manager, (state, tx) => {
+    permission = members.as_staff(manager)
+    member = password_reset.invite_by_hand(edit tx, new.name, code, permission, database)
+    person = Person { name: member.name, is_trusted: new.trusted }
+
+    // The library takes a name that has no password yet as a second invitation.
+    if state.people.has(member.id) or state.people.has_conflict(member.id, person) {
+      fail error.conflict("someone on the staff list has that name", code: "taken")
+    }
+
+    state.people.insert(member.id, person)
+    http.json_of(201, view(person)).with_token("invitation", code)
+  })
+}
+
+// For a lost invitation or a forgotten password. The old password and sessions stop working.
+fn invite_again(manager: Manager, request: Request, name: Str) -> Response {
+  code = auth.new_token()
+  database.write(request, manager, (state, tx) => {
+    (id, person) = state.person_named(name)
+    permission = members.as_staff(manager)
+    members.set_password(edit tx, id, members.no_password(), permission, database)
+    _ = password_reset.invite_by_hand(edit tx, person.name, code, permission, database)
+    http.json_of(201, view(person)).with_token("invitation", code)
+  })
+}
+
+data Trust is Json { trusted: Bool }
+
+fn set_trust(manager: Manager, request: Request, name: Str, trust: Trust) -> Response {
+  database.write(request, manager, (state, _) => {
+    (id, was) = state.person_named(name)
+    person = Person { ..was, is_trusted: trust.trusted }
+    state.people.put(id, person)
+    http.json_of(200, view(person))
   })
 }

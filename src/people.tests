@@ -1,5 +1,5 @@
 import server/scenarios { anonymous, kill, start }
-import ./scene { log_in, with_server }
+import ./scene { hire, join, log_in, with_server }
 
 test "the manager is on the staff list once, however often the server starts" with scenarios {
   with_server(() => {
@@ -7,5 +7,45 @@ test "the manager is on the staff list once, however often the server starts" wi
     start([])
     expect log_in("meg").get("/people").json_at("people") == `[{"name":"meg","trusted":true}]`
     expect anonymous().get("/people").status() == 401
+  })
+}
+
+test "an invitation works once, and a name can't be used twice" with scenarios {
+  with_server(() => {
+    meg = log_in("meg")
+    invited = meg.post("/people", `{"name":"ann","trusted":true}`)
+    expect meg.post("/people", `{"name":"ann","trusted":false}`).status() == 409
+    expect join("ann", invited).status() == 204
+    expect join("thief", invited).status() == 403
+    expect log_in("ann").get("/me").text_at("name") == "ann"
+    expect meg.post("/people", `{"name":"ANN","trusted":true}`).status() == 409
+  })
+}
+
+test "inviting someone again ends their old invitation, password and sessions" with scenarios {
+  with_server(() => {
+    meg = log_in("meg")
+    ann = hire(meg, "ann")
+    lost = meg.post("/people/ann/invitation", "")
+    expect ann.get("/me").status() == 401
+    expect anonymous().post("/login", `{"name":"ann","password":"ann password"}`).status() == 401
+
+    latest = meg.post("/people/ann/invitation", "")
+    expect join("ann", lost).status() == 403
+    expect join("ann", latest).status() == 204
+    expect log_in("ann").get("/me").text_at("name") == "ann"
+    expect meg.post("/people/meg/invitation", "").status() == 403
+  })
+}
+
+test "only a manager says who is trusted" with scenarios {
+  with_server(() => {
+    meg = log_in("meg")
+    ann = hire(meg, "ann", trusted: false)
+    expect ann.put("/people/ann/trust", `{"trusted":true}`).status() == 403
+    expect meg.get("/people").json_at("people.0.trusted") == "false"
+    expect meg.put("/people/Ann/trust", `{"trusted":true}`).status() == 200
+    expect meg.get("/people").json_at("people.0.trusted") == "true"
+    expect meg.put("/people/zed/trust", `{"trusted":true}`).status() == 404
   })
 }

@@ -1,5 +1,6 @@
 // Helpers for the tests that run the real server on a simulated network, disk and clock.
-import server/scenarios { TestClient, anonymous, as_user }
+import json
+import server/scenarios { Reply, TestClient, anonymous, as_user }
 import ./main
 
 // The server starts on Monday 2027-03-01, just after 09:00 UTC. Its manager is Meg.
@@ -10,4 +11,17 @@ pub fn with_server(scene: fn()) {
 pub fn log_in(name: Str) -> TestClient {
   as_user(name)
     .with_login(anonymous().post("/login", "name={name}&password={name}+password", :form))
+}
+
+// Chooses a password with the invitation in this reply.
+pub fn join(name: Str, invited: Reply) -> Reply {
+  body = json.object().put("invitation", invited.text_at("invitation"))
+  anonymous().post("/join", body.put("password", "{name} password").finish())
+}
+
+// Returns the new person, logged in.
+pub fn hire(manager: TestClient, name: Str, trusted: Bool = true) -> TestClient {
+  body = json.object().put("name", name).put("trusted", trusted).finish()
+  expect join(name, manager.post("/people", body)).status() == 204
+  log_in(name)
 }

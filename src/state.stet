@@ -1,4 +1,5 @@
 // The stored data, and the rules that every change to it has to follow.
+import error
 import unicode
 import server/saved_state { Tx }
 import server/store
@@ -20,6 +21,16 @@ pub type State {
 }
 
 pub State is store.Tables
+
+pub fn State.person(self, id: Str) -> Person {
+  @people.get(id) else panic("every account is on the staff list, and stays there")
+}
+
+// Returns the person's id too. Fails with 404 if nobody has that name.
+pub fn State.person_named(self, name: Str) -> (Text, Person) {
+  @people.find(it => it.name, unicode.name_key(name))
+    else fail error.new(404, "nobody on the staff list has that name", code: "no_such_person")
+}
 
 pub const database = saved_state.Database<State>.new()
 

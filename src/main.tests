@@ -1,0 +1,21 @@
+// These tests find every route by themselves, including any that's added later.
+import server/access_test { Customer }
+import server/request_search
+import server/scenarios
+import ./scene { hire, log_in, with_server }
+
+fn set_up_staff(name: Str) -> Customer {
+  meg = log_in("meg")
+  worker = hire(meg, name)
+  Customer { people: [worker], staff: [meg], staff_only: ["/people/*"] }
+}
+
+test "guests are kept out, and only a manager can use a manager's routes" with scenarios {
+  set_time_limit(5m)
+  access_test.run(with_server, set_up_staff, [:shared("/*")])
+}
+
+test "no sequence of requests breaks a rule" (seed: request_search.Seed) with scenarios {
+  set_time_limit(5m)
+  request_search.run(with_server, seed, set_up_staff)
+}
