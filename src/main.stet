@@ -10,12 +10,14 @@ import server/http
 import server/saved_state
 import ./access
 import ./accounts
+import ./keys
 import ./people
 import ./state { database, manager_role }
 
 fn add_routes(edit router: http.Router<Text>) {
   accounts.add_routes(edit router)
   people.add_routes(edit router)
+  keys.add_routes(edit router)
   router.health("/healthz", () => true)
 }
 

@@ -1,13 +1,20 @@
 // These tests find every route by themselves, including any that's added later.
+import json
 import server/access_test { Customer }
 import server/request_search
 import server/scenarios
-import ./scene { hire, log_in, with_server }
+import ./scene { confirm, hire, log_in, with_server }
 
 fn set_up_staff(name: Str) -> Customer {
   meg = log_in("meg")
   worker = hire(meg, name)
-  Customer { people: [worker], staff: [meg], staff_only: ["/people/*"] }
+  _ = meg.post("/keys", json.object().put("label", name).finish())
+  _ = confirm(worker, name, from: "meg")
+  Customer {
+    people: [worker],
+    staff: [meg],
+    staff_only: ["/people/*", "POST /keys", "DELETE /keys/:label"],
+  }
 }
 
 test "guests are kept out, and only a manager can use a manager's routes" with scenarios {

@@ -25,3 +25,14 @@ pub fn hire(manager: TestClient, name: Str, trusted: Bool = true) -> TestClient 
   expect join(name, manager.post("/people", body)).status() == 204
   log_in(name)
 }
+
+pub fn confirm(receiver: TestClient, label: Str, from: Str) -> Reply {
+  receiver.post("/keys/{label}/handovers", json.object().put("from", from).finish())
+}
+
+data ListedKey is json.Json { label: Text, holder: Text }
+
+pub fn holder_of(asker: TestClient, label: Str) -> Text {
+  keys = json.decode<List<ListedKey>>(asker.get("/keys").json_at("keys"))
+  keys.first_where(key => key.label == label)?.holder else panic("there's no such key")
+}

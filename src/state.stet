@@ -15,9 +15,20 @@ pub PersonIndexes is store.Indexes<Text, Person> {
   }
 }
 
+pub type Label = Text
+  where 1 <= it.size <= 40 and it.bytes.all(c => c is 'a'..='z' | '0'..='9' | '-'),
+    "must be 1 to 40 lower-case letters, digits or hyphens"
+
+pub data DoorKey { holder: Text }
+
+// A handover that its receiver has confirmed.
+pub data Receipt { giver: Text, receiver: Text, at: Moment }
+
+// Rows refer to a person by the id of their account.
 pub type State {
-  // By account id.
   pub people: store.Table<Text, Person, store.InMemory, PersonIndexes> = store.Table(),
+  pub keys: store.Table<Text, DoorKey> = store.Table(),              // by label
+  pub receipts: store.Table<(Text, Text), Receipt> = store.Table(),  // by label, oldest first
 }
 
 pub State is store.Tables
@@ -41,7 +52,7 @@ pub State is saved_state.Stored {
   keeps_members = true
 
   fn rules(before: State, after: State, edit tx: Tx) {
-    State { people } = after
+    State { people, keys, receipts } = after
     is_manager = tx.role >= manager_role
 
     tx.guard_rule(
@@ -54,5 +65,22 @@ pub State is saved_state.Stored {
       people.all_changes(before.people, (_, _, person) => person is not none),
     )
     proved require kept_people
+
+    kept_holders = tx.keeps_rule(
+      "a key's holder changes only when the receiver confirms",
+      keys.all_new_values(before.keys, key => key.holder, holder => holder == tx.user_id),
+    )
+    proved require kept_holders
+
+    tx.guard_rule(
+      "only a manager adds or retires a key",
+      keys.all_changes(before.keys, (_, was, key) => is_manager or (was is none) == (key is none)),
+    )
+
+    kept_history = tx.keeps_rule(
+      "a confirmed handover is never edited or removed",
+      receipts.all_old_rows(before.receipts, _ => false),
+    )
+    proved require kept_history
   }
 }

@@ -1,13 +1,15 @@
 // These tests break each rule in `State.rules` on purpose. The routes never do, so nothing else
 // would notice if a rule were weakened or removed.
 
-// Meg is the manager. Ann and Bo are trusted with a key, and Cy isn't.
+// Meg is the manager. Ann and Bo are trusted with a key, and Cy isn't. Ann has the red key.
 fn restaurant() -> State {
   var state = State {}
   for name in ["meg", "ann", "bo", "cy"] {
     state.people.insert(name, Person { name, is_trusted: name != "cy" })
   }
 
+  state.keys.insert("red", DoorKey { holder: "ann" })
+  state.receipts.insert(("red", "1"), Receipt { giver: "meg", receiver: "ann", at: Moment.epoch() })
   state
 }
 
@@ -29,4 +31,23 @@ test "only a manager changes the staff list" {
 
 test "nobody is removed from the staff list" {
   expect not is_allowed("meg", state => state.people.remove("cy"))
+}
+
+test "only the receiver changes a key's holder" {
+  expect is_allowed("bo", state => state.keys.put("red", DoorKey { holder: "bo" }))
+  expect not is_allowed(each("ann", "meg"), state => state.keys.put("red", DoorKey {
+    holder: "bo",
+  }))
+
+  expect not is_allowed("meg", state => state.keys.put("blue", DoorKey { holder: "bo" }))
+}
+
+test "only a manager adds or retires a key" {
+  expect is_allowed("meg", state => state.keys.remove("red"))
+  expect not is_allowed("ann", state => state.keys.remove("red"))
+  expect not is_allowed("ann", state => state.keys.put("blue", DoorKey { holder: "ann" }))
+}
+
+test "a confirmed handover is never removed" {
+  expect not is_allowed("meg", state => state.receipts.remove(("red", "1")))
 }

@@ -1,0 +1,117 @@
+// The routes for the keys, and for who has each one.
+import error
+import json { Json }
+import server/http { Request, Response }
+import server/rate
+import server/saved_state { Tx }
+import server/verbs { Verbs }
+import ./access { Manager, Worker }
+import ./state { database, DoorKey, Label, Receipt, State }
+
+pub fn add_routes(edit router: http.Router<Text>) {
+  router.read("GET /keys", list)
+  router.write("POST /keys", add)
+  router.write("DELETE /keys/:label", retire)
+  router.read("GET /keys/:label/handovers", history)
+  router.write("POST /keys/:label/handovers", confirm_handover)
+}
+
+data KeyView is Json { label: Text, holder: Text }
+data KeysView is Json { keys: List<KeyView> }
+
+fn view(state: State, label: Str, key: DoorKey) -> KeyView {
+  KeyView { label, holder: state.person(key.holder).name }
+}
+
+fn list(_: Worker, request: Request) -> KeysView {
+  database.read(request, state => {
+    KeysView { keys: state.keys.all().to_list().map(((label, key)) => view(state, label, key)) }
+  })
+}
+
+data NewKey is Json { label: Label }
+
+// A new key is with the manager who adds it, until someone else confirms that they have it.
+fn add(manager: Manager, request: Request, new: NewKey) -> Response {
+  database.write(request, manager, (state, tx) => {
+    if state.keys.has(new.label) { fail error.conflict("a key has that label", code: "taken") }
+
+    key = DoorKey { holder: tx.user_id }
+    state.keys.insert(new.label, key)
+    http.json_of(201, view(state, new.label, key))
+  })
+}
+
+// For a key that's lost or no longer fits. Its history is kept.
+fn retire(manager: Manager, request: Request, label: Str) -> Response {
+  database.write(request, manager, (state, _) => {
+    if not state.keys.has(label) { fail error.not_found() }
+
+    state.keys.remove(label)
+    http.empty(204)
+  })
+}
+
+data ReceiptView is Json { from: Text, to: Text, at: Moment }
+data HistoryView { handovers: List<ReceiptView>, next: Text? }
+HistoryView is Json { writes_null = true }
+
+data Paging is http.Query { cursor: Text = "" }
+
+fn history(_: Worker, request: Request, label: Str, paging: Paging) -> HistoryView {
+  database.read(request, state => {
+    if not state.keys.has(label) and state.receipts.count_under(label) == 0 {
+      fail error.not_found()
+    }
+
+    page = state.receipts.all().under(label).reversed().page(paging.cursor, 100, (_, receipt) => {
+      (giver, receiver) = (state.person(receipt.giver), state.person(receipt.receiver))
+      ReceiptView { from: giver.name, to: receiver.name, at: receipt.at }
+    })
+
+    HistoryView { handovers: page.items, next: page.next }
+  })
+}
+
+data Confirmation is Json { from: Text }
+
+// Every confirmation is kept for good, so one person mustn't be able to fill the store with them.
+const confirmations = rate.Rate { name: "confirmations", n: 100, per: 1h, burst: 100 }
+
+fn confirm_handover(
+  receiver: Worker,
+  request: Request,
+  label: Str,
+  sent: Confirmation,
+) -> Response {
+  rate.enforce(confirmations, receiver.id)
+  database.write(request, receiver, (state, tx) => {
+    (giver, _) = state.person_named(sent.from)
+    receive(edit state, edit tx, label, giver)
+    http.json_of(200, view(state, label, DoorKey { holder: tx.user_id }))
+  })
+}
+
+// Records that the caller has the key, whether or not that was planned. They have to name its
+// recorded holder, so that a confirmation that arrives late can't undo a newer one.
+fn receive(edit state: State, edit tx: Tx, label: Str, giver: Str) {
+  claim if succeeds {
+    state.keys.row(label) is some(key) and key.holder == tx.user_id
+  }
+
+  claim state.keys.differs_only_at((old state).keys, label)
+
+  key = error.found(state.keys.get(label))
+  if key.holder == tx.user_id { return }
+
+  if not state.person(tx.user_id).is_trusted {
+    fail error.forbidden("you aren't trusted with a key", code: "not_trusted")
+  }
+
+  if key.holder != giver {
+    fail error.conflict("that isn't the key's recorded holder", code: "wrong_holder")
+  }
+
+  state.keys.put(label, DoorKey { holder: tx.user_id })
+  state.receipts.insert((label, tx.new_id()), Receipt { giver, receiver: tx.user_id, at: tx.now })
+}

@@ -1,0 +1,77 @@
+import tasks
+import server/scenarios
+import ./scene { confirm, hire, holder_of, log_in, with_server }
+
+test "a key stays with its holder until its receiver confirms" with scenarios {
+  with_server(() => {
+    meg = log_in("meg")
+    (ann, bo) = (hire(meg, "ann"), hire(meg, "bo"))
+    expect meg.post("/keys", `{"label":"red"}`).text_at("holder") == "meg"
+    expect meg.post("/keys", `{"label":"red"}`).status() == 409
+    expect meg.post("/keys", `{"label":"a/b"}`).status() == 400
+
+    expect confirm(ann, "red", from: "meg").text_at("holder") == "ann"
+    expect confirm(ann, "red", from: "meg").status() == 200  // A second tap does no harm.
+    expect confirm(bo, "red", from: "ann").status() == 200
+    expect confirm(ann, "red", from: "meg").text_at("error") == "wrong_holder"
+    expect confirm(ann, "blue", from: "meg").status() == 404
+    expect holder_of(ann, "red") == "bo"
+
+    history = ann.get("/keys/red/handovers")
+    expect history.int_at("handovers.size") == 2
+    expect history.text_at("handovers.0.from") == "ann"
+      and history.text_at("handovers.0.to") == "bo"
+  })
+}
+
+test "someone who isn't trusted can't take a key, and losing trust doesn't move one"
+    with scenarios {
+  with_server(() => {
+    meg = log_in("meg")
+    (ann, cy) = (hire(meg, "ann"), hire(meg, "cy", trusted: false))
+    _ = meg.post("/keys", `{"label":"red"}`)
+    expect confirm(cy, "red", from: "meg").text_at("error") == "not_trusted"
+
+    _ = confirm(ann, "red", from: "meg")
+    _ = meg.put("/people/ann/trust", `{"trusted":false}`)
+    expect holder_of(meg, "red") == "ann"
+  })
+}
+
+test "a retired key is gone, and its history stays" with scenarios {
+  with_server(() => {
+    meg = log_in("meg")
+    _ = meg.post("/keys", `{"label":"red"}`)
+    _ = confirm(hire(meg, "ann"), "red", from: "meg")
+    expect meg.delete("/keys/red").status() == 204
+    expect meg.delete("/keys/red").status() == 404
+    expect meg.get("/keys").int_at("keys.size") == 0
+    expect meg.get("/keys/red/handovers").int_at("handovers.size") == 1
+  })
+}
+
+test "when two people confirm the same handover at once, only one gets the key" with scenarios {
+  with_server(() => {
+    meg = log_in("meg")
+    staff = [hire(meg, "ann"), hire(meg, "bo")]
+    _ = meg.post("/keys", `{"label":"red"}`)
+    statuses =
+      simulate(only: [], () => tasks.map_index(2, i => confirm(staff[i], "red", "meg").status()))
+    expect statuses.sorted() == [200, 409]
+    expect holder_of(meg, "red") == if statuses[0] == 200 { "ann" } else { "bo" }
+  })
+}
+
+test "whatever fails, an acknowledged handover is kept, and a retry records it once"
+    with scenarios {
+  with_server(() => {
+    meg = log_in("meg")
+    ann = hire(meg, "ann")
+    _ = meg.post("/keys", `{"label":"red"}`)
+    reply = simulate(() => confirm(ann, "red", from: "meg"))
+    if reply.end is :status(200) { expect holder_of(meg, "red") == "ann" }
+
+    expect confirm(ann, "red", from: "meg").status() == 200
+    expect meg.get("/keys/red/handovers").int_at("handovers.size") == 1
+  })
+}
