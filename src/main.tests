@@ -3,17 +3,18 @@ import json
 import server/access_test { Customer }
 import server/request_search
 import server/scenarios
-import ./scene { confirm, hire, log_in, with_server }
+import ./scene { confirm, enter, hire, log_in, with_server }
 
 fn set_up_staff(name: Str) -> Customer {
   meg = log_in("meg")
   worker = hire(meg, name)
   _ = meg.post("/keys", json.object().put("label", name).finish())
   _ = confirm(worker, name, from: "meg")
+  _ = enter(meg, ["{name} mon 08:00 16:00", "{name} tue 14:00 22:00"])
   Customer {
     people: [worker],
     staff: [meg],
-    staff_only: ["/people/*", "POST /keys", "DELETE /keys/:label"],
+    staff_only: ["/people/*", "POST /keys", "DELETE /keys/:label", "POST DELETE /shifts/*"],
   }
 }
 

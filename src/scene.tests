@@ -2,6 +2,7 @@
 import json
 import server/scenarios { Reply, TestClient, anonymous, as_user }
 import ./main
+import ./week { at }
 
 // The server starts on Monday 2027-03-01, just after 09:00 UTC. Its manager is Meg.
 pub fn with_server(scene: fn()) {
@@ -35,4 +36,16 @@ data ListedKey is json.Json { label: Text, holder: Text }
 pub fn holder_of(asker: TestClient, label: Str) -> Text {
   keys = json.decode<List<ListedKey>>(asker.get("/keys").json_at("keys"))
   keys.first_where(key => key.label == label)?.holder else panic("there's no such key")
+}
+
+data SentShift is json.Json { person: Text, starts: Moment, ends: Moment }
+
+// Enters shifts such as "ann tue 08:00 16:00".
+pub fn enter(manager: TestClient, lines: [Str]) -> Reply {
+  shifts = lines.map(line => {
+    [person, day, starts, ends] = line.words().list() else panic("that isn't a shift")
+    SentShift { person, starts: at("{day} {starts}"), ends: at("{day} {ends}") }
+  })
+
+  manager.post("/shifts", json.object().put("shifts", shifts).finish())
 }

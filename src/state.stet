@@ -3,6 +3,7 @@ import error
 import unicode
 import server/saved_state { Tx }
 import server/store
+import ./rota { leeway, Shift }
 
 // Someone who works at the restaurant, or used to.
 pub data Person { name: Text, is_trusted: Bool }
@@ -24,11 +25,21 @@ pub data DoorKey { holder: Text }
 // A handover that its receiver has confirmed.
 pub data Receipt { giver: Text, receiver: Text, at: Moment }
 
+pub data ShiftIndexes { end: store.Index<Moment>, person_and_end: store.Index<(Text, Moment)> }
+
+pub ShiftIndexes is store.Indexes<Text, Shift> {
+  fn add_keys(edit self, _id: Text, shift: Shift) {
+    @end.add(shift.ends)
+    @person_and_end.add((shift.person, shift.ends))
+  }
+}
+
 // Rows refer to a person by the id of their account.
 pub type State {
   pub people: store.Table<Text, Person, store.InMemory, PersonIndexes> = store.Table(),
   pub keys: store.Table<Text, DoorKey> = store.Table(),              // by label
   pub receipts: store.Table<(Text, Text), Receipt> = store.Table(),  // by label, oldest first
+  pub shifts: store.Table<Text, Shift, store.InMemory, ShiftIndexes> = store.Table(),
 }
 
 pub State is store.Tables
@@ -43,6 +54,11 @@ pub fn State.person_named(self, name: Str) -> (Text, Person) {
     else fail error.new(404, "nobody on the staff list has that name", code: "no_such_person")
 }
 
+// The shifts that aren't over, or only just are, with their ids.
+pub fn State.current_shifts(self, now: Moment) -> List<(Text, Shift)> {
+  @shifts.all_by(it => it.end).from(now - leeway).to_list()
+}
+
 pub const database = saved_state.Database<State>.new()
 
 // The role of a manager's account. Everyone else's is 0.
@@ -52,7 +68,7 @@ pub State is saved_state.Stored {
   keeps_members = true
 
   fn rules(before: State, after: State, edit tx: Tx) {
-    State { people, keys, receipts } = after
+    State { people, keys, receipts, shifts } = after
     is_manager = tx.role >= manager_role
 
     tx.guard_rule(
@@ -82,5 +98,10 @@ pub State is saved_state.Stored {
       receipts.all_old_rows(before.receipts, _ => false),
     )
     proved require kept_history
+
+    tx.guard_rule(
+      "only a manager changes the rota",
+      shifts.all_changes(before.shifts, (_, _, _) => is_manager),
+    )
   }
 }

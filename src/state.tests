@@ -1,5 +1,6 @@
 // These tests break each rule in `State.rules` on purpose. The routes never do, so nothing else
 // would notice if a rule were weakened or removed.
+import ./week
 
 // Meg is the manager. Ann and Bo are trusted with a key, and Cy isn't. Ann has the red key.
 fn restaurant() -> State {
@@ -50,4 +51,10 @@ test "only a manager adds or retires a key" {
 
 test "a confirmed handover is never removed" {
   expect not is_allowed("meg", state => state.receipts.remove(("red", "1")))
+}
+
+test "only a manager changes the rota" {
+  shift = week.shift("ann mon 08:00 16:00")
+  expect is_allowed("meg", state => state.shifts.insert("1", shift))
+  expect not is_allowed("ann", state => state.shifts.insert("1", shift))
 }

@@ -1,0 +1,43 @@
+import server/scenarios { wait }
+import ./scene { enter, hire, log_in, with_server }
+
+test "staff see the shifts in order, until they're over" with scenarios {
+  with_server(() => {
+    meg = log_in("meg")
+    ann = hire(meg, "ann")
+    added = enter(meg, ["ann tue 08:00 16:00", "meg mon 10:00 12:00", "ann mon 11:00 18:00"])
+    expect added.status() == 201
+    expect ann.get("/shifts").text_at("shifts.0.person") == "meg"
+
+    expect meg.delete("/shifts/{added.text_at("shifts.0.id")}").status() == 204
+    expect meg.delete("/shifts/{added.text_at("shifts.0.id")}").status() == 404
+    wait(4h)
+    expect ann.get("/shifts").int_at("shifts.size") == 1
+  })
+}
+
+test "a time may have any offset" with scenarios {
+  with_server(() => {
+    shift =
+      `{"person":"meg","starts":"2027-03-02T18:00:00-05:00","ends":"2027-03-03T01:00:00-05:00"}`
+    added = log_in("meg").post("/shifts", `{"shifts":[` + shift + "]}")
+    expect added.text_at("shifts.0.ends") == "2027-03-03T06:00:00.000Z"
+  })
+}
+
+test "one bad shift refuses the whole list" with scenarios {
+  with_server(() => {
+    meg = log_in("meg")
+    good = "meg tue 08:00 16:00"
+    expect enter(meg, [good, "zed tue 08:00 16:00"]).text_at("error") == "no_such_person"
+    expect enter(meg, [good, "meg wed 08:00 08:00"]).status() == 400
+    for clash in ["meg tue 15:59 18:00", "meg tue 07:00 08:01", "meg tue 07:00 17:00", good] {
+      expect enter(meg, [good, clash]).text_at("error") == "overlap"
+    }
+
+    long = `{"person":"meg","starts":"2027-03-02T08:00:00Z","ends":"2027-03-03T08:00:01Z"}`
+    expect meg.post("/shifts", `{"shifts":[` + long + "]}").status() == 400
+    expect meg.get("/shifts").int_at("shifts.size") == 0
+    expect enter(meg, [good, "meg tue 16:00 18:00", "meg tue 06:00 08:00"]).status() == 201
+  })
+}
