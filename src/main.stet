@@ -12,6 +12,7 @@ import ./access
 import ./accounts
 import ./keys
 import ./people
+import ./plans
 import ./shifts
 import ./state { database, manager_role }
 
@@ -20,6 +21,7 @@ fn add_routes(edit router: http.Router<Text>) {
   people.add_routes(edit router)
   keys.add_routes(edit router)
   shifts.add_routes(edit router)
+  plans.add_routes(edit router)
   router.health("/healthz", () => true)
 }
 

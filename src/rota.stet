@@ -6,3 +6,57 @@ pub data Shift { person: Text, starts: Moment, ends: Moment } where starts < end
 
 // How early or late someone may be for an opening or a closing.
 pub const leeway = 30m
+
+pub type DutyKind = opening | closing
+pub data Duty { kind: DutyKind, at: Moment }
+
+// Whoever is first in opens, and whoever is last out locks up. The duties are in order of time.
+pub fn duties(shifts: [Shift]) -> List<Duty> {
+  claim every shift in shifts {
+    if finds_nobody_in(shifts, shift) { result.has(Duty { kind: :opening, at: shift.starts }) }
+  }
+
+  claim every shift in shifts {
+    if leaves_nobody_in(shifts, shift) { result.has(Duty { kind: :closing, at: shift.ends }) }
+  }
+
+  var found = List<Duty>()
+  for shift in shifts {
+    if shifts.all(other => other.starts >= shift.starts or other.ends < shift.starts) {
+      found.push_unique(Duty { kind: :opening, at: shift.starts })
+    }
+
+    if shifts.all(other => other.ends <= shift.ends or other.starts > shift.ends) {
+      found.push_unique(Duty { kind: :closing, at: shift.ends })
+    }
+  }
+
+  found.sorted_by(duty => duty.at)
+}
+
+pub spec fn finds_nobody_in(shifts: [Shift], shift: Shift) -> Bool {
+  not any other in shifts { other.starts < shift.starts <= other.ends }
+}
+
+pub spec fn leaves_nobody_in(shifts: [Shift], shift: Shift) -> Bool {
+  not any other in shifts { other.starts <= shift.ends < other.ends }
+}
+
+pub data Rota { shifts: List<Shift>, trusted: Set<Text> }
+
+// Whether this person can do the duty, if they have a key.
+pub fn Rota.can_do(self, person: Str, duty: Duty) -> Bool {
+  claim result == (@trusted.has(person) and is_at_door(@shifts, person, duty))
+
+  @trusted.has(person) and match duty.kind {
+    :opening => @shifts.any(shift => shift.starts == duty.at and shift.person == person)
+    :closing => @shifts.any(shift => shift.ends == duty.at and shift.person == person)
+  }
+}
+
+pub spec fn is_at_door(shifts: [Shift], person: Str, duty: Duty) -> Bool {
+  any shift in shifts {
+    shift.person == person
+      and duty.at == if duty.kind is :opening { shift.starts } else { shift.ends }
+  }
+}

@@ -2,7 +2,7 @@
 import json
 import server/scenarios { Reply, TestClient, anonymous, as_user }
 import ./main
-import ./week { at }
+import ./week { at, brief }
 
 // The server starts on Monday 2027-03-01, just after 09:00 UTC. Its manager is Meg.
 pub fn with_server(scene: fn()) {
@@ -48,4 +48,16 @@ pub fn enter(manager: TestClient, lines: [Str]) -> Reply {
   })
 
   manager.post("/shifts", json.object().put("shifts", shifts).finish())
+}
+
+data SeenDuty is json.Json { duty: Text, at: Moment, uncovered: Bool, person: Text?, key: Text? }
+
+// The plan's duties, each as a line.
+pub fn duties(asker: TestClient) -> List<Text> {
+  json.decode<List<SeenDuty>>(asker.get("/plan").json_at("duties")).map(seen => {
+    if seen.uncovered { return "{brief(seen.at)} UNCOVERED {seen.duty}" }
+
+    verb = if seen.duty == "opening" { "opens" } else { "closes" }
+    "{brief(seen.at)} {seen.person else "nobody"} {verb} with {seen.key else "nothing"}"
+  })
 }

@@ -11,6 +11,12 @@ pub fn at(text: Str) -> Moment {
   time.parse("2027-03-0{date}T{clock}:00Z") else panic("that isn't a time of day")
 }
 
+// The reverse of `at`.
+pub fn brief(moment: Moment) -> Text {
+  minutes = (moment - at("mon 00:00")).seconds() / 60
+  "{days[minutes / 1_440]} {(minutes / 60 % 24).zero_pad(2)}:{(minutes % 60).zero_pad(2)}"
+}
+
 // Reads a shift such as "ann tue 08:00 16:00".
 pub fn shift(text: Str) -> Shift {
   [person, day, starts, ends] = text.words().list() else panic("that isn't a shift")

@@ -1,0 +1,36 @@
+import server/scenarios { wait }
+import ./scene { confirm, duties, enter, hire, log_in, with_server }
+
+test "each opening and closing has a key, or is flagged" with scenarios {
+  with_server(() => {
+    meg = log_in("meg")
+    ann = hire(meg, "ann")
+    _ = enter(meg, ["meg mon 10:00 14:00", "ann mon 17:00 23:00"])
+    expect ann.get("/plan").int_at("uncovered") == 4
+
+    _ = meg.post("/keys", `{"label":"red"}`)
+    expect duties(ann) == [
+      "mon 10:00 meg opens with red",
+      "mon 14:00 meg closes with red",
+      "mon 17:00 UNCOVERED opening",
+      "mon 23:00 UNCOVERED closing",
+    ]
+
+    // Ann fetches the key from Meg's home.
+    wait(7h)
+    _ = confirm(ann, "red", from: "meg")
+    expect duties(ann) == ["mon 17:00 ann opens with red", "mon 23:00 ann closes with red"]
+  })
+}
+
+test "a shift that's over still counts as having kept the restaurant open" with scenarios {
+  with_server(() => {
+    meg = log_in("meg")
+    _ = hire(meg, "ann")
+    _ = enter(meg, ["meg mon 08:00 12:00", "ann mon 12:00 18:00"])
+    for _ in 0..16 {
+      expect duties(meg) == ["mon 18:00 UNCOVERED closing"]
+      wait(15m, jumps: 1)
+    }
+  })
+}
