@@ -60,3 +60,18 @@ pub spec fn is_at_door(shifts: [Shift], person: Str, duty: Duty) -> Bool {
       and duty.at == if duty.kind is :opening { shift.starts } else { shift.ends }
   }
 }
+
+pub fn Rota.is_at_work(self, person: Str, from: Moment, until: Moment) -> Bool {
+  claim result == works_through(@shifts, person, from, until)
+
+  @shifts.any(shift => shift.starts <= from and until <= shift.ends and shift.person == person)
+}
+
+pub spec fn works_through(shifts: [Shift], person: Str, from: Moment, until: Moment) -> Bool {
+  any shift in shifts {
+    shift.person == person and shift.starts <= from and until <= shift.ends
+  }
+}
+
+// Whether a key may stay with this person after all of the shifts that have been entered.
+pub fn Rota.may_keep_key(self, person: Str) -> Bool { @trusted.has(person) }

@@ -1,6 +1,7 @@
 // Helpers that write times and shifts briefly, in the week that the scenes begin in.
 import time
-import ./rota { Shift }
+import ./journey { Handover }
+import ./rota { Rota, Shift }
 
 const days: [Str] = ["mon", "tue", "wed", "thu", "fri", "sat", "sun"]
 
@@ -21,4 +22,17 @@ pub fn brief(moment: Moment) -> Text {
 pub fn shift(text: Str) -> Shift {
   [person, day, starts, ends] = text.words().list() else panic("that isn't a shift")
   Shift { person, starts: at("{day} {starts}"), ends: at("{day} {ends}") }
+}
+
+// Reads a handover such as "ann bo tue 12:00 16:00", in which Ann gives a key to Bo.
+pub fn handover(text: Str) -> Handover {
+  [giver, receiver, day, from, until] = text.words().list() else panic("that isn't a handover")
+  Handover { giver, receiver, earliest: at("{day} {from}"), latest: at("{day} {until}") }
+}
+
+// Everyone who has a shift is trusted, unless they're listed.
+pub fn rota_of(lines: [Str], untrusted: [Str] = []) -> Rota {
+  shifts = lines.map(line => shift(line))
+  people = shifts.map(each_shift => copy each_shift.person)
+  Rota { shifts, trusted: Set.of(people.filter(person => not untrusted.has(person))) }
 }

@@ -1,0 +1,79 @@
+// The ways that a key can be passed on between one opening and the next closing.
+import ./journey { Handover }
+import ./rota { duties, Duty, Rota, Shift }
+
+// The shortest run of handovers that takes a key from one person to `receiver`.
+pub data Relay { receiver: Text, handovers: List<Handover> }
+
+// The restaurant may have two of these on one date, or one that lasts for several.
+pub data Day {
+  opening: Duty,
+  closing: Duty,
+  openers: List<Text>,  // Any of these could open, if they had a key.
+  closers: List<Text>,
+  relays: Map<Text, List<Relay>>,  // By who has the key to begin with.
+}
+
+pub fn days(rota: Rota, now: Moment) -> List<Day> {
+  var found = List<Day>()
+  for pair in duties(rota.shifts).chunks(2) {
+    [opening, closing] = pair else panic("each opening is followed by a closing")
+    if closing.at < now { continue }
+
+    shifts = rota.shifts.filter(shift => opening.at <= shift.starts and shift.ends <= closing.at)
+    people = Set.of(shifts.map(shift => copy shift.person)).keys()
+    meetings = meetings_in(shifts, now)
+    found.push(Day {
+      opening,
+      closing,
+      openers: people.filter(person => rota.can_do(person, opening)),
+      closers: people.filter(person => rota.can_do(person, closing)),
+      relays: Map.of(people, person => (person, relays_from(person, meetings, rota.trusted))),
+    })
+  }
+
+  found
+}
+
+// Everyone who is at work at one moment. Those who stay longest come first.
+data Meeting { at: Moment, present: List<Shift> }
+
+// Any two people who will meet are both there now, or when the later of them arrives.
+fn meetings_in(shifts: [Shift], now: Moment) -> List<Meeting> {
+  var times = shifts.map(shift => max(shift.starts, now)).sorted()
+  times.dedup()
+  latest_first = shifts.sorted_by(shift => shift.ends).reversed()
+  times.map(at => Meeting {
+    at,
+    present: latest_first.filter(shift => shift.starts <= at <= shift.ends),
+  })
+}
+
+fn relays_from(holder: Str, meetings: [Meeting], trusted: Set<Text>) -> List<Relay> {
+  var shortest = Map<Text, List<Handover>>()
+  shortest[holder] = []
+  for meeting in meetings {
+    reached = meeting.present.filter_map(shift => (copy shift, copy try shortest.get(shift.person)))
+    (giver, so_far) = reached.min_by(((_, handovers)) => handovers.size) else continue
+    for receiver in meeting.present {
+      if not trusted.has(receiver.person) { continue }
+      if shortest.get(receiver.person) is some(known) and known.size <= so_far.size + 1 { continue }
+
+      shortest[receiver.person] = followed_by(so_far, Handover {
+        giver: giver.person,
+        receiver: receiver.person,
+        earliest: meeting.at,
+        latest: min(giver.ends, receiver.ends),
+      })
+    }
+  }
+
+  _ = shortest.swap_remove(holder)
+  shortest.map((receiver, handovers) => Relay { receiver, handovers })
+}
+
+// The earlier handovers have to be made in time for the next one.
+fn followed_by(earlier: [Handover], take next: Handover) -> List<Handover> {
+  earlier.map(handover => Handover { ..handover, latest: min(handover.latest, next.latest) })
+    + [next]
+}

@@ -1,0 +1,35 @@
+import ./week { at, handover, rota_of }
+
+// Dee isn't trusted.
+fn is_sound(lines: [Str], now: Str = "mon 09:00") -> Bool {
+  shifts: [Str] = [
+    "ann mon 08:00 16:00",
+    "bo mon 12:00 20:00",
+    "cy mon 14:00 23:00",
+    "dee mon 08:00 23:00",
+  ]
+  journey = Journey { key: "red", holder: "ann", handovers: lines.map(line => handover(line)) }
+  journey.is_sound(rota_of(shifts, untrusted: ["dee"]), at(now))
+}
+
+test "a journey is sound if each handover can be made in turn" {
+  expect is_sound([])
+  expect is_sound(["ann bo mon 12:00 16:00", "bo cy mon 14:00 20:00"])
+}
+
+test "the check refuses each kind of bad handover" {
+  expect not is_sound(["ann bo mon 11:59 16:00"])  // Bo hasn't come.
+  expect not is_sound(["ann bo mon 12:00 16:01"])  // Ann has gone.
+  expect not is_sound(["ann bo mon 12:00 16:00"], now: "mon 12:01")
+  expect not is_sound(["bo cy mon 14:00 20:00"])  // Bo hasn't the key.
+  expect not is_sound(["ann ann mon 12:00 16:00"])
+  expect not is_sound(["ann dee mon 08:00 16:00", "dee cy mon 14:00 23:00"])
+  expect not is_sound(["ann bo mon 15:00 16:00", "bo cy mon 14:00 20:00"])
+  expect not is_sound(["ann bo mon 12:00 16:00", "bo cy mon 14:00 15:00"])
+}
+
+test "a handover comes after an opening at the same time, and before a closing" {
+  journey = Journey { key: "red", holder: "ann", handovers: [handover("ann bo mon 12:00 12:00")] }
+  expect journey.holder_for(Duty { kind: :opening, at: at("mon 12:00") }) == "ann"
+  expect journey.holder_for(Duty { kind: :closing, at: at("mon 12:00") }) == "bo"
+}
