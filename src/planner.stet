@@ -1,0 +1,155 @@
+// Searches for the best journeys. The plan checks what this proposes before it's used.
+//
+// A *placing* says who has each key. Working back from the last closing, the search finds the least
+// cost from each placing to the end of the rota, and then follows those choices from the real one.
+// That's exact, but n people and k keys have n^k placings. So it takes three keys at a time, and
+// any further three are planned around the journeys that the others already have.
+import ./day { Day, Relay }
+import ./journey { Journey }
+import ./rota { Duty, Rota }
+
+const keys_at_once = 3
+
+// Each of these outweighs all of those below it that a rota can have.
+const left_in_wrong_hands = 1_000_000_000_000_000
+const untrusted_at_closing = 100_000_000_000
+const uncovered_duty = 1_000_000
+const one_handover = 1
+
+// `unplanned` has a journey with no handovers for each key.
+pub fn best_journeys(rota: Rota, now: Moment, unplanned: [Journey]) -> List<Journey> {
+  days = day.days(rota, now)
+
+  // A key that can't reach anyone who may keep it stays put, so that it's at least easy to find.
+  var journeys = List<Journey>(), movable = List<Size>()
+  for index, key in unplanned {
+    alone = copy search(rota, days, [key], others: [])[0]
+    can_move = rota.may_keep_key(alone.last_holder())
+    if can_move { movable.push(index) }
+    journeys.push(if can_move { alone } else { key })
+  }
+
+  for group in movable.chunks(keys_at_once) {
+    var others = List<Journey>()
+    for index, other in journeys {
+      if not group.has(index) { others.push(other) }
+    }
+
+    found = search(rota, days, group.map(index => copy unplanned[index]), others)
+    for slot, index in group { journeys[index] = found[slot] }
+  }
+
+  journeys
+}
+
+// Numbers every placing of some keys among some people. Written in base `people.size`, a placing's
+// number has a digit for each key, which is the position of its holder in `people`.
+type Placings { people: List<Text>, digits: List<List<Size>>, size: Int }
+
+fn Placings.new(take people: List<Text>, key_count: Size) -> Placings {
+  size = people.size.pow(key_count)
+  digits = List.filled_by(key_count, key => {
+    List.filled_by(size, placing => Size(placing / people.size.pow(key) % people.size))
+  })
+
+  Placings { people, digits, size }
+}
+
+fn Placings.position(self, person: Str) -> Size {
+  @people.find_where(known => known == person) else panic("anyone who can get a key is listed")
+}
+
+// How much a placing's number changes when a key moves on by one position.
+fn Placings.stride(self, key: Size) -> Int { @people.size.pow(key) }
+
+// Adds `cost` for each key that's with someone who matches.
+fn Placings.charge_keys(self, edit costs: List<Int>, cost: Int, matches: fn(Str) -> Bool) {
+  matching = @people.map(person => matches(person))
+  if not matching.has(true) { return }
+
+  for holders in @digits {
+    for placing, holder in holders {
+      if matching[holder] { costs[placing] += cost }
+    }
+  }
+}
+
+// Adds the cost of an uncovered duty to each placing in which none of the `able` has a key.
+fn Placings.charge_duty(self, edit costs: List<Int>, duty: Duty, able: [Text], others: [Journey]) {
+  if others.any(other => able.any(person => person == other.holder_for(duty))) { return }
+
+  is_able = @people.map(person => able.has(person))
+  for placing in 0..@size {
+    if not @digits.any(holders => is_able[holders[placing]]) { costs[placing] += uncovered_duty }
+  }
+}
+
+// One key's chance to move on one day.
+type Chance {
+  key: Size,
+  moves: List<List<Move>>,  // By the holder's position.
+  best: List<u8?>,          // Which of the holder's moves to make, by placing.
+}
+
+type Move { receiver: Size, relay: Relay }
+
+// Of two plans that cost the same, the one that moves a key sooner is better, since a handover
+// that's missed then has another chance. So the longest relay comes first, and staying put last.
+fn Placings.moves_on(self, today: Day) -> List<List<Move>> {
+  @people.map(holder => {
+    relays = today.relays.get(holder) else return List<Move>()
+    moves = relays.map(relay => Move { receiver: @position(relay.receiver), relay })
+    moves.sorted_by(move => (-move.relay.handovers.size, move.receiver))
+  })
+}
+
+// Turns the costs from just after a key's chance to move into those from just before it.
+fn Placings.weigh(self, edit costs: List<Int>, key: Size, moves: [List<Move>]) -> Chance {
+  (later, stride) = (copy costs, @stride(key))
+  var best = List<u8?>.filled(@size, none)
+  for placing, holder in @digits[key] {
+    for index, move in reverse moves[holder] {
+      moved = placing + (move.receiver - holder) * stride
+      cost = later[moved] + move.relay.handovers.size * one_handover
+      if cost <= costs[placing] {
+        costs[placing] = cost
+        best[placing] = u8(index)
+      }
+    }
+  }
+
+  Chance { key, moves, best }
+}
+
+// Returns the best journeys for `keys`, given that the `others` cover some duties already.
+fn search(rota: Rota, days: [Day], keys: [Journey], others: [Journey]) -> List<Journey> {
+  holders = Set.of(keys.map(key => copy key.holder))
+  placings = Placings(rota.trusted.union(holders).keys().sorted(), keys.size)
+
+  var costs = List.filled(placings.size, 0), chances = List<Chance>()
+  placings.charge_keys(edit costs, left_in_wrong_hands, person => not rota.may_keep_key(person))
+  for today in reverse days {
+    placings.charge_keys(edit costs, untrusted_at_closing, person => not rota.trusted.has(person))
+    placings.charge_duty(edit costs, today.closing, today.closers, others)
+    moves = placings.moves_on(today)
+    if moves.any(own => not own.is_empty()) {
+      for key in reverse 0..keys.size { chances.push(placings.weigh(edit costs, key, moves)) }
+    }
+
+    placings.charge_duty(edit costs, today.opening, today.openers, others)
+  }
+
+  var journeys = copy keys, placing = 0
+  for index, key in keys {
+    placing += placings.position(key.holder) * placings.stride(index)
+  }
+
+  for chance in reverse chances {
+    holder = placings.digits[chance.key][placing]
+    move = chance.moves[holder][chance.best[placing] else continue]
+    journeys[chance.key].handovers.extend(move.relay.handovers)
+    placing += (move.receiver - holder) * placings.stride(chance.key)
+  }
+
+  journeys
+}
