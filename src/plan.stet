@@ -1,26 +1,110 @@
 // The plan. It's never saved, but worked out from the facts whenever someone asks, so it can't be
-// out of date.
-import ./rota { Duty, leeway, Rota }
+// out of date. A handover that nobody confirms in time is simply not among the facts.
+import ./journey { can_be_made, Journey }
+import ./planner
+import ./rota { Duty, finds_nobody_in, leaves_nobody_in, leeway, Rota }
 
 // Where a key really is.
 pub data KeyPlace { label: Text, holder: Text }
 
-pub data Facts { now: Moment, rota: Rota, keys: List<KeyPlace> }
+// `person` had the key until a handover that was confirmed in the last few minutes.
+pub data RecentHolder { person: Text, key: Text, until: Moment }
+
+pub data Facts {
+  now: Moment,
+  rota: Rota,
+  keys: List<KeyPlace>,
+  recent_holders: List<RecentHolder> = [],
+}
 
 pub data Cover { person: Text, key: Text }
 
 // A duty with no cover is flagged as uncovered.
 pub data Assignment { duty: Duty, cover: Cover? }
 
-pub data Plan { assignments: List<Assignment> }
+pub data Plan { journeys: List<Journey>, assignments: List<Assignment> }
 
 pub fn make(facts: Facts) -> Plan {
+  // Each key has one journey, which starts from its recorded holder, and can really be made.
+  claim result.journeys.size == facts.keys.size
+  claim every i in 0..facts.keys.size {
+    result.journeys[i].key == facts.keys[i].label
+      and result.journeys[i].holder == facts.keys[i].holder
+      and can_be_made(result.journeys[i], facts.rota, facts.now)
+  }
+
+  // No opening or closing that's still to come is left out.
+  claim every shift in facts.rota.shifts {
+    if shift.starts >= facts.now and finds_nobody_in(facts.rota.shifts, shift) {
+      any listed in result.assignments { listed.duty == Duty { kind: :opening, at: shift.starts } }
+    }
+  }
+
+  claim every shift in facts.rota.shifts {
+    if shift.ends >= facts.now and leaves_nobody_in(facts.rota.shifts, shift) {
+      any listed in result.assignments { listed.duty == Duty { kind: :closing, at: shift.ends } }
+    }
+  }
+
+  // A duty that isn't flagged goes to someone who can do it, and has a key for it.
+  claim every listed in result.assignments {
+    if listed.cover is some(cover) { is_real_cover(facts, result.journeys, listed.duty, cover) }
+  }
+
+  journeys = checked_journeys(facts)
+
   // Someone may be running late, so a duty stays in the plan for a while after its time.
   duties = rota.duties(facts.rota.shifts).filter(duty => duty.at >= facts.now - leeway)
-  Plan { assignments: duties.map(duty => Assignment { duty, cover: cover_for(facts, duty) }) }
+  assignments = duties.map(duty => Assignment { duty, cover: cover_for(facts, journeys, duty) })
+  Plan { journeys, assignments }
 }
 
-fn cover_for(facts: Facts, duty: Duty) -> Cover? {
-  key = try facts.keys.first_where(key => facts.rota.can_do(key.holder, duty))
-  Cover { person: key.holder, key: key.label }
+fn checked_journeys(facts: Facts) -> List<Journey> {
+  claim result.size == facts.keys.size
+  claim every i in 0..facts.keys.size {
+    result[i].key == facts.keys[i].label
+      and result[i].holder == facts.keys[i].holder
+      and can_be_made(result[i], facts.rota, facts.now)
+  }
+
+  unplanned = facts.keys.map(key => Journey { key: key.label, holder: key.holder })
+  proposed = planner.best_journeys(facts.rota, facts.now, unplanned)
+  var journeys = List<Journey>()
+  for index, key in facts.keys {
+    journey = Journey { key: key.label, holder: key.holder, handovers: proposed[index].handovers }
+    if not journey.is_sound(facts.rota, facts.now) { panic("the planner broke a rule") }
+    journeys.push(journey)
+  }
+
+  journeys
+}
+
+fn cover_for(facts: Facts, journeys: [Journey], duty: Duty) -> Cover? {
+  claim if result is some(cover) { is_real_cover(facts, journeys, duty, cover) }
+
+  for journey in journeys {
+    person = journey.holder_for(duty)
+    if facts.rota.can_do(person, duty) { return Cover { person, key: journey.key } }
+  }
+
+  // An opening doesn't become uncovered because its key has since been passed on.
+  for recent in facts.recent_holders {
+    if duty.at <= recent.until and facts.rota.can_do(recent.person, duty) {
+      return Cover { person: recent.person, key: recent.key }
+    }
+  }
+
+  none
+}
+
+spec fn is_real_cover(facts: Facts, journeys: [Journey], duty: Duty, cover: Cover) -> Bool {
+  will_have_key = any journey in journeys {
+    journey.key == cover.key and journey.holder_for(duty) == cover.person
+  }
+
+  had_key = any recent in facts.recent_holders {
+    recent.key == cover.key and recent.person == cover.person and duty.at <= recent.until
+  }
+
+  facts.rota.can_do(cover.person, duty) and (will_have_key or had_key)
 }

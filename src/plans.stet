@@ -3,8 +3,8 @@ import json { Json }
 import server/http { Request }
 import server/verbs { Verbs }
 import ./access { Worker }
-import ./plan { Assignment, Facts, KeyPlace }
-import ./rota { DutyKind, Rota }
+import ./plan { Assignment, Facts, KeyPlace, Plan, RecentHolder }
+import ./rota { DutyKind, leeway, Rota }
 import ./state { database, State }
 
 pub fn add_routes(edit router: http.Router<Text>) { router.read("GET /plan", show) }
@@ -17,21 +17,40 @@ pub fn facts_at(state: State, now: Moment) -> Facts {
 
   shifts = state.current_shifts(now).map(((_, shift)) => shift)
   keys = state.keys.all().to_list().map(((label, key)) => KeyPlace { label, holder: key.holder })
-  Facts { now, rota: Rota { shifts, trusted }, keys }
+  receipts = state.receipts.all_by(it => it.at).from(now - leeway).through(now).to_list()
+  recent_holders = receipts.map((((key, _), receipt)) => {
+    RecentHolder { person: receipt.giver, key, until: receipt.at }
+  })
+
+  Facts { now, rota: Rota { shifts, trusted }, keys, recent_holders }
 }
 
 data DutyView { duty: DutyKind, at: Moment, uncovered: Bool, person: Text?, key: Text? }
 DutyView is Json { writes_null = true }
 
-data PlanView is Json { uncovered: Int, duties: List<DutyView> }
+data HandoverView is Json { key: Text, from: Text, to: Text, earliest: Moment, latest: Moment }
+data PlanView is Json { uncovered: Int, handovers: List<HandoverView>, duties: List<DutyView> }
 
 fn show(_: Worker, request: Request) -> PlanView {
   now = Clock.now()
-  database.read(request, state => {
-    made = plan.make(facts_at(state, now))
-    duties = made.assignments.map(assignment => duty_view(state, assignment))
-    PlanView { uncovered: duties.count(duty => duty.uncovered), duties }
-  })
+  database.read(request, state => view(state, plan.make(facts_at(state, now))))
+}
+
+fn view(state: State, made: Plan) -> PlanView {
+  handovers = made.journeys.flat_map(journey => journey.handovers.map(handover => HandoverView {
+    key: journey.key,
+    from: state.person(handover.giver).name,
+    to: state.person(handover.receiver).name,
+    earliest: handover.earliest,
+    latest: handover.latest,
+  }))
+
+  duties = made.assignments.map(assignment => duty_view(state, assignment))
+  PlanView {
+    uncovered: duties.count(duty => duty.uncovered),
+    handovers: handovers.sorted_by(handover => handover.earliest),
+    duties,
+  }
 }
 
 fn duty_view(state: State, assignment: Assignment) -> DutyView {

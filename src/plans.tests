@@ -1,5 +1,5 @@
 import server/scenarios { wait }
-import ./scene { confirm, duties, enter, hire, log_in, with_server }
+import ./scene { confirm, duties, enter, handovers, hire, log_in, skip_to, with_server }
 
 test "each opening and closing has a key, or is flagged" with scenarios {
   with_server(() => {
@@ -32,5 +32,40 @@ test "a shift that's over still counts as having kept the restaurant open" with 
       expect duties(meg) == ["mon 18:00 UNCOVERED closing"]
       wait(15m, jumps: 1)
     }
+  })
+}
+
+test "a handover that isn't confirmed moves no key, and the plan finds the next chance"
+    with scenarios {
+  with_server(() => {
+    meg = log_in("meg")
+    ann = hire(meg, "ann")
+    _ = meg.post("/keys", `{"label":"red"}`)
+    _ = enter(meg, ["meg mon 10:00 14:00", "ann mon 12:00 23:00", "meg mon 18:00 19:00"])
+    expect handovers(ann) == ["mon 12:00-14:00 meg gives red to ann"]
+
+    skip_to("mon 15:00")
+    expect handovers(ann) == ["mon 18:00-19:00 meg gives red to ann"]
+    expect duties(ann) == ["mon 23:00 ann closes with red"]
+
+    skip_to("mon 19:01")
+    expect handovers(ann).is_empty()
+    expect duties(ann) == ["mon 23:00 UNCOVERED closing"]
+
+    // She had it all along, and had only forgotten to say so.
+    _ = confirm(ann, "red", from: "meg")
+    expect duties(ann) == ["mon 23:00 ann closes with red"]
+  })
+}
+
+test "an opening stays covered when its key is passed on just afterward" with scenarios {
+  with_server(() => {
+    meg = log_in("meg")
+    ann = hire(meg, "ann")
+    _ = meg.post("/keys", `{"label":"red"}`)
+    _ = enter(meg, ["meg mon 10:00 14:00", "ann mon 10:05 23:00"])
+    skip_to("mon 10:06")
+    _ = confirm(ann, "red", from: "meg")
+    expect duties(ann) == ["mon 10:00 meg opens with red", "mon 23:00 ann closes with red"]
   })
 }

@@ -1,6 +1,6 @@
 // Helpers for the tests that run the real server on a simulated network, disk and clock.
 import json
-import server/scenarios { Reply, TestClient, anonymous, as_user }
+import server/scenarios { Reply, TestClient, anonymous, as_user, checkpoint }
 import ./main
 import ./week { at, brief }
 
@@ -60,4 +60,18 @@ pub fn duties(asker: TestClient) -> List<Text> {
     verb = if seen.duty == "opening" { "opens" } else { "closes" }
     "{brief(seen.at)} {seen.person else "nobody"} {verb} with {seen.key else "nothing"}"
   })
+}
+
+data SeenHandover is json.Json { key: Text, from: Text, to: Text, earliest: Moment, latest: Moment }
+
+// The plan's handovers, each as a line.
+pub fn handovers(asker: TestClient) -> List<Text> {
+  json.decode<List<SeenHandover>>(asker.get("/plan").json_at("handovers")).map(seen => {
+    "{brief(seen.earliest)}-{brief(seen.latest)[4..]} {seen.from} gives {seen.key} to {seen.to}"
+  })
+}
+
+// Sets the server's clock to a time such as "tue 08:00".
+pub fn skip_to(time: Str) {
+  scenarios.move_clock(at(time) - Moment.from_ms(checkpoint().at))
 }

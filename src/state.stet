@@ -25,6 +25,12 @@ pub data DoorKey { holder: Text }
 // A handover that its receiver has confirmed.
 pub data Receipt { giver: Text, receiver: Text, at: Moment }
 
+pub data ReceiptIndexes { at: store.Index<Moment> }
+
+pub ReceiptIndexes is store.Indexes<(Text, Text), Receipt> {
+  fn add_keys(edit self, _id: (Text, Text), receipt: Receipt) { @at.add(receipt.at) }
+}
+
 pub data ShiftIndexes { end: store.Index<Moment>, person_and_end: store.Index<(Text, Moment)> }
 
 pub ShiftIndexes is store.Indexes<Text, Shift> {
@@ -37,9 +43,11 @@ pub ShiftIndexes is store.Indexes<Text, Shift> {
 // Rows refer to a person by the id of their account.
 pub type State {
   pub people: store.Table<Text, Person, store.InMemory, PersonIndexes> = store.Table(),
-  pub keys: store.Table<Text, DoorKey> = store.Table(),              // by label
-  pub receipts: store.Table<(Text, Text), Receipt> = store.Table(),  // by label, oldest first
+  pub keys: store.Table<Text, DoorKey> = store.Table(),  // by label
   pub shifts: store.Table<Text, Shift, store.InMemory, ShiftIndexes> = store.Table(),
+
+  // By the key's label, and then oldest first.
+  pub receipts: store.Table<(Text, Text), Receipt, store.InMemory, ReceiptIndexes> = store.Table(),
 }
 
 pub State is store.Tables

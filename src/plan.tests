@@ -1,0 +1,121 @@
+// Compares plans with a slow model that knows nothing of days, relays or placings. It goes through
+// a small rota an hour at a time, and tries every handover at every hour.
+import random
+import ./rota { Shift }
+import ./week { at }
+
+const staff: [Str] = ["ann", "bo", "cy", "dee", "ed"]
+const hours = 30
+
+fn hour(n: Int) -> Moment { at("mon 00:00") + 1h * n }
+
+// The shifts are short and close together, so many of them tie or touch.
+fn random_facts(seed: u64, key_count: Int) -> Facts {
+  var rng = random.new(seed), shifts = List<Shift>(), trusted = Set<Text>()
+  for person in staff {
+    if rng.below(6) > 0 { trusted.add(person) }
+
+    var starts = rng.below(8)
+    while starts < hours - 4 {
+      ends = starts + 1 + rng.below(4)
+      shifts.push(Shift { person, starts: hour(starts), ends: hour(ends) })
+      starts = ends + rng.below(14)
+    }
+  }
+
+  rng.shuffle(edit shifts)
+  var keys = List<KeyPlace>()
+  for n in 0..key_count {
+    keys.push(KeyPlace { label: "{n}", holder: staff[rng.below(5)] })
+  }
+
+  Facts { now: hour(rng.below(10)), rota: Rota { shifts, trusted }, keys }
+}
+
+// The nights that keys spend with people who aren't trusted, the uncovered duties, and the
+// handovers. Less is better, in that order.
+type Score = (Int, Int, Int)
+
+// Returns none if the keys can't all end up with people who may keep them.
+fn best_score(facts: Facts) -> Score? {
+  Rota { shifts, trusted } = facts.rota
+  var best = Map<List<Text>, Score>()
+  best[facts.keys.map(key => copy key.holder)] = (0, 0, 0)
+  for now in List.filled_by(hours + 1, n => hour(n)).filter(time => time >= facts.now) {
+    present = shifts.filter(shift => shift.starts <= now <= shift.ends)
+    if present.is_empty() { continue }
+
+    receivers = present.map(shift => copy shift.person).filter(person => trusted.has(person))
+    if present.all(shift => shift.starts == now) {
+      for holders, score in copy best {
+        if not holders.any(holder => receivers.has(holder)) {
+          best[holders] = (score.0, score.1 + 1, score.2)
+        }
+      }
+    }
+
+    for key in 0..facts.keys.size {
+      for holders, score in copy best {
+        if not present.any(shift => shift.person == holders[key]) { continue }
+
+        for receiver in receivers {
+          var moved = copy holders
+          moved[key] = receiver
+          after = (score.0, score.1, score.2 + 1)
+          if best.get(moved) is some(known) and known <= after { continue }
+          best[moved] = after
+        }
+      }
+    }
+
+    if present.all(shift => shift.ends == now) {
+      for holders, score in copy best {
+        nights = holders.count(holder => not trusted.has(holder))
+        missed = if holders.any(holder => receivers.has(holder)) { 0 } else { 1 }
+        best[holders] = (score.0 + nights, score.1 + missed, score.2)
+      }
+    }
+  }
+
+  best.retain((holders, _) => holders.all(holder => trusted.has(holder)))
+  best.values().min()
+}
+
+fn score_of(facts: Facts, plan: Plan) -> Score {
+  closings = plan.assignments.filter(listed => listed.duty.kind is :closing)
+  nights = closings.sum(closing => {
+    plan.journeys.count(journey => not facts.rota.trusted.has(journey.holder_for(closing.duty)))
+  })
+
+  uncovered = plan.assignments.count(listed => listed.cover is none)
+  (nights, uncovered, plan.journeys.sum(journey => journey.handovers.size))
+}
+
+test "with up to three keys, no plan is better" (seed: u64) {
+  facts = random_facts(seed, 1 + Int(seed % 3))
+  plan = make(facts)
+  if best_score(facts) is some(best) {
+    expect score_of(facts, plan) == best
+  } else {
+    expect plan.journeys.any(journey => not facts.rota.may_keep_key(journey.last_holder()))
+  }
+}
+
+test "more than three keys never cover less than three of them do" (seed: u64) {
+  facts = random_facts(seed, 7)
+  fewer = Facts { ..facts, keys: facts.keys[..3] }
+  if best_score(fewer) is some(best) { expect score_of(facts, make(facts)).1 <= best.1 }
+}
+
+test "following the plan doesn't change the rest of it" (seed: u64) {
+  var facts = random_facts(seed, 3), plan = make(facts)
+  loop {
+    waiting = [0, 1, 2].filter(key => not plan.journeys[key].handovers.is_empty())
+    key = waiting.min_by(key => plan.journeys[key].handovers[0].earliest) else break
+    made = plan.journeys[key].handovers.remove(0)
+    facts.now = made.earliest
+    facts.keys[key].holder = made.receiver
+    plan.journeys[key].holder = made.receiver
+    expect make(facts).journeys == plan.journeys
+  }
+}
