@@ -8,6 +8,7 @@ import system
 import server/config
 import server/http
 import server/saved_state
+import ./absences
 import ./access
 import ./accounts
 import ./keys
@@ -21,6 +22,7 @@ fn add_routes(edit router: http.Router<Text>) {
   people.add_routes(edit router)
   keys.add_routes(edit router)
   shifts.add_routes(edit router)
+  absences.add_routes(edit router)
   plans.add_routes(edit router)
   router.health("/healthz", () => true)
 }

@@ -2,6 +2,7 @@
 import json { Json }
 import server/http { Request }
 import server/verbs { Verbs }
+import ./absence
 import ./access { Worker }
 import ./plan { Assignment, Facts, KeyPlace, Plan, RecentHolder }
 import ./rota { DutyKind, leeway, Rota }
@@ -15,7 +16,8 @@ pub fn facts_at(state: State, now: Moment) -> Facts {
     if row.value().is_trusted { trusted.add(row.key()) }
   }
 
-  shifts = state.current_shifts(now).map(((_, shift)) => shift)
+  entered = state.current_shifts(now).map(((_, shift)) => shift)
+  shifts = absence.attended(entered, state.current_absences(now).map(((_, away)) => away))
   keys = state.keys.all().to_list().map(((label, key)) => KeyPlace { label, holder: key.holder })
   receipts = state.receipts.all_by(it => it.at).from(now - leeway).through(now).to_list()
   recent_holders = receipts.map((((key, _), receipt)) => {

@@ -75,3 +75,8 @@ pub fn handovers(asker: TestClient) -> List<Text> {
 pub fn skip_to(time: Str) {
   scenarios.move_clock(at(time) - Moment.from_ms(checkpoint().at))
 }
+
+pub fn call_in_sick(manager: TestClient, name: Str, from: Str, until: Str) -> Reply {
+  body = json.object().put("person", name).put("from", "{at(from)}").put("until", "{at(until)}")
+  manager.post("/absences", body.finish())
+}

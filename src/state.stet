@@ -3,6 +3,7 @@ import error
 import unicode
 import server/saved_state { Tx }
 import server/store
+import ./absence { Absence }
 import ./rota { leeway, Shift }
 
 // Someone who works at the restaurant, or used to.
@@ -40,11 +41,18 @@ pub ShiftIndexes is store.Indexes<Text, Shift> {
   }
 }
 
+pub data AbsenceIndexes { end: store.Index<Moment> }
+
+pub AbsenceIndexes is store.Indexes<Text, Absence> {
+  fn add_keys(edit self, _id: Text, absence: Absence) { @end.add(absence.until) }
+}
+
 // Rows refer to a person by the id of their account.
 pub type State {
   pub people: store.Table<Text, Person, store.InMemory, PersonIndexes> = store.Table(),
   pub keys: store.Table<Text, DoorKey> = store.Table(),  // by label
   pub shifts: store.Table<Text, Shift, store.InMemory, ShiftIndexes> = store.Table(),
+  pub absences: store.Table<Text, Absence, store.InMemory, AbsenceIndexes> = store.Table(),
 
   // By the key's label, and then oldest first.
   pub receipts: store.Table<(Text, Text), Receipt, store.InMemory, ReceiptIndexes> = store.Table(),
@@ -67,6 +75,10 @@ pub fn State.current_shifts(self, now: Moment) -> List<(Text, Shift)> {
   @shifts.all_by(it => it.end).from(now - leeway).to_list()
 }
 
+pub fn State.current_absences(self, now: Moment) -> List<(Text, Absence)> {
+  @absences.all_by(it => it.end).from(now - leeway).to_list()
+}
+
 pub const database = saved_state.Database<State>.new()
 
 // The role of a manager's account. Everyone else's is 0.
@@ -76,7 +88,7 @@ pub State is saved_state.Stored {
   keeps_members = true
 
   fn rules(before: State, after: State, edit tx: Tx) {
-    State { people, keys, receipts, shifts } = after
+    State { people, keys, receipts, shifts, absences } = after
     is_manager = tx.role >= manager_role
 
     tx.guard_rule(
@@ -109,7 +121,8 @@ pub State is saved_state.Stored {
 
     tx.guard_rule(
       "only a manager changes the rota",
-      shifts.all_changes(before.shifts, (_, _, _) => is_manager),
+      shifts.all_changes(before.shifts, (_, _, _) => is_manager)
+        and absences.all_changes(before.absences, (_, _, _) => is_manager),
     )
   }
 }

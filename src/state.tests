@@ -57,4 +57,8 @@ test "only a manager changes the rota" {
   shift = week.shift("ann mon 08:00 16:00")
   expect is_allowed("meg", state => state.shifts.insert("1", shift))
   expect not is_allowed("ann", state => state.shifts.insert("1", shift))
+
+  absence = Absence { person: "ann", from: shift.starts, until: shift.ends }
+  expect is_allowed("meg", state => state.absences.insert("1", absence))
+  expect not is_allowed("ann", state => state.absences.insert("1", absence))
 }

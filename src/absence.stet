@@ -1,0 +1,53 @@
+// Sick calls. The shifts stay as they were entered, and absences are taken out of them when a plan
+// is made. So a mistaken call can be withdrawn, and entering a shift again doesn't undo a real one.
+import ./rota { Shift }
+
+pub data Absence { person: Text, from: Moment, until: Moment } where from < until
+
+// The parts of the shifts that will really be worked.
+pub fn attended(shifts: [Shift], absences: [Absence]) -> List<Shift> {
+  claim every part in result {
+    every absence in absences { not is_missed(part, absence) }
+  }
+
+  var parts = copy shifts
+  for done, absence in absences {
+    invariant every part in parts {
+      every i in 0..done { not is_missed(part, absences[i]) }
+    }
+
+    parts = without(parts, absence)
+  }
+
+  parts
+}
+
+spec fn is_missed(shift: Shift, absence: Absence) -> Bool {
+  shift.person == absence.person and absence.from < shift.ends and shift.starts < absence.until
+}
+
+fn without(shifts: [Shift], absence: Absence) -> List<Shift> {
+  claim every part in result {
+    not is_missed(part, absence) and any shift in shifts {
+      part.person == shift.person and shift.starts <= part.starts and part.ends <= shift.ends
+    }
+  }
+
+  var parts = List<Shift>()
+  for shift in shifts {
+    if shift.person != absence.person {
+      parts.push(shift)
+      continue
+    }
+
+    if shift.starts < absence.from {
+      parts.push(Shift { ..shift, ends: min(shift.ends, absence.from) })
+    }
+
+    if absence.until < shift.ends {
+      parts.push(Shift { ..shift, starts: max(shift.starts, absence.until) })
+    }
+  }
+
+  parts
+}
