@@ -33,3 +33,9 @@ test "a handover comes after an opening at the same time, and before a closing" 
   expect journey.holder_for(Duty { kind: :opening, at: at("mon 12:00") }) == "ann"
   expect journey.holder_for(Duty { kind: :closing, at: at("mon 12:00") }) == "bo"
 }
+
+test "the check refuses a journey that ends with a leaver" {
+  rota = rota_of(["ann mon 08:00 16:00", "bo mon 12:00 20:00"], leaving: ["bo"])
+  journey = Journey { key: "red", holder: "ann", handovers: [handover("ann bo mon 12:00 16:00")] }
+  expect not journey.is_sound(rota, at("mon 09:00"))
+}

@@ -104,7 +104,7 @@ fn receive(edit state: State, edit tx: Tx, label: Str, giver: Str) {
   key = error.found(state.keys.get(label))
   if key.holder == tx.user_id { return }
 
-  if not state.person(tx.user_id).is_trusted {
+  if not state.person(tx.user_id).may_carry_key(tx.now) {
     fail error.forbidden("you aren't trusted with a key", code: "not_trusted")
   }
 

@@ -7,7 +7,7 @@ import server/members
 import server/password_reset
 import server/verbs { Verbs }
 import ./access { Manager, Worker }
-import ./state { database, Person }
+import ./state { database, Person, State }
 
 pub fn add_routes(edit router: http.Router<Text>) {
   router.read("GET /me", show_caller)
@@ -15,13 +15,15 @@ pub fn add_routes(edit router: http.Router<Text>) {
   router.write("POST /people", invite)
   router.write("POST /people/:name/invitation", invite_again)
   router.write("PUT /people/:name/trust", set_trust)
+  router.write("PUT /people/:name/resignation", record_resignation)
+  router.write("DELETE /people/:name/resignation", withdraw_resignation)
 }
 
-data PersonView is Json { name: Text, trusted: Bool }
+data PersonView is Json { name: Text, trusted: Bool, leaves_at: Moment? }
 data PeopleView is Json { people: List<PersonView> }
 
 fn view(person: Person) -> PersonView {
-  PersonView { name: person.name, trusted: person.is_trusted }
+  PersonView { name: person.name, trusted: person.is_trusted, leaves_at: person.leaves_at }
 }
 
 fn show_caller(caller: Worker) -> PersonView { view(database.state().person(caller.id)) }
@@ -67,9 +69,37 @@ data Trust is Json { trusted: Bool }
 
 fn set_trust(manager: Manager, request: Request, name: Str, trust: Trust) -> Response {
   database.write(request, manager, (state, _) => {
-    (id, was) = state.person_named(name)
-    person = Person { ..was, is_trusted: trust.trusted }
-    state.people.put(id, person)
-    http.json_of(200, view(person))
+    (id, person) = state.person_named(name)
+    save(edit state, id, Person { ..person, is_trusted: trust.trusted })
   })
+}
+
+data Resignation is Json { leaves_at: Moment }
+
+fn record_resignation(
+  manager: Manager,
+  request: Request,
+  name: Str,
+  sent: Resignation,
+) -> Response {
+  database.write(request, manager, (state, tx) => {
+    (id, person) = state.person_named(name)
+    if id == tx.user_id {
+      fail error.conflict("another manager has to record that you're leaving", code: "yourself")
+    }
+
+    save(edit state, id, Person { ..person, leaves_at: sent.leaves_at })
+  })
+}
+
+fn withdraw_resignation(manager: Manager, request: Request, name: Str) -> Response {
+  database.write(request, manager, (state, _) => {
+    (id, person) = state.person_named(name)
+    save(edit state, id, Person { ..person, leaves_at: none })
+  })
+}
+
+fn save(edit state: State, id: Str, person: Person) -> Response {
+  state.people.put(id, person)
+  http.json_of(200, view(person))
 }

@@ -2,7 +2,7 @@
 // out of date. A handover that nobody confirms in time is simply not among the facts.
 import ./journey { can_be_made, Journey }
 import ./planner
-import ./rota { Duty, finds_nobody_in, leaves_nobody_in, leeway, Rota }
+import ./rota { Duty, finds_nobody_in, is_gone_for_good, leaves_nobody_in, leeway, Rota }
 
 // Where a key really is.
 pub data KeyPlace { label: Text, holder: Text }
@@ -22,7 +22,11 @@ pub data Cover { person: Text, key: Text }
 // A duty with no cover is flagged as uncovered.
 pub data Assignment { duty: Duty, cover: Cover? }
 
-pub data Plan { journeys: List<Journey>, assignments: List<Assignment> }
+// A key that no handover can get back from someone who mustn't keep it. The manager has to collect
+// it by the time given, which is now if it can't wait.
+pub data Recall { key: Text, holder: Text, by: Moment }
+
+pub data Plan { journeys: List<Journey>, assignments: List<Assignment>, recalls: List<Recall> }
 
 pub fn make(facts: Facts) -> Plan {
   // Each key has one journey, which starts from its recorded holder, and can really be made.
@@ -51,12 +55,44 @@ pub fn make(facts: Facts) -> Plan {
     if listed.cover is some(cover) { is_real_cover(facts, result.journeys, listed.duty, cover) }
   }
 
+  // A leaver who is given a key passes it on, which they can only do at work. So does one who has a
+  // key already, unless it's recalled. And nobody locks up as they leave for good.
+  claim every journey in result.journeys {
+    if journey.handovers.last() is some(last) {
+      not facts.rota.leaving.has(last.receiver)
+    } else if facts.rota.leaving.has(journey.holder) {
+      any recall in result.recalls {
+        recall.key == journey.key and recall.holder == journey.holder
+      }
+    }
+  }
+
+  claim every listed in result.assignments {
+    if listed.duty.kind is :closing and listed.cover is some(cover) {
+      not is_gone_for_good(facts.rota, cover.person, listed.duty.at)
+    }
+  }
+
   journeys = checked_journeys(facts)
 
   // Someone may be running late, so a duty stays in the plan for a while after its time.
   duties = rota.duties(facts.rota.shifts).filter(duty => duty.at >= facts.now - leeway)
   assignments = duties.map(duty => Assignment { duty, cover: cover_for(facts, journeys, duty) })
-  Plan { journeys, assignments }
+  stranded = journeys.filter(journey => not facts.rota.may_keep_key(journey.last_holder()))
+  Plan { journeys, assignments, recalls: stranded.map(journey => recall_of(facts, journey)) }
+}
+
+// A leaver who is still trusted can use the key until their final shift ends.
+fn recall_of(facts: Facts, journey: Journey) -> Recall {
+  Journey { key, holder, .. } = journey
+  var by = facts.now
+  if facts.rota.trusted.has(holder) {
+    for shift in facts.rota.shifts {
+      if shift.person == holder { by = max(by, shift.ends) }
+    }
+  }
+
+  Recall { key, holder, by }
 }
 
 fn checked_journeys(facts: Facts) -> List<Journey> {
@@ -65,6 +101,7 @@ fn checked_journeys(facts: Facts) -> List<Journey> {
     result[i].key == facts.keys[i].label
       and result[i].holder == facts.keys[i].holder
       and can_be_made(result[i], facts.rota, facts.now)
+      and (result[i].handovers.is_empty() or facts.rota.may_keep_key(result[i].last_holder()))
   }
 
   unplanned = facts.keys.map(key => Journey { key: key.label, holder: key.holder })

@@ -11,9 +11,10 @@ fn hour(n: Int) -> Moment { at("mon 00:00") + 1h * n }
 
 // The shifts are short and close together, so many of them tie or touch.
 fn random_facts(seed: u64, key_count: Int) -> Facts {
-  var rng = random.new(seed), shifts = List<Shift>(), trusted = Set<Text>()
+  var rng = random.new(seed), shifts = List<Shift>(), trusted = Set<Text>(), leaving = Set<Text>()
   for person in staff {
     if rng.below(6) > 0 { trusted.add(person) }
+    if rng.below(3) == 0 { leaving.add(person) }
 
     var starts = rng.below(8)
     while starts < hours - 4 {
@@ -29,7 +30,7 @@ fn random_facts(seed: u64, key_count: Int) -> Facts {
     keys.push(KeyPlace { label: "{n}", holder: staff[rng.below(5)] })
   }
 
-  Facts { now: hour(rng.below(10)), rota: Rota { shifts, trusted }, keys }
+  Facts { now: hour(rng.below(10)), rota: Rota { shifts, trusted, leaving }, keys }
 }
 
 // The nights that keys spend with people who aren't trusted, the uncovered duties, and the
@@ -38,7 +39,7 @@ type Score = (Int, Int, Int)
 
 // Returns none if the keys can't all end up with people who may keep them.
 fn best_score(facts: Facts) -> Score? {
-  Rota { shifts, trusted } = facts.rota
+  Rota { shifts, trusted, leaving } = facts.rota
   var best = Map<List<Text>, Score>()
   best[facts.keys.map(key => copy key.holder)] = (0, 0, 0)
   for now in List.filled_by(hours + 1, n => hour(n)).filter(time => time >= facts.now) {
@@ -77,7 +78,9 @@ fn best_score(facts: Facts) -> Score? {
     }
   }
 
-  best.retain((holders, _) => holders.all(holder => trusted.has(holder)))
+  best.retain(
+    (holders, _) => holders.all(holder => trusted.has(holder) and not leaving.has(holder))
+  )
   best.values().min()
 }
 
@@ -94,11 +97,14 @@ fn score_of(facts: Facts, plan: Plan) -> Score {
 test "with up to three keys, no plan is better" (seed: u64) {
   facts = random_facts(seed, 1 + Int(seed % 3))
   plan = make(facts)
-  if best_score(facts) is some(best) {
-    expect score_of(facts, plan) == best
-  } else {
-    expect plan.journeys.any(journey => not facts.rota.may_keep_key(journey.last_holder()))
-  }
+  expect plan.recalls.is_empty() == (best_score(facts) is not none)
+  if best_score(facts) is some(best) { expect score_of(facts, plan) == best }
+}
+
+test "a key is recalled only if no handovers could get it back" (seed: u64) {
+  facts = random_facts(seed, 5)
+  stranded = facts.keys.filter(key => best_score(Facts { ..facts, keys: [key] }) is none)
+  expect make(facts).recalls.map(recall => copy recall.key) == stranded.map(key => copy key.label)
 }
 
 test "more than three keys never cover less than three of them do" (seed: u64) {

@@ -2,7 +2,7 @@
 import json { Json }
 import server/http { Request }
 import server/verbs { Verbs }
-import ./absence
+import ./absence { Absence }
 import ./access { Worker }
 import ./plan { Assignment, Facts, KeyPlace, Plan, RecentHolder }
 import ./rota { DutyKind, leeway, Rota }
@@ -11,27 +11,42 @@ import ./state { database, State }
 pub fn add_routes(edit router: http.Router<Text>) { router.read("GET /plan", show) }
 
 pub fn facts_at(state: State, now: Moment) -> Facts {
-  var trusted = Set<Text>()
-  for row in state.people.all() {
-    if row.value().is_trusted { trusted.add(row.key()) }
-  }
-
-  entered = state.current_shifts(now).map(((_, shift)) => shift)
-  shifts = absence.attended(entered, state.current_absences(now).map(((_, away)) => away))
   keys = state.keys.all().to_list().map(((label, key)) => KeyPlace { label, holder: key.holder })
   receipts = state.receipts.all_by(it => it.at).from(now - leeway).through(now).to_list()
   recent_holders = receipts.map((((key, _), receipt)) => {
     RecentHolder { person: receipt.giver, key, until: receipt.at }
   })
 
-  Facts { now, rota: Rota { shifts, trusted }, keys, recent_holders }
+  Facts { now, rota: rota_at(state, now), keys, recent_holders }
+}
+
+fn rota_at(state: State, now: Moment) -> Rota {
+  var trusted = Set<Text>(), leaving = Set<Text>()
+  var absences = state.current_absences(now).map(((_, away)) => away)
+  for (id, person) in state.people.all().to_list() {
+    if person.may_carry_key(now) { trusted.add(id) }
+    if person.leaves_at is some(time) {
+      leaving.add(id)
+      absences.push(Absence { person: id, from: time, until: absence.for_good })
+    }
+  }
+
+  entered = state.current_shifts(now).map(((_, shift)) => shift)
+  Rota { shifts: absence.attended(entered, absences), trusted, leaving }
 }
 
 data DutyView { duty: DutyKind, at: Moment, uncovered: Bool, person: Text?, key: Text? }
 DutyView is Json { writes_null = true }
 
 data HandoverView is Json { key: Text, from: Text, to: Text, earliest: Moment, latest: Moment }
-data PlanView is Json { uncovered: Int, handovers: List<HandoverView>, duties: List<DutyView> }
+data RecallView is Json { key: Text, from: Text, by: Moment }
+
+data PlanView is Json {
+  uncovered: Int,
+  to_collect: List<RecallView>,
+  handovers: List<HandoverView>,
+  duties: List<DutyView>,
+}
 
 fn show(_: Worker, request: Request) -> PlanView {
   now = Clock.now()
@@ -50,6 +65,9 @@ fn view(state: State, made: Plan) -> PlanView {
   duties = made.assignments.map(assignment => duty_view(state, assignment))
   PlanView {
     uncovered: duties.count(duty => duty.uncovered),
+    to_collect: made.recalls.map(recall => {
+      RecallView { key: recall.key, from: state.person(recall.holder).name, by: recall.by }
+    }),
     handovers: handovers.sorted_by(handover => handover.earliest),
     duties,
   }

@@ -1,5 +1,7 @@
 import server/scenarios { wait }
-import ./scene { confirm, duties, enter, handovers, hire, log_in, skip_to, with_server }
+import ./scene {
+  call_in_sick, confirm, duties, enter, handovers, hire, log_in, resign, skip_to, with_server,
+}
 
 test "each opening and closing has a key, or is flagged" with scenarios {
   with_server(() => {
@@ -67,5 +69,49 @@ test "an opening stays covered when its key is passed on just afterward" with sc
     skip_to("mon 10:06")
     _ = confirm(ann, "red", from: "meg")
     expect duties(ann) == ["mon 10:00 meg opens with red", "mon 23:00 ann closes with red"]
+  })
+}
+
+test "a leaver hands their key on, even at the cost of an uncovered closing" with scenarios {
+  with_server(() => {
+    meg = log_in("meg")
+    (ann, _) = (hire(meg, "ann"), hire(meg, "bo"))
+    _ = meg.post("/keys", `{"label":"red"}`)
+    _ = confirm(ann, "red", from: "meg")
+    _ = enter(meg, ["ann tue 08:00 23:00", "bo tue 12:00 14:00", "ann wed 08:00 23:00"])
+    expect handovers(meg).is_empty()
+
+    expect resign(meg, "ann", "wed 00:00").status() == 200
+    expect handovers(meg) == ["tue 12:00-14:00 ann gives red to bo"]
+    expect duties(meg) == ["tue 08:00 ann opens with red", "tue 23:00 UNCOVERED closing"]
+    expect meg.get("/plan").json_at("to_collect") == "[]"
+
+    expect meg.delete("/people/ann/resignation").status() == 200
+    expect handovers(meg).is_empty() and meg.get("/plan").int_at("uncovered") == 0
+    expect resign(meg, "meg", "wed 00:00").status() == 409
+  })
+}
+
+test "a leaver's key that no handover can get back is flagged to collect" with scenarios {
+  with_server(() => {
+    meg = log_in("meg")
+    (ann, _) = (hire(meg, "ann"), hire(meg, "bo"))
+    _ = meg.post("/keys", `{"label":"red"}`)
+    _ = confirm(ann, "red", from: "meg")
+    _ = enter(meg, ["ann tue 08:00 23:00", "ann wed 08:00 16:00", "bo wed 12:00 23:00"])
+    _ = resign(meg, "ann", "thu 00:00")
+    expect handovers(meg) == ["wed 12:00-16:00 ann gives red to bo"]
+
+    // Tuesday's shift turns out to be her final one.
+    _ = call_in_sick(meg, "ann", "wed 00:00", "thu 00:00")
+    expect meg.get("/plan").json_at("to_collect")
+      == `[{"key":"red","from":"ann","by":"2027-03-02T23:00:00.000Z"}]`
+    expect duties(meg)[..2] == ["tue 08:00 ann opens with red", "tue 23:00 UNCOVERED closing"]
+
+    // It stays flagged after she has gone, until someone confirms that they have it.
+    skip_to("fri 12:00")
+    expect meg.get("/plan").text_at("to_collect.0.from") == "ann"
+    _ = confirm(meg, "red", from: "ann")
+    expect meg.get("/plan").json_at("to_collect") == "[]"
   })
 }

@@ -42,15 +42,30 @@ pub spec fn leaves_nobody_in(shifts: [Shift], shift: Shift) -> Bool {
   not any other in shifts { other.starts <= shift.ends < other.ends }
 }
 
-pub data Rota { shifts: List<Shift>, trusted: Set<Text> }
+// Those who are `leaving` have resigned, so their last shift here is their final one.
+pub data Rota { shifts: List<Shift>, trusted: Set<Text>, leaving: Set<Text> }
 
-// Whether this person can do the duty, if they have a key.
+// Whether this person can do the duty, if they have a key. Whoever locks up takes the key home, so
+// nobody can do that at the end of their final shift.
 pub fn Rota.can_do(self, person: Str, duty: Duty) -> Bool {
-  claim result == (@trusted.has(person) and is_at_door(@shifts, person, duty))
+  claim result
+    == (@trusted.has(person)
+      and is_at_door(@shifts, person, duty)
+      and (duty.kind is :opening or not is_gone_for_good(self, person, duty.at)))
 
-  @trusted.has(person) and match duty.kind {
+  if not @trusted.has(person) { return false }
+
+  match duty.kind {
     :opening => @shifts.any(shift => shift.starts == duty.at and shift.person == person)
     :closing => @shifts.any(shift => shift.ends == duty.at and shift.person == person)
+      and (not @leaving.has(person)
+        or @shifts.any(shift => shift.starts > duty.at and shift.person == person))
+  }
+}
+
+pub spec fn is_gone_for_good(rota: Rota, person: Str, after: Moment) -> Bool {
+  rota.leaving.has(person) and every shift in rota.shifts {
+    if shift.person == person { shift.starts <= after }
   }
 }
 
@@ -74,4 +89,6 @@ pub spec fn works_through(shifts: [Shift], person: Str, from: Moment, until: Mom
 }
 
 // Whether a key may stay with this person after all of the shifts that have been entered.
-pub fn Rota.may_keep_key(self, person: Str) -> Bool { @trusted.has(person) }
+pub fn Rota.may_keep_key(self, person: Str) -> Bool {
+  @trusted.has(person) and not @leaving.has(person)
+}

@@ -80,3 +80,7 @@ pub fn call_in_sick(manager: TestClient, name: Str, from: Str, until: Str) -> Re
   body = json.object().put("person", name).put("from", "{at(from)}").put("until", "{at(until)}")
   manager.post("/absences", body.finish())
 }
+
+pub fn resign(manager: TestClient, name: Str, time: Str) -> Reply {
+  manager.put("/people/{name}/resignation", json.object().put("leaves_at", "{at(time)}").finish())
+}

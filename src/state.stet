@@ -7,7 +7,11 @@ import ./absence { Absence }
 import ./rota { leeway, Shift }
 
 // Someone who works at the restaurant, or used to.
-pub data Person { name: Text, is_trusted: Bool }
+pub data Person { name: Text, is_trusted: Bool, leaves_at: Moment? = none }
+
+pub fn Person.has_left(self, now: Moment) -> Bool { @leaves_at is some(time) and time <= now }
+
+pub fn Person.may_carry_key(self, now: Moment) -> Bool { @is_trusted and not @has_left(now) }
 
 pub data PersonIndexes { name: store.Index<Text> }
 

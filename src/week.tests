@@ -31,8 +31,12 @@ pub fn handover(text: Str) -> Handover {
 }
 
 // Everyone who has a shift is trusted, unless they're listed.
-pub fn rota_of(lines: [Str], untrusted: [Str] = []) -> Rota {
+pub fn rota_of(lines: [Str], untrusted: [Str] = [], leaving: [Str] = []) -> Rota {
   shifts = lines.map(line => shift(line))
   people = shifts.map(each_shift => copy each_shift.person)
-  Rota { shifts, trusted: Set.of(people.filter(person => not untrusted.has(person))) }
+  Rota {
+    shifts,
+    trusted: Set.of(people.filter(person => not untrusted.has(person))),
+    leaving: Set.of(people.filter(person => leaving.has(person))),
+  }
 }
