@@ -8,6 +8,12 @@ import ./state { database }
 pub type Worker = http.SignedIn<Text>
 pub type Manager = http.Staff<Text>
 
+// A leaver's sessions stop working at the moment that they leave.
 pub fn sign_in(request: http.SignInRequest) -> auth.SignIn<Text> {
-  members.identify_caller(request, database.members())
+  found = members.identify_caller(request, database.members())
+  if found is :known(caller) and database.state().has_left(caller.caller_id, Clock.now()) {
+    return :bad
+  }
+
+  found
 }

@@ -46,7 +46,10 @@ fn join(_: Anyone<NoLimit>, request: Request, joining: Joining) -> Response {
 }
 
 fn log_in(_: Anyone<NoLimit>, request: Request) -> Response {
-  members.log_in_by_name(request, database)
+  members.log_in(request, members.login_in(request, "name"), database, (draft, member) => {
+    draft.state.refuse_if_left(member.id, draft.tx.now)
+    member.to_response()
+  })
 }
 
 fn log_out(caller: Worker, request: Request) -> Response {

@@ -1,5 +1,5 @@
 import server/scenarios { anonymous, kill, start }
-import ./scene { hire, join, log_in, with_server }
+import ./scene { confirm, hire, holder_of, join, log_in, resign, skip_to, with_server }
 
 test "the manager is on the staff list once, however often the server starts" with scenarios {
   with_server(() => {
@@ -47,5 +47,22 @@ test "only a manager says who is trusted" with scenarios {
     expect meg.put("/people/Ann/trust", `{"trusted":true}`).status() == 200
     expect meg.get("/people").json_at("people.0.trusted") == "true"
     expect meg.put("/people/zed/trust", `{"trusted":true}`).status() == 404
+  })
+}
+
+test "a leaver can use the service until they leave, and not afterward" with scenarios {
+  with_server(() => {
+    meg = log_in("meg")
+    ann = hire(meg, "ann")
+    _ = meg.post("/keys", `{"label":"red"}`)
+    _ = resign(meg, "ann", "tue 12:00")
+    skip_to("tue 11:59")
+    expect ann.get("/plan").status() == 200
+
+    skip_to("tue 12:00")
+    expect ann.get("/plan").status() == 401 and confirm(ann, "red", from: "meg").status() == 401
+    login = anonymous().post("/login", `{"name":"ann","password":"ann password"}`)
+    expect login.text_at("error") == "has_left"
+    expect holder_of(meg, "red") == "meg"
   })
 }

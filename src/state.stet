@@ -68,6 +68,16 @@ pub fn State.person(self, id: Str) -> Person {
   @people.get(id) else panic("every account is on the staff list, and stays there")
 }
 
+pub fn State.has_left(self, id: Str, now: Moment) -> Bool {
+  @people.get(id) is some(person) and person.has_left(now)
+}
+
+pub fn State.refuse_if_left(self, id: Str, now: Moment) {
+  if @has_left(id, now) {
+    fail error.forbidden("you no longer work here", code: "has_left")
+  }
+}
+
 // Returns the person's id too. Fails with 404 if nobody has that name.
 pub fn State.person_named(self, name: Str) -> (Text, Person) {
   @people.find(it => it.name, unicode.name_key(name))
@@ -90,6 +100,9 @@ pub const manager_role = 1
 
 pub State is saved_state.Stored {
   keeps_members = true
+
+  // Someone may be dismissed while a request of theirs is under way.
+  fn check_caller(self, user: saved_state.AppUser, now: Moment) { @refuse_if_left(user.id, now) }
 
   fn rules(before: State, after: State, edit tx: Tx) {
     State { people, keys, receipts, shifts, absences } = after
