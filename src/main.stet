@@ -11,6 +11,7 @@ import server/saved_state
 import ./absences
 import ./access
 import ./accounts
+import ./alarm_codes
 import ./keys
 import ./people
 import ./plans
@@ -24,6 +25,7 @@ fn add_routes(edit router: http.Router<Text>) {
   shifts.add_routes(edit router)
   absences.add_routes(edit router)
   plans.add_routes(edit router)
+  alarm_codes.add_routes(edit router)
   router.health("/healthz", () => true)
 }
 
@@ -31,6 +33,7 @@ fn main() {
   system.private_file_modes()  // so that this machine's other users can't read what it saves
   host = settings.host("HOST") else "127.0.0.1"
   port = settings.port("PORT") else 8080
+  panels = access.configured_panels()
   http_config = http.Config { max_body: 262_144, staff_role: manager_role }
 
   // Check the settings first, since opening the data may upgrade it, and that can't be undone.
@@ -42,7 +45,7 @@ fn main() {
         host,
         port,
         http_config,
-        access.sign_in,
+        request => access.sign_in(request, panels),
         http.coded_errors,
         add_routes,
         store: database.upkeep(),

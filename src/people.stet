@@ -53,13 +53,15 @@ fn invite(manager: Manager, request: Request, new: NewPerson) -> Response {
   })
 }
 
-// For a lost invitation or a forgotten password. The old password and sessions stop working.
+// For a lost invitation or a forgotten password. The old password, sessions and alarm code stop
+// working, in case they were stolen.
 fn invite_again(manager: Manager, request: Request, name: Str) -> Response {
   code = auth.new_token()
   database.write(request, manager, (state, tx) => {
     (id, person) = state.person_named(name)
     permission = members.as_staff(manager)
     members.set_password(edit tx, id, members.no_password(), permission, database)
+    state.alarm_codes.remove(id)
     _ = password_reset.invite_by_hand(edit tx, person.name, code, permission, database)
     http.json_of(201, view(person)).with_token("invitation", code)
   })

@@ -6,7 +6,21 @@ import ./week { at, brief }
 
 // The server starts on Monday 2027-03-01, just after 09:00 UTC. Its manager is Meg.
 pub fn with_server(scene: fn()) {
-  scenarios.run(main.main, settings: ["MANAGER_NAME=meg", "MANAGER_PASSWORD=meg password"], scene)
+  scenarios.run(
+    main.main,
+    settings: [
+      "MANAGER_NAME=meg",
+      "MANAGER_PASSWORD=meg password",
+      "ALARM_PANELS=door:{panel_token}",
+    ],
+    scene,
+  )
+}
+
+const panel_token = "0123456789abcdef0123456789abcdef"
+
+pub fn panel() -> TestClient {
+  as_user("panel").with_header("authorization", "Bearer {panel_token}")
 }
 
 pub fn log_in(name: Str) -> TestClient {

@@ -51,6 +51,13 @@ pub AbsenceIndexes is store.Indexes<Text, Absence> {
   fn add_keys(edit self, _id: Text, absence: Absence) { @end.add(absence.until) }
 }
 
+pub data AlarmCode { hash: Text }
+pub data AlarmCodeIndexes { hash: store.Index<Text> }
+
+pub AlarmCodeIndexes is store.Indexes<Text, AlarmCode> {
+  fn add_keys(edit self, _person: Text, code: AlarmCode) { @hash.add_unique(code.hash) }
+}
+
 // Rows refer to a person by the id of their account.
 pub type State {
   pub people: store.Table<Text, Person, store.InMemory, PersonIndexes> = store.Table(),
@@ -60,6 +67,9 @@ pub type State {
 
   // By the key's label, and then oldest first.
   pub receipts: store.Table<(Text, Text), Receipt, store.InMemory, ReceiptIndexes> = store.Table(),
+
+  // By person.
+  pub alarm_codes: store.Table<Text, AlarmCode, store.InMemory, AlarmCodeIndexes> = store.Table(),
 }
 
 pub State is store.Tables
@@ -105,7 +115,7 @@ pub State is saved_state.Stored {
   fn check_caller(self, user: saved_state.AppUser, now: Moment) { @refuse_if_left(user.id, now) }
 
   fn rules(before: State, after: State, edit tx: Tx) {
-    State { people, keys, receipts, shifts, absences } = after
+    State { people, keys, receipts, shifts, absences, alarm_codes } = after
     is_manager = tx.role >= manager_role
 
     tx.guard_rule(
@@ -140,6 +150,13 @@ pub State is saved_state.Stored {
       "only a manager changes the rota",
       shifts.all_changes(before.shifts, (_, _, _) => is_manager)
         and absences.all_changes(before.absences, (_, _, _) => is_manager),
+    )
+
+    tx.guard_rule(
+      "only its owner sets an alarm code, though a manager may cancel one",
+      alarm_codes.all_changes(before.alarm_codes, (owner, _, code) => {
+        owner == tx.user_id or (is_manager and code is none)
+      }),
     )
   }
 }

@@ -11,6 +11,7 @@ fn restaurant() -> State {
 
   state.keys.insert("red", DoorKey { holder: "ann" })
   state.receipts.insert(("red", "1"), Receipt { giver: "meg", receiver: "ann", at: Moment.epoch() })
+  state.alarm_codes.insert("ann", AlarmCode { hash: "old" })
   state
 }
 
@@ -61,4 +62,12 @@ test "only a manager changes the rota" {
   absence = Absence { person: "ann", from: shift.starts, until: shift.ends }
   expect is_allowed("meg", state => state.absences.insert("1", absence))
   expect not is_allowed("ann", state => state.absences.insert("1", absence))
+}
+
+test "only its owner sets an alarm code, though a manager may cancel one" {
+  code = AlarmCode { hash: "new" }
+  expect is_allowed("ann", state => state.alarm_codes.put("ann", code))
+  expect not is_allowed("meg", state => state.alarm_codes.put("ann", code))
+  expect is_allowed("meg", state => state.alarm_codes.remove("ann"))
+  expect not is_allowed("bo", state => state.alarm_codes.remove("ann"))
 }

@@ -1,0 +1,69 @@
+// The routes by which a person gets an alarm code, and the alarm panel asks about one. Nothing is
+// switched on or off in the panel, so no delay or outage can leave a code working.
+import codec
+import json { Json }
+import sha256
+import server/http { Request, Response }
+import server/verbs { Verbs }
+import ./access { Panel, Worker }
+import ./alarm
+import ./plan
+import ./plans { facts_at }
+import ./state { AlarmCode, database }
+
+pub fn add_routes(edit router: http.Router<Text>) {
+  router.read("GET /me/alarm", show_windows)
+  router.write("POST /me/alarm", issue_code)
+  router.with(http.Options { caller_kinds: [access.panel_kind], sensitive: true }, group => {
+    group.read("POST /alarm/check", check_code)
+  })
+}
+
+data WindowView is Json { from: Moment, until: Moment }
+data AlarmView is Json { has_code: Bool, windows: List<WindowView> }
+
+fn show_windows(caller: Worker, request: Request) -> AlarmView {
+  now = Clock.now()
+  database.read(request, state => {
+    windows = alarm.windows(plan.make(facts_at(state, now)), caller.id)
+    AlarmView {
+      has_code: state.alarm_codes.has(caller.id),
+      windows: windows.map(window => WindowView { from: window.from, until: window.until }),
+    }
+  })
+}
+
+data Code is Json { code: Text }
+
+fn hash_of(code: Str) -> Text { codec.hex(sha256.sha256(code)) }
+
+// The code is shown once, and replaces the caller's old one. People don't choose their own, since
+// being told that one is taken would give away someone else's.
+fn issue_code(caller: Worker, request: Request) -> Response {
+  database.write(request, caller, (state, tx) => {
+    loop {
+      code = Random.below(1_000_000).zero_pad(6)
+      hash = hash_of(code)
+      if state.alarm_codes.find(it => it.hash, hash) is not none { continue }
+
+      state.alarm_codes.put(tx.user_id, AlarmCode { hash })
+      tx.mark_response_secret()
+      return http.json_of(201, Code { code })
+    }
+  })
+}
+
+data Verdict is Json { active: Bool, person: Text? = none }
+
+// A code that's out of its hours gets the same answer as a wrong one.
+fn check_code(_: Panel, request: Request, typed: Code) -> Verdict {
+  now = Clock.now()
+  database.read(request, state => {
+    owner = state.alarm_codes.find(it => it.hash, hash_of(typed.code))
+    if owner is some((id, _)) and alarm.is_active(facts_at(state, now), id) {
+      return Verdict { active: true, person: state.person(id).name }
+    }
+
+    Verdict { active: false }
+  })
+}

@@ -1,0 +1,76 @@
+import server/scenarios { anonymous, count_writes_containing, TestClient }
+import ./scene { call_in_sick, confirm, enter, hire, log_in, panel, resign, skip_to, with_server }
+
+fn new_code(person: TestClient) -> Text { person.post("/me/alarm", "").text_at("code") }
+
+fn works(code: Str) -> Bool {
+  panel().post("/alarm/check", json.object().put("code", code).finish()).json_at("active") == "true"
+}
+
+// Ann opens on Tuesday, and is to give her key to Bo, who closes.
+fn set_up_tuesday() -> (TestClient, TestClient, TestClient) {
+  meg = log_in("meg")
+  (ann, bo) = (hire(meg, "ann"), hire(meg, "bo"))
+  _ = meg.post("/keys", `{"label":"red"}`)
+  _ = confirm(ann, "red", from: "meg")
+  _ = enter(meg, ["ann tue 08:00 16:00", "bo tue 12:00 22:00"])
+  (meg, ann, bo)
+}
+
+test "a code works for half an hour on each side of its owner's duties" with scenarios {
+  with_server(() => {
+    (meg, ann, bo) = set_up_tuesday()
+    codes = [("meg", new_code(meg)), ("ann", new_code(ann)), ("bo", new_code(bo))]
+    expect ann.get("/me/alarm").json_at("windows")
+      == `[{"from":"2027-03-02T07:30:00.000Z","until":"2027-03-02T08:30:00.000Z"}]`
+
+    for (time, expected) in [
+      ("07:29", ""),
+      ("07:31", "ann"),
+      ("08:29", "ann"),
+      ("08:31", ""),
+      ("12:00", ""),
+      ("16:00", ""),
+      ("21:29", ""),
+      ("21:31", "bo"),
+      ("22:29", "bo"),
+      ("22:31", ""),
+    ] {
+      skip_to("tue {time}")
+      if time == "12:00" { _ = confirm(bo, "red", from: "ann") }
+      expect codes.filter(((_, code)) => works(code)).map(((name, _)) => name).join(" ") == expected
+    }
+  })
+}
+
+test "a code stops at once when its owner's duty or standing ends" with scenarios {
+  with_server(() => {
+    (meg, ann, _) = set_up_tuesday()
+    code = new_code(ann)
+    skip_to("tue 08:05")
+    expect works(code)
+
+    reply = match each(0..5) {
+      0 => call_in_sick(meg, "ann", "tue 00:00", "wed 00:00")
+      1 => resign(meg, "ann", "tue 08:04")
+      2 => meg.put("/people/ann/trust", `{"trusted":false}`)
+      3 => meg.post("/people/ann/invitation", "")
+      else => ann.post("/me/alarm", "")
+    }
+
+    expect reply.status() < 300 and not works(code)
+  })
+}
+
+test "only the panel can try a code, and it can do nothing else" with scenarios {
+  with_server(() => {
+    (meg, ann, _) = set_up_tuesday()
+    code = new_code(ann)
+    for asker in [meg, ann, anonymous()] {
+      expect asker.post("/alarm/check", `{"code":"123456"}`).status() == 401
+    }
+
+    expect panel().get("/plan").status() == 401 and panel().post("/me/alarm", "").status() == 401
+    expect count_writes_containing(code) == 0 and not works("")
+  })
+}
