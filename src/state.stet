@@ -158,5 +158,44 @@ pub State is saved_state.Stored {
         owner == tx.user_id or (is_manager and code is none)
       }),
     )
+
+    guard_quotas(before, after, edit tx)
   }
+}
+
+// These keep planning quick. A change that goes over one gets 409, with its message.
+fn guard_quotas(before: State, after: State, edit tx: Tx) {
+  now = tx.now
+  tx.guard_rule(
+    "the quota of people",
+    after.people.size() <= 2_000,
+    message: "The staff list can have 2,000 people.",
+  )
+
+  tx.guard_rule(
+    "the quota of trusted people",
+    after.people.all_changes(before.people, (_, _, changed) => match changed {
+      some(person) if person.may_carry_key(now) => after.carrier_count(now) <= 30
+      else => true
+    }),
+    message: "At most 30 people can be trusted with a key.",
+  )
+
+  tx.guard_rule("the quota of keys", after.keys.size() <= 12, message: "There can be 12 keys.")
+
+  tx.guard_rule(
+    "the quota of shifts",
+    after.shifts.size() <= before.shifts.size() or after.current_shifts(now).size <= 1_000,
+    message: "At most 1,000 shifts can be entered ahead.",
+  )
+
+  tx.guard_rule(
+    "the quota of absences",
+    after.absences.size() <= before.absences.size() or after.current_absences(now).size <= 200,
+    message: "At most 200 absences can be entered ahead.",
+  )
+}
+
+fn State.carrier_count(self, now: Moment) -> Int {
+  @people.all().values().count(person => person.may_carry_key(now))
 }

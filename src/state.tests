@@ -71,3 +71,22 @@ test "only its owner sets an alarm code, though a manager may cancel one" {
   expect is_allowed("meg", state => state.alarm_codes.remove("ann"))
   expect not is_allowed("bo", state => state.alarm_codes.remove("ann"))
 }
+
+test "each quota allows its number, and no more" {
+  (extra, shift) = (each(0, 1), week.shift("ann mon 08:00 16:00"))
+  absence = Absence { person: "ann", from: shift.starts, until: shift.ends }
+  quota = each(0..5)
+  allowed = is_allowed("meg", state => match quota {
+    0 => for n in 4..2_000 + extra {
+      state.people.put("{n}", Person { name: "{n}", is_trusted: false })
+    }
+    1 => for n in 3..30 + extra {
+      state.people.put("{n}", Person { name: "{n}", is_trusted: true })
+    }
+    2 => for n in 1..12 + extra { state.keys.put("{n}", DoorKey { holder: "meg" }) }
+    3 => for n in 0..1_000 + extra { state.shifts.put("{n}", shift) }
+    else => for n in 0..200 + extra { state.absences.put("{n}", absence) }
+  })
+
+  expect allowed == (extra == 0)
+}
