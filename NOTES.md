@@ -20,3 +20,32 @@
 5. A plan starts from where the keys really are, covers all that can be covered, and asks for no
    more handovers than that takes.
 6. Nobody's alarm code works except around their own duties.
+
+## Other rules
+- A shift includes its first and last moments. So back-to-back shifts keep the restaurant open, and
+  allow a handover at that moment. Any gap with nobody at work is a closing and an opening.
+- A shift lasts at most 24 hours, and can't overlap another of the same person's. A list of shifts is
+  entered whole or not at all.
+- A plan first gets keys back from leavers and from people who aren't trusted, the latter on the
+  first day that it can. Then it covers duties, and then it saves handovers. Of two equal plans, it
+  takes the one that hands over sooner. One person may hold several keys.
+- Enter a leaver's remaining shifts along with their resignation. Until then, the last one that's
+  entered counts as their final one. Shifts are cut off at `leaves_at`.
+- A key that's to be collected is given no handovers. Its holder can still use it until their final
+  shift ends, if they're trusted.
+- Any trusted person can confirm that they have a key, at any time, planned or not. They have to
+  name its recorded holder. Confirming a key that's already theirs changes nothing. Each person may
+  send 100 confirmations an hour.
+- A new key is with the manager who adds it. A lost key is retired, and its history is kept.
+- A duty stays in the plan for 30 minutes after its time. It's then covered only by someone who
+  really has a key, or had one at the time, so an unconfirmed handover ends the receiver's alarm
+  window until they confirm it.
+- Nobody's code works for an uncovered duty. For someone who comes or goes more than 30 minutes off
+  their time, the manager changes the shift or enters an absence.
+- From `leaves_at` on, a person can't log in or use a session or their alarm code. Withdrawing the
+  resignation gives all of those back. A manager can't record their own resignation.
+- Whoever holds an invitation can choose that person's password, so a manager could act as one of
+  their staff. Inviting someone again ends their password, sessions and alarm code, so they'd notice.
+- Absences and the staff list are for managers only. All staff see the shifts, the keys and the plan.
+- Alarm codes are stored as hashes, but six digits are easily found from one, so the data folder has
+  to stay private.
