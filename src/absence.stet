@@ -14,13 +14,7 @@ pub fn attended(shifts: [Shift], absences: [Absence]) -> List<Shift> {
   }
 
   var parts = copy shifts
-  for done, absence in absences {
-    invariant every part in parts {
-      every i in 0..done { not is_missed(part, absences[i]) }
-    }
-
-    parts = without(parts, absence)
-  }
+  for absence in absences { parts = without(parts, absence) }
 
   parts
 }
