@@ -1,5 +1,5 @@
 // The way that one key is planned to go, and what makes that sound.
-import ./rota { Duty, Rota, works_through }
+import ./rota { Duty, is_real_duty, Rota, works_through }
 
 // It can be made at any time from `earliest` to `latest`.
 pub data Handover { giver: Text, receiver: Text, earliest: Moment, latest: Moment }
@@ -18,10 +18,46 @@ pub fn Journey.last_holder(self) -> Str { @holder_after(@handovers.size) }
 
 // Nobody meets until the door is open, and the last handover comes before it's locked.
 pub fn Journey.holder_for(self, duty: Duty) -> Str {
-  @holder_after(@handovers.count(handover => match duty.kind {
-    :opening => handover.earliest < duty.at
-    :closing => handover.earliest <= duty.at
-  }))
+  claim every person: Text {
+    if has_key_for(self, person, duty) { person == result }
+  }
+
+  claim every rota: Rota {
+    every now: Moment {
+      if can_be_made(self, rota, now) and is_real_duty(rota.shifts, duty) {
+        has_key_for(self, result, duty)
+      }
+    }
+  }
+
+  next = @handovers.find_where(handover => match duty.kind {
+    :opening => handover.earliest >= duty.at
+    :closing => handover.earliest > duty.at
+  })
+
+  @holder_after(next else @handovers.size)
+}
+
+// This person has the key at the duty, however early or late each handover is made within its time.
+pub spec fn has_key_for(journey: Journey, person: Str, duty: Duty) -> Bool {
+  steps = journey.handovers
+  any made in 0..=steps.size {
+    person == (if made == 0 { journey.holder } else { steps[made - 1].receiver })
+      and every i in 0..steps.size {
+        match duty.kind {
+          :opening => if i < made {
+            steps[i].latest < duty.at
+          } else {
+            duty.at <= steps[i].earliest
+          }
+          :closing => if i < made {
+            steps[i].latest <= duty.at
+          } else {
+            duty.at < steps[i].earliest
+          }
+        }
+      }
+  }
 }
 
 // The planner's answer is used only if it passes this.

@@ -1,8 +1,10 @@
 // The plan. It's never saved, but worked out from the facts whenever someone asks, so it can't be
 // out of date. A handover that nobody confirms in time is simply not among the facts.
-import ./journey { can_be_made, Journey }
+import ./journey { can_be_made, has_key_for, Journey }
 import ./planner
-import ./rota { Duty, finds_nobody_in, is_gone_for_good, leaves_nobody_in, leeway, Rota }
+import ./rota {
+  Duty, finds_nobody_in, is_gone_for_good, is_real_duty, leaves_nobody_in, leeway, Rota,
+}
 
 // Where a key really is.
 pub data KeyPlace { label: Text, holder: Text }
@@ -37,22 +39,33 @@ pub fn make(facts: Facts) -> Plan {
       and can_be_made(result.journeys[i], facts.rota, facts.now)
   }
 
-  // No opening or closing that's still to come is left out.
+  // No opening or closing is left out, until half an hour after its time.
   claim every shift in facts.rota.shifts {
-    if shift.starts >= facts.now and finds_nobody_in(facts.rota.shifts, shift) {
+    if shift.starts >= facts.now - 30m and finds_nobody_in(facts.rota.shifts, shift) {
       any listed in result.assignments { listed.duty == Duty { kind: :opening, at: shift.starts } }
     }
   }
 
   claim every shift in facts.rota.shifts {
-    if shift.ends >= facts.now and leaves_nobody_in(facts.rota.shifts, shift) {
+    if shift.ends >= facts.now - 30m and leaves_nobody_in(facts.rota.shifts, shift) {
       any listed in result.assignments { listed.duty == Duty { kind: :closing, at: shift.ends } }
     }
   }
 
-  // A duty that isn't flagged goes to someone who can do it, and has a key for it.
+  // Nothing else is listed, and each is listed once, in order of time.
   claim every listed in result.assignments {
-    if listed.cover is some(cover) { is_real_cover(facts, result.journeys, listed.duty, cover) }
+    is_real_duty(facts.rota.shifts, listed.duty) and listed.duty.at >= facts.now - 30m
+  }
+
+  claim every i in 0..result.assignments.size {
+    every j in 0..i {
+      result.assignments[j].duty.at < result.assignments[i].duty.at
+    }
+  }
+
+  // A duty goes to someone who can do it and has a key for it, and is flagged only if nobody does.
+  claim every listed in result.assignments {
+    is_right_cover(facts, result.journeys, listed.duty, listed.cover)
   }
 
   // A leaver who is given a key passes it on, which they can only do at work. So does one who has a
@@ -117,7 +130,9 @@ fn checked_journeys(facts: Facts) -> List<Journey> {
 }
 
 fn cover_for(facts: Facts, journeys: [Journey], duty: Duty) -> Cover? {
-  claim if result is some(cover) { is_real_cover(facts, journeys, duty, cover) }
+  proved require is_real_duty(facts.rota.shifts, duty)
+  proved require every journey in journeys { can_be_made(journey, facts.rota, facts.now) }
+  claim is_right_cover(facts, journeys, duty, result)
 
   for journey in journeys {
     person = journey.holder_for(duty)
@@ -134,9 +149,16 @@ fn cover_for(facts: Facts, journeys: [Journey], duty: Duty) -> Cover? {
   none
 }
 
+spec fn is_right_cover(facts: Facts, journeys: [Journey], duty: Duty, chosen: Cover?) -> Bool {
+  match chosen {
+    some(cover) => is_real_cover(facts, journeys, duty, cover)
+    none => every cover: Cover { not is_real_cover(facts, journeys, duty, cover) }
+  }
+}
+
 spec fn is_real_cover(facts: Facts, journeys: [Journey], duty: Duty, cover: Cover) -> Bool {
   will_have_key = any journey in journeys {
-    journey.key == cover.key and journey.holder_for(duty) == cover.person
+    journey.key == cover.key and has_key_for(journey, cover.person, duty)
   }
 
   had_key = any recent in facts.recent_holders {

@@ -20,8 +20,18 @@ pub fn duties(shifts: [Shift]) -> List<Duty> {
     if leaves_nobody_in(shifts, shift) { result.has(Duty { kind: :closing, at: shift.ends }) }
   }
 
+  claim every duty in result { is_real_duty(shifts, duty) }
+  claim every i in 0..result.size {
+    every j in 0..i { result[j].at < result[i].at }
+  }
+
   var found = List<Duty>()
   for shift in shifts {
+    invariant every duty in found { is_real_duty(shifts, duty) }
+    invariant every i in 0..found.size {
+      every j in 0..i { found[j].at != found[i].at }
+    }
+
     if shifts.all(other => other.starts >= shift.starts or other.ends < shift.starts) {
       found.push_unique(Duty { kind: :opening, at: shift.starts })
     }
@@ -40,6 +50,16 @@ pub spec fn finds_nobody_in(shifts: [Shift], shift: Shift) -> Bool {
 
 pub spec fn leaves_nobody_in(shifts: [Shift], shift: Shift) -> Bool {
   not any other in shifts { other.starts <= shift.ends < other.ends }
+}
+
+// Someone arrives at an empty restaurant just then, or leaves it empty.
+pub spec fn is_real_duty(shifts: [Shift], duty: Duty) -> Bool {
+  any shift in shifts {
+    match duty.kind {
+      :opening => shift.starts == duty.at and finds_nobody_in(shifts, shift)
+      :closing => shift.ends == duty.at and leaves_nobody_in(shifts, shift)
+    }
+  }
 }
 
 // Those who are `leaving` have resigned, so their last shift here is their final one.
