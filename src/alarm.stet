@@ -1,6 +1,6 @@
 // When a person's alarm code works.
-import ./plan { Facts, Plan }
-import ./rota { leeway }
+import ./plan { Facts, has_had_key, Plan }
+import ./rota { Duty, is_at_door, is_real_duty, leeway }
 
 pub data Window { from: Moment, until: Moment }
 
@@ -28,16 +28,41 @@ spec fn is_window_for(listed: plan.Assignment, person: Str, window: Window) -> B
 }
 
 pub fn is_active(facts: Facts, person: Str) -> Bool {
-  // Whatever the plan is, a code works only for someone who is trusted, and who is just starting or
-  // just ending a shift.
+  // A code works exactly around the duties that the plan gives its owner.
+  claim result == any listed in plan.make(facts).assignments {
+    listed.cover is some(cover) and cover.person == person and is_near(listed.duty.at, facts.now)
+  }
+
+  // Whatever the plan is, it works only for someone who is trusted, and who is first in or last out
+  // about now. Once that time has passed, a key that they were only planned to get isn't enough.
   claim if result {
-    facts.rota.trusted.has(person) and any shift in facts.rota.shifts {
-      shift.person == person
-        and (is_near(shift.starts, facts.now) or is_near(shift.ends, facts.now))
+    facts.rota.trusted.has(person) and any duty: Duty {
+      is_due(facts, duty)
+        and is_at_door(facts.rota.shifts, person, duty)
+        and (facts.now <= duty.at or has_had_key(facts, person, duty.at))
     }
   }
 
-  windows(plan.make(facts), person).any(window => window.from <= facts.now <= window.until)
+  // Nobody who has just used their key is left with the alarm going off, unless a colleague who
+  // could do the same duty was given it.
+  claim every duty: Duty {
+    if is_due(facts, duty) and duty.at < facts.now and has_had_key(facts, person, duty.at) {
+      if every anyone: Text { facts.rota.can_do(anyone, duty) == (anyone == person) } { result }
+    }
+  }
+
+  made = plan.make(facts)
+  prove every duty: Duty {
+    if is_due(facts, duty) {
+      any listed in made.assignments { listed.duty == duty }
+    }
+  }
+
+  windows(made, person).any(window => window.from <= facts.now <= window.until)
 }
 
 spec fn is_near(time: Moment, now: Moment) -> Bool { time - 30m <= now <= time + 30m }
+
+spec fn is_due(facts: Facts, duty: Duty) -> Bool {
+  is_real_duty(facts.rota.shifts, duty) and is_near(duty.at, facts.now)
+}

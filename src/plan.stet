@@ -68,6 +68,12 @@ pub fn make(facts: Facts) -> Plan {
     is_right_cover(facts, result.journeys, listed.duty, listed.cover)
   }
 
+  // Once its time has passed, it's covered just if someone who could do it really has a key, or has
+  // had one since.
+  claim every listed in result.assignments {
+    if listed.duty.at < facts.now { is_right_late_cover(facts, listed.duty, listed.cover) }
+  }
+
   // A leaver who is given a key passes it on, which they can only do at work. So does one who has a
   // key already, unless it's recalled. And nobody locks up as they leave for good.
   claim every journey in result.journeys {
@@ -132,7 +138,10 @@ fn checked_journeys(facts: Facts) -> List<Journey> {
 fn cover_for(facts: Facts, journeys: [Journey], duty: Duty) -> Cover? {
   proved require is_real_duty(facts.rota.shifts, duty)
   proved require every journey in journeys { can_be_made(journey, facts.rota, facts.now) }
+  proved require journeys.size == facts.keys.size
+  proved require every i in 0..journeys.size { journeys[i].holder == facts.keys[i].holder }
   claim is_right_cover(facts, journeys, duty, result)
+  claim if duty.at < facts.now { is_right_late_cover(facts, duty, result) }
 
   for journey in journeys {
     person = journey.holder_for(duty)
@@ -166,4 +175,18 @@ spec fn is_real_cover(facts: Facts, journeys: [Journey], duty: Duty, cover: Cove
   }
 
   facts.rota.can_do(cover.person, duty) and (will_have_key or had_key)
+}
+
+spec fn is_right_late_cover(facts: Facts, duty: Duty, chosen: Cover?) -> Bool {
+  match chosen {
+    some(cover) => has_had_key(facts, cover.person, duty.at)
+    none => every person: Text {
+      not (facts.rota.can_do(person, duty) and has_had_key(facts, person, duty.at))
+    }
+  }
+}
+
+pub spec fn has_had_key(facts: Facts, person: Str, since: Moment) -> Bool {
+  facts.keys.any(key => key.holder == person)
+    or facts.recent_holders.any(recent => recent.person == person and since <= recent.until)
 }
