@@ -13,21 +13,36 @@ pub fn attended(shifts: [Shift], absences: [Absence]) -> List<Shift> {
     every absence in absences { not is_missed(part, absence) }
   }
 
+  // Nothing is added, and any stretch of a shift that no absence touches is kept in one piece.
+  claim every part in result { is_within(part, shifts) }
+  claim every stretch: Shift {
+    if is_within(stretch, shifts)
+        and every absence in absences { not is_missed(stretch, absence) } {
+      is_within(stretch, result)
+    }
+  }
+
   var parts = copy shifts
   for absence in absences { parts = without(parts, absence) }
 
   parts
 }
 
-spec fn is_missed(shift: Shift, absence: Absence) -> Bool {
+pub spec fn is_missed(shift: Shift, absence: Absence) -> Bool {
   shift.person == absence.person and absence.from < shift.ends and shift.starts < absence.until
 }
 
+pub spec fn is_within(part: Shift, shifts: [Shift]) -> Bool {
+  any shift in shifts {
+    part.person == shift.person and shift.starts <= part.starts and part.ends <= shift.ends
+  }
+}
+
 fn without(shifts: [Shift], absence: Absence) -> List<Shift> {
-  claim every part in result {
-    not is_missed(part, absence) and any shift in shifts {
-      part.person == shift.person and shift.starts <= part.starts and part.ends <= shift.ends
-    }
+  claim every part in result { not is_missed(part, absence) and is_within(part, shifts) }
+
+  claim every stretch: Shift {
+    if is_within(stretch, shifts) and not is_missed(stretch, absence) { is_within(stretch, result) }
   }
 
   var parts = List<Shift>()
