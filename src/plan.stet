@@ -74,14 +74,35 @@ pub fn make(facts: Facts) -> Plan {
     if listed.duty.at < facts.now { is_right_late_cover(facts, listed.duty, listed.cover) }
   }
 
-  // A leaver who is given a key passes it on, which they can only do at work. So does one who has a
-  // key already, unless it's recalled. And nobody locks up as they leave for good.
+  // No key ends up with a leaver or with someone who isn't trusted, unless it stays where it is and
+  // is recalled. No other key is recalled.
   claim every journey in result.journeys {
     if journey.handovers.last() is some(last) {
-      not facts.rota.leaving.has(last.receiver)
-    } else if facts.rota.leaving.has(journey.holder) {
-      any recall in result.recalls {
-        recall.key == journey.key and recall.holder == journey.holder
+      not must_give_up_keys(facts.rota, last.receiver)
+    } else if must_give_up_keys(facts.rota, journey.holder) {
+      any recall in result.recalls { is_recall_of(recall, journey) }
+    }
+  }
+
+  claim every recall in result.recalls {
+    must_give_up_keys(facts.rota, recall.holder)
+      and is_deadline(facts, recall.holder, recall.by)
+      and any journey in result.journeys { is_recall_of(recall, journey) }
+  }
+
+  // A leaver has no key once their final shift is over, however late each handover is made. And
+  // nobody locks up as they leave for good.
+  claim every journey in result.journeys {
+    every made in 0..=journey.handovers.size {
+      holder = if made == 0 { journey.holder } else { journey.handovers[made - 1].receiver }
+      every time: Moment {
+        if facts.now < time and is_past_final_shift(facts.rota, holder, time) {
+          if made < journey.handovers.size {
+            journey.handovers[made].latest < time
+          } else {
+            any recall in result.recalls { is_recall_of(recall, journey) and recall.by < time }
+          }
+        }
       }
     }
   }
@@ -103,6 +124,9 @@ pub fn make(facts: Facts) -> Plan {
 
 // A leaver who is still trusted can use the key until their final shift ends.
 fn recall_of(facts: Facts, journey: Journey) -> Recall {
+  claim result.key == journey.key and result.holder == journey.holder
+  claim is_deadline(facts, journey.holder, result.by)
+
   Journey { key, holder, .. } = journey
   var by = facts.now
   if facts.rota.trusted.has(holder) {
@@ -112,6 +136,32 @@ fn recall_of(facts: Facts, journey: Journey) -> Recall {
   }
 
   Recall { key, holder, by }
+}
+
+// The end of the holder's last shift, or now if that's over or they aren't trusted.
+spec fn is_deadline(facts: Facts, holder: Str, by: Moment) -> Bool {
+  if not facts.rota.trusted.has(holder) { return by == facts.now }
+
+  shifts = facts.rota.shifts
+  facts.now <= by
+    and (every shift in shifts {
+      if shift.person == holder { shift.ends <= by }
+    })
+    and (by == facts.now or any shift in shifts { shift.person == holder and shift.ends == by })
+}
+
+spec fn is_recall_of(recall: Recall, journey: Journey) -> Bool {
+  recall.key == journey.key and recall.holder == journey.holder and journey.handovers.is_empty()
+}
+
+spec fn must_give_up_keys(rota: Rota, person: Str) -> Bool {
+  rota.leaving.has(person) or not rota.trusted.has(person)
+}
+
+spec fn is_past_final_shift(rota: Rota, person: Str, time: Moment) -> Bool {
+  rota.leaving.has(person) and every shift in rota.shifts {
+    if shift.person == person { shift.ends < time }
+  }
 }
 
 fn checked_journeys(facts: Facts) -> List<Journey> {
