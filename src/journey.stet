@@ -18,14 +18,12 @@ pub fn Journey.last_holder(self) -> Str { @holder_after(@handovers.size) }
 
 // Nobody meets until the door is open, and the last handover comes before it's locked.
 pub fn Journey.holder_for(self, duty: Duty) -> Str {
-  claim every person: Text {
-    if has_key_for(self, person, duty) { person == result }
-  }
-
   claim every rota: Rota {
     every now: Moment {
       if can_be_made(self, rota, now) and is_real_duty(rota.shifts, duty) {
-        has_key_for(self, result, duty)
+        has_key_for(self, result, duty) and every person: Text {
+          if has_key_for(self, person, duty) { person == result }
+        }
       }
     }
   }
