@@ -99,6 +99,14 @@ fn receive(edit state: State, edit tx: Tx, label: Str, giver: Str) {
     state.keys.row(label) is some(key) and key.holder == tx.user_id
   }
 
+  // It's accepted just if the caller has the key already, or is trusted and names its holder.
+  claim succeeds
+    == ((old state).keys.row(label) is some(key)
+      and (key.holder == tx.user_id
+        or (key.holder == giver
+          and state.people.row(tx.user_id) is some(person)
+          and person.may_carry_key(tx.now))))
+
   claim state.keys.differs_only_at((old state).keys, label)
 
   key = error.found(state.keys.get(label))

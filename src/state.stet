@@ -11,7 +11,11 @@ pub data Person { name: Text, is_trusted: Bool, leaves_at: Moment? = none }
 
 pub fn Person.has_left(self, now: Moment) -> Bool { @leaves_at is some(time) and time <= now }
 
-pub fn Person.may_carry_key(self, now: Moment) -> Bool { @is_trusted and not @has_left(now) }
+pub fn Person.may_carry_key(self, now: Moment) -> Bool {
+  claim result == (@is_trusted and (@leaves_at is not some(time) or now < time))
+
+  @is_trusted and not @has_left(now)
+}
 
 pub data PersonIndexes { name: store.Index<Text> }
 
@@ -134,6 +138,41 @@ pub State is saved_state.Stored {
       keys.all_new_values(before.keys, key => key.holder, holder => holder == tx.user_id),
     )
     proved require kept_holders
+
+    kept_recorded = tx.keeps_rule(
+      "each change of holder adds one handover to the key's history",
+      keys.all_changes(before.keys, (label, was, key) => match (was, key) {
+        (some(from), some(to)) if from.holder != to.holder => {
+          receipts.count_under(label) == before.receipts.count_under(label) + 1
+        }
+        else => true
+      }),
+    )
+    proved require kept_recorded
+
+    kept_truthful = tx.keeps_rule(
+      "a new handover is from the key's old holder to its new one, and is dated now",
+      receipts.all_changes(before.receipts, ((label, _), _, added) => {
+        receipt = added else return true
+        before.keys.get(label)?.holder == receipt.giver
+          and keys.get(label)?.holder == receipt.receiver
+          and receipt.giver != receipt.receiver
+          and receipt.at == tx.now
+      }),
+    )
+    proved require kept_truthful
+
+    kept_trusted = tx.keeps_rule(
+      "a key is handed over only to someone who is trusted, and hasn't left",
+      receipts.all_new_values(
+        before.receipts,
+        receipt => receipt.receiver,
+        receiver => {
+          before.people.get(receiver) is some(person) and person.may_carry_key(tx.now)
+        },
+      ),
+    )
+    proved require kept_trusted
 
     tx.guard_rule(
       "only a manager adds or retires a key",

@@ -35,13 +35,41 @@ test "nobody is removed from the staff list" {
   expect not is_allowed("meg", state => state.people.remove("cy"))
 }
 
-test "only the receiver changes a key's holder" {
-  expect is_allowed("bo", state => state.keys.put("red", DoorKey { holder: "bo" }))
-  expect not is_allowed(each("ann", "meg"), state => state.keys.put("red", DoorKey {
-    holder: "bo",
-  }))
+fn receipt(giver: Str, receiver: Str) -> Receipt { Receipt { giver, receiver, at: Moment.epoch() } }
 
+// Returns whether `user_id` may give the red key this holder, and add these to its history.
+fn may_record(user_id: Str, holder: Str, receipts: [Receipt]) -> Bool {
+  is_allowed(user_id, state => {
+    state.keys.put("red", DoorKey { holder })
+    for index, added in receipts { state.receipts.insert(("red", "new {index}"), added) }
+  })
+}
+
+test "only the receiver changes a key's holder" {
+  expect may_record("bo", "bo", [receipt("ann", "bo")])
+  expect not may_record(each("ann", "meg"), "bo", [receipt("ann", "bo")])
   expect not is_allowed("meg", state => state.keys.put("blue", DoorKey { holder: "bo" }))
+}
+
+test "a change of holder is recorded once, under that key" {
+  expect not may_record("bo", "bo", [])
+  expect not may_record("bo", "bo", [receipt("ann", "bo"), receipt("ann", "bo")])
+  expect not is_allowed("bo", state => {
+    state.keys.put("red", DoorKey { holder: "bo" })
+    state.receipts.insert(("blue", "1"), receipt("ann", "bo"))
+  })
+}
+
+test "a recorded handover says what really happened" {
+  expect not may_record("bo", "bo", [receipt("meg", "bo")])
+  expect not may_record("bo", "bo", [receipt("ann", "meg")])
+  expect not may_record("bo", "bo", [Receipt { ..receipt("ann", "bo"), at: Moment.epoch() - 1s }])
+  expect not may_record("bo", "ann", [receipt("ann", "bo")])
+  expect not may_record("ann", "ann", [receipt("ann", "ann")])
+}
+
+test "a key is handed over only to someone who is trusted" {
+  expect not may_record("cy", "cy", [receipt("ann", "cy")])
 }
 
 test "only a manager adds or retires a key" {
