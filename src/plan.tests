@@ -37,11 +37,14 @@ fn random_facts(seed: u64, key_count: Int) -> Facts {
 // handovers. Less is better, in that order.
 type Score = (Int, Int, Int)
 
-// Returns none if the keys can't all end up with people who may keep them.
-fn best_score(facts: Facts) -> Score? {
+// The `fixed` keys stay with those people, and the `free` ones may move. Returns none if the free
+// ones can't all end up with people who may keep them.
+fn best_score(facts: Facts, free: [Text], fixed: [Text] = []) -> Score? {
   Rota { shifts, trusted, leaving } = facts.rota
+
+  // Any key opens the door, so the holders are kept sorted.
   var best = Map<List<Text>, Score>()
-  best[facts.keys.map(key => copy key.holder)] = (0, 0, 0)
+  best[free.sorted()] = (0, 0, 0)
   for now in List.filled_by(hours + 1, n => hour(n)).filter(time => time >= facts.now) {
     present = shifts.filter(shift => shift.starts <= now <= shift.ends)
     if present.is_empty() { continue }
@@ -49,31 +52,39 @@ fn best_score(facts: Facts) -> Score? {
     receivers = present.map(shift => copy shift.person).filter(person => trusted.has(person))
     if present.all(shift => shift.starts == now) {
       for holders, score in copy best {
-        if not holders.any(holder => receivers.has(holder)) {
+        if not receivers.any(person => holders.has(person) or fixed.has(person)) {
           best[holders] = (score.0, score.1 + 1, score.2)
         }
       }
     }
 
-    for key in 0..facts.keys.size {
-      for holders, score in copy best {
-        if not present.any(shift => shift.person == holders[key]) { continue }
+    var waiting = best.keys()
+    while waiting.pop() is some(holders) {
+      (nights, missed, handovers) = best.get(holders) else panic("it has a score")
+      after = (nights, missed, handovers + 1)
+      for key, holder in holders {
+        if not present.any(shift => shift.person == holder) { continue }
 
         for receiver in receivers {
           var moved = copy holders
           moved[key] = receiver
-          after = (score.0, score.1, score.2 + 1)
+          moved.sort()
           if best.get(moved) is some(known) and known <= after { continue }
           best[moved] = after
+          waiting.push(moved)
         }
       }
     }
 
     if present.all(shift => shift.ends == now) {
+      closers = receivers.filter(person => {
+        not leaving.has(person) or shifts.any(shift => shift.person == person and shift.ends > now)
+      })
+
       for holders, score in copy best {
-        nights = holders.count(holder => not trusted.has(holder))
-        missed = if holders.any(holder => receivers.has(holder)) { 0 } else { 1 }
-        best[holders] = (score.0 + nights, score.1 + missed, score.2)
+        nights = (holders + fixed).count(holder => not trusted.has(holder))
+        is_covered = closers.any(person => holders.has(person) or fixed.has(person))
+        best[holders] = (score.0 + nights, score.1 + if is_covered { 0 } else { 1 }, score.2)
       }
     }
   }
@@ -82,6 +93,18 @@ fn best_score(facts: Facts) -> Score? {
     (holders, _) => holders.all(holder => trusted.has(holder) and not leaving.has(holder))
   )
   best.values().min()
+}
+
+fn is_stranded(facts: Facts, holder: Text) -> Bool { best_score(facts, [holder]) is none }
+
+// A key that can't be got back stays where it is, and its holder may still use it.
+fn model_score(facts: Facts) -> Score? {
+  holders = facts.keys.map(key => copy key.holder)
+  best_score(
+    facts,
+    free: holders.filter(holder => not is_stranded(facts, holder)),
+    fixed: holders.filter(holder => is_stranded(facts, holder)),
+  )
 }
 
 fn score_of(facts: Facts, plan: Plan) -> Score {
@@ -97,20 +120,20 @@ fn score_of(facts: Facts, plan: Plan) -> Score {
 test "with up to three keys, no plan is better" (seed: u64) {
   facts = random_facts(seed, 1 + Int(seed % 3))
   plan = make(facts)
-  expect plan.recalls.is_empty() == (best_score(facts) is not none)
-  if best_score(facts) is some(best) { expect score_of(facts, plan) == best }
+  expect plan.recalls.is_empty() == facts.keys.all(key => not is_stranded(facts, key.holder))
+  expect score_of(facts, plan) == model_score(facts)
 }
 
 test "a key is recalled only if no handovers could get it back" (seed: u64) {
   facts = random_facts(seed, 5)
-  stranded = facts.keys.filter(key => best_score(Facts { ..facts, keys: [key] }) is none)
+  stranded = facts.keys.filter(key => is_stranded(facts, key.holder))
   expect make(facts).recalls.map(recall => copy recall.key) == stranded.map(key => copy key.label)
 }
 
 test "more than three keys never cover less than three of them do" (seed: u64) {
   facts = random_facts(seed, 7)
   fewer = Facts { ..facts, keys: facts.keys[..3] }
-  if best_score(fewer) is some(best) { expect score_of(facts, make(facts)).1 <= best.1 }
+  expect model_score(fewer) is some(best) and score_of(facts, make(facts)).1 <= best.1
 }
 
 test "following the plan doesn't change the rest of it" (seed: u64) {
