@@ -7,6 +7,8 @@ pub data Arc<T> { from: Size, label: T, cost: Int = 0, is_for_one: Bool = false 
 // An arc leads from an earlier node to a later one, and every path ends at the last node.
 pub type Network<T> { arcs: List<Arc<T>> = [], ends: List<Size> = [], node_count: Size = 0 }
 
+pub fn Network.new() -> Network<T> { Network {} }
+
 // Adds a node, with all of the arcs that lead to it.
 pub fn Network.add_node(edit self, take arcs_in: List<Arc<T>>) -> Size {
   require every arc in arcs_in { arc.from < @node_count }

@@ -4,30 +4,31 @@ import random
 import ./rota { Shift }
 import ./week { at }
 
-const staff: [Str] = ["ann", "bo", "cy", "dee", "ed"]
+const staff: [Str] = ["ann", "bo", "cy", "dee", "ed", "fay", "gus", "hal"]
 const hours = 30
 
 fn hour(n: Int) -> Moment { at("mon 00:00") + 1h * n }
 
-// The shifts are short and close together, so many of them tie or touch.
-fn random_facts(seed: u64, key_count: Int) -> Facts {
+// The shifts are short and close together, so many of them tie or touch. A larger staff works fewer
+// shifts each, so that the restaurant still closes often.
+fn random_facts(seed: u64, key_count: Int, staff_count: Int = 5) -> Facts {
   var rng = random.new(seed), shifts = List<Shift>(), trusted = Set<Text>(), leaving = Set<Text>()
-  for person in staff {
+  for person in staff[..staff_count] {
     if rng.below(6) > 0 { trusted.add(person) }
     if rng.below(3) == 0 { leaving.add(person) }
 
-    var starts = rng.below(8)
+    var starts = rng.below(3 * staff_count - 7)
     while starts < hours - 4 {
       ends = starts + 1 + rng.below(4)
       shifts.push(Shift { person, starts: hour(starts), ends: hour(ends) })
-      starts = ends + rng.below(14)
+      starts = ends + rng.below(3 * staff_count - 1)
     }
   }
 
   rng.shuffle(edit shifts)
   var keys = List<KeyPlace>()
   for n in 0..key_count {
-    keys.push(KeyPlace { label: "{n}", holder: staff[rng.below(5)] })
+    keys.push(KeyPlace { label: "{n}", holder: staff[rng.below(staff_count)] })
   }
 
   Facts { now: hour(rng.below(10)), rota: Rota { shifts, trusted, leaving }, keys }
@@ -122,6 +123,12 @@ test "with up to three keys, no plan is better" (seed: u64) {
   plan = make(facts)
   expect plan.recalls.is_empty() == facts.keys.all(key => not is_stranded(facts, key.holder))
   expect score_of(facts, plan) == model_score(facts)
+}
+
+test "with more keys, no plan covers more" (seed: u64) {
+  facts = random_facts(seed, 4 + Int(seed % 3), staff_count: 8)
+  (nights, uncovered, _) = score_of(facts, make(facts))
+  expect model_score(facts) is some(best) and (nights, uncovered) == (best.0, best.1)
 }
 
 test "a key is recalled only if no handovers could get it back" (seed: u64) {

@@ -2,11 +2,15 @@
 //
 // A *placing* says who has each key. Working back from the last closing, the search finds the least
 // cost from each placing to the end of the rota, and then follows those choices from the real one.
-// That's exact, but n people and k keys have n^k placings. So it takes three keys at a time, and
-// any further three are planned around the journeys that the others already have.
+// That's exact, but n people and k keys have n^k placings. So more than three keys are first routed
+// together by many_keys.stet. This search then takes three of them at a time, around the journeys
+// that the others have, which can only make the plan better.
+part many_keys
+
 import ./day { Day, Relay }
+import ./flow { Arc, Network, Paths }
 import ./journey { Journey }
-import ./rota { Duty, Rota }
+import ./rota { Duty, DutyKind, Rota }
 
 const keys_at_once = 3
 
@@ -21,25 +25,41 @@ pub fn best_journeys(rota: Rota, now: Moment, unplanned: [Journey]) -> List<Jour
   days = day.days(rota, now)
 
   // A key that can't reach anyone who may keep it stays put, so that it's at least easy to find.
-  var journeys = List<Journey>(), movable = List<Size>()
+  var journeys = copy unplanned, movable = List<Size>()
   for index, key in unplanned {
     alone = copy search(rota, days, [key], others: [])[0]
-    can_move = rota.may_keep_key(alone.last_holder())
-    if can_move { movable.push(index) }
-    journeys.push(if can_move { alone } else { key })
+    if rota.may_keep_key(alone.last_holder()) { movable.push(index) }
+  }
+
+  if movable.size > keys_at_once {
+    replan(edit journeys, movable, (keys, others) => route_together(rota, now, days, keys, others))
   }
 
   for group in movable.chunks(keys_at_once) {
-    var others = List<Journey>()
-    for index, other in journeys {
-      if not group.has(index) { others.push(other) }
-    }
-
-    found = search(rota, days, group.map(index => copy unplanned[index]), others)
-    for slot, index in group { journeys[index] = found[slot] }
+    replan(edit journeys, group, (keys, others) => search(rota, days, keys, others))
   }
 
   journeys
+}
+
+// Replaces the journeys at the positions in `group`. `plan` is given those with no handovers, and
+// then the others as they are.
+fn replan(
+  edit journeys: [Journey],
+  group: [Size],
+  plan: fn([Journey], [Journey]) -> List<Journey>,
+) {
+  var others = List<Journey>()
+  for index, other in journeys {
+    if not group.has(index) { others.push(other) }
+  }
+
+  found = plan(group.map(index => Journey { ..journeys[index], handovers: [] }), others)
+  for slot, index in group { journeys[index] = found[slot] }
+}
+
+fn is_covered_by(journeys: [Journey], duty: Duty, able: [Text]) -> Bool {
+  journeys.any(journey => able.any(person => person == journey.holder_for(duty)))
 }
 
 // Numbers every placing of some keys among some people. Written in base `people.size`, a placing's
@@ -76,7 +96,7 @@ fn Placings.charge_keys(self, edit costs: List<Int>, cost: Int, matches: fn(Str)
 
 // Adds the cost of an uncovered duty to each placing in which none of the `able` has a key.
 fn Placings.charge_duty(self, edit costs: List<Int>, duty: Duty, able: [Text], others: [Journey]) {
-  if others.any(other => able.any(person => person == other.holder_for(duty))) { return }
+  if is_covered_by(others, duty, able) { return }
 
   is_able = @people.map(person => able.has(person))
   for placing in 0..@size {

@@ -56,3 +56,17 @@ test "a fourth key saves the other three a handover" {
   rota = rota_of(["ann mon 08:00 16:00", "bo mon 12:00 23:00"])
   expect planned(rota, ["ann", "ann", "ann", "bo"]).all(handovers => handovers.is_empty())
 }
+
+test "a fourth key isn't sent away from a duty that only it can cover" {
+  rota = rota_of([
+    "cat mon 07:00 10:00",
+    "eve mon 10:00 13:00",
+    "bob tue 15:00 18:00",
+    "cat tue 16:00 20:00",
+    "dan tue 16:00 23:00",
+    "dan wed 07:00 13:00",
+    "fay thu 07:00 13:00",
+  ])
+  expect planned(rota, ["bob", "fay", "fay", "eve"])
+    == [[handover("bob dan tue 16:00 18:00")], [], [], []]
+}
