@@ -7,6 +7,11 @@
 // does the duty. A swap can always be made for real, so ruling it out needn't uncover anything.
 part of planner
 
+// Choosing who does each duty can take exponential time, so the search stops once it has looked at
+// this many arcs, which takes about 30 ms. Its plan then still covers all that can be covered, but
+// may have handovers to spare.
+const usual_max_work = 20_000_000
+
 type Step = stay | hand_on(Relay) | enter(Doer) | leave(Doer)
 
 // A duty that a key could cover, and how many people could do it.
@@ -29,6 +34,7 @@ fn route_together(
   days: [Day],
   keys: [Journey],
   others: [Journey],
+  max_work: Int,
 ) -> List<Journey> {
   var routes = Routes {}
   starts = keys.map(key => routes.node_of(key.holder))
@@ -41,7 +47,7 @@ fn route_together(
   routes.add_end(rota)
 
   var journeys = copy keys
-  for index, steps in routes.best_paths(starts).labels {
+  for index, steps in routes.best_paths(starts, max_work).labels {
     for step in steps {
       if step is :hand_on(relay) { journeys[index].handovers.extend(relay.handovers) }
     }
@@ -116,11 +122,37 @@ fn Routes.cheapest(self, starts: [Size], chosen: [Size?]) -> Paths<Step> {
   })
 }
 
-// Returns paths that have no swaps. A swap is made for real just after an opening or just before a
-// closing, while the two people are both at work.
-fn Routes.best_paths(self, starts: [Size]) -> Paths<Step> {
+// Returns the cheapest paths that have no swaps. The cost with swaps is a lower bound, so a choice
+// of who does a duty is followed further only if it might beat the best so far.
+fn Routes.best_paths(self, starts: [Size], max_work: Int) -> Paths<Step> {
+  anyone = List<Size?>.filled(@doors.size, none)
+  var best = @cheapest(starts, @doers_in(@cheapest(starts, anyone)))
+  var waiting: List<List<Size?>> = [anyone], work = 0
+  while work < max_work and waiting.pop() is some(chosen) {
+    found = @cheapest(starts, chosen)
+    work += found.work
+    if found.cost >= best.cost { continue }
+
+    door = first_swap(found) else {
+      best = found
+      continue
+    }
+
+    for person in 0..@doors[door].people {
+      var next = copy chosen
+      next[door] = person
+      waiting.push(next)
+    }
+  }
+
+  best
+}
+
+// Chooses someone for each duty, so that it can still be covered if these paths cover it. A swap is
+// made for real just after an opening or just before a closing, while both people are at work.
+fn Routes.doers_in(self, paths: Paths<Step>) -> List<Size?> {
   var chosen = List<Size?>.filled(@doors.size, 0)
-  for steps in @cheapest(starts, List.filled(@doors.size, none)).labels {
+  for steps in paths.labels {
     for step in steps {
       match step {
         :enter(doer) if @doors[doer.door].kind is :opening => chosen[doer.door] = doer.person
@@ -130,5 +162,15 @@ fn Routes.best_paths(self, starts: [Size]) -> Paths<Step> {
     }
   }
 
-  @cheapest(starts, chosen)
+  chosen
+}
+
+// Returns the earliest door at which a key changes hands.
+fn first_swap(paths: Paths<Step>) -> Size? {
+  swaps = paths.labels.flat_map(steps => steps.filter_map(step => {
+    :enter(doer) = step else return none
+    if steps.has(:leave(doer)) { none } else { doer.door }
+  }))
+
+  swaps.min()
 }

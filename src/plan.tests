@@ -125,10 +125,37 @@ test "with up to three keys, no plan is better" (seed: u64) {
   expect score_of(facts, plan) == model_score(facts)
 }
 
-test "with more keys, no plan covers more" (seed: u64) {
-  facts = random_facts(seed, 4 + Int(seed % 3), staff_count: 8)
-  (nights, uncovered, _) = score_of(facts, make(facts))
-  expect model_score(facts) is some(best) and (nights, uncovered) == (best.0, best.1)
+fn facts_with_many_keys(seed: u64) -> Facts {
+  random_facts(seed, 4 + Int(seed % 3), staff_count: 8)
+}
+
+test "with more keys, no plan is better either" (seed: u64) {
+  facts = facts_with_many_keys(seed)
+  expect score_of(facts, make(facts)) == model_score(facts)
+}
+
+// The planner's answer if it has no time to try other choices of who does each duty.
+fn hurried_plan(facts: Facts) -> Plan {
+  unplanned = facts.keys.map(key => Journey { key: key.label, holder: key.holder })
+  journeys = planner.best_journeys(facts.rota, facts.now, unplanned, max_work: 0)
+  expect journeys.all(journey => journey.is_sound(facts.rota, facts.now))
+  assignments = make(facts).assignments.map(listed => {
+    Assignment { ..listed, cover: cover_for(facts, journeys, listed.duty) }
+  })
+
+  Plan { journeys, assignments, recalls: [] }
+}
+
+test "a search that runs out of time covers just as much" (seed: u64) {
+  facts = random_facts(seed, 4 + Int(seed % 9), staff_count: 8)
+  (hurried, full) = (score_of(facts, hurried_plan(facts)), score_of(facts, make(facts)))
+  expect (hurried.0, hurried.1) == (full.0, full.1) and hurried.2 >= full.2
+}
+
+test "choosing who does a shared duty can save a handover" {
+  facts = facts_with_many_keys(15_471_444_953_248_318_069)
+  expect score_of(facts, hurried_plan(facts)) == (0, 1, 3)
+  expect score_of(facts, make(facts)) == (0, 1, 2) and model_score(facts) == (0, 1, 2)
 }
 
 test "a key is recalled only if no handovers could get it back" (seed: u64) {

@@ -21,7 +21,12 @@ const uncovered_duty = 1_000_000
 const one_handover = 1
 
 // `unplanned` has a journey with no handovers for each key.
-pub fn best_journeys(rota: Rota, now: Moment, unplanned: [Journey]) -> List<Journey> {
+pub fn best_journeys(
+  rota: Rota,
+  now: Moment,
+  unplanned: [Journey],
+  max_work: Int = usual_max_work,
+) -> List<Journey> {
   days = day.days(rota, now)
 
   // A key that can't reach anyone who may keep it stays put, so that it's at least easy to find.
@@ -32,7 +37,9 @@ pub fn best_journeys(rota: Rota, now: Moment, unplanned: [Journey]) -> List<Jour
   }
 
   if movable.size > keys_at_once {
-    replan(edit journeys, movable, (keys, others) => route_together(rota, now, days, keys, others))
+    replan(edit journeys, movable, (keys, others) => {
+      route_together(rota, now, days, keys, others, max_work)
+    })
   }
 
   for group in movable.chunks(keys_at_once) {
