@@ -86,15 +86,15 @@ fn confirm_handover(
 ) -> Response {
   rate.enforce(confirmations, receiver.id)
   database.write(request, receiver, (state, tx) => {
-    (giver, _) = state.person_named(sent.from)
-    receive(edit state, edit tx, label, giver)
+    receive(edit state, edit tx, label, sent.from)
     http.json_of(200, view(state, label, DoorKey { holder: tx.user_id }))
   })
 }
 
 // Records that the caller has the key, whether or not that was planned. They have to name its
-// recorded holder, so that a confirmation that arrives late can't undo a newer one.
-fn receive(edit state: State, edit tx: Tx, label: Str, giver: Str) {
+// recorded holder, so that a confirmation that arrives late can't undo a newer one. The name is
+// only compared with the holder's, since looking it up would tell anyone who is on the staff list.
+fn receive(edit state: State, edit tx: Tx, label: Str, giver_name: Str) {
   claim if succeeds {
     state.keys.row(label) is some(key) and key.holder == tx.user_id
   }
@@ -103,7 +103,8 @@ fn receive(edit state: State, edit tx: Tx, label: Str, giver: Str) {
   claim succeeds
     == ((old state).keys.row(label) is some(key)
       and (key.holder == tx.user_id
-        or (key.holder == giver
+        or (state.people.row(key.holder) is some(giver)
+          and giver.is_named(giver_name)
           and state.people.row(tx.user_id) is some(person)
           and person.may_carry_key(tx.now))))
 
@@ -116,10 +117,11 @@ fn receive(edit state: State, edit tx: Tx, label: Str, giver: Str) {
     fail error.forbidden("you aren't trusted with a key", code: "not_trusted")
   }
 
-  if key.holder != giver {
+  if not state.person(key.holder).is_named(giver_name) {
     fail error.conflict("that isn't the key's recorded holder", code: "wrong_holder")
   }
 
+  receipt = Receipt { giver: key.holder, receiver: tx.user_id, at: tx.now }
   state.keys.put(label, DoorKey { holder: tx.user_id })
-  state.receipts.insert((label, tx.new_id()), Receipt { giver, receiver: tx.user_id, at: tx.now })
+  state.receipts.insert((label, tx.new_id()), receipt)
 }

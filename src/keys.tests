@@ -12,7 +12,8 @@ test "a key stays with its holder until its receiver confirms" with scenarios {
 
     expect confirm(ann, "red", from: "meg").text_at("holder") == "ann"
     expect confirm(ann, "red", from: "meg").status() == 200  // A second tap does no harm.
-    expect confirm(bo, "red", from: "ann").status() == 200
+    expect confirm(bo, "red", from: "Ann").status() == 200
+    expect confirm(ann, "red", from: "zed").text_at("error") == "wrong_holder"
     expect confirm(ann, "red", from: "meg").text_at("error") == "wrong_holder"
     expect confirm(ann, "blue", from: "meg").status() == 404
     expect holder_of(ann, "red") == "bo"

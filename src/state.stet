@@ -9,6 +9,10 @@ import ./rota { leeway, Shift }
 // Someone who works at the restaurant, or used to.
 pub data Person { name: Text, is_trusted: Bool, leaves_at: Moment? = none }
 
+pub fn Person.is_named(self, name: Str) -> Bool {
+  unicode.name_key(@name) == unicode.name_key(name)
+}
+
 pub fn Person.has_left(self, now: Moment) -> Bool { @leaves_at is some(time) and time <= now }
 
 pub fn Person.may_carry_key(self, now: Moment) -> Bool {

@@ -1,0 +1,61 @@
+// Each test plays a scene with and without a secret, and compares every reply that others get.
+import server/scenarios { anonymous, TestClient }
+import server/two_worlds
+import ./scene { call_in_sick, confirm, enter, hire, log_in, resign, skip_to, with_server }
+
+with scenarios
+
+// Ann opens on Tuesday, and is to give her key to Bo, who closes. Cy is there in between.
+fn set_up() -> (TestClient, TestClient, TestClient) {
+  meg = log_in("meg")
+  (ann, bo, _) = (hire(meg, "ann"), hire(meg, "bo"), hire(meg, "cy"))
+  _ = meg.post("/keys", `{"label":"red"}`)
+  _ = confirm(ann, "red", from: "meg")
+  _ = enter(meg, ["ann tue 08:00 16:00", "bo tue 12:00 22:00", "cy tue 10:00 18:00"])
+  (meg, ann, bo)
+}
+
+test "nobody else can tell that Ann has an alarm code, even while it works" {
+  two_worlds.run(with_server, worlds => {
+    (meg, ann, bo) = set_up()
+    _ = worlds.secretly(
+      owner: ann,
+      outsiders: [meg, bo, anonymous()],
+      () => ann.post("/me/alarm", ""),
+    )
+    skip_to("tue 08:00")
+  })
+}
+
+test "staff can't tell of an absence, a resignation or lost trust that doesn't change the plan" {
+  secret = each(0..3)
+  two_worlds.run(with_server, worlds => {
+    (meg, _, bo) = set_up()
+    _ = worlds.secretly(owner: meg, outsiders: [bo, anonymous()], () => match secret {
+      0 => call_in_sick(meg, "cy", "tue 00:00", "wed 00:00")
+      1 => resign(meg, "cy", "tue 12:00")
+      else => meg.put("/people/cy/trust", `{"trusted":false}`)
+    })
+
+    // The id of a later shift mustn't count the rows that were added before it.
+    _ = enter(meg, ["bo wed 08:00 16:00"])
+  })
+}
+
+// The outsiders are handed Dee's invitation along with her name, and an invitation is meant to
+// work.
+test "staff can't tell who else is on the staff list" {
+  two_worlds.run(with_server, except: ["POST /join"], scene: worlds => {
+    (meg, ann, bo) = set_up()
+    _ = worlds.secretly(owner: meg, outsiders: [ann, bo, anonymous()], () => {
+      meg.post("/people", `{"name":"dee","trusted":true}`)
+    })
+
+    _ = enter(meg, ["bo wed 08:00 16:00"])
+    for asker in [ann, bo] {
+      for label in ["red", "blue"] { _ = confirm(asker, label, from: "dee") }
+    }
+
+    _ = anonymous().post("/login", `{"name":"dee","password":"a wild guess"}`)
+  })
+}
