@@ -4,6 +4,7 @@ import codec
 import json { Json }
 import sha256
 import server/http { Request, Response }
+import server/rate
 import server/verbs { Verbs }
 import ./access { Panel, Worker }
 import ./alarm
@@ -37,9 +38,14 @@ data Code is Json { code: Text }
 
 fn hash_of(code: Str) -> Text { codec.hex(sha256.sha256(code)) }
 
+// A new code is never one that's in use, so someone who could draw millions would learn everyone
+// else's from those that never came up.
+const new_codes = rate.Rate { name: "new_codes", n: 100, per: 1h, burst: 100 }
+
 // The code is shown once, and replaces the caller's old one. People don't choose their own, since
 // being told that one is taken would give away someone else's.
 fn issue_code(caller: Worker, request: Request) -> Response {
+  rate.enforce(new_codes, caller.id)
   database.write(request, caller, (state, tx) => {
     loop {
       code = Random.below(1_000_000).zero_pad(6)

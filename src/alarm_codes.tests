@@ -74,3 +74,13 @@ test "only the panel can try a code, and it can do nothing else" with scenarios 
     expect count_writes_containing(code) == 0 and not works("")
   })
 }
+
+test "nobody can draw codes fast enough to learn which are taken" with scenarios {
+  with_server(() => {
+    (_, ann, bo) = set_up_tuesday()
+    for _ in 0..100 { expect ann.post("/me/alarm", "").status() == 201 }
+
+    expect ann.post("/me/alarm", "").status() == 429
+    expect bo.post("/me/alarm", "").status() == 201
+  })
+}
