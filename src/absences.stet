@@ -13,8 +13,8 @@ pub fn add_routes(edit router: http.Router<Text>) {
   router.write("DELETE /absences/:id", withdraw)
 }
 
-data AbsenceView is Json { id: Text, person: Text, from: Moment, until: Moment }
-data AbsencesView is Json { absences: List<AbsenceView> }
+pub data AbsenceView is Json { id: Text, person: Text, from: Moment, until: Moment }
+pub data AbsencesView is Json { absences: List<AbsenceView> }
 
 fn view(state: State, id: Str, away: Absence) -> AbsenceView {
   AbsenceView { id, person: state.person(away.person).name, from: away.from, until: away.until }
@@ -22,11 +22,11 @@ fn view(state: State, id: Str, away: Absence) -> AbsenceView {
 
 fn list(_: Manager, request: Request) -> AbsencesView {
   now = Clock.now()
-  database.read(request, state => {
-    AbsencesView {
-      absences: state.current_absences(now).map(((id, away)) => view(state, id, away)),
-    }
-  })
+  database.read(request, state => listing(state, now))
+}
+
+pub fn listing(state: State, now: Moment) -> AbsencesView {
+  AbsencesView { absences: state.current_absences(now).map(((id, away)) => view(state, id, away)) }
 }
 
 // `from` has no default, since "now" would say that someone who never came had opened up.

@@ -10,7 +10,7 @@ import ./access { Panel, Worker }
 import ./alarm
 import ./plan
 import ./plans { facts_at }
-import ./state { AlarmCode, database }
+import ./state { AlarmCode, database, State }
 
 pub fn add_routes(edit router: http.Router<Text>) {
   router.read("GET /me/alarm", show_windows)
@@ -20,18 +20,20 @@ pub fn add_routes(edit router: http.Router<Text>) {
   })
 }
 
-data WindowView is Json { from: Moment, until: Moment }
-data AlarmView is Json { has_code: Bool, windows: List<WindowView> }
+pub data WindowView is Json { from: Moment, until: Moment }
+pub data AlarmView is Json { has_code: Bool, windows: List<WindowView> }
 
 fn show_windows(caller: Worker, request: Request) -> AlarmView {
   now = Clock.now()
-  database.read(request, state => {
-    windows = alarm.windows(plan.make(facts_at(state, now)), caller.id)
-    AlarmView {
-      has_code: state.alarm_codes.has(caller.id),
-      windows: windows.map(window => WindowView { from: window.from, until: window.until }),
-    }
-  })
+  database.read(request, state => own_alarm(state, caller.id, now))
+}
+
+pub fn own_alarm(state: State, viewer: Str, now: Moment) -> AlarmView {
+  windows = alarm.windows(plan.make(facts_at(state, now)), viewer)
+  AlarmView {
+    has_code: state.alarm_codes.has(viewer),
+    windows: windows.map(window => WindowView { from: window.from, until: window.until }),
+  }
 }
 
 data Code is Json { code: Text }

@@ -16,17 +16,17 @@ pub fn add_routes(edit router: http.Router<Text>) {
   router.write("POST /keys/:label/handovers", confirm_handover)
 }
 
-data KeyView is Json { label: Text, holder: Text }
-data KeysView is Json { keys: List<KeyView> }
+pub data KeyView is Json { label: Text, holder: Text }
+pub data KeysView is Json { keys: List<KeyView> }
 
 fn view(state: State, label: Str, key: DoorKey) -> KeyView {
   KeyView { label, holder: state.person(key.holder).name }
 }
 
-fn list(_: Worker, request: Request) -> KeysView {
-  database.read(request, state => {
-    KeysView { keys: state.keys.all().to_list().map(((label, key)) => view(state, label, key)) }
-  })
+fn list(_: Worker, request: Request) -> KeysView { database.read(request, state => listing(state)) }
+
+pub fn listing(state: State) -> KeysView {
+  KeysView { keys: state.keys.all().to_list().map(((label, key)) => view(state, label, key)) }
 }
 
 data NewKey is Json { label: Label }
@@ -52,25 +52,27 @@ fn retire(manager: Manager, request: Request, label: Str) -> Response {
   })
 }
 
-data ReceiptView is Json { from: Text, to: Text, at: Moment }
-data HistoryView { handovers: List<ReceiptView>, next: Text? }
+pub data ReceiptView is Json { from: Text, to: Text, at: Moment }
+pub data HistoryView { handovers: List<ReceiptView>, next: Text? }
 HistoryView is Json { writes_null = true }
 
 data Paging is http.Query { cursor: Text = "" }
 
 fn history(_: Worker, request: Request, label: Str, paging: Paging) -> HistoryView {
-  database.read(request, state => {
-    if not state.keys.has(label) and state.receipts.count_under(label) == 0 {
-      fail error.not_found()
-    }
+  database.read(request, state => history_page(state, label, paging.cursor))
+}
 
-    page = state.receipts.all().under(label).reversed().page(paging.cursor, 100, (_, receipt) => {
-      (giver, receiver) = (state.person(receipt.giver), state.person(receipt.receiver))
-      ReceiptView { from: giver.name, to: receiver.name, at: receipt.at }
-    })
+pub fn history_page(state: State, label: Str, cursor: Str) -> HistoryView {
+  if not state.keys.has(label) and state.receipts.count_under(label) == 0 { fail error.not_found() }
 
-    HistoryView { handovers: page.items, next: page.next }
+  page =
+    state.receipts.all().under(label).reversed().page(cursor, 100, (_, receipt) => copy receipt)
+  handovers = page.items.map(receipt => {
+    (giver, receiver) = (state.person(receipt.giver), state.person(receipt.receiver))
+    ReceiptView { from: giver.name, to: receiver.name, at: receipt.at }
   })
+
+  HistoryView { handovers, next: page.next }
 }
 
 data Confirmation is Json { from: Text }

@@ -15,6 +15,7 @@ import ./alarm_codes
 import ./keys
 import ./people
 import ./plans
+import ./privacy
 import ./shifts
 import ./state { database, manager_role }
 

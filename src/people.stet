@@ -19,19 +19,23 @@ pub fn add_routes(edit router: http.Router<Text>) {
   router.write("DELETE /people/:name/resignation", withdraw_resignation)
 }
 
-data PersonView is Json { name: Text, trusted: Bool, leaves_at: Moment? }
-data PeopleView is Json { people: List<PersonView> }
+pub data PersonView is Json { name: Text, trusted: Bool, leaves_at: Moment? }
+pub data PeopleView is Json { people: List<PersonView> }
 
 fn view(person: Person) -> PersonView {
   PersonView { name: person.name, trusted: person.is_trusted, leaves_at: person.leaves_at }
 }
 
-fn show_caller(caller: Worker) -> PersonView { view(database.state().person(caller.id)) }
+fn show_caller(caller: Worker) -> PersonView { own_entry(database.state(), caller.id) }
+
+pub fn own_entry(state: State, viewer: Str) -> PersonView { view(state.person(viewer)) }
 
 fn list(_: Manager, request: Request) -> PeopleView {
-  database.read(request, state => {
-    PeopleView { people: state.people.all_by(it => it.name).values().map(person => view(person)) }
-  })
+  database.read(request, state => listing(state))
+}
+
+pub fn listing(state: State) -> PeopleView {
+  PeopleView { people: state.people.all_by(it => it.name).values().map(person => view(person)) }
 }
 
 data NewPerson is Json { name: Text, trusted: Bool }

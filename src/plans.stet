@@ -35,13 +35,13 @@ fn rota_at(state: State, now: Moment) -> Rota {
   Rota { shifts: absence.attended(entered, absences), trusted, leaving }
 }
 
-data DutyView { duty: DutyKind, at: Moment, uncovered: Bool, person: Text?, key: Text? }
+pub data DutyView { duty: DutyKind, at: Moment, uncovered: Bool, person: Text?, key: Text? }
 DutyView is Json { writes_null = true }
 
-data HandoverView is Json { key: Text, from: Text, to: Text, earliest: Moment, latest: Moment }
-data RecallView is Json { key: Text, from: Text, by: Moment }
+pub data HandoverView is Json { key: Text, from: Text, to: Text, earliest: Moment, latest: Moment }
+pub data RecallView is Json { key: Text, from: Text, by: Moment }
 
-data PlanView is Json {
+pub data PlanView is Json {
   uncovered: Int,
   to_collect: List<RecallView>,
   handovers: List<HandoverView>,
@@ -50,7 +50,11 @@ data PlanView is Json {
 
 fn show(_: Worker, request: Request) -> PlanView {
   now = Clock.now()
-  database.read(request, state => view(state, plan.make(facts_at(state, now))))
+  database.read(request, state => current_plan(state, now))
+}
+
+pub fn current_plan(state: State, now: Moment) -> PlanView {
+  view(state, plan.make(facts_at(state, now)))
 }
 
 fn view(state: State, made: Plan) -> PlanView {

@@ -13,8 +13,8 @@ pub fn add_routes(edit router: http.Router<Text>) {
   router.write("DELETE /shifts/:id", remove)
 }
 
-data ShiftView is Json { id: Text, person: Text, starts: Moment, ends: Moment }
-data ShiftsView is Json { shifts: List<ShiftView> }
+pub data ShiftView is Json { id: Text, person: Text, starts: Moment, ends: Moment }
+pub data ShiftsView is Json { shifts: List<ShiftView> }
 
 fn view(state: State, id: Str, shift: Shift) -> ShiftView {
   ShiftView { id, person: state.person(shift.person).name, starts: shift.starts, ends: shift.ends }
@@ -22,10 +22,12 @@ fn view(state: State, id: Str, shift: Shift) -> ShiftView {
 
 fn list(_: Worker, request: Request) -> ShiftsView {
   now = Clock.now()
-  database.read(request, state => {
-    shifts = state.current_shifts(now).map(((id, shift)) => view(state, id, shift))
-    ShiftsView { shifts: shifts.sorted_by(shift => shift.starts) }
-  })
+  database.read(request, state => listing(state, now))
+}
+
+pub fn listing(state: State, now: Moment) -> ShiftsView {
+  shifts = state.current_shifts(now).map(((id, shift)) => view(state, id, shift))
+  ShiftsView { shifts: shifts.sorted_by(shift => shift.starts) }
 }
 
 // A mistyped date would otherwise hide the closings of several days.

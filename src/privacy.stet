@@ -1,0 +1,112 @@
+// Proves that the replies to GETs don't depend on what their caller mustn't know. Nothing calls
+// this code. Each GET's handler only passes its inputs to the function that's named here.
+import error
+import ./absence { Absence }
+import ./absences
+import ./alarm_codes
+import ./keys
+import ./people
+import ./plans
+import ./shifts
+import ./state { AlarmCode, Person, State }
+
+// Every GET route that reads the stored data. Add a case for each new one.
+pub type Get =
+  | me
+  | key_list
+  | history(label: Text, cursor: Text)
+  | shift_list
+  | plan
+  | own_alarm
+  | staff_list
+  | absence_list
+
+type Reply =
+  | person(people.PersonView)
+  | key_list(keys.KeysView)
+  | history(keys.HistoryView)
+  | shift_list(shifts.ShiftsView)
+  | plan(plans.PlanView)
+  | own_alarm(alarm_codes.AlarmView)
+  | staff_list(people.PeopleView)
+  | absence_list(absences.AbsencesView)
+  | refused(error.Error)
+
+fn reply_to(state: State, viewer: Str, now: Moment, get: Get) -> Reply {
+  match get {
+    :me => :person(people.own_entry(state, viewer))
+    :key_list => :key_list(keys.listing(state))
+    :history(label, cursor) =>
+      :history(keys.history_page(state, label, cursor) catch refusal { return :refused(refusal) })
+    :shift_list => :shift_list(shifts.listing(state, now))
+    :plan => :plan(plans.current_plan(state, now))
+    :own_alarm => :own_alarm(alarm_codes.own_alarm(state, viewer, now))
+    :staff_list => :staff_list(people.listing(state))
+    :absence_list => :absence_list(absences.listing(state, now))
+  }
+}
+
+// Setting, changing or cancelling someone else's alarm code changes no reply, even a manager's.
+pub fn alarm_code_changes_no_reply(
+  edit state: State,
+  viewer: Str,
+  now: Moment,
+  get: Get,
+  owner: Str,
+  new_code: AlarmCode?,
+) -> ProofOnly<Bool> fails nothing {
+  claim result
+
+  if viewer == owner { return proof_only(true) }
+
+  before = reply_to(state, viewer, now, get)
+  if new_code is some(code) {
+    state.alarm_codes.put(owner, code)
+  } else {
+    state.alarm_codes.remove(owner)
+  }
+
+  after = reply_to(state, viewer, now, get)
+  proof_only(identical(before, after))
+}
+
+// An absence shows only in the plan, in the alarm times that follow from it, and in the manager's
+// list.
+pub fn absence_changes_no_other_reply(
+  edit state: State,
+  viewer: Str,
+  now: Moment,
+  get: Get,
+  id: Str,
+  new_absence: Absence?,
+) -> ProofOnly<Bool> fails nothing {
+  claim result
+
+  if get is :plan | :own_alarm | :absence_list { return proof_only(true) }
+
+  before = reply_to(state, viewer, now, get)
+  if new_absence is some(away) { state.absences.put(id, away) } else { state.absences.remove(id) }
+  after = reply_to(state, viewer, now, get)
+  proof_only(identical(before, after))
+}
+
+// Whether someone else is trusted or leaving shows only there too, and in the manager's staff list.
+pub fn standing_changes_no_other_reply(
+  edit state: State,
+  viewer: Str,
+  now: Moment,
+  get: Get,
+  id: Str,
+  is_trusted: Bool,
+  leaves_at: Moment?,
+) -> ProofOnly<Bool> fails nothing {
+  claim result
+
+  if viewer == id or get is :plan | :own_alarm | :staff_list { return proof_only(true) }
+
+  person = state.people.get(id) else return proof_only(true)
+  before = reply_to(state, viewer, now, get)
+  state.people.put(id, Person { name: person.name, is_trusted, leaves_at })
+  after = reply_to(state, viewer, now, get)
+  proof_only(identical(before, after))
+}
