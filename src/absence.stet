@@ -4,9 +4,6 @@ import ./rota { Shift }
 
 pub data Absence { person: Text, from: Moment, until: Moment } where from < until
 
-// Someone who resigns is absent from then on, so this is later than any time that can be entered.
-pub const for_good = Moment.from_seconds(500_000_000_000)
-
 // The parts of the shifts that will really be worked.
 pub fn attended(shifts: [Shift], absences: [Absence]) -> List<Shift> {
   claim every part in result {

@@ -2,10 +2,10 @@
 import json { Json }
 import server/http { Request }
 import server/verbs { Verbs }
-import ./absence { Absence }
+import ./absence
 import ./access { Worker }
 import ./plan { Assignment, Facts, KeyPlace, Plan, RecentHolder }
-import ./rota { DutyKind, leeway, Rota }
+import ./rota { DutyKind, leeway, Rota, Shift }
 import ./state { database, State }
 
 pub fn add_routes(edit router: http.Router<Text>) { router.read("GET /plan", show) }
@@ -22,17 +22,20 @@ pub fn facts_at(state: State, now: Moment) -> Facts {
 
 fn rota_at(state: State, now: Moment) -> Rota {
   var trusted = Set<Text>(), leaving = Set<Text>()
-  var absences = state.current_absences(now).map(((_, away)) => away)
   for (id, person) in state.people.all().to_list() {
     if person.may_carry_key(now) { trusted.add(id) }
-    if person.leaves_at is some(time) {
-      leaving.add(id)
-      absences.push(Absence { person: id, from: time, until: absence.for_good })
-    }
+    if person.leaves_at is not none { leaving.add(id) }
   }
 
-  entered = state.current_shifts(now).map(((_, shift)) => shift)
+  entered = state.current_shifts(now).filter_map(((_, shift)) => before_leaving(state, shift))
+  absences = state.current_absences(now).map(((_, away)) => away)
   Rota { shifts: absence.attended(entered, absences), trusted, leaving }
+}
+
+// The part of a shift that comes before its person's resignation takes effect.
+fn before_leaving(state: State, shift: Shift) -> Shift? {
+  leaves_at = state.person(shift.person).leaves_at else return shift
+  if shift.starts < leaves_at { Shift { ..shift, ends: min(shift.ends, leaves_at) } } else { none }
 }
 
 pub data DutyView { duty: DutyKind, at: Moment, uncovered: Bool, person: Text?, key: Text? }

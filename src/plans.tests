@@ -115,3 +115,14 @@ test "a leaver's key that no handover can get back is flagged to collect" with s
     expect meg.get("/plan").json_at("to_collect") == "[]"
   })
 }
+
+test "a resignation may be dated any time, however far ahead" with scenarios {
+  with_server(() => {
+    meg = log_in("meg")
+    _ = hire(meg, "ann")
+    _ = enter(meg, ["ann tue 08:00 16:00"])
+    body = `{"leaves_at":"+017900-01-01T00:00:00Z"}`
+    expect meg.put("/people/ann/resignation", body).status() == 200
+    expect meg.get("/plan").int_at("duties.size") == 2
+  })
+}
