@@ -30,9 +30,11 @@ pub spec fn is_missed(shift: Shift, absence: Absence) -> Bool {
 }
 
 pub spec fn is_within(part: Shift, shifts: [Shift]) -> Bool {
-  any shift in shifts {
-    part.person == shift.person and shift.starts <= part.starts and part.ends <= shift.ends
-  }
+  any shift in shifts { is_part_of(part, shift) }
+}
+
+pub spec fn is_part_of(part: Shift, shift: Shift) -> Bool {
+  part.person == shift.person and shift.starts <= part.starts and part.ends <= shift.ends
 }
 
 fn without(shifts: [Shift], absence: Absence) -> List<Shift> {

@@ -2,15 +2,35 @@
 import json { Json }
 import server/http { Request }
 import server/verbs { Verbs }
-import ./absence
+import ./absence { is_missed, is_part_of, is_within }
 import ./access { Worker }
 import ./plan { Assignment, Facts, KeyPlace, Plan, RecentHolder }
 import ./rota { DutyKind, leeway, Rota, Shift }
-import ./state { database, State }
+import ./state { database, Receipt, State }
 
 pub fn add_routes(edit router: http.Router<Text>) { router.read("GET /plan", show) }
 
 pub fn facts_at(state: State, now: Moment) -> Facts {
+  claim result.now == now and identical(result.rota, rota_at(state, now))
+
+  // Each key is there once, with its recorded holder.
+  claim result.keys.size == state.keys.entries().size
+  claim every i, (label, key) in state.keys.entries() {
+    result.keys[i].label == label and result.keys[i].holder == key.holder
+  }
+
+  // The recent holders are the givers in the last half hour's handovers.
+  claim every recent in result.recent_holders {
+    now - 30m <= recent.until <= now
+      and any ((label, _), receipt) in state.receipts.entries() { is_giver(recent, label, receipt) }
+  }
+
+  claim every id: (Text, Text) {
+    if state.receipts.row(id) is some(receipt) and now - 30m <= receipt.at <= now {
+      any recent in result.recent_holders { is_giver(recent, id.0, receipt) }
+    }
+  }
+
   keys = state.keys.all().to_list().map(((label, key)) => KeyPlace { label, holder: key.holder })
   receipts = state.receipts.all_by(it => it.at).from(now - leeway).through(now).to_list()
   recent_holders = receipts.map((((key, _), receipt)) => {
@@ -20,7 +40,22 @@ pub fn facts_at(state: State, now: Moment) -> Facts {
   Facts { now, rota: rota_at(state, now), keys, recent_holders }
 }
 
+spec fn is_giver(recent: RecentHolder, label: Str, receipt: Receipt) -> Bool {
+  recent.key == label and recent.person == receipt.giver and recent.until == receipt.at
+}
+
 fn rota_at(state: State, now: Moment) -> Rota {
+  claim every id: Text {
+    result.trusted.has(id) == (state.people.row(id) is some(person) and person.may_carry_key(now))
+      and result.leaving.has(id) == (state.people.row(id)?.leaves_at is not none)
+  }
+
+  // The shifts are the entered ones, less absences and any time after a resignation.
+  claim every part in result.shifts { will_be_worked(state, now, part) }
+  claim every stretch: Shift {
+    if will_be_worked(state, now, stretch) { is_within(stretch, result.shifts) }
+  }
+
   var trusted = Set<Text>(), leaving = Set<Text>()
   for (id, person) in state.people.all().to_list() {
     if person.may_carry_key(now) { trusted.add(id) }
@@ -36,6 +71,13 @@ fn rota_at(state: State, now: Moment) -> Rota {
 fn before_leaving(state: State, shift: Shift) -> Shift? {
   leaves_at = state.person(shift.person).leaves_at else return shift
   if shift.starts < leaves_at { Shift { ..shift, ends: min(shift.ends, leaves_at) } } else { none }
+}
+
+spec fn will_be_worked(state: State, now: Moment, stretch: Shift) -> Bool {
+  is_entered = any (_, shift) in state.current_shifts(now) { is_part_of(stretch, shift) }
+  is_absent = any (_, away) in state.current_absences(now) { is_missed(stretch, away) }
+  has_left = state.people.row(stretch.person)?.leaves_at is some(time) and time < stretch.ends
+  is_entered and not is_absent and not has_left
 }
 
 pub data DutyView { duty: DutyKind, at: Moment, uncovered: Bool, person: Text?, key: Text? }

@@ -104,10 +104,20 @@ pub fn State.person_named(self, name: Str) -> (Text, Person) {
 
 // The shifts that aren't over, or only just are, with their ids.
 pub fn State.current_shifts(self, now: Moment) -> List<(Text, Shift)> {
+  claim every (id, shift) in result { @shifts.row(id) == shift and shift.ends >= now - 30m }
+  claim every id: Text {
+    if @shifts.row(id) is some(shift) and shift.ends >= now - 30m { result.has((id, shift)) }
+  }
+
   @shifts.all_by(it => it.end).from(now - leeway).to_list()
 }
 
 pub fn State.current_absences(self, now: Moment) -> List<(Text, Absence)> {
+  claim every (id, away) in result { @absences.row(id) == away and away.until >= now - 30m }
+  claim every id: Text {
+    if @absences.row(id) is some(away) and away.until >= now - 30m { result.has((id, away)) }
+  }
+
   @absences.all_by(it => it.end).from(now - leeway).to_list()
 }
 
