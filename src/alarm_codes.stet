@@ -63,15 +63,34 @@ fn issue_code(caller: Worker, request: Request) -> Response {
 
 data Verdict is Json { active: Bool, person: Text? = none }
 
-// A code that's out of its hours gets the same answer as a wrong one.
 fn check_code(_: Panel, request: Request, typed: Code) -> Verdict {
   now = Clock.now()
-  database.read(request, state => {
-    owner = state.alarm_codes.find(it => it.hash, hash_of(typed.code))
-    if owner is some((id, _)) and alarm.is_active(facts_at(state, now), id) {
-      return Verdict { active: true, person: state.person(id).name }
-    }
+  database.read(request, state => verdict(state, typed.code, now))
+}
 
-    Verdict { active: false }
-  })
+fn verdict(state: State, code: Str, now: Moment) -> Verdict {
+  // The panel is told yes only for a code whose owner's is active, and is told who that is.
+  claim if result.active {
+    any id: Text {
+      state.alarm_codes.row(id)?.hash == hash_of(code)
+        and alarm.is_active(facts_at(state, now), id)
+        and result.person == state.people.row(id)?.name
+    }
+  }
+
+  claim every id: Text {
+    if state.alarm_codes.row(id)?.hash == hash_of(code) {
+      result.active == alarm.is_active(facts_at(state, now), id)
+    }
+  }
+
+  // A code that's out of its hours gets the same answer as a wrong one.
+  claim result.active or result.person is none
+
+  owner = state.alarm_codes.find(it => it.hash, hash_of(code))
+  if owner is some((id, _)) and alarm.is_active(facts_at(state, now), id) {
+    return Verdict { active: true, person: state.person(id).name }
+  }
+
+  Verdict { active: false }
 }

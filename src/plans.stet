@@ -4,6 +4,7 @@ import server/http { Request }
 import server/verbs { Verbs }
 import ./absence { is_missed, is_part_of, is_within }
 import ./access { Worker }
+import ./journey { Handover }
 import ./plan { Assignment, Facts, KeyPlace, Plan, RecentHolder }
 import ./rota { DutyKind, leeway, Rota, Shift }
 import ./state { database, Receipt, State }
@@ -103,6 +104,31 @@ pub fn current_plan(state: State, now: Moment) -> PlanView {
 }
 
 fn view(state: State, made: Plan) -> PlanView {
+  // The reply shows all of the plan, and nothing else.
+  claim result.duties.size == made.assignments.size
+  claim every i, listed in made.assignments { shows_duty(state, result.duties[i], listed) }
+  claim result.uncovered == made.assignments.count(listed => listed.cover is none)
+
+  claim result.to_collect.size == made.recalls.size
+  claim every i, recall in made.recalls {
+    shown = result.to_collect[i]
+    shown.key == recall.key
+      and shown.from == name_of(state, recall.holder)
+      and shown.by == recall.by
+  }
+
+  claim every journey in made.journeys {
+    every step in journey.handovers {
+      any shown in result.handovers { shows_handover(state, shown, journey.key, step) }
+    }
+  }
+
+  claim every shown in result.handovers {
+    any journey in made.journeys {
+      any step in journey.handovers { shows_handover(state, shown, journey.key, step) }
+    }
+  }
+
   handovers = made.journeys.flat_map(journey => journey.handovers.map(handover => HandoverView {
     key: journey.key,
     from: state.person(handover.giver).name,
@@ -124,6 +150,7 @@ fn view(state: State, made: Plan) -> PlanView {
 
 fn duty_view(state: State, assignment: Assignment) -> DutyView {
   claim result.uncovered == (result.key is none)
+  claim shows_duty(state, result, assignment)
 
   DutyView {
     duty: assignment.duty.kind,
@@ -133,3 +160,22 @@ fn duty_view(state: State, assignment: Assignment) -> DutyView {
     key: assignment.cover?.key,
   }
 }
+
+spec fn shows_duty(state: State, shown: DutyView, listed: Assignment) -> Bool {
+  shown.duty == listed.duty.kind and shown.at == listed.duty.at and match listed.cover {
+    some(cover) => not shown.uncovered
+      and shown.person == name_of(state, cover.person)
+      and shown.key == cover.key
+    none => shown.uncovered and shown.person is none and shown.key is none
+  }
+}
+
+spec fn shows_handover(state: State, shown: HandoverView, key: Str, step: Handover) -> Bool {
+  shown.key == key
+    and shown.from == name_of(state, step.giver)
+    and shown.to == name_of(state, step.receiver)
+    and shown.earliest == step.earliest
+    and shown.latest == step.latest
+}
+
+spec fn name_of(state: State, id: Str) -> Text? { state.people.row(id)?.name }
