@@ -84,3 +84,18 @@ test "nobody can draw codes fast enough to learn which are taken" with scenarios
     expect bo.post("/me/alarm", "").status() == 201
   })
 }
+
+test "a handover that isn't confirmed ends the receiver's window, until they confirm it"
+    with scenarios {
+  with_server(() => {
+    (_, ann, bo) = set_up_tuesday()
+    (anns, bos) = (new_code(ann), new_code(bo))
+    skip_to("tue 22:05")
+    expect not works(anns) and not works(bos)
+    expect bo.get("/me/alarm").json_at("windows") == "[]"
+
+    _ = confirm(bo, "red", from: "ann")
+    expect panel().post("/alarm/check", json.object().put("code", bos).finish()).body
+      == `{"active":true,"person":"bo"}`
+  })
+}

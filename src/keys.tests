@@ -76,3 +76,22 @@ test "whatever fails, an acknowledged handover is kept, and a retry records it o
     expect meg.get("/keys/red/handovers").int_at("handovers.size") == 1
   })
 }
+
+test "a long history comes in pages, and each person's confirmations are limited" with scenarios {
+  with_server(() => {
+    meg = log_in("meg")
+    ann = hire(meg, "ann")
+    _ = meg.post("/keys", `{"label":"red"}`)
+    for _ in 0..100 {
+      expect confirm(ann, "red", from: "meg").status() == 200
+      expect confirm(meg, "red", from: "ann").status() == 200
+    }
+
+    expect confirm(ann, "red", from: "meg").status() == 429 and holder_of(meg, "red") == "meg"
+
+    first = ann.get("/keys/red/handovers")
+    last = ann.get("/keys/red/handovers?cursor={first.text_at("next")}")
+    expect first.int_at("handovers.size") == 100 and first.text_at("handovers.0.to") == "meg"
+    expect last.text_at("handovers.99.to") == "ann" and last.json_at("next") == "null"
+  })
+}

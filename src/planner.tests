@@ -1,3 +1,4 @@
+import ./rota { Shift }
 import ./week { at, handover, rota_of }
 
 // The handovers of each key, which start with these holders.
@@ -58,15 +59,15 @@ test "a fourth key saves the other three a handover" {
 }
 
 test "a fourth key isn't sent away from a duty that only it can cover" {
-  rota = rota_of([
+  var rota = rota_of([
     "cat mon 07:00 10:00",
     "eve mon 10:00 13:00",
     "bob tue 15:00 18:00",
     "cat tue 16:00 20:00",
-    "dan tue 16:00 23:00",
     "dan wed 07:00 13:00",
-    "fay thu 07:00 13:00",
   ])
+  rota.shifts.push(Shift { person: "dan", starts: at("tue 16:00"), ends: at("wed 01:00") })
+  rota.trusted.add("fay")
   expect planned(rota, ["bob", "fay", "fay", "eve"])
     == [[handover("bob dan tue 16:00 18:00")], [], [], []]
 }

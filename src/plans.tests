@@ -116,6 +116,20 @@ test "a leaver's key that no handover can get back is flagged to collect" with s
   })
 }
 
+test "a key that no handover can get back from someone who isn't trusted is to be collected now"
+    with scenarios {
+  with_server(() => {
+    meg = log_in("meg")
+    ann = hire(meg, "ann")
+    _ = meg.post("/keys", `{"label":"red"}`)
+    _ = confirm(ann, "red", from: "meg")
+    _ = enter(meg, ["ann tue 08:00 16:00"])
+    _ = meg.put("/people/ann/trust", `{"trusted":false}`)
+    expect meg.get("/plan").is_time_near("to_collect.0.by", 0s)
+    expect duties(meg) == ["tue 08:00 UNCOVERED opening", "tue 16:00 UNCOVERED closing"]
+  })
+}
+
 test "a resignation may be dated any time, however far ahead" with scenarios {
   with_server(() => {
     meg = log_in("meg")
