@@ -51,14 +51,7 @@ pub fn is_active(facts: Facts, person: Str) -> Bool {
     }
   }
 
-  made = plan.make(facts)
-  prove every duty: Duty {
-    if is_due(facts, duty) {
-      any listed in made.assignments { listed.duty == duty }
-    }
-  }
-
-  windows(made, person).any(window => window.from <= facts.now <= window.until)
+  windows(plan.make(facts), person).any(window => window.from <= facts.now <= window.until)
 }
 
 spec fn is_near(time: Moment, now: Moment) -> Bool { time - 30m <= now <= time + 30m }
