@@ -100,6 +100,8 @@ fn show(_: Worker, request: Request) -> PlanView {
 }
 
 pub fn current_plan(state: State, now: Moment) -> PlanView {
+  claim result == view(state, plan.make(facts_at(state, now)))
+
   view(state, plan.make(facts_at(state, now)))
 }
 
