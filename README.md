@@ -73,35 +73,64 @@ Times are RFC 3339, with any offset, and come back in UTC. An error is `{"error"
 
 There's room for 2,000 people, 30 of them trusted at a time, 12 keys, and 1,000 shifts and 200
 absences ahead. Planning takes about a second at those limits, and about a millisecond for a week
-with nine people and three keys.
+with nine people and three keys. More than three keys can add about 30 ms.
 
 ## What's proved, and what's tested
 
+The numbers are those of the rules in NOTES.md. The proofs take the store's word for its rows, and
+don't say that a request gets an answer.
+
 **Proved**
-- No request can make anyone but its own sender a key's holder, or alter a confirmed handover. A key
-  has one field for its holder, so it has exactly one.
-- Every opening and closing that's still to come is in the plan. It's either flagged as uncovered,
-  or given to a trusted person who arrives or leaves just then, with a key that the plan has them
-  holding. Working out who holds a key at that time is only tested.
-- Nobody is planned to lock up at the end of their final shift. If a leaver has a key and no
-  handover of it is planned, it's listed for the manager to collect.
-- An alarm code is active only for a trusted person, within 30 minutes of the start or end of one of
-  their shifts. A person's alarm times are exactly those around the duties that the plan gives them.
-- The shifts that are planned with leave out every absence that's given to the planner.
+- *Holders (1).* A key has one field for its holder, so it has exactly one. No request can make
+  anyone but its own sender a key's holder, or alter a recorded handover. Each change of holder adds
+  exactly one handover to that key's history, from the old holder to the new one, who is trusted.
+  No other handover is ever added. A confirmation from a trusted person who names the holder is
+  accepted, within their hourly limit.
+- *Duties (2).* The plan lists each opening and closing once, until 30 minutes after its time, and
+  nothing else. Each is given to a trusted person who arrives or leaves just then, and who has the
+  key however early or late each handover is made within its window. Once its time has passed, they
+  have to really hold a key, or have held one since. It's flagged only if the plan leaves nobody
+  like that.
+- *Leavers (3).* Nobody is planned to lock up at the end of their final shift. A key that a leaver,
+  or someone who isn't trusted, has and isn't planned to hand over is listed for the manager to
+  collect, and no other key is. That's due at the end of the leaver's final shift, or now if that's
+  over or the holder isn't trusted.
+- *What a plan starts from (5).* It's made from the stored holders, and from who is stored as
+  trusted or leaving. Its shifts are the entered ones, less absences and any time after a
+  resignation, and nothing else is taken out. The reply shows all of that plan's duties, handovers
+  and keys to collect, and no others.
+- *Alarm codes (6).* The panel is told that a code is active exactly within 30 minutes of a duty
+  that the plan gives its owner. So they're trusted, and first in or last out. Just after a duty,
+  the code does work for the only person who could do it, if they really have a key. A code that's
+  out of its hours gets the same answer as a wrong one.
+- *Secrets.* No GET's reply depends on anyone else's alarm code. Absences, and whether someone else
+  is trusted or leaving, make no difference to any GET but the plan, the caller's alarm times and
+  the manager's own lists. This covers the routes that src/privacy.stet lists, and not timing.
 
 **Checked on every plan,** by a check that's proved. If it failed, the request would get a 500.
+What's proved above about who has a key for a duty rests on this.
 - Each key's handovers start from its recorded holder, go only to trusted people, are still to come,
-  and find both people at work.
-- A key's handovers never end with a leaver, so a leaver who is given one passes it on at work.
+  and find both people at work (4).
+- A key's handovers never end with a leaver, so a leaver passes on any key that isn't to be
+  collected by the end of their final shift, however late each handover is made (3).
+
+**Checked by the store at every change**
+- Only a manager edits the staff list or the rota, or adds or retires a key. Only its owner sets an
+  alarm code. The quotas hold.
 
 **Only tested**
-- That duties get covered at all, and with few handovers. Random rotas are compared with a slow model
-  that tries everything. With up to three keys, and none to collect, no plan that gets keys back as
-  promptly covers more duties, or as many with fewer handovers. With more keys, a plan may not be the
-  best possible.
+- That a plan covers all that can be covered, with the fewest handovers (5), and that it passes the
+  check above. Small random rotas with one to six keys, including keys to collect, are compared with
+  a slow model that tries everything. No plan that gets keys back as promptly covers more duties, or
+  as many with fewer handovers.
+- With more than three keys, the search for the fewest handovers can stop early, as NOTES.md says.
+  With up to twelve keys, it's tested that stopping early uncovers nothing.
 - A key is left to collect only if no handovers could get it back.
 - Following a plan for three keys doesn't change the rest of it.
-- The proofs about plans take the shifts, the keys, and who is trusted or leaving as given. Reading
-  those from the store, finding a code's owner, and writing the replies are tested through the server.
-- So are who may use each route, confirmations that race, and crashes. The store also checks at
-  every change that only a manager edits the staff list or the rota.
+- The proofs stop at the functions that the handlers call. That a handler passes the real caller,
+  the time and what was sent is tested through the server, as are matching names, hashing codes,
+  writing JSON, and the replies of the other routes.
+- So are who may use each route, confirmations that race, and crashes.
+- Others get the same replies, to reads and to writes, whether or not someone has an alarm code. So
+  do staff, whether or not there's an absence, a resignation, a loss of trust or a new colleague
+  that leaves the plan as it was.
