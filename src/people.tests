@@ -1,4 +1,4 @@
-import server/scenarios { anonymous, kill, start }
+import server/scenarios { anonymous, kill, start, TestClient }
 import ./scene { confirm, hire, holder_of, join, log_in, resign, skip_to, with_server }
 
 test "the manager is on the staff list once, however often the server starts" with scenarios {
@@ -64,5 +64,21 @@ test "a leaver can use the service until they leave, and not afterward" with sce
     login = anonymous().post("/login", `{"name":"ann","password":"ann password"}`)
     expect login.text_at("error") == "has_left"
     expect holder_of(meg, "red") == "meg"
+  })
+}
+
+// Returns a second manager, logged in.
+fn appoint_max() -> TestClient {
+  start(["MANAGER_NAME=max", "MANAGER_PASSWORD=max password"])
+  log_in("max")
+}
+
+test "a dismissed manager can't come back with an invitation that they kept" with scenarios {
+  with_server(() => {
+    meg = log_in("meg")
+    _ = hire(meg, "ann")
+    kept = appoint_max().post("/people/ann/invitation", "")
+    expect resign(meg, "max", "mon 09:00").status() == 200
+    expect join("ann", kept).status() == 403
   })
 }
