@@ -1,4 +1,4 @@
-import server/scenarios { anonymous, kill, start, TestClient }
+import server/scenarios { anonymous, kill, Reply, start, TestClient }
 import ./scene { confirm, hire, holder_of, join, log_in, resign, skip_to, with_server }
 
 test "the manager is on the staff list once, however often the server starts" with scenarios {
@@ -80,5 +80,49 @@ test "a dismissed manager can't come back with an invitation that they kept" wit
     kept = appoint_max().post("/people/ann/invitation", "")
     expect resign(meg, "max", "mon 09:00").status() == 200
     expect join("ann", kept).status() == 403
+  })
+}
+
+type Inviting { is_by_max: Bool, is_for_ann: Bool }
+type Leaving = dismissed | notice_is_up | has_given_notice | reinstated
+
+test "whatever a manager was given to get in with works just as long as they work here" (
+  steps: List<Inviting>,
+  leaving: Leaving,
+) with scenarios {
+  with_server(() => {
+    (meg, max) = (log_in("meg"), appoint_max())
+
+    // Only someone's latest invitation counts.
+    var latest = Map<Text, (Inviting, Reply)>()
+    for step in steps.first_items(6) {
+      manager = if step.is_by_max { max } else { meg }
+      name = if step.is_for_ann { "ann" } else { "bo" }
+      latest[name] = (
+        step,
+        if latest.has(name) {
+          manager.post("/people/{name}/invitation", "")
+        } else {
+          manager.post("/people", json.object().put("name", name).put("trusted", true).finish())
+        },
+      )
+    }
+
+    _ = resign(
+      meg,
+      "max",
+      if leaving is :dismissed | :reinstated { "mon 09:00" } else { "tue 12:00" },
+    )
+    if leaving is :reinstated { _ = meg.delete("/people/max/resignation") }
+    start([])
+    if leaving is :notice_is_up { skip_to("tue 12:01") }
+
+    works_here = leaving is :has_given_notice | :reinstated
+    login = anonymous().post("/login", `{"name":"max","password":"max password"}`)
+    expect (login.status() == 200) == works_here and (max.get("/me").status() == 200) == works_here
+    for name, (step, invited) in latest {
+      expect join(name, invited).status()
+        == if works_here or not step.is_by_max { 204 } else { 403 }
+    }
   })
 }
