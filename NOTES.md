@@ -55,7 +55,7 @@
   resignation gives all of those back. A manager can't record their own resignation.
 - Whoever holds an invitation can choose that person's password, so a manager could act as one of
   their staff. Inviting someone again ends their password, sessions and alarm code, so they'd
-  notice.
+  notice. An invitation stops working when the manager who made it leaves.
 - Absences and the staff list are for managers only. All staff see the shifts, the keys and the
   plan, which can show that someone is away, leaving or not trusted.
 - Alarm codes are stored as hashes, but six digits are easily found from one, so the data folder has

@@ -1,4 +1,5 @@
 // Joining, and logging in and out. Only those whom a manager has invited can join.
+import error
 import json { Json }
 import server/account
 import server/http { Anyone, NoLimit, Request, Response }
@@ -41,7 +42,15 @@ fn join(_: Anyone<NoLimit>, request: Request, joining: Joining) -> Response {
     joining.invitation,
     joining.password,
     database,
-    respond: (_, _) => http.empty(204),
+    respond: (draft, member) => {
+      // The manager who made the invitation may have kept a copy.
+      inviter = draft.state.person(member.id).invited_by
+      if inviter is some(manager) and draft.state.has_left(manager, draft.tx.now) {
+        fail error.forbidden("whoever invited you has left, so ask again", code: "bad_code")
+      }
+
+      http.empty(204)
+    },
   )
 }
 

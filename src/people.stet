@@ -45,7 +45,7 @@ fn invite(manager: Manager, request: Request, new: NewPerson) -> Response {
   database.write(request, manager, (state, tx) => {
     permission = members.as_staff(manager)
     member = password_reset.invite_by_hand(edit tx, new.name, code, permission, database)
-    person = Person { name: member.name, is_trusted: new.trusted }
+    person = Person { name: member.name, is_trusted: new.trusted, invited_by: tx.user_id }
 
     // The library takes a name that has no password yet as a second invitation.
     if state.people.has(member.id) or state.people.has_conflict(member.id, person) {
@@ -66,6 +66,7 @@ fn invite_again(manager: Manager, request: Request, name: Str) -> Response {
     permission = members.as_staff(manager)
     members.set_password(edit tx, id, members.no_password(), permission, database)
     state.alarm_codes.remove(id)
+    state.people.put(id, Person { ..person, invited_by: tx.user_id })
     _ = password_reset.invite_by_hand(edit tx, person.name, code, permission, database)
     http.json_of(201, view(person)).with_token("invitation", code)
   })

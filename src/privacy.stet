@@ -106,7 +106,7 @@ pub fn standing_changes_no_other_reply(
 
   person = state.people.get(id) else return proof_only(true)
   before = reply_to(state, viewer, now, get)
-  state.people.put(id, Person { name: person.name, is_trusted, leaves_at })
+  state.people.put(id, Person { ..person, is_trusted, leaves_at })
   after = reply_to(state, viewer, now, get)
   proof_only(identical(before, after))
 }

@@ -7,7 +7,12 @@ import ./absence { Absence }
 import ./rota { leeway, Shift }
 
 // Someone who works at the restaurant, or used to.
-pub data Person { name: Text, is_trusted: Bool, leaves_at: Moment? = none }
+pub data Person {
+  name: Text,
+  is_trusted: Bool,
+  leaves_at: Moment? = none,
+  invited_by: Text? = none,  // The manager who made their latest invitation.
+}
 
 pub fn Person.is_named(self, name: Str) -> Bool {
   unicode.name_key(@name) == unicode.name_key(name)
