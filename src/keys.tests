@@ -95,3 +95,19 @@ test "a long history comes in pages, and each person's confirmations are limited
     expect last.text_at("handovers.99.to") == "ann" and last.json_at("next") == "null"
   })
 }
+
+test "a replacement key doesn't take over a lost key's history" with scenarios {
+  with_server(() => {
+    meg = log_in("meg")
+    _ = meg.post("/keys", `{"label":"red"}`)
+    _ = confirm(hire(meg, "ann"), "red", from: "meg")
+    _ = meg.delete("/keys/red")
+    expect meg.post("/keys", `{"label":"red"}`).status() == 409
+    expect meg.post("/keys", `{"label":"red-2"}`).status() == 201
+    expect meg.get("/keys/red-2/handovers").int_at("handovers.size") == 0
+
+    // A key that was added by mistake has no history, so its label is free again.
+    _ = meg.delete("/keys/red-2")
+    expect meg.post("/keys", `{"label":"red-2"}`).status() == 201
+  })
+}
