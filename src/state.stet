@@ -169,6 +169,15 @@ pub State is saved_state.Stored {
     )
     proved require kept_recorded
 
+    // With the rules on either side, this makes each history one chain that ends with the holder.
+    kept_apart = tx.keeps_rule(
+      "a new key starts with no history",
+      keys.all_changes(before.keys, (label, was, _) => {
+        was is not none or receipts.count_under(label) == 0
+      }),
+    )
+    proved require kept_apart
+
     kept_truthful = tx.keeps_rule(
       "a new handover is from the key's old holder to its new one, and is dated now",
       receipts.all_changes(before.receipts, ((label, _), _, added) => {

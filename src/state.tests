@@ -11,6 +11,7 @@ fn restaurant() -> State {
 
   state.keys.insert("red", DoorKey { holder: "ann" })
   state.receipts.insert(("red", "1"), Receipt { giver: "meg", receiver: "ann", at: Moment.epoch() })
+  state.receipts.insert(("lost", "1"), receipt("meg", "bo"))
   state.alarm_codes.insert("ann", AlarmCode { hash: "old" })
   state
 }
@@ -76,6 +77,11 @@ test "only a manager adds or retires a key" {
   expect is_allowed("meg", state => state.keys.remove("red"))
   expect not is_allowed("ann", state => state.keys.remove("red"))
   expect not is_allowed("ann", state => state.keys.put("blue", DoorKey { holder: "ann" }))
+}
+
+test "a new key starts with no history" {
+  expect is_allowed("meg", state => state.keys.put("blue", DoorKey { holder: "meg" }))
+  expect not is_allowed("meg", state => state.keys.put("lost", DoorKey { holder: "meg" }))
 }
 
 test "a confirmed handover is never removed" {
