@@ -43,7 +43,8 @@
   name its recorded holder, and any other name gets the same refusal, whether or not it's on the
   staff list. Confirming a key that's already theirs changes nothing. Each person may send 100
   confirmations an hour, and ask for 100 new alarm codes.
-- A new key is with the manager who adds it. A lost key is retired, and its history is kept.
+- A new key is with the manager who adds it. A lost key is retired, and its history is kept. If it
+  was ever handed over, its label can't be used again, even if the key turns up.
 - A duty stays in the plan for 30 minutes after its time. It's then covered only by someone who
   really has a key, or has had one since, so an unconfirmed handover ends the receiver's alarm
   window until they confirm it.

@@ -34,12 +34,18 @@ data NewKey is Json { label: Label }
 // A new key is with the manager who adds it, until someone else confirms that they have it.
 fn add(manager: Manager, request: Request, new: NewKey) -> Response {
   database.write(request, manager, (state, tx) => {
-    if state.keys.has(new.label) { fail error.conflict("a key has that label", code: "taken") }
+    if is_in_use(state, new.label) {
+      fail error.conflict("a key has that label, or a retired one's history does", code: "taken")
+    }
 
     key = DoorKey { holder: tx.user_id }
     state.keys.insert(new.label, key)
     http.json_of(201, view(state, new.label, key))
   })
+}
+
+fn is_in_use(state: State, label: Str) -> Bool {
+  state.keys.has(label) or state.receipts.count_under(label) > 0
 }
 
 // For a key that's lost or no longer fits. Its history is kept.
@@ -63,7 +69,7 @@ fn history(_: Worker, request: Request, label: Str, paging: Paging) -> HistoryVi
 }
 
 pub fn history_page(state: State, label: Str, cursor: Str) -> HistoryView {
-  if not state.keys.has(label) and state.receipts.count_under(label) == 0 { fail error.not_found() }
+  if not is_in_use(state, label) { fail error.not_found() }
 
   page =
     state.receipts.all().under(label).reversed().page(cursor, 100, (_, receipt) => copy receipt)
