@@ -99,3 +99,19 @@ test "a handover that isn't confirmed ends the receiver's window, until they con
       == `{"active":true,"person":"bo"}`
   })
 }
+
+test "an opener who has passed their key on keeps their code when the clock steps back"
+    with scenarios {
+  with_server(() => {
+    (_, ann, bo) = set_up_tuesday()
+    code = new_code(ann)
+    skip_to("tue 08:05")
+    _ = confirm(bo, "red", from: "ann")
+    skip_to("tue 08:04")
+    expect works(code)
+
+    // Before the opening, having had the key is no help.
+    skip_to("tue 07:59")
+    expect not works(code)
+  })
+}
