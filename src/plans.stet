@@ -20,15 +20,17 @@ pub fn facts_at(state: State, now: Moment) -> Facts {
     result.keys[i].label == label and result.keys[i].holder == key.holder
   }
 
-  // The recent holders are the givers in the last half hour's handovers.
+  // The recent holders are the givers in the handovers that are dated within half an hour of now.
+  // None of them is taken to have the key any later than now.
   claim every recent in result.recent_holders {
-    now - 30m <= recent.until <= now
-      and any ((label, _), receipt) in state.receipts.entries() { is_giver(recent, label, receipt) }
+    now - 30m <= recent.until <= now and any ((label, _), receipt) in state.receipts.entries() {
+      is_giver(recent, label, receipt, now)
+    }
   }
 
   claim every id: (Text, Text) {
-    if state.receipts.row(id) is some(receipt) and now - 30m <= receipt.at <= now {
-      any recent in result.recent_holders { is_giver(recent, id.0, receipt) }
+    if state.receipts.row(id) is some(receipt) and now - 30m <= receipt.at <= now + 30m {
+      any recent in result.recent_holders { is_giver(recent, id.0, receipt, now) }
     }
   }
 
@@ -41,8 +43,11 @@ pub fn facts_at(state: State, now: Moment) -> Facts {
   Facts { now, rota: rota_at(state, now), keys, recent_holders }
 }
 
-spec fn is_giver(recent: RecentHolder, label: Str, receipt: Receipt) -> Bool {
-  recent.key == label and recent.person == receipt.giver and recent.until == receipt.at
+spec fn is_giver(recent: RecentHolder, label: Str, receipt: Receipt, now: Moment) -> Bool {
+  recent.key == label
+    and recent.person == receipt.giver
+    and recent.until == min(receipt.at, now)
+    and receipt.at <= now + 30m
 }
 
 fn rota_at(state: State, now: Moment) -> Rota {
