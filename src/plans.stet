@@ -35,10 +35,22 @@ pub fn facts_at(state: State, now: Moment) -> Facts {
   }
 
   keys = state.keys.all().to_list().map(((label, key)) => KeyPlace { label, holder: key.holder })
-  receipts = state.receipts.all_by(it => it.at).from(now - leeway).through(now).to_list()
+
+  // A handover may be dated after `now`, if it was confirmed since or the clock has been set back.
+  receipts = state.receipts.all_by(it => it.at).from(now - leeway).through(now + leeway).to_list()
   recent_holders = receipts.map((((key, _), receipt)) => {
-    RecentHolder { person: receipt.giver, key, until: receipt.at }
+    RecentHolder { person: receipt.giver, key, until: min(receipt.at, now) }
   })
+
+  prove every id: (Text, Text) {
+    if state.receipts.row(id) is some(receipt) and now - 30m <= receipt.at <= now + 30m {
+      receipts.has((id, receipt))
+    }
+  }
+
+  prove every i, ((label, _), receipt) in receipts {
+    is_giver(recent_holders[i], label, receipt, now)
+  }
 
   Facts { now, rota: rota_at(state, now), keys, recent_holders }
 }
