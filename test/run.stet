@@ -8,7 +8,7 @@ import web
 
 data Login is Json { name: Text, password: Text }
 data Session is Json { token: Text }
-data NewPerson is Json { name: Text, trusted: Bool = true }
+data NewPerson is Json { name: Text, trusted: Bool }
 data NewKey is Json { label: Text }
 data Shift is Json { person: Text, starts: Moment, ends: Moment }
 data NewShifts is Json { shifts: List<Shift> }
@@ -40,23 +40,38 @@ fn post<T: Json>(api: web.Client, list: Str, body: T) {
   _ = api.post_json<json.RawJson>("/{list}", json.encode(body))
 }
 
+// The first 30 people are trusted.
 fn name_of(n: Int) -> Text {
-  if n % 30 == 0 { "meg" } else { "person-{n % 30}" }
+  if n == 0 { "meg" } else { "person-{n}" }
 }
 
 // Each day has `per_day` shifts, and each shift overlaps the next. The staff take turns.
-fn rota(begins: Moment, per_day: Int) -> List<Shift> {
+fn rota(begins: Moment, per_day: Int, staff: Int = 30, apart: Duration = 10m) -> List<Shift> {
   List.filled_by(1_000, n => {
-    starts = begins + 24h * (n / per_day) + 10m * (n % per_day)
-    Shift { person: name_of(n * 7), starts, ends: starts + 4h }
+    starts = begins + 24h * (n / per_day) + apart * (n % per_day)
+    Shift { person: name_of(n * 7 % staff), starts, ends: starts + 4h }
   })
 }
 
-fn timed_plan(api: web.Client, what: Str) -> json.RawJson {
+fn timed<E>(what: Str, call: fn() fails E) -> Duration {
   began = Clock.monotonic()
-  plan = api.get_json<json.RawJson>("/plan")
-  Console.print("{what}: planned in {Clock.monotonic() - began}")
-  plan
+  call()
+  took = Clock.monotonic() - began
+  Console.print("{what}: {took}")
+  took
+}
+
+fn get_plan(api: web.Client) -> json.RawJson { api.get_json<json.RawJson>("/plan") }
+
+// Enters these shifts, times their plan, and removes them again.
+fn time_to_plan(api: web.Client, what: Str, shifts: List<Shift>) -> Duration {
+  added = api.post_json<Added>("/shifts", json.encode(NewShifts { shifts }))
+  took = timed(what, () => { _ = get_plan(api) })
+  for shift in added.shifts {
+    _ = api.request("/shifts/{shift.id}", web.Request { method: "DELETE" })
+  }
+
+  took
 }
 
 fn main() {
@@ -65,30 +80,35 @@ fn main() {
   token = api.post_json<Session>("/login", json.encode(manager)).token
   api.auth = web.bearer_from_secret(copy token, url)
 
-  for n in 1..30 { post(api, "people", NewPerson { name: name_of(n) }) }
+  for n in 1..2_000 {
+    post(api, "people", NewPerson { name: name_of(n), trusted: n < 30 })
+  }
+
   for n in 0..12 { post(api, "keys", NewKey { label: "key-{n}" }) }
 
   begins = Clock.now() + 24h
   for n in 0..200 {
     from = begins + 24h * (n / 7) + 1h
-    post(api, "absences", Absence { person: name_of(n), from, until: from + 1h })
+    post(api, "absences", Absence { person: name_of(n % 30), from, until: from + 1h })
   }
 
   // Many small days and a few crowded ones are slow in different ways.
+  var slowest = 0s
   for per_day in [1, 2, 30] {
-    added =
-      api.post_json<Added>("/shifts", json.encode(NewShifts { shifts: rota(begins, per_day) }))
-    _ = timed_plan(api, "{per_day} a day")
-    for shift in added.shifts {
-      _ = api.request("/shifts/{shift.id}", web.Request { method: "DELETE" })
-    }
+    slowest = max(slowest, time_to_plan(api, "{per_day} a day", rota(begins, per_day)))
+  }
+
+  // Machines differ, so the times below are held to that one.
+  crowd = rota(begins, 1_000, staff: 1_000, apart: 10s)
+  if time_to_plan(api, "1,000 people at once", crowd) > slowest * 3 {
+    panic("people who can't carry a key slow the plan down")
   }
 
   post(api, "shifts", NewShifts { shifts: rota(begins, 1_000) })
-  plan = timed_plan(api, "never closed")
+  plan = get_plan(api)
 
   _ = exec.stop(server, :kill, 0s)
   server = start()
-  if timed_plan(api, "after a kill") != plan { panic("the plan has changed") }
+  if get_plan(api) != plan { panic("the plan has changed") }
   if exec.stop(server, :term, 10s) is not :exited(0) { panic("the server didn't stop cleanly") }
 }
