@@ -99,9 +99,16 @@ fn main() {
   }
 
   // Machines differ, so the times below are held to that one.
-  crowd = rota(begins, 1_000, staff: 1_000, apart: 10s)
-  if time_to_plan(api, "1,000 people at once", crowd) > slowest * 3 {
-    panic("people who can't carry a key slow the plan down")
+  for staff in [100, 300, 1_000] {
+    for (what, shifts) in [
+      ("in pairs", rota(begins, 2, staff)),
+      ("all at once", rota(begins, staff, staff, apart: 10s)),
+      ("never closed", rota(begins, 1_000, staff)),
+    ] {
+      if time_to_plan(api, "{staff} people, {what}", shifts) > slowest * 3 {
+        panic("a rota within the quotas is slow to plan")
+      }
+    }
   }
 
   post(api, "shifts", NewShifts { shifts: rota(begins, 1_000) })
