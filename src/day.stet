@@ -14,13 +14,17 @@ pub data Day {
   relays: Map<Text, List<Relay>>,  // By who has the key to begin with.
 }
 
-pub fn days(rota: Rota, now: Moment) -> List<Day> {
+// `holders` have the keys now. Only they and the trusted can ever carry one, and there may be far
+// more people who can't, so those are left out of the search.
+pub fn days(rota: Rota, now: Moment, holders: [Text]) -> List<Day> {
+  carrying =
+    rota.shifts.filter(shift => rota.trusted.has(shift.person) or holders.has(shift.person))
   var found = List<Day>()
   for pair in duties(rota.shifts).chunks(2) {
     [opening, closing] = pair else panic("each opening is followed by a closing")
     if closing.at < now { continue }
 
-    shifts = rota.shifts.filter(shift => opening.at <= shift.starts and shift.ends <= closing.at)
+    shifts = carrying.filter(shift => opening.at <= shift.starts and shift.ends <= closing.at)
     people = Set.of(shifts.map(shift => copy shift.person)).keys()
     meetings = meetings_in(shifts, now)
     found.push(Day {

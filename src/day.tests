@@ -1,8 +1,8 @@
 import ./week { at, handover, rota_of }
 
-// How a key gets from Ann to Cy on the first day, if it can. Dee isn't trusted.
+// How a key gets from Ann to Cy on the first day, if it can. Dee has a key, but isn't trusted.
 fn ann_to_cy(shifts: [Str], now: Str = "mon 00:00") -> List<Handover>? {
-  first = copy days(rota_of(shifts, untrusted: ["dee"]), at(now))[0]
+  first = copy days(rota_of(shifts, untrusted: ["dee"]), at(now), holders: ["ann", "dee"])[0]
   (try first.relays.get("ann")).first_where(relay => relay.receiver == "cy")?.handovers
 }
 

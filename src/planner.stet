@@ -27,7 +27,7 @@ pub fn best_journeys(
   unplanned: [Journey],
   max_work: Int = usual_max_work,
 ) -> List<Journey> {
-  days = day.days(rota, now)
+  days = day.days(rota, now, holders: unplanned.map(key => copy key.holder))
 
   // A key that can't reach anyone who may keep it stays put, so that it's at least easy to find.
   var journeys = copy unplanned, movable = List<Size>()
