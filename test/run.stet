@@ -4,11 +4,15 @@
 import exec
 import json { Json }
 import settings
+import tasks
 import web
 
 data Login is Json { name: Text, password: Text }
 data Session is Json { token: Text }
 data NewPerson is Json { name: Text, trusted: Bool }
+data Invited is Json { invitation: Text }
+data Joining is Json { invitation: Text, password: Text }
+data Code is Json { code: Text }
 data NewKey is Json { label: Text }
 data Shift is Json { person: Text, starts: Moment, ends: Moment }
 data NewShifts is Json { shifts: List<Shift> }
@@ -17,6 +21,7 @@ data Added is Json { shifts: List<AddedShift> }
 data AddedShift is Json { id: Text }
 
 const manager = Login { name: "meg", password: "a long password" }
+const panel_token: Literal = "0123456789abcdef0123456789abcdef"
 
 // Starts the server, and waits until it says that it's ready.
 fn start() -> exec.Child {
@@ -28,6 +33,7 @@ fn start() -> exec.Child {
     settings: [
       exec.EnvVar { name: "MANAGER_NAME", value: "meg" },
       exec.EnvVar { name: "MANAGER_PASSWORD", value: "a long password" },
+      exec.EnvVar { name: "ALARM_PANELS", value: "door:{panel_token}" },
     ],
   }
 
@@ -74,11 +80,52 @@ fn time_to_plan(api: web.Client, what: Str, shifts: List<Shift>) -> Duration {
   took
 }
 
-fn main() {
+fn client(token: Str? = none) -> web.Client {
   url = settings.url("URL") else panic("URL isn't set")
-  var api = web.Client { site: web.site(url), timeout: 60s }, server = start()
-  token = api.post_json<Session>("/login", json.encode(manager)).token
-  api.auth = web.bearer_from_secret(copy token, url)
+  var api = web.Client { site: web.site(url), timeout: 60s }
+  if token is some(bearer) { api.auth = web.bearer_from_secret(copy bearer, url) }
+  api
+}
+
+fn log_in(login: Login) -> web.Client {
+  client(client().post_json<Session>("/login", json.encode(login)).token)
+}
+
+fn join(api: web.Client, name: Str) -> web.Client {
+  invitation = api.post_json<Invited>("/people/{name}/invitation", "\{}").invitation
+  password = "a long password"
+  _ = client().post("/join", :json(json.encode(Joining { invitation, password })))
+  log_in(Login { name, password })
+}
+
+// How long the panel waits for an answer while each of `staff` asks for `path` 100 times at once.
+fn time_to_check(code: Code, staff: [web.Client], path: Url) -> Duration {
+  // It has to work when it's asked for once. In the rush, it may be refused.
+  _ = staff[0].get(path)
+  (took, _) = tasks.race(
+    () => {
+      _ = tasks.sleep(500ms)
+      timed("an alarm check, with {staff.size} asking for {Str(path)}", () => {
+        _ = client(panel_token).post("/alarm/check", :json(json.encode(code)))
+      }) catch e {
+        panic("the panel got no answer: {e}")
+      }
+    },
+    () => {
+      tasks.each_index(staff.size * 100, n => {
+        _ = staff[n % staff.size].get(path) catch _ {}
+      })
+
+      _ = tasks.sleep(forever)
+    },
+  )
+
+  took
+}
+
+fn main() {
+  var server = start()
+  api = log_in(manager)
 
   for n in 1..2_000 {
     post(api, "people", NewPerson { name: name_of(n), trusted: n < 30 })
@@ -99,7 +146,7 @@ fn main() {
   }
 
   // Machines differ, so the times below are held to that one.
-  for staff in [100, 300, 1_000] {
+  for staff in [30, 100, 300, 1_000] {
     for (what, shifts) in [
       ("in pairs", rota(begins, 2, staff)),
       ("all at once", rota(begins, staff, staff, apart: 10s)),
@@ -111,7 +158,12 @@ fn main() {
     }
   }
 
-  post(api, "shifts", NewShifts { shifts: rota(begins, 1_000) })
+  post(api, "shifts", NewShifts { shifts: rota(begins, 2) })
+  code = api.post_json<Code>("/me/alarm", "\{}")
+  if time_to_check(code, [join(api, name_of(30))], "/plan") > slowest * 5 {
+    panic("staff can keep the alarm panel waiting")
+  }
+
   plan = get_plan(api)
 
   _ = exec.stop(server, :kill, 0s)
