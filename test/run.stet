@@ -23,6 +23,11 @@ data AddedShift is Json { id: Text }
 const manager = Login { name: "meg", password: "a long password" }
 const panel_token: Literal = "0123456789abcdef0123456789abcdef"
 
+// All that any member of staff can ask for.
+const staff_reads: [Url] = [
+  "/me", "/keys", "/keys/key-0/handovers", "/shifts", "/me/alarm", "/plan",
+]
+
 // Starts the server, and waits until it says that it's ready.
 fn start() -> exec.Child {
   program = settings.program("PROGRAM") else panic("PROGRAM isn't set")
@@ -160,8 +165,11 @@ fn main() {
 
   post(api, "shifts", NewShifts { shifts: rota(begins, 2) })
   code = api.post_json<Code>("/me/alarm", "\{}")
-  if time_to_check(code, [join(api, name_of(30))], "/plan") > slowest * 5 {
-    panic("staff can keep the alarm panel waiting")
+  staff = [join(api, name_of(1)), join(api, name_of(30)), join(api, name_of(31))]
+  for path in staff_reads {
+    if time_to_check(code, staff, path) > slowest * 5 {
+      panic("staff can keep the alarm panel waiting")
+    }
   }
 
   plan = get_plan(api)
