@@ -73,7 +73,9 @@ Times are RFC 3339, with any offset, and come back in UTC. An error is `{"error"
 
 There's room for 2,000 people, 30 of them trusted at a time, 12 keys, and 1,000 shifts and 200
 absences ahead. Planning takes about a second at those limits, and about a millisecond for a week
-with nine people and three keys. More than three keys can add about 30 ms.
+with nine people and three keys. More than three keys can add about 30 ms. Staff take turns for
+`GET /plan` and `GET /me/alarm`, two people at a time, and get 429 after waiting 25 seconds. The
+alarm panel doesn't wait for a turn.
 
 ## What's proved, and what's tested
 

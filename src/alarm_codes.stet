@@ -24,8 +24,7 @@ pub data WindowView is Json { from: Moment, until: Moment }
 pub data AlarmView is Json { has_code: Bool, windows: List<WindowView> }
 
 fn show_windows(caller: Worker, request: Request) -> AlarmView {
-  now = Clock.now()
-  database.read(request, state => own_alarm(state, caller.id, now))
+  plans.in_turn(now => database.read(request, state => own_alarm(state, caller.id, now)))
 }
 
 pub fn own_alarm(state: State, viewer: Str, now: Moment) -> AlarmView {

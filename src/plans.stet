@@ -1,6 +1,8 @@
 // The route that shows the plan.
+import error
 import json { Json }
 import server/http { Request }
+import server/slots
 import server/verbs { Verbs }
 import ./absence { is_missed, is_part_of, is_within }
 import ./access { Worker }
@@ -111,9 +113,15 @@ pub data PlanView is Json {
   duties: List<DutyView>,
 }
 
+// A plan at the quotas takes a second and 100 MB, so staff take turns at having one made. The alarm
+// panel doesn't, and so never waits behind them.
+pub fn in_turn<T>(read_plan: fn(Moment) -> T fails error.Error) -> T {
+  slots.run_when_free("plans", () => 2, 25s, max_per_tenant: 1, () => read_plan(Clock.now()))
+    else fail error.new(429, "too many plans are being asked for", code: "busy")
+}
+
 fn show(_: Worker, request: Request) -> PlanView {
-  now = Clock.now()
-  database.read(request, state => current_plan(state, now))
+  in_turn(now => database.read(request, state => current_plan(state, now)))
 }
 
 pub fn current_plan(state: State, now: Moment) -> PlanView {

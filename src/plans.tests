@@ -1,4 +1,5 @@
-import server/scenarios { wait }
+import tasks
+import server/scenarios { TestClient, wait }
 import ./scene {
   call_in_sick, confirm, duties, enter, handovers, hire, log_in, resign, skip_to, with_server,
 }
@@ -138,5 +139,17 @@ test "a resignation may be dated any time, however far ahead" with scenarios {
     body = `{"leaves_at":"+017900-01-01T00:00:00Z"}`
     expect meg.put("/people/ann/resignation", body).status() == 200
     expect meg.get("/plan").int_at("duties.size") == 2
+  })
+}
+
+test "nine people who all ask for the plan a few times at once all get it" with scenarios {
+  with_server(() => {
+    meg = log_in("meg")
+    var staff: List<TestClient> = [meg]
+    for n in 1..9 { staff.push(hire(meg, "person-{n}")) }
+
+    _ = enter(meg, ["meg tue 08:00 16:00"])
+    uncovered = tasks.map_index(27, n => staff[n % 9].get("/plan").int_at("uncovered"))
+    expect uncovered == List.filled(27, 2)
   })
 }
