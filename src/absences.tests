@@ -26,3 +26,12 @@ test "after a sick call, the plan starts again from where the key really is" wit
     expect call_in_sick(meg, "ann", "wed 00:00", "tue 00:00").status() == 400
   })
 }
+
+test "a day whose only worker is sick has no duties, and so none to flag" with scenarios {
+  with_server(() => {
+    meg = log_in("meg")
+    _ = enter(meg, ["meg tue 08:00 16:00"])
+    _ = call_in_sick(meg, "meg", "tue 00:00", "wed 00:00")
+    expect duties(meg).is_empty()
+  })
+}

@@ -115,3 +115,16 @@ test "an opener who has passed their key on keeps their code when the clock step
     expect not works(code)
   })
 }
+
+test "of two who open together, the code that works follows the key" with scenarios {
+  with_server(() => {
+    (meg, ann, bo) = set_up_tuesday()
+    _ = enter(meg, ["bo tue 08:00 12:00"])
+    (anns, bos) = (new_code(ann), new_code(bo))
+    skip_to("tue 08:01")
+    expect works(anns) and not works(bos)
+
+    _ = confirm(bo, "red", from: "ann")
+    expect works(bos) and not works(anns)
+  })
+}

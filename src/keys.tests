@@ -111,3 +111,15 @@ test "a replacement key doesn't take over a lost key's history" with scenarios {
     expect meg.post("/keys", `{"label":"red-2"}`).status() == 201
   })
 }
+
+test "a confirmation that's resent with its idempotency key can't take a returned key again"
+    with scenarios {
+  with_server(() => {
+    meg = log_in("meg")
+    ann = hire(meg, "ann").with_header("idempotency-key", "first-confirmation")
+    _ = meg.post("/keys", `{"label":"red"}`)
+    _ = confirm(ann, "red", from: "meg")
+    _ = confirm(meg, "red", from: "ann")
+    expect confirm(ann, "red", from: "meg").status() == 200 and holder_of(meg, "red") == "meg"
+  })
+}

@@ -153,3 +153,18 @@ test "nine people who all ask for the plan a few times at once all get it" with 
     expect uncovered == List.filled(27, 2)
   })
 }
+
+test "a key that's to be collected isn't passed to another leaver, even to cover their duties"
+    with scenarios {
+  with_server(() => {
+    meg = log_in("meg")
+    (ann, _) = (hire(meg, "ann"), hire(meg, "bo"))
+    _ = meg.post("/keys", `{"label":"red"}`)
+    _ = confirm(ann, "red", from: "meg")
+    _ = enter(meg, ["ann tue 08:00 16:00", "bo tue 12:00 23:00", "bo wed 08:00 23:00"])
+    for name in ["ann", "bo"] { _ = resign(meg, name, "sun 00:00") }
+
+    expect handovers(meg).is_empty() and meg.get("/plan").int_at("uncovered") == 3
+    expect meg.get("/plan").text_at("to_collect.0.from") == "ann"
+  })
+}
