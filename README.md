@@ -49,6 +49,8 @@ since it isn't within half an hour of her closing:
 ## Routes
 
 Times are RFC 3339, with any offset, and come back in UTC. An error is `{"error", "message"}`.
+A client that may resend a confirmation should give it an `Idempotency-Key` header. Otherwise it
+counts as a new one if the key has since gone back to the same giver.
 
 | Route | Who | Body, or what it's for |
 |-|-|-|
@@ -86,8 +88,8 @@ don't say that a request gets an answer.
 - *Holders (1).* A key has one field for its holder, so it has exactly one. No request can make
   anyone but its own sender a key's holder, or alter a recorded handover. Each change of holder adds
   exactly one handover to that key's history, from the old holder to the new one, who is trusted.
-  No other handover is ever added. A confirmation from a trusted person who names the holder is
-  accepted, within their hourly limit.
+  A new key starts with no history, and no other handover is ever added. A confirmation from a
+  trusted person who names the holder is accepted, within their hourly limit.
 - *Duties (2).* The plan lists each opening and closing once, until 30 minutes after its time, and
   nothing else. Each is given to a trusted person who arrives or leaves just then, and who has the
   key however early or late each handover is made within its window. Once its time has passed, they
@@ -123,16 +125,19 @@ What's proved above about who has a key for a duty rests on this.
 **Only tested**
 - That a plan covers all that can be covered, with the fewest handovers (5), and that it passes the
   check above. Small random rotas with one to six keys, including keys to collect, are compared with
-  a slow model that tries everything. No plan that gets keys back as promptly covers more duties, or
-  as many with fewer handovers.
+  a slow model that tries everything. No plan that gets keys back as promptly, and leaves those to
+  collect where they are, covers more duties, or as many with fewer handovers.
 - With more than three keys, the search for the fewest handovers can stop early, as NOTES.md says.
   With up to twelve keys, it's tested that stopping early uncovers nothing.
 - A key is left to collect only if no handovers could get it back.
-- Following a plan for three keys doesn't change the rest of it.
+- Following a plan for three keys doesn't change the rest of its handovers.
 - The proofs stop at the functions that the handlers call. That a handler passes the real caller,
   the time and what was sent is tested through the server, as are matching names, hashing codes,
   writing JSON, and the replies of the other routes.
 - So are who may use each route, confirmations that race, and crashes.
+- A leaver's password and sessions stop working, and so do the invitations that they made.
+- The time that a plan takes at the quotas, and that a rush of reads by staff doesn't hold up the
+  alarm panel.
 - Others get the same replies, to reads and to writes, whether or not someone has an alarm code. So
   do staff, whether or not there's an absence, a resignation, a loss of trust or a new colleague
   that leaves the plan as it was.

@@ -100,8 +100,9 @@ fn confirm_handover(
 }
 
 // Records that the caller has the key, whether or not that was planned. They have to name its
-// recorded holder, so that a confirmation that arrives late can't undo a newer one. The name is
-// only compared with the holder's, since looking it up would tell anyone who is on the staff list.
+// recorded holder, so a confirmation that arrives late is refused if someone else has the key by
+// then. The name is only compared with the holder's, since looking it up would tell anyone who is
+// on the staff list.
 fn receive(edit state: State, edit tx: Tx, label: Str, giver_name: Str) {
   claim if succeeds {
     state.keys.row(label) is some(key) and key.holder == tx.user_id

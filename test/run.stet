@@ -1,6 +1,6 @@
-// Fills the built server to its quotas, times the plan, and checks that it survives a kill. This
-// starts in an empty folder, with the program's path in PROGRAM, a free port in PORT, and its
-// address in URL.
+// Fills the built server to its quotas, times the plan and the alarm check, and checks that the
+// plan survives a kill. This starts in an empty folder, with the program's path in PROGRAM, a free
+// port in PORT, and its address in URL.
 import exec
 import json { Json }
 import settings
