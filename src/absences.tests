@@ -1,5 +1,8 @@
 import server/scenarios
-import ./scene { call_in_sick, confirm, duties, enter, handovers, hire, log_in, with_server }
+import ./scene {
+  alarm_times, call_in_sick, confirm, duties, enter, handovers, hire, hire_with_key, log_in, resign,
+  skip_to, with_server,
+}
 
 test "after a sick call, the plan starts again from where the key really is" with scenarios {
   with_server(() => {
@@ -27,11 +30,41 @@ test "after a sick call, the plan starts again from where the key really is" wit
   })
 }
 
-test "a day whose only worker is sick has no duties, and so none to flag" with scenarios {
+test "a day whose only worker is sick or has left stays in the plan, uncovered" with scenarios {
   with_server(() => {
     meg = log_in("meg")
-    _ = enter(meg, ["meg tue 08:00 16:00"])
-    _ = call_in_sick(meg, "meg", "tue 00:00", "wed 00:00")
+    ann = hire_with_key(meg, "ann", "red")
+    added = enter(meg, ["ann thu 08:00 16:00", "ann fri 08:00 16:00"])
+    _ = call_in_sick(meg, "ann", "thu 00:00", "fri 00:00")
+    expect duties(meg) == [
+      "thu 08:00 UNCOVERED opening",
+      "thu 16:00 UNCOVERED closing",
+      "fri 08:00 ann opens with red",
+      "fri 16:00 ann closes with red",
+    ]
+    expect meg.get("/plan").json_at("duties.0")
+      == `{"duty":"opening","at":"2027-03-04T08:00:00.000Z","uncovered":true,"person":null,"key":null}`
+    expect meg.get("/plan").int_at("uncovered") == 2
+    expect alarm_times(ann) == ["fri 07:30-08:30", "fri 15:30-16:30"]
+
+    _ = meg.delete("/shifts/{added.text_at("shifts.0.id")}")
+    expect meg.get("/plan").int_at("uncovered") == 0
+
+    _ = resign(meg, "ann", "fri 00:00")
+    expect duties(meg) == ["fri 08:00 UNCOVERED opening", "fri 16:00 UNCOVERED closing"]
+  })
+}
+
+test "if somebody works part of a day, even a part that's over, its duties move" with scenarios {
+  with_server(() => {
+    meg = log_in("meg")
+    (_, _) = (hire_with_key(meg, "ann", "red"), hire(meg, "bo"))
+    _ = enter(meg, ["ann thu 08:00 16:00", "bo thu 14:00 23:00"])
+    _ = call_in_sick(meg, "bo", "thu 00:00", "fri 00:00")
+    expect duties(meg) == ["thu 08:00 ann opens with red", "thu 16:00 ann closes with red"]
+    expect meg.get("/plan").int_at("uncovered") == 0
+
+    skip_to("thu 17:00")
     expect duties(meg).is_empty()
   })
 }

@@ -45,6 +45,14 @@ pub fn confirm(receiver: TestClient, label: Str, from: Str) -> Reply {
   receiver.post("/keys/{label}/handovers", json.object().put("from", from).finish())
 }
 
+// Returns the new person, logged in and holding a new key.
+pub fn hire_with_key(meg: TestClient, name: Str, label: Str) -> TestClient {
+  person = hire(meg, name)
+  _ = meg.post("/keys", json.object().put("label", label).finish())
+  expect confirm(person, label, from: "meg").status() < 300
+  person
+}
+
 data ListedKey is json.Json { label: Text, holder: Text }
 
 pub fn holder_of(asker: TestClient, label: Str) -> Text {
@@ -83,6 +91,14 @@ pub fn handovers(asker: TestClient) -> List<Text> {
   json.decode<List<SeenHandover>>(asker.get("/plan").json_at("handovers")).map(seen => {
     "{brief(seen.earliest)}-{brief(seen.latest)[4..]} {seen.from} gives {seen.key} to {seen.to}"
   })
+}
+
+data SeenWindow is json.Json { from: Moment, until: Moment }
+
+// The times at which this person's code will work, each as a line.
+pub fn alarm_times(person: TestClient) -> List<Text> {
+  windows = json.decode<List<SeenWindow>>(person.get("/me/alarm").json_at("windows"))
+  windows.map(seen => "{brief(seen.from)}-{brief(seen.until)[4..]}")
 }
 
 // Sets the server's clock to a time such as "tue 08:00".
