@@ -91,7 +91,8 @@ don't say that a request gets an answer.
   A new key starts with no history, and no other handover is ever added. A confirmation from a
   trusted person who names the holder is accepted, within their hourly limit.
 - *Duties (2).* The plan lists each opening and closing once, until 30 minutes after its time, and
-  nothing else. Each is given to a trusted person who arrives or leaves just then, and who has the
+  nothing else but those of the days that were found to have nobody left to work them, which are
+  flagged. Each is given to a trusted person who arrives or leaves just then, and who has the
   key however early or late each handover is made within its window. Once its time has passed, they
   have to really hold a key, or have held one since. It's flagged only if the plan leaves nobody
   like that.
@@ -127,6 +128,8 @@ What's proved above about who has a key for a duty rests on this.
   check above. Small random rotas with one to six keys, including keys to collect, are compared with
   a slow model that tries everything. No plan that gets keys back as promptly, and leaves those to
   collect where they are, covers more duties, or as many with fewer handovers.
+- Finding the days that nobody is left to work (7). Random shifts, absences and resignations are
+  compared with a slow model at every quarter of an hour.
 - With more than three keys, the search for the fewest handovers can stop early, as NOTES.md says.
   With up to twelve keys, it's tested that stopping early uncovers nothing.
 - A key is left to collect only if no handovers could get it back.

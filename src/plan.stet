@@ -17,7 +17,12 @@ pub data Facts {
   rota: Rota,
   keys: List<KeyPlace>,
   recent_holders: List<RecentHolder> = [],
+  deserted: List<Duty> = [],  // The duties of days that were entered, but that nobody works.
 }
+  where every duty in deserted { rota.is_empty_at(duty.at) },
+    every i in 0..deserted.size {
+      every j in 0..i { deserted[j].at < deserted[i].at }
+    }
 
 pub data Cover { person: Text, key: Text }
 
@@ -52,9 +57,17 @@ pub fn make(facts: Facts) -> Plan {
     }
   }
 
+  // Nor is one of a day that nobody works, and those are all flagged.
+  claim every duty in facts.deserted {
+    if duty.at >= facts.now - 30m {
+      any listed in result.assignments { listed.duty == duty and listed.cover is none }
+    }
+  }
+
   // Nothing else is listed, and each is listed once, in order of time.
   claim every listed in result.assignments {
-    is_real_duty(facts.rota.shifts, listed.duty) and listed.duty.at >= facts.now - 30m
+    (is_real_duty(facts.rota.shifts, listed.duty) or facts.deserted.has(listed.duty))
+      and listed.duty.at >= facts.now - 30m
   }
 
   claim every i in 0..result.assignments.size {
@@ -116,10 +129,23 @@ pub fn make(facts: Facts) -> Plan {
   journeys = checked_journeys(facts)
 
   // Someone may be running late, so a duty stays in the plan for a while after its time.
-  duties = rota.duties(facts.rota.shifts).filter(duty => duty.at >= facts.now - leeway)
+  duties = all_duties(facts).filter(duty => duty.at >= facts.now - leeway)
   assignments = duties.map(duty => Assignment { duty, cover: cover_for(facts, journeys, duty) })
   stranded = journeys.filter(journey => not facts.rota.may_keep_key(journey.last_holder()))
   Plan { journeys, assignments, recalls: stranded.map(journey => recall_of(facts, journey)) }
+}
+
+fn all_duties(facts: Facts) -> List<Duty> {
+  claim every i in 0..result.size {
+    every j in 0..i { result[j].at < result[i].at }
+  }
+
+  found = rota.duties(facts.rota.shifts) + facts.deserted
+  prove every i in 0..found.size {
+    every j in 0..i { found[j].at != found[i].at }
+  }
+
+  found.sorted_by(duty => duty.at)
 }
 
 // A leaver who is still trusted can use the key until their final shift ends.
@@ -186,7 +212,7 @@ fn checked_journeys(facts: Facts) -> List<Journey> {
 }
 
 fn cover_for(facts: Facts, journeys: [Journey], duty: Duty) -> Cover? {
-  proved require is_real_duty(facts.rota.shifts, duty)
+  proved require is_real_duty(facts.rota.shifts, duty) or facts.deserted.has(duty)
   proved require every journey in journeys { can_be_made(journey, facts.rota, facts.now) }
   proved require journeys.size == facts.keys.size
   proved require every i in 0..journeys.size { journeys[i].holder == facts.keys[i].holder }

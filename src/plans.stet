@@ -6,6 +6,7 @@ import server/slots
 import server/verbs { Verbs }
 import ./absence { is_missed, is_part_of, is_within }
 import ./access { Worker }
+import ./deserted
 import ./journey { Handover }
 import ./plan { Assignment, Facts, KeyPlace, Plan, RecentHolder }
 import ./rota { DutyKind, leeway, Rota, Shift }
@@ -15,6 +16,7 @@ pub fn add_routes(edit router: http.Router<Text>) { router.read("GET /plan", sho
 
 pub fn facts_at(state: State, now: Moment) -> Facts {
   claim result.now == now and identical(result.rota, rota_at(state, now))
+  claim result.deserted == deserted.duties(state, now)
 
   // Each key is there once, with its recorded holder.
   claim result.keys.size == state.keys.entries().size
@@ -54,7 +56,15 @@ pub fn facts_at(state: State, now: Moment) -> Facts {
     is_giver(recent_holders[i], label, receipt, now)
   }
 
-  Facts { now, rota: rota_at(state, now), keys, recent_holders }
+  prove every recent in recent_holders { now - 30m <= recent.until <= now }
+
+  Facts {
+    now,
+    rota: rota_at(state, now),
+    keys,
+    recent_holders,
+    deserted: deserted.duties(state, now),
+  }
 }
 
 spec fn is_giver(recent: RecentHolder, label: Str, receipt: Receipt, now: Moment) -> Bool {
@@ -82,15 +92,9 @@ fn rota_at(state: State, now: Moment) -> Rota {
     if person.leaves_at is not none { leaving.add(id) }
   }
 
-  entered = state.current_shifts(now).filter_map(((_, shift)) => before_leaving(state, shift))
+  entered = state.current_shifts(now).filter_map(((_, shift)) => state.before_leaving(shift))
   absences = state.current_absences(now).map(((_, away)) => away)
   Rota { shifts: absence.attended(entered, absences), trusted, leaving }
-}
-
-// The part of a shift that comes before its person's resignation takes effect.
-fn before_leaving(state: State, shift: Shift) -> Shift? {
-  leaves_at = state.person(shift.person).leaves_at else return shift
-  if shift.starts < leaves_at { Shift { ..shift, ends: min(shift.ends, leaves_at) } } else { none }
 }
 
 spec fn will_be_worked(state: State, now: Moment, stretch: Shift) -> Bool {

@@ -84,7 +84,12 @@ test "a leaver hands their key on, even at the cost of an uncovered closing" wit
 
     expect resign(meg, "ann", "wed 00:00").status() == 200
     expect handovers(meg) == ["tue 12:00-14:00 ann gives red to bo"]
-    expect duties(meg) == ["tue 08:00 ann opens with red", "tue 23:00 UNCOVERED closing"]
+    expect duties(meg) == [
+      "tue 08:00 ann opens with red",
+      "tue 23:00 UNCOVERED closing",
+      "wed 08:00 UNCOVERED opening",
+      "wed 23:00 UNCOVERED closing",
+    ]
     expect meg.get("/plan").json_at("to_collect") == "[]"
 
     expect meg.delete("/people/ann/resignation").status() == 200

@@ -96,6 +96,10 @@ pub spec fn is_at_door(shifts: [Shift], person: Str, duty: Duty) -> Bool {
   }
 }
 
+pub fn Rota.is_empty_at(self, time: Moment) -> Bool {
+  @shifts.all(shift => time < shift.starts or shift.ends < time)
+}
+
 pub fn Rota.is_at_work(self, person: Str, from: Moment, until: Moment) -> Bool {
   claim result == works_through(@shifts, person, from, until)
 

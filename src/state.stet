@@ -58,10 +58,13 @@ pub ShiftIndexes is store.Indexes<Text, Shift> {
   }
 }
 
-pub data AbsenceIndexes { end: store.Index<Moment> }
+pub data AbsenceIndexes { end: store.Index<Moment>, person_and_end: store.Index<(Text, Moment)> }
 
 pub AbsenceIndexes is store.Indexes<Text, Absence> {
-  fn add_keys(edit self, _id: Text, absence: Absence) { @end.add(absence.until) }
+  fn add_keys(edit self, _id: Text, absence: Absence) {
+    @end.add(absence.until)
+    @person_and_end.add((absence.person, absence.until))
+  }
 }
 
 pub data AlarmCode { hash: Text }
@@ -105,6 +108,12 @@ pub fn State.refuse_if_left(self, id: Str, now: Moment) {
 pub fn State.person_named(self, name: Str) -> (Text, Person) {
   @people.find(it => it.name, unicode.name_key(name))
     else fail error.new(404, "nobody on the staff list has that name", code: "no_such_person")
+}
+
+// The part of a shift that comes before its person's resignation takes effect.
+pub fn State.before_leaving(self, shift: Shift) -> Shift? {
+  leaves_at = @person(shift.person).leaves_at else return shift
+  if shift.starts < leaves_at { Shift { ..shift, ends: min(shift.ends, leaves_at) } } else { none }
 }
 
 // The shifts that aren't over, or only just are, with their ids.
