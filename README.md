@@ -96,6 +96,8 @@ don't say that a request gets an answer.
   key however early or late each handover is made within its window. Once its time has passed, they
   have to really hold a key, or have held one since. It's flagged only if the plan leaves nobody
   like that.
+- *Days that nobody works (7).* If everyone who was entered for a stretch of shifts is absent or has
+  left, for all of it, the reply flags its opening and its closing until 30 minutes after each.
 - *Leavers (3).* Nobody is planned to lock up at the end of their final shift. A key that a leaver,
   or someone who isn't trusted, has and isn't planned to hand over is listed for the manager to
   collect, and no other key is. That's due at the end of the leaver's final shift, or now if that's
@@ -118,6 +120,8 @@ What's proved above about who has a key for a duty rests on this.
   and find both people at work (4).
 - A key's handovers never end with a leaver, so a leaver passes on any key that isn't to be
   collected by the end of their final shift, however late each handover is made (3).
+- Nobody is at work at a duty of a day that nobody is taken to work, so it brings no handover and no
+  working code (7).
 
 **Checked by the store at every change**
 - Only a manager edits the staff list or the rota, or adds or retires a key. Only its owner sets an
@@ -128,8 +132,8 @@ What's proved above about who has a key for a duty rests on this.
   check above. Small random rotas with one to six keys, including keys to collect, are compared with
   a slow model that tries everything. No plan that gets keys back as promptly, and leaves those to
   collect where they are, covers more duties, or as many with fewer handovers.
-- Finding the days that nobody is left to work (7). Random shifts, absences and resignations are
-  compared with a slow model at every quarter of an hour.
+- That no other day is taken to have nobody left to work it (7). Random shifts, absences and
+  resignations are compared with a slow model at every quarter of an hour.
 - With more than three keys, the search for the fewest handovers can stop early, as NOTES.md says.
   With up to twelve keys, it's tested that stopping early uncovers nothing.
 - A key is left to collect only if no handovers could get it back.

@@ -6,7 +6,7 @@ import server/slots
 import server/verbs { Verbs }
 import ./absence { is_missed, is_part_of, is_within }
 import ./access { Worker }
-import ./deserted
+import ./deserted { is_deserted_day }
 import ./journey { Handover }
 import ./plan { Assignment, Facts, KeyPlace, Plan, RecentHolder }
 import ./rota { DutyKind, leeway, Rota, Shift }
@@ -131,7 +131,21 @@ fn show(_: Worker, request: Request) -> PlanView {
 pub fn current_plan(state: State, now: Moment) -> PlanView {
   claim result == view(state, plan.make(facts_at(state, now)))
 
+  // A day that was entered never leaves the plan unflagged because nobody is left to work it.
+  claim every opens: Moment {
+    every closes: Moment {
+      if is_deserted_day(state, opens, closes) {
+        (opens < now - 30m or result.flags(:opening, opens))
+          and (closes < now - 30m or result.flags(:closing, closes))
+      }
+    }
+  }
+
   view(state, plan.make(facts_at(state, now)))
+}
+
+spec fn PlanView.flags(self, kind: DutyKind, at: Moment) -> Bool {
+  any shown in @duties { shown.duty == kind and shown.at == at and shown.uncovered }
 }
 
 fn view(state: State, made: Plan) -> PlanView {
