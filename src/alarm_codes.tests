@@ -1,5 +1,10 @@
 import server/scenarios { anonymous, count_writes_containing, TestClient }
-import ./scene { call_in_sick, confirm, enter, hire, log_in, panel, resign, skip_to, with_server }
+import ./scene {
+  alarm_times, call_in_sick, confirm, duties, enter, hire, hire_with_key, log_in, panel, resign,
+  skip_to, with_server,
+}
+import ./state { DoorKey, Person }
+import ./week { at, shift }
 
 fn new_code(person: TestClient) -> Text { person.post("/me/alarm", "").text_at("code") }
 
@@ -116,15 +121,54 @@ test "an opener who has passed their key on keeps their code when the clock step
   })
 }
 
-test "of two who open together, the code that works follows the key" with scenarios {
+test "of those who open and lock up together, each who has a key has a working code"
+    with scenarios {
   with_server(() => {
-    (meg, ann, bo) = set_up_tuesday()
-    _ = enter(meg, ["bo tue 08:00 12:00"])
-    (anns, bos) = (new_code(ann), new_code(bo))
-    skip_to("tue 08:01")
-    expect works(anns) and not works(bos)
+    meg = log_in("meg")
+    (ann, bo) = (hire_with_key(meg, "ann", "red"), hire_with_key(meg, "bo", "blue"))
+    cy = hire(meg, "cy")
+    _ = enter(meg, ["ann thu 08:00 16:00", "bo thu 08:00 16:00", "cy thu 08:00 16:00"])
+    (anns, bos, cys) = (new_code(ann), new_code(bo), new_code(cy))
+    expect alarm_times(ann) == ["thu 07:30-08:30", "thu 15:30-16:30"]
+    expect alarm_times(bo) == alarm_times(ann) and alarm_times(cy).is_empty()
+    expect duties(meg) == ["thu 08:00 bo opens with blue", "thu 16:00 bo closes with blue"]
 
+    for (time, is_due) in [("07:30", true), ("08:29", true), ("08:31", false), ("16:00", true)] {
+      skip_to("thu {time}")
+      expect works(anns) == is_due and works(bos) == is_due and not works(cys)
+    }
+  })
+}
+
+// A scene's requests take time, so they can't ask at an exact moment.
+test "a shared duty's codes work at the first and last moments of its window" {
+  var state = State {}
+  for name in ["ann", "bo", "cy"] {
+    state.people.insert(name, Person { name, is_trusted: true })
+    state.shifts.insert(name, shift("{name} thu 08:00 16:00"))
+    state.alarm_codes.insert(name, AlarmCode { hash: hash_of(name) })
+  }
+
+  state.keys.insert("red", DoorKey { holder: "ann" })
+  state.keys.insert("blue", DoorKey { holder: "bo" })
+  (code, now) = (each("ann", "bo", "cy"), at("thu {each("07:30", "08:30")}"))
+  expect verdict(state, code, now).active == (code != "cy")
+}
+
+test "if an opener passes their key to someone who came with them, both codes work" with scenarios {
+  with_server(() => {
+    meg = log_in("meg")
+    (ann, bo) = (hire_with_key(meg, "ann", "red"), hire(meg, "bo"))
+    _ = enter(meg, ["ann thu 08:00 16:00", "bo thu 08:00 16:00"])
+    (anns, bos) = (new_code(ann), new_code(bo))
+    for time in ["07:55", "08:01"] {
+      skip_to("thu {time}")
+      expect works(anns) and not works(bos)
+    }
+
+    skip_to("thu 08:05")
     _ = confirm(bo, "red", from: "ann")
-    expect works(bos) and not works(anns)
+    skip_to("thu 08:10")
+    expect works(anns) and works(bos)
   })
 }
