@@ -1,5 +1,5 @@
 // When a person's alarm code works.
-import ./plan { Facts, has_had_key, Plan }
+import ./plan { Facts, has_had_key, is_own_duty, Plan }
 import ./rota { Duty, is_at_door, is_real_duty, leeway }
 
 pub data Window { from: Moment, until: Moment }
@@ -28,9 +28,9 @@ spec fn is_window_for(listed: plan.Assignment, person: Str, window: Window) -> B
 }
 
 pub fn is_active(facts: Facts, person: Str) -> Bool {
-  // A code works exactly around the duties that the plan gives its owner.
-  claim result == any listed in plan.make(facts).assignments {
-    listed.cover is some(cover) and cover.person == person and is_near(listed.duty.at, facts.now)
+  // A code works around a duty just when its owner could do it and has a key for it.
+  claim result == any duty: Duty {
+    is_due(facts, duty) and is_own_duty(facts, plan.make(facts).journeys, person, duty)
   }
 
   // Whatever the plan is, it works only for someone who is trusted, and who is first in or last out
@@ -43,11 +43,10 @@ pub fn is_active(facts: Facts, person: Str) -> Bool {
     }
   }
 
-  // Nobody who has just used their key is left with the alarm going off, unless a colleague who
-  // could do the same duty was given it.
+  // Nobody who has just used their key is left with the alarm going off.
   claim every duty: Duty {
     if is_due(facts, duty) and duty.at < facts.now and has_had_key(facts, person, duty.at) {
-      if every anyone: Text { facts.rota.can_do(anyone, duty) == (anyone == person) } { result }
+      if facts.rota.can_do(person, duty) { result }
     }
   }
 

@@ -2,9 +2,11 @@
 // small restaurant half an hour at a time, and forgets nothing that's over.
 import random
 import ./absence { Absence }
-import ./plans
+import ./alarm
+import ./alarm_codes
+import ./plans { PlanView }
 import ./rota { Duty, Shift }
-import ./state { DoorKey, Person, State }
+import ./state { DoorKey, Person, Receipt, State }
 import ./week { at }
 
 const staff: [Str] = ["ann", "bo", "cy", "dee"]
@@ -20,22 +22,23 @@ fn random_state(seed: u64) -> State {
     leaves_at = if rng.below(4) == 0 { some(slot(rng.below(slots))) } else { none }
     state.people.insert(person, Person { name: person, is_trusted: rng.below(6) > 0, leaves_at })
 
-    var starts = rng.below(8)
+    // Some people are given the same hours.
+    var hours = random.new(seed ^ u64(1 + rng.below(3))), starts = hours.below(8)
     while starts < slots - 4 {
-      ends = starts + 1 + rng.below(4)
+      ends = starts + 1 + hours.below(4)
       shift = Shift { person, starts: slot(starts), ends: slot(ends) }
       state.shifts.insert("{person} {starts}", shift)
-      starts = ends + rng.below(12)
+      starts = ends + hours.below(12)
     }
 
-    for n in 0..rng.below(7) {
+    for n in 0..rng.below(5) {
       from = slot(rng.below(slots) - 2)
       away = Absence { person, from, until: from + 30m * (1 + rng.below(8)) }
       state.absences.insert("{person} {n}", away)
     }
   }
 
-  for n in 0..rng.below(4) {
+  for n in 0..1 + rng.below(3) {
     state.keys.insert("key-{n}", DoorKey { holder: staff[rng.below(staff.size)] })
   }
 
@@ -68,7 +71,8 @@ fn runs(from: Int, until: Int, matches: fn(Int) -> Bool) -> List<(Int, Int)> {
   found
 }
 
-data ModelDuty { duty: Duty, is_deserted: Bool }
+// `door` is the half hour that whoever does the duty has to work.
+data ModelDuty { duty: Duty, door: Int, is_deserted: Bool }
 
 fn model_duties(state: State) -> List<ModelDuty> {
   var found = List<ModelDuty>()
@@ -76,8 +80,17 @@ fn model_duties(state: State) -> List<ModelDuty> {
     worked = runs(stretch.0, stretch.1, n => staff.any(person => works(state, person, n)))
     is_deserted = worked.is_empty()
     for (opens, closes) in if is_deserted { List.filled(1, stretch) } else { worked } {
-      found.push(ModelDuty { duty: Duty { kind: :opening, at: slot(opens) }, is_deserted })
-      found.push(ModelDuty { duty: Duty { kind: :closing, at: slot(closes) }, is_deserted })
+      found.push(ModelDuty {
+        duty: Duty { kind: :opening, at: slot(opens) },
+        door: opens,
+        is_deserted,
+      })
+
+      found.push(ModelDuty {
+        duty: Duty { kind: :closing, at: slot(closes) },
+        door: closes - 1,
+        is_deserted,
+      })
     }
   }
 
@@ -96,6 +109,58 @@ test "at any time, the plan has each worked day's duties, and flags each day tha
     expect shown.uncovered == shown.duties.count(it => it.uncovered)
     for index, listed in expected {
       if listed.is_deserted { expect shown.duties[index].uncovered }
+    }
+  }
+}
+
+fn could_do(state: State, now: Moment, name: Str, listed: ModelDuty) -> Bool {
+  person = state.person(name)
+  comes_back = person.leaves_at is none
+    or not runs(listed.door + 1, slots, n => works(state, name, n)).is_empty()
+  person.is_trusted
+    and not (person.leaves_at is some(time) and time <= now)
+    and works(state, name, listed.door)
+    and (listed.duty.kind is :opening or comes_back)
+}
+
+// Until the duty's time has passed, this supposes that the handovers that are shown get made.
+fn has_key(state: State, now: Moment, shown: PlanView, name: Str, duty: Duty) -> Bool {
+  var holders = state.keys.all().to_map()
+  for handover in shown.handovers {
+    comes_first =
+      handover.latest < duty.at or (handover.latest == duty.at and duty.kind is :closing)
+    if now <= duty.at and comes_first { holders[handover.key] = DoorKey { holder: handover.to } }
+  }
+
+  holders.any((_, key) => key.holder == name)
+    or state.receipts.all().values().any(it => it.giver == name and duty.at <= it.at)
+}
+
+test "a code works around a duty just when its owner could do it and has a key for it" (seed: u64) {
+  var state = random_state(seed), rng = random.new(seed)
+  all_duties = model_duties(state)
+  for now in all_times() {
+    // The keys move about, whatever is planned.
+    for (label, key) in state.keys.all().to_list() {
+      receiver = staff[rng.below(staff.size)]
+      if rng.below(4) > 0 or receiver == key.holder { continue }
+
+      state.keys.put(label, DoorKey { holder: receiver })
+      state.receipts.insert((label, "{now}"), Receipt { giver: key.holder, receiver, at: now })
+    }
+
+    shown = plans.current_plan(state, now)
+    for name in staff {
+      own = all_duties.filter(listed => {
+        now <= listed.duty.at + 30m
+          and could_do(state, now, name, listed)
+          and has_key(state, now, shown, name, listed.duty)
+      })
+
+      expect alarm_codes.own_alarm(state, name, now).windows.map(it => (it.from, it.until))
+        == own.map(listed => (listed.duty.at - 30m, listed.duty.at + 30m))
+      expect alarm.is_active(plans.facts_at(state, now), name)
+        == own.any(listed => listed.duty.at - 30m <= now)
     }
   }
 }

@@ -253,6 +253,11 @@ spec fn is_real_cover(facts: Facts, journeys: [Journey], duty: Duty, cover: Cove
   facts.rota.can_do(cover.person, duty) and (will_have_key or had_key)
 }
 
+// This person could do the duty, and has a key for it.
+pub spec fn is_own_duty(facts: Facts, journeys: [Journey], person: Str, duty: Duty) -> Bool {
+  any cover: Cover { cover.person == person and is_real_cover(facts, journeys, duty, cover) }
+}
+
 spec fn is_right_late_cover(facts: Facts, duty: Duty, chosen: Cover?) -> Bool {
   match chosen {
     some(cover) => has_had_key(facts, cover.person, duty.at)
