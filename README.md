@@ -92,10 +92,10 @@ don't say that a request gets an answer.
   trusted person who names the holder is accepted, within their hourly limit.
 - *Duties (2).* The plan lists each opening and closing once, until 30 minutes after its time, and
   nothing else but those of the days that were found to have nobody left to work them, which are
-  flagged. Each is given to a trusted person who arrives or leaves just then, and who has the
-  key however early or late each handover is made within its window. Once its time has passed, they
-  have to really hold a key, or have held one since. It's flagged only if the plan leaves nobody
-  like that.
+  flagged. A duty belongs to each trusted person who arrives or leaves just then, and who has a key
+  however early or late each handover is made within its window. Once its time has passed, they have
+  to really hold a key, or have held one since. The plan names one of them, and flags the duty only
+  if there's none.
 - *Days that nobody works (7).* If everyone who was entered for a stretch of shifts is absent or has
   left, for all of it, the reply flags its opening and its closing until 30 minutes after each.
 - *Leavers (3).* Nobody is planned to lock up at the end of their final shift. A key that a leaver,
@@ -107,9 +107,9 @@ don't say that a request gets an answer.
   resignation, and nothing else is taken out. The reply shows all of that plan's duties, handovers
   and keys to collect, and no others.
 - *Alarm codes (6).* The panel is told that a code is active exactly within 30 minutes of a duty
-  that the plan gives its owner. So they're trusted, and first in or last out. Just after a duty,
-  the code does work for the only person who could do it, if they really have a key. A code that's
-  out of its hours gets the same answer as a wrong one.
+  that belongs to its owner, whoever the plan names. So they're trusted, and first in or last out.
+  Just after a duty, the code works for everyone who could do it and really has a key, or has had
+  one since. A code that's out of its hours gets the same answer as a wrong one.
 - *Secrets.* No GET's reply depends on anyone else's alarm code. Absences, and whether someone else
   is trusted or leaving, make no difference to any GET but the plan, the caller's alarm times and
   the manager's own lists. This covers the routes that src/privacy.stet lists, and not timing.
@@ -134,6 +134,7 @@ What's proved above about who has a key for a duty rests on this.
   collect where they are, covers more duties, or as many with fewer handovers.
 - That no other day is taken to have nobody left to work it (7). Random shifts, absences and
   resignations are compared with a slow model at every quarter of an hour.
+- The times that `GET /me/alarm` lists (6), against the same model.
 - With more than three keys, the search for the fewest handovers can stop early, as NOTES.md says.
   With up to twelve keys, it's tested that stopping early uncovers nothing.
 - A key is left to collect only if no handovers could get it back.

@@ -4,25 +4,24 @@ import ./rota { Duty, is_at_door, is_real_duty, leeway }
 
 pub data Window { from: Moment, until: Moment }
 
-// One for each duty that the plan gives this person.
+// One for each duty that belongs to this person, whoever the plan names.
 pub fn windows(made: Plan, person: Str) -> List<Window> {
   claim every window in result {
     any listed in made.assignments { is_window_for(listed, person, window) }
   }
 
   claim every listed in made.assignments {
-    if listed.cover is some(cover) and cover.person == person {
+    if listed.belongs_to(person) {
       any window in result { is_window_for(listed, person, window) }
     }
   }
 
-  own = made.assignments.filter(listed => listed.cover is some(cover) and cover.person == person)
+  own = made.assignments.filter(listed => listed.belongs_to(person))
   own.map(listed => Window { from: listed.duty.at - leeway, until: listed.duty.at + leeway })
 }
 
 spec fn is_window_for(listed: plan.Assignment, person: Str, window: Window) -> Bool {
-  listed.cover is some(cover)
-    and cover.person == person
+  listed.belongs_to(person)
     and window.from == listed.duty.at - 30m
     and window.until == listed.duty.at + 30m
 }

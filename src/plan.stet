@@ -26,8 +26,12 @@ pub data Facts {
 
 pub data Cover { person: Text, key: Text }
 
-// A duty with no cover is flagged as uncovered.
-pub data Assignment { duty: Duty, cover: Cover? }
+// A duty belongs to everyone who covers it. The plan names the first, or flags it if there's none.
+pub data Assignment { duty: Duty, covers: List<Cover> }
+
+pub fn Assignment.belongs_to(self, person: Str) -> Bool {
+  @covers.any(cover => cover.person == person)
+}
 
 // A key that no handover can get back from someone who mustn't keep it. The manager has to collect
 // it by the time given, which is now if it can't wait.
@@ -60,7 +64,7 @@ pub fn make(facts: Facts) -> Plan {
   // Nor is one of a day that nobody works, and those are all flagged.
   claim every duty in facts.deserted {
     if duty.at >= facts.now - 30m {
-      any listed in result.assignments { listed.duty == duty and listed.cover is none }
+      any listed in result.assignments { listed.duty == duty and listed.covers.is_empty() }
     }
   }
 
@@ -76,15 +80,14 @@ pub fn make(facts: Facts) -> Plan {
     }
   }
 
-  // A duty goes to someone who can do it and has a key for it, and is flagged only if nobody does.
+  // A duty belongs to everyone who can do it and has a key for it, and to nobody else.
   claim every listed in result.assignments {
-    is_right_cover(facts, result.journeys, listed.duty, listed.cover)
+    are_right_covers(facts, result.journeys, listed.duty, listed.covers)
   }
 
-  // Once its time has passed, it's covered just if someone who could do it really has a key, or has
-  // had one since.
+  // Once its time has passed, they have to really have a key, or have had one since.
   claim every listed in result.assignments {
-    if listed.duty.at < facts.now { is_right_late_cover(facts, listed.duty, listed.cover) }
+    if listed.duty.at < facts.now { are_right_late_covers(facts, listed.duty, listed.covers) }
   }
 
   // No key ends up with a leaver or with someone who isn't trusted, unless it stays where it is and
@@ -121,8 +124,10 @@ pub fn make(facts: Facts) -> Plan {
   }
 
   claim every listed in result.assignments {
-    if listed.duty.kind is :closing and listed.cover is some(cover) {
-      not is_gone_for_good(facts.rota, cover.person, listed.duty.at)
+    if listed.duty.kind is :closing {
+      every cover in listed.covers {
+        not is_gone_for_good(facts.rota, cover.person, listed.duty.at)
+      }
     }
   }
 
@@ -130,7 +135,25 @@ pub fn make(facts: Facts) -> Plan {
 
   // Someone may be running late, so a duty stays in the plan for a while after its time.
   duties = all_duties(facts).filter(duty => duty.at >= facts.now - leeway)
-  assignments = duties.map(duty => Assignment { duty, cover: cover_for(facts, journeys, duty) })
+  var assignments = List<Assignment>()
+  for index, duty in duties {
+    invariant assignments.size == index
+    invariant every i in 0..index { assignments[i].duty == duties[i] }
+    invariant every listed in assignments {
+      are_right_covers(facts, journeys, listed.duty, listed.covers)
+    }
+
+    invariant every listed in assignments {
+      if listed.duty.at < facts.now { are_right_late_covers(facts, listed.duty, listed.covers) }
+    }
+
+    assignments.push(Assignment { duty, covers: covers_for(facts, journeys, duty) })
+  }
+
+  prove every listed in assignments {
+    if facts.deserted.has(listed.duty) { listed.covers.first() is none }
+  }
+
   stranded = journeys.filter(journey => not facts.rota.may_keep_key(journey.last_holder()))
   Plan { journeys, assignments, recalls: stranded.map(journey => recall_of(facts, journey)) }
 }
@@ -211,33 +234,33 @@ fn checked_journeys(facts: Facts) -> List<Journey> {
   journeys
 }
 
-fn cover_for(facts: Facts, journeys: [Journey], duty: Duty) -> Cover? {
+fn covers_for(facts: Facts, journeys: [Journey], duty: Duty) -> List<Cover> {
   proved require is_real_duty(facts.rota.shifts, duty) or facts.deserted.has(duty)
   proved require every journey in journeys { can_be_made(journey, facts.rota, facts.now) }
   proved require journeys.size == facts.keys.size
   proved require every i in 0..journeys.size { journeys[i].holder == facts.keys[i].holder }
-  claim is_right_cover(facts, journeys, duty, result)
-  claim if duty.at < facts.now { is_right_late_cover(facts, duty, result) }
+  claim are_right_covers(facts, journeys, duty, result)
+  claim if duty.at < facts.now { are_right_late_covers(facts, duty, result) }
 
+  var covers = List<Cover>()
   for journey in journeys {
     person = journey.holder_for(duty)
-    if facts.rota.can_do(person, duty) { return Cover { person, key: journey.key } }
+    if facts.rota.can_do(person, duty) { covers.push(Cover { person, key: journey.key }) }
   }
 
   // An opening doesn't become uncovered because its key has since been passed on.
   for recent in facts.recent_holders {
     if duty.at <= recent.until and facts.rota.can_do(recent.person, duty) {
-      return Cover { person: recent.person, key: recent.key }
+      covers.push(Cover { person: recent.person, key: recent.key })
     }
   }
 
-  none
+  covers
 }
 
-spec fn is_right_cover(facts: Facts, journeys: [Journey], duty: Duty, chosen: Cover?) -> Bool {
-  match chosen {
-    some(cover) => is_real_cover(facts, journeys, duty, cover)
-    none => every cover: Cover { not is_real_cover(facts, journeys, duty, cover) }
+spec fn are_right_covers(facts: Facts, journeys: [Journey], duty: Duty, covers: [Cover]) -> Bool {
+  every cover: Cover {
+    covers.has(cover) == is_real_cover(facts, journeys, duty, cover)
   }
 }
 
@@ -255,15 +278,15 @@ spec fn is_real_cover(facts: Facts, journeys: [Journey], duty: Duty, cover: Cove
 
 // This person could do the duty, and has a key for it.
 pub spec fn is_own_duty(facts: Facts, journeys: [Journey], person: Str, duty: Duty) -> Bool {
-  any cover: Cover { cover.person == person and is_real_cover(facts, journeys, duty, cover) }
+  any cover: Cover {
+    cover.person == person and is_real_cover(facts, journeys, duty, cover)
+  }
 }
 
-spec fn is_right_late_cover(facts: Facts, duty: Duty, chosen: Cover?) -> Bool {
-  match chosen {
-    some(cover) => has_had_key(facts, cover.person, duty.at)
-    none => every person: Text {
-      not (facts.rota.can_do(person, duty) and has_had_key(facts, person, duty.at))
-    }
+spec fn are_right_late_covers(facts: Facts, duty: Duty, covers: [Cover]) -> Bool {
+  every person: Text {
+    covers.any(cover => cover.person == person)
+      == (facts.rota.can_do(person, duty) and has_had_key(facts, person, duty.at))
   }
 }
 

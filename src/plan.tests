@@ -114,7 +114,7 @@ fn score_of(facts: Facts, plan: Plan) -> Score {
     plan.journeys.count(journey => not facts.rota.trusted.has(journey.holder_for(closing.duty)))
   })
 
-  uncovered = plan.assignments.count(listed => listed.cover is none)
+  uncovered = plan.assignments.count(listed => listed.covers.is_empty())
   (nights, uncovered, plan.journeys.sum(journey => journey.handovers.size))
 }
 
@@ -140,7 +140,7 @@ fn hurried_plan(facts: Facts) -> Plan {
   journeys = planner.best_journeys(facts.rota, facts.now, unplanned, max_work: 0)
   expect journeys.all(journey => journey.is_sound(facts.rota, facts.now))
   assignments = make(facts).assignments.map(listed => {
-    Assignment { ..listed, cover: cover_for(facts, journeys, listed.duty) }
+    Assignment { ..listed, covers: covers_for(facts, journeys, listed.duty) }
   })
 
   Plan { journeys, assignments, recalls: [] }

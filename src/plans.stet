@@ -152,7 +152,7 @@ fn view(state: State, made: Plan) -> PlanView {
   // The reply shows all of the plan, and nothing else.
   claim result.duties.size == made.assignments.size
   claim every i, listed in made.assignments { shows_duty(state, result.duties[i], listed) }
-  claim result.uncovered == made.assignments.count(listed => listed.cover is none)
+  claim result.uncovered == made.assignments.count(listed => listed.covers.is_empty())
 
   claim result.to_collect.size == made.recalls.size
   claim every i, recall in made.recalls {
@@ -197,17 +197,18 @@ fn duty_view(state: State, assignment: Assignment) -> DutyView {
   claim result.uncovered == (result.key is none)
   claim shows_duty(state, result, assignment)
 
+  named = assignment.covers.first()
   DutyView {
     duty: assignment.duty.kind,
     at: assignment.duty.at,
-    uncovered: assignment.cover is none,
-    person: assignment.cover.map(cover => state.person(cover.person).name),
-    key: assignment.cover?.key,
+    uncovered: named is none,
+    person: named.map(cover => state.person(cover.person).name),
+    key: named?.key,
   }
 }
 
 spec fn shows_duty(state: State, shown: DutyView, listed: Assignment) -> Bool {
-  shown.duty == listed.duty.kind and shown.at == listed.duty.at and match listed.cover {
+  shown.duty == listed.duty.kind and shown.at == listed.duty.at and match listed.covers.first() {
     some(cover) => not shown.uncovered
       and shown.person == name_of(state, cover.person)
       and shown.key == cover.key
