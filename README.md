@@ -68,10 +68,16 @@ counts as a new one if the key has since gone back to the same giver.
 | `GET`, `POST /people` | manager | `name`, `trusted`. Returns an `invitation`, good for a week |
 | `POST /people/:name/invitation` | manager | Invites them again, as for a forgotten password |
 | `PUT /people/:name/trust` | manager | `trusted` |
-| `PUT`, `DELETE /people/:name/resignation` | manager | `leaves_at` |
+| `PUT`, `DELETE /people/:name/resignation` | manager | `leaves_at`, and optionally `more_shifts` |
 | `POST /keys`, `DELETE /keys/:label` | manager | `label` |
 | `POST /shifts`, `DELETE /shifts/:id` | manager | `shifts`, each with `person`, `starts`, `ends` |
 | `GET`, `POST /absences`, `DELETE /absences/:id` | manager | A sick call: `person`, `from`, `until` |
+
+A leaver's last entered shift counts as their final one, so the plan gets their key back by then. If
+they have more shifts to come, send `"more_shifts": true` with the resignation, and they're planned
+like someone who's staying. That stops counting once `leaves_at` is seven days or less after now, or
+after the end of anyone's entered shift. The service takes the manager's word for it, so if the
+promised shifts never come, a key may have to be collected.
 
 There's room for 2,000 people, 30 of them trusted at a time, 12 keys, and 1,000 shifts and 200
 absences ahead. Planning takes about a second at those limits, and about a millisecond for a week
@@ -98,7 +104,8 @@ don't say that a request gets an answer.
   if there's none.
 - *Days that nobody works (7).* If everyone who was entered for a stretch of shifts is absent or has
   left, for all of it, the reply flags its opening and its closing until 30 minutes after each.
-- *Leavers (3).* Nobody is planned to lock up at the end of their final shift. A key that a leaver,
+- *Leavers (3).* Someone who has resigned is planned as a leaver unless `more_shifts` counts, and it
+  counts just as described above. Nobody is planned to lock up at the end of their final shift. A key that a leaver,
   or someone who isn't trusted, has and isn't planned to hand over is listed for the manager to
   collect, and no other key is. That's due at the end of the leaver's final shift, or now if that's
   over or the holder isn't trusted.

@@ -11,6 +11,7 @@ import ./week { at }
 
 const staff: [Str] = ["ann", "bo", "cy", "dee"]
 const slots = 24
+const seven_days = 24h * 7
 
 // When the half hour with this number begins.
 fn slot(n: Int) -> Moment { at("mon 00:00") + 30m * n }
@@ -19,8 +20,19 @@ fn slot(n: Int) -> Moment { at("mon 00:00") + 30m * n }
 fn random_state(seed: u64) -> State {
   var rng = random.new(seed), state = State {}
   for person in staff {
-    leaves_at = if rng.below(4) == 0 { some(slot(rng.below(slots))) } else { none }
-    state.people.insert(person, Person { name: person, is_trusted: rng.below(6) > 0, leaves_at })
+    var row = Person { name: person, is_trusted: rng.below(6) > 0 }
+    if rng.below(2) == 0 {
+      // They leave among these shifts, or about a week after the last of them.
+      row.leaves_at = if rng.below(2) == 0 {
+        slot(rng.below(slots))
+      } else {
+        slot(slots + 4 - rng.below(10)) + seven_days
+      }
+
+      row.more_shifts = rng.below(4) > 0
+    }
+
+    state.people.insert(person, row)
 
     // Some people are given the same hours.
     var hours = random.new(seed ^ u64(1 + rng.below(3))), starts = hours.below(8)
@@ -113,9 +125,17 @@ test "at any time, the plan has each worked day's duties, and flags each day tha
   }
 }
 
+fn is_as_if_staying(state: State, now: Moment, name: Str) -> Bool {
+  person = state.person(name)
+  leaves_at = person.leaves_at else return true
+  person.more_shifts
+    and leaves_at - now > seven_days
+    and state.shifts.all().values().all(shift => leaves_at - shift.ends > seven_days)
+}
+
 fn could_do(state: State, now: Moment, name: Str, listed: ModelDuty) -> Bool {
   person = state.person(name)
-  comes_back = person.leaves_at is none
+  comes_back = is_as_if_staying(state, now, name)
     or not runs(listed.door + 1, slots, n => works(state, name, n)).is_empty()
   person.is_trusted
     and not (person.leaves_at is some(time) and time <= now)
@@ -161,6 +181,21 @@ test "a code works around a duty just when its owner could do it and has a key f
         == own.map(listed => (listed.duty.at - 30m, listed.duty.at + 30m))
       expect alarm.is_active(plans.facts_at(state, now), name)
         == own.any(listed => listed.duty.at - 30m <= now)
+    }
+  }
+}
+
+test "a key is left with a leaver only while more shifts count, or if it's to be collected" (
+  seed: u64,
+) {
+  state = random_state(seed)
+  for now in all_times() {
+    shown = plans.current_plan(state, now)
+    for (label, key) in state.keys.all().to_list() {
+      last = shown.handovers.last_where(handover => handover.key == label)?.to else key.holder
+      may_keep = state.person(last).is_trusted and is_as_if_staying(state, now, last)
+      expect shown.to_collect.any(recall => recall.key == label) == not may_keep
+      expect may_keep or last == key.holder
     }
   }
 }

@@ -19,11 +19,16 @@ pub fn add_routes(edit router: http.Router<Text>) {
   router.write("DELETE /people/:name/resignation", withdraw_resignation)
 }
 
-pub data PersonView is Json { name: Text, trusted: Bool, leaves_at: Moment? }
+pub data PersonView is Json { name: Text, trusted: Bool, leaves_at: Moment?, more_shifts: Bool? }
 pub data PeopleView is Json { people: List<PersonView> }
 
 fn view(person: Person) -> PersonView {
-  PersonView { name: person.name, trusted: person.is_trusted, leaves_at: person.leaves_at }
+  PersonView {
+    name: person.name,
+    trusted: person.is_trusted,
+    leaves_at: person.leaves_at,
+    more_shifts: person.leaves_at.map(_ => person.more_shifts),
+  }
 }
 
 fn show_caller(caller: Worker) -> PersonView { own_entry(database.state(), caller.id) }
@@ -81,7 +86,7 @@ fn set_trust(manager: Manager, request: Request, name: Str, trust: Trust) -> Res
   })
 }
 
-data Resignation is Json { leaves_at: Moment }
+data Resignation is Json { leaves_at: Moment, more_shifts: Bool = false }
 
 fn record_resignation(
   manager: Manager,
@@ -95,14 +100,18 @@ fn record_resignation(
       fail error.conflict("another manager has to record that you're leaving", code: "yourself")
     }
 
-    save(edit state, id, Person { ..person, leaves_at: sent.leaves_at })
+    save(edit state, id, Person {
+      ..person,
+      leaves_at: sent.leaves_at,
+      more_shifts: sent.more_shifts,
+    })
   })
 }
 
 fn withdraw_resignation(manager: Manager, request: Request, name: Str) -> Response {
   database.write(request, manager, (state, _) => {
     (id, person) = state.person_named(name)
-    save(edit state, id, Person { ..person, leaves_at: none })
+    save(edit state, id, Person { ..person, leaves_at: none, more_shifts: false })
   })
 }
 

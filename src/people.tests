@@ -126,3 +126,28 @@ test "whatever a manager was given to get in with works just as long as they wor
     }
   })
 }
+
+test "more_shifts is shown wherever leaves_at is, until the resignation is withdrawn"
+    with scenarios {
+  with_server(() => {
+    meg = log_in("meg")
+    ann = hire(meg, "ann")
+
+    // This is too soon for it to count.
+    sent =
+      meg.put("/people/ann/resignation", `{"leaves_at":"2027-03-03T00:00:00Z","more_shifts":true}`)
+    shown =
+      `{"name":"ann","trusted":true,"leaves_at":"2027-03-03T00:00:00.000Z","more_shifts":true}`
+    expect sent.body == shown and ann.get("/me").body == shown
+    kill()
+    start([])
+    expect meg.get("/people").json_at("people.0") == shown
+    expect meg.put("/people/ann/trust", `{"trusted":true}`).body == shown
+    expect meg.post("/people/ann/invitation", "").json_at("more_shifts") == "true"
+
+    bad = `{"leaves_at":"2027-03-03T00:00:00Z","more_shifts":"yes"}`
+    expect meg.put("/people/ann/resignation", bad).status() == 400
+    expect meg.delete("/people/ann/resignation").body == `{"name":"ann","trusted":true}`
+    expect resign(meg, "ann", "wed 00:00").json_at("more_shifts") == "false"
+  })
+}

@@ -1,7 +1,8 @@
 import tasks
 import server/scenarios { TestClient, wait }
 import ./scene {
-  call_in_sick, confirm, duties, enter, handovers, hire, log_in, resign, skip_to, with_server,
+  call_in_sick, confirm, duties, enter, handovers, hire, hire_with_key, log_in, resign, skip_to,
+  with_server,
 }
 
 test "each opening and closing has a key, or is flagged" with scenarios {
@@ -171,5 +172,67 @@ test "a key that's to be collected isn't passed to another leaver, even to cover
 
     expect handovers(meg).is_empty() and meg.get("/plan").int_at("uncovered") == 3
     expect meg.get("/plan").text_at("to_collect.0.from") == "ann"
+  })
+}
+
+// Ann has the only key, and leaves on 1 April. Returns the manager.
+fn set_up_notice() -> TestClient {
+  meg = log_in("meg")
+  (_, _) = (hire_with_key(meg, "ann", "red"), hire(meg, "bo"))
+  _ = enter(meg, ["ann thu 08:00 23:00", "ann fri 08:00 23:00", "bo thu 12:00 15:00"])
+  _ = meg.put("/people/ann/resignation", `{"leaves_at":"2027-04-01T00:00:00Z","more_shifts":true}`)
+  meg
+}
+
+test "a leaver with more shifts to come is planned like someone who's staying" with scenarios {
+  with_server(() => {
+    meg = set_up_notice()
+    expect duties(meg) == [
+      "thu 08:00 ann opens with red",
+      "thu 23:00 ann closes with red",
+      "fri 08:00 ann opens with red",
+      "fri 23:00 ann closes with red",
+    ]
+    expect handovers(meg).is_empty() and meg.get("/plan").json_at("to_collect") == "[]"
+
+    _ = meg.put("/people/ann/resignation", `{"leaves_at":"2027-04-01T00:00:00Z"}`)
+    expect handovers(meg) == ["thu 12:00-15:00 ann gives red to bo"]
+    expect meg.get("/plan").int_at("uncovered") == 3
+  })
+}
+
+test "more shifts stop counting once anyone's shift ends within a week of the leaving date"
+    with scenarios {
+  with_server(() => {
+    meg = set_up_notice()
+    added = enter(meg, ["bo 24 16:00 23:59"])
+    expect handovers(meg).is_empty() and meg.get("/plan").int_at("uncovered") == 2
+    expect duties(meg)[4..] == ["24 16:00 UNCOVERED opening", "24 23:59 UNCOVERED closing"]
+
+    _ = meg.delete("/shifts/{added.text_at("shifts.0.id")}")
+    shift = `{"person":"bo","starts":"2027-03-24T16:00:00Z","ends":"2027-03-25T00:00:00Z"}`
+    _ = meg.post("/shifts", `{"shifts":[` + shift + "]}")
+    expect handovers(meg) == ["thu 12:00-15:00 ann gives red to bo"]
+    expect duties(meg)[4..] == ["24 16:00 bo opens with red", "25 00:00 bo closes with red"]
+    expect meg.get("/plan").int_at("uncovered") == 3
+
+    // It's enough that the shift was entered.
+    _ = call_in_sick(meg, "bo", "24 00:00", "26 00:00")
+    expect handovers(meg) == ["thu 12:00-15:00 ann gives red to bo"]
+  })
+}
+
+test "if the promised shifts never come, the key is to be collected a week before the leaving date"
+    with scenarios {
+  with_server(() => {
+    meg = set_up_notice()
+    skip_to("24 23:59")
+    expect meg.get("/plan").json_at("to_collect") == "[]"
+
+    skip_to("25 00:00")
+    shown = meg.get("/plan")
+    expect shown.text_at("to_collect.0.key") == "red"
+      and shown.text_at("to_collect.0.from") == "ann"
+    expect shown.is_time_near("to_collect.0.by", 0s)
   })
 }

@@ -99,6 +99,7 @@ pub fn standing_changes_no_other_reply(
   id: Str,
   is_trusted: Bool,
   leaves_at: Moment?,
+  more_shifts: Bool,
 ) -> ProofOnly<Bool> fails nothing {
   claim result
 
@@ -106,7 +107,7 @@ pub fn standing_changes_no_other_reply(
 
   person = state.people.get(id) else return proof_only(true)
   before = reply_to(state, viewer, now, get)
-  state.people.put(id, Person { ..person, is_trusted, leaves_at })
+  state.people.put(id, Person { ..person, is_trusted, leaves_at, more_shifts })
   after = reply_to(state, viewer, now, get)
   proof_only(identical(before, after))
 }

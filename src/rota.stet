@@ -62,7 +62,8 @@ pub spec fn is_real_duty(shifts: [Shift], duty: Duty) -> Bool {
   }
 }
 
-// Those who are `leaving` have resigned, so their last shift here is their final one.
+// For those who are `leaving`, their last shift here is their final one. Someone who has resigned
+// isn't among them while they can still expect more shifts.
 pub data Rota { shifts: List<Shift>, trusted: Set<Text>, leaving: Set<Text> }
 
 // Whether this person can do the duty, if they have a key. Whoever locks up takes the key home, so

@@ -11,7 +11,8 @@ pub data Person {
   name: Text,
   is_trusted: Bool,
   leaves_at: Moment? = none,
-  invited_by: Text? = none,  // The manager who made their latest invitation.
+  more_shifts: Bool = false,  // They're to be given more shifts before they leave.
+  invited_by: Text? = none,   // The manager who made their latest invitation.
 }
 
 pub fn Person.is_named(self, name: Str) -> Bool {
@@ -19,6 +20,15 @@ pub fn Person.is_named(self, name: Str) -> Bool {
 }
 
 pub fn Person.has_left(self, now: Moment) -> Bool { @leaves_at is some(time) and time <= now }
+
+// A promise of more shifts stops counting this long before someone leaves.
+const last_week = 168h
+
+// Whether their last entered shift is their final one. `horizon` is the end of anyone's last
+// entered shift, or now if that's later.
+pub fn Person.has_final_shift(self, horizon: Moment) -> Bool {
+  @leaves_at is some(time) and (not @more_shifts or time <= horizon + last_week)
+}
 
 pub fn Person.may_carry_key(self, now: Moment) -> Bool {
   claim result == (@is_trusted and (@leaves_at is not some(time) or now < time))

@@ -5,17 +5,18 @@ import ./rota { Rota, Shift }
 
 const days: [Str] = ["mon", "tue", "wed", "thu", "fri", "sat", "sun"]
 
-// Reads a time such as "tue 08:00".
+// Reads a time such as "tue 08:00", or "24 08:00" for a later day of the month.
 pub fn at(text: Str) -> Moment {
   [day, clock] = text.words().list() else panic("that isn't a time")
-  date = 1 + (days.find(day) else panic("that isn't a day"))
-  time.parse("2027-03-0{date}T{clock}:00Z") else panic("that isn't a time of day")
+  date = day.to_int() else (1 + (days.find(day) else panic("that isn't a day")))
+  time.parse("2027-03-{date.zero_pad(2)}T{clock}:00Z") else panic("that isn't a time of day")
 }
 
 // The reverse of `at`.
 pub fn brief(moment: Moment) -> Text {
   minutes = (moment - at("mon 00:00")).seconds() / 60
-  "{days[minutes / 1_440]} {(minutes / 60 % 24).zero_pad(2)}:{(minutes % 60).zero_pad(2)}"
+  day = if minutes < 7 * 1_440 { "{days[minutes / 1_440]}" } else { "{1 + minutes / 1_440}" }
+  "{day} {(minutes / 60 % 24).zero_pad(2)}:{(minutes % 60).zero_pad(2)}"
 }
 
 // Reads a shift such as "ann tue 08:00 16:00".
