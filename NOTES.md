@@ -33,6 +33,7 @@ None.
   first day that it can. Then it covers duties, and then it saves handovers. Of two equal plans, it
   takes the one that hands over sooner, though with more than three keys it may take either. One
   person may hold several keys.
+- The plan lists handovers by `earliest`, and each key's in the order that they're made.
 - A leaver's last entered shift counts as their final one, unless their resignation has
   `more_shifts`. Shifts are cut off at `leaves_at`, and if they're absent for the last, the one
   before it is final.

@@ -112,7 +112,7 @@ don't say that a request gets an answer.
 - *What a plan starts from (5).* It's made from the stored holders, and from who is stored as
   trusted or leaving. Its shifts are the entered ones, less absences and any time after a
   resignation, and nothing else is taken out. The reply shows all of that plan's duties, handovers
-  and keys to collect, and no others.
+  and keys to collect, and no others. The handovers are in order of `earliest`.
 - *Alarm codes (6).* The panel is told that a code is active exactly within 30 minutes of a duty
   that belongs to its owner, whoever the plan names. So they're trusted, and first in or last out.
   Just after a duty, the code works for everyone who could do it and really has a key, or has had
@@ -145,6 +145,7 @@ What's proved above about who has a key for a duty rests on this.
 - With more than three keys, the search for the fewest handovers can stop early, as NOTES.md says.
   With up to twelve keys, it's tested that stopping early uncovers nothing.
 - A key is left to collect only if no handovers could get it back.
+- Each key's handovers are listed in the order that they're made.
 - Following a plan for three keys doesn't change the rest of its handovers.
 - The proofs stop at the functions that the handlers call. That a handler passes the real caller,
   the time and what was sent is tested through the server, as are matching names, hashing codes,

@@ -199,3 +199,19 @@ test "a key is left with a leaver only while more shifts count, or if it's to be
     }
   }
 }
+
+test "handovers are listed by their earliest time, and each key's in the order that they're made" (
+  seed: u64,
+) {
+  state = random_state(seed)
+  for now in all_times() {
+    listed = plans.current_plan(state, now).handovers
+    expect listed.map(handover => handover.earliest).is_sorted()
+
+    var holders = state.keys.all().to_map()
+    for handover in listed {
+      expect holders.get(handover.key)?.holder == handover.from
+      holders[handover.key] = DoorKey { holder: handover.to }
+    }
+  }
+}

@@ -200,6 +200,10 @@ fn view(state: State, made: Plan) -> PlanView {
     }
   }
 
+  claim every i in 0..result.handovers.size {
+    every j in 0..i { result.handovers[j].earliest <= result.handovers[i].earliest }
+  }
+
   handovers = made.journeys.flat_map(journey => journey.handovers.map(handover => HandoverView {
     key: journey.key,
     from: state.person(handover.giver).name,

@@ -236,3 +236,15 @@ test "if the promised shifts never come, the key is to be collected a week befor
     expect shown.is_time_near("to_collect.0.by", 0s)
   })
 }
+
+test "handovers are listed by their earliest time, whatever their keys are called" with scenarios {
+  with_server(() => {
+    meg = log_in("meg")
+    (_, _) = (hire_with_key(meg, "ann", "red"), hire_with_key(meg, "cy", "blue"))
+    (_, _) = (hire(meg, "bo"), hire(meg, "dee"))
+    _ = enter(meg, ["ann thu 08:00 16:00", "bo thu 14:00 23:00"])
+    _ = enter(meg, ["cy fri 08:00 16:00", "dee fri 14:00 23:00"])
+    expect handovers(meg)
+      == ["thu 14:00-16:00 ann gives red to bo", "fri 14:00-16:00 cy gives blue to dee"]
+  })
+}
