@@ -17,6 +17,7 @@ data NewKey is Json { label: Text }
 data Shift is Json { person: Text, starts: Moment, ends: Moment }
 data NewShifts is Json { shifts: List<Shift> }
 data Absence is Json { person: Text, from: Moment, until: Moment }
+data Resignation is Json { leaves_at: Moment }
 data Added is Json { shifts: List<AddedShift> }
 data AddedShift is Json { id: Text }
 
@@ -61,6 +62,13 @@ fn rota(begins: Moment, per_day: Int, staff: Int = 30, apart: Duration = 10m) ->
   List.filled_by(1_000, n => {
     starts = begins + 24h * (n / per_day) + apart * (n % per_day)
     Shift { person: name_of(n * 7 % staff), starts, ends: starts + 4h }
+  })
+}
+
+// One person's shifts, each an hour long.
+fn alone(person: Int, begins: Moment, apart: Duration) -> List<Shift> {
+  List.filled_by(1_000, n => {
+    Shift { person: name_of(person), starts: begins + apart * n, ends: begins + apart * n + 1h }
   })
 }
 
@@ -163,6 +171,27 @@ fn main() {
     }
   }
 
+  // A plan looks back through a stretch until it finds someone who worked. Nobody has here.
+  leaving = Resignation { leaves_at: begins - 10_000h }
+  _ = api.request("/people/{name_of(29)}/resignation", web.Request {
+    method: "PUT",
+    body: :json(json.encode(leaving)),
+  })
+
+  for batch in 1..=5 {
+    post(api, "shifts", NewShifts { shifts: alone(29, begins - 26h - 1_000h * batch, 1h) })
+  }
+
+  for (what, shifts) in [
+    ("nobody left, never closed", alone(29, begins - 26h, 1h)),
+    ("nobody left, 1,000 days", alone(29, begins, 24h)),
+  ] {
+    if time_to_plan(api, what, shifts) > slowest * 3 {
+      panic("days that nobody works are slow to plan")
+    }
+  }
+
+  _ = api.request("/people/{name_of(29)}/resignation", web.Request { method: "DELETE" })
   post(api, "shifts", NewShifts { shifts: rota(begins, 2) })
   code = api.post_json<Code>("/me/alarm", "\{}")
   staff = [join(api, name_of(1)), join(api, name_of(30)), join(api, name_of(31))]
