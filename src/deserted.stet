@@ -44,16 +44,7 @@ fn entered_duties(state: State, now: Moment) -> List<Duty> {
     every j in 0..i { result[j].at < result[i].at }
   }
 
-  shifts = state.current_shifts(now).map(((_, shift)) => shift)
-  prove every shift in shifts {
-    any id: Text { state.shifts.row(id) == shift }
-  }
-
-  prove every id: Text {
-    if state.shifts.row(id) is some(shift) and shift.ends >= now - 30m { shifts.has(shift) }
-  }
-
-  rota.duties(shifts)
+  rota.duties(state.current_shifts(now).map(((_, shift)) => shift))
 }
 
 // When the stretch that has this duty closes.

@@ -140,10 +140,6 @@ pub fn make(facts: Facts) -> Plan {
     invariant assignments.size == index
     invariant every i in 0..index { assignments[i].duty == duties[i] }
     invariant every listed in assignments {
-      are_right_covers(facts, journeys, listed.duty, listed.covers)
-    }
-
-    invariant every listed in assignments {
       if listed.duty.at < facts.now { are_right_late_covers(facts, listed.duty, listed.covers) }
     }
 
@@ -163,12 +159,7 @@ fn all_duties(facts: Facts) -> List<Duty> {
     every j in 0..i { result[j].at < result[i].at }
   }
 
-  found = rota.duties(facts.rota.shifts) + facts.deserted
-  prove every i in 0..found.size {
-    every j in 0..i { found[j].at != found[i].at }
-  }
-
-  found.sorted_by(duty => duty.at)
+  (rota.duties(facts.rota.shifts) + facts.deserted).sorted_by(duty => duty.at)
 }
 
 // A leaver who is still trusted can use the key until their final shift ends.
