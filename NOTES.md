@@ -6,8 +6,7 @@ None.
 ## Rules that must always hold
 1. Each key has exactly one recorded holder, which changes only when the receiver confirms.
 2. Every opening and closing has a planned key, or is flagged as uncovered.
-3. No plan sends a key home with someone after their final shift. For a leaver, that's their last
-   entered shift, once it counts as final.
+3. Once a leaver's last entered shift counts as final, no plan sends a key home with them after it.
 4. A handover is planned only for a time when both people are at work, and only to someone who is
    trusted with a key.
 5. A plan starts from where the keys really are, covers all that can be covered without moving a key

@@ -73,11 +73,12 @@ counts as a new one if the key has since gone back to the same giver.
 | `POST /shifts`, `DELETE /shifts/:id` | manager | `shifts`, each with `person`, `starts`, `ends` |
 | `GET`, `POST /absences`, `DELETE /absences/:id` | manager | A sick call: `person`, `from`, `until` |
 
-A leaver's last entered shift counts as their final one, so the plan gets their key back by then. If
+A leaver's last entered shift counts as their final one, so the plan asks for their key by then. If
 they have more shifts to come, send `"more_shifts": true` with the resignation, and they're planned
-like someone who's staying. That stops counting once `leaves_at` is seven days or less after now, or
-after the end of anyone's entered shift. The service takes the manager's word for it, so if the
-promised shifts never come, a key may have to be collected.
+like someone who's staying. It's shown wherever `leaves_at` is. It stops counting once `leaves_at`
+is seven days or less after now, or seven days or less after the end of anyone's entered shift. The
+service takes the manager's word for it, so if the promised shifts never come, a key may have to be
+collected.
 
 There's room for 2,000 people, 30 of them trusted at a time, 12 keys, and 1,000 shifts and 200
 absences ahead. Planning takes about a second at those limits, and about a millisecond for a week
@@ -100,15 +101,15 @@ don't say that a request gets an answer.
   nothing else but those of the days that were found to have nobody left to work them, which are
   flagged. A duty belongs to each trusted person who arrives or leaves just then, and who has a key
   however early or late each handover is made within its window. Once its time has passed, they have
-  to really hold a key, or have held one since. The plan names one of them, and flags the duty only
-  if there's none.
+  to really hold a key, or have held one since. A leaver's final closing is never theirs. The plan
+  names one of those whom a duty belongs to, and flags it only if there's none.
 - *Days that nobody works (7).* If everyone who was entered for a stretch of shifts is absent or has
   left, for all of it, the reply flags its opening and its closing until 30 minutes after each.
 - *Leavers (3).* Someone who has resigned is planned as a leaver unless `more_shifts` counts, and it
-  counts just as described above. Nobody is planned to lock up at the end of their final shift. A key that a leaver,
-  or someone who isn't trusted, has and isn't planned to hand over is listed for the manager to
-  collect, and no other key is. That's due at the end of the leaver's final shift, or now if that's
-  over or the holder isn't trusted.
+  counts just as described above. Nobody is planned to lock up at the end of their final shift. A
+  key that a leaver, or someone who isn't trusted, has and isn't planned to hand over is listed for
+  the manager to collect, and no other key is. That's due at the end of the leaver's final shift, or
+  now if that's over or the holder isn't trusted.
 - *What a plan starts from (5).* It's made from the stored holders, and from who is stored as
   trusted or leaving. Its shifts are the entered ones, less absences and any time after a
   resignation, and nothing else is taken out. The reply shows all of that plan's duties, handovers
@@ -127,8 +128,8 @@ What's proved above about who has a key for a duty rests on this.
   and find both people at work (4).
 - A key's handovers never end with a leaver, so a leaver passes on any key that isn't to be
   collected by the end of their final shift, however late each handover is made (3).
-- Nobody is at work at a duty of a day that nobody is taken to work, so it brings no handover and no
-  working code (7).
+- If a day is flagged because nobody works it, nobody is at work at its opening or its closing, so
+  no code works for them (7).
 
 **Checked by the store at every change**
 - Only a manager edits the staff list or the rota, or adds or retires a key. Only its owner sets an
@@ -142,7 +143,7 @@ What's proved above about who has a key for a duty rests on this.
 - That no other day is taken to have nobody left to work it (7). Random shifts, absences and
   resignations are compared with a slow model at every quarter of an hour.
 - The times that `GET /me/alarm` lists (6), against the same model.
-- With more than three keys, the search for the fewest handovers can stop early, as NOTES.md says.
+- With more than three keys, the search for the fewest handovers stops after about 30 ms (5).
   With up to twelve keys, it's tested that stopping early uncovers nothing.
 - A key is left to collect only if no handovers could get it back.
 - Each key's handovers are listed in the order that they're made.
