@@ -167,7 +167,14 @@ pub fn current_plan(state: State, now: Moment) -> PlanView {
     }
   }
 
-  view(state, plan.make(facts_at(state, now)))
+  shown = view(state, plan.make(facts_at(state, now)))
+
+  // A step for the claim above, whose proof is slow without it.
+  prove every duty in deserted.duties(state, now) {
+    if duty.at >= now - 30m { shown.flags(duty.kind, duty.at) }
+  }
+
+  shown
 }
 
 spec fn PlanView.flags(self, kind: DutyKind, at: Moment) -> Bool {
