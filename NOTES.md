@@ -1,24 +1,48 @@
 # Notes
 
 ## Open questions
-None.
+- Should someone's other call-out count as an arrival or a departure for `otherwise_at`? For now it
+  doesn't, since a call-out counts as being at work only for handovers.
+- In the 30 minutes after a duty, should the suggestions' `keys` say who had each key at the duty,
+  or who has it now? For now it's who has it now, which is where the present plan starts.
 
 ## Rules that must always hold
 1. Each key has exactly one recorded holder, which changes only when the receiver confirms.
 2. Every opening and closing has a planned key, or is flagged as uncovered.
 3. Once a leaver's last entered shift counts as final, no plan sends a key home with them after it.
-4. A handover is planned only for a time when both people are at work, and only to someone who is
-   trusted with a key.
+4. A handover is planned only for a time when both people are at work, on a shift or on a call-out
+   that counts, and only to someone who is trusted with a key.
 5. A plan starts from where the keys really are, covers all that can be covered without moving a key
    that's to be collected, and asks for no more handovers than that takes. With more than three
    keys, a long rota may have handovers to spare, but never less cover.
 6. Someone's alarm code works around a duty just when they could do it and have a key for it,
    whoever the plan names. It works at no other time.
 7. A day that was entered never leaves the plan unflagged because nobody is left to work it.
+8. If a suggested person is booked straight away, that duty is covered, and the plan's counts are
+   those promised.
+9. A call-out never adds, moves or removes an opening or a closing.
+10. A lapsed call-out changes no plan, and makes no code work.
 
 ## Other rules
 - Whoever is first in opens, and whoever is last out locks up. If several arrive or leave together,
   one of them needs a key, and the plan names one. The duty belongs to each of them who has a key.
+- Someone whose call-out counts can do that one duty too, if they have a key. They can't do the
+  day's other duty, even if the call-out lasts until then. It doesn't change which shift is final.
+- A call-out lasts for the 15 minutes after an opening or before a closing, or for the whole day if
+  that's shorter. It doesn't resume if the restaurant opens again within those minutes.
+- A call-out counts just while the plan has that duty at that time, on a day that somebody works,
+  and its person is trusted, hasn't left and isn't absent for any of it. An absence that only
+  touches it doesn't matter. If their last entered shift counts as final, the call-out has to end
+  before their final shift does, so such a leaver with no shift left can't be called out.
+- Any other call-out has lapsed. It doesn't follow a duty that moves, and counts again if the facts
+  change back. Until 30 minutes after its duty it's still listed, takes one of the 200 places, and
+  stops its person from being booked for that duty again.
+- Anyone whose call-out would count can be booked, even without a key, for a covered duty, or for
+  one that they're at work for. They're suggested only if booking them would leave that duty covered
+  and fewer uncovered in all. Nobody is suggested while 200 call-outs are ahead.
+- `otherwise_at` goes by the shifts that will be worked, so coming back from an absence is an
+  arrival, and going straight from one shift to the next isn't.
+- Call-outs and suggestions that tie are in order of name, ignoring case, as the staff list is.
 - Entered shifts that overlap or touch make a *stretch*. If somebody works part of one, even a part
   that's over, its duties move to the first arrival and the last departure, which isn't flagged.
 - If nobody works any part of a stretch, through absence or having left, its opening and closing
@@ -64,7 +88,7 @@ None.
 - Whoever holds an invitation can choose that person's password. It stops working when the manager
   who made it leaves. Inviting someone again ends their password, sessions and alarm code.
 - A manager is added as trusted, so a new one can't be added while 30 people already are.
-- Absences and the staff list are for managers only. All staff see the shifts, the keys and the
-  plan, which can show that someone is away, leaving or not trusted.
+- Absences, the staff list, suggestions and lapsed call-outs are for managers only. All staff see
+  the shifts, the keys and the plan, which can show that someone is away, leaving or not trusted.
 - Alarm codes are stored as hashes, but six digits are easily found from one, so the data folder has
   to stay private.
