@@ -12,6 +12,7 @@ import ./absences
 import ./access
 import ./accounts
 import ./alarm_codes
+import ./callouts
 import ./keys
 import ./people
 import ./plans
@@ -25,6 +26,7 @@ fn add_routes(edit router: http.Router<Text>) {
   keys.add_routes(edit router)
   shifts.add_routes(edit router)
   absences.add_routes(edit router)
+  callouts.add_routes(edit router)
   plans.add_routes(edit router)
   alarm_codes.add_routes(edit router)
   router.health("/healthz", () => true)

@@ -3,7 +3,7 @@ import json
 import server/access_test { Customer }
 import server/request_search
 import server/scenarios
-import ./scene { call_in_sick, confirm, enter, hire, log_in, with_server }
+import ./scene { book, call_in_sick, confirm, enter, hire, log_in, with_server }
 
 fn set_up_staff(name: Str) -> Customer {
   meg = log_in("meg")
@@ -12,12 +12,14 @@ fn set_up_staff(name: Str) -> Customer {
   _ = confirm(worker, name, from: "meg")
   _ = enter(meg, ["{name} mon 08:00 16:00", "{name} tue 14:00 22:00"])
   _ = call_in_sick(meg, name, "tue 15:00", "tue 16:00")
+  for duty in ["opening tue 14:00", "closing tue 22:00"] { _ = book(meg, "{name} {duty}") }
   Customer {
     people: [worker],
     staff: [meg],
     staff_only: [
       "/people/*",
       "/absences/*",
+      "/callouts/*",
       "POST /keys",
       "DELETE /keys/:label",
       "POST DELETE /shifts/*",

@@ -15,7 +15,7 @@ import ./state { database, Receipt, State }
 pub fn add_routes(edit router: http.Router<Text>) { router.read("GET /plan", show) }
 
 pub fn facts_at(state: State, now: Moment) -> Facts {
-  claim result.now == now and identical(result.rota, rota_at(state, now))
+  claim result.now == now and identical(result.rota, rota_at(state, now, since: now))
   claim result.deserted == deserted.duties(state, now)
 
   // Each key is there once, with its recorded holder.
@@ -60,7 +60,7 @@ pub fn facts_at(state: State, now: Moment) -> Facts {
 
   Facts {
     now,
-    rota: rota_at(state, now),
+    rota: rota_at(state, now, since: now),
     keys,
     recent_holders,
     deserted: deserted.duties(state, now),
@@ -74,16 +74,17 @@ spec fn is_giver(recent: RecentHolder, label: Str, receipt: Receipt, now: Moment
     and receipt.at <= now + 30m
 }
 
-fn rota_at(state: State, now: Moment) -> Rota {
+// It has the shifts and absences that were current at `since`.
+pub fn rota_at(state: State, now: Moment, since: Moment) -> Rota {
   claim every id: Text {
     result.trusted.has(id) == (state.people.row(id) is some(person) and person.may_carry_key(now))
       and result.leaving.has(id) == is_last_shift_final(state, now, id)
   }
 
   // The shifts are the entered ones, less absences and any time after a resignation.
-  claim every part in result.shifts { will_be_worked(state, now, part) }
+  claim every part in result.shifts { will_be_worked(state, since, part) }
   claim every stretch: Shift {
-    if will_be_worked(state, now, stretch) { is_within(stretch, result.shifts) }
+    if will_be_worked(state, since, stretch) { is_within(stretch, result.shifts) }
   }
 
   horizon = horizon_at(state, now)
@@ -93,8 +94,8 @@ fn rota_at(state: State, now: Moment) -> Rota {
     if person.has_final_shift(horizon) { leaving.add(id) }
   }
 
-  entered = state.current_shifts(now).filter_map(((_, shift)) => state.before_leaving(shift))
-  absences = state.current_absences(now).map(((_, away)) => away)
+  entered = state.current_shifts(since).filter_map(((_, shift)) => state.before_leaving(shift))
+  absences = state.current_absences(since).map(((_, away)) => away)
   Rota { shifts: absence.attended(entered, absences), trusted, leaving }
 }
 
@@ -123,9 +124,9 @@ spec fn is_last_shift_final(state: State, now: Moment, id: Str) -> Bool {
   }
 }
 
-spec fn will_be_worked(state: State, now: Moment, stretch: Shift) -> Bool {
-  is_entered = any (_, shift) in state.current_shifts(now) { is_part_of(stretch, shift) }
-  is_absent = any (_, away) in state.current_absences(now) { is_missed(stretch, away) }
+spec fn will_be_worked(state: State, since: Moment, stretch: Shift) -> Bool {
+  is_entered = any (_, shift) in state.current_shifts(since) { is_part_of(stretch, shift) }
+  is_absent = any (_, away) in state.current_absences(since) { is_missed(stretch, away) }
   has_left = state.people.row(stretch.person)?.leaves_at is some(time) and time < stretch.ends
   is_entered and not is_absent and not has_left
 }

@@ -4,6 +4,7 @@ import error
 import ./absence { Absence }
 import ./absences
 import ./alarm_codes
+import ./callouts
 import ./keys
 import ./people
 import ./plans
@@ -20,6 +21,7 @@ pub type Get =
   | own_alarm
   | staff_list
   | absence_list
+  | callout_list
 
 type Reply =
   | person(people.PersonView)
@@ -30,6 +32,7 @@ type Reply =
   | own_alarm(alarm_codes.AlarmView)
   | staff_list(people.PeopleView)
   | absence_list(absences.AbsencesView)
+  | callout_list(callouts.CalloutsView)
   | refused(error.Error)
 
 fn reply_to(state: State, viewer: Str, now: Moment, get: Get) -> Reply {
@@ -43,6 +46,7 @@ fn reply_to(state: State, viewer: Str, now: Moment, get: Get) -> Reply {
     :own_alarm => :own_alarm(alarm_codes.own_alarm(state, viewer, now))
     :staff_list => :staff_list(people.listing(state))
     :absence_list => :absence_list(absences.listing(state, now))
+    :callout_list => :callout_list(callouts.listing(state, now))
   }
 }
 
@@ -71,7 +75,7 @@ pub fn alarm_code_changes_no_reply(
 }
 
 // An absence shows only in the plan, in the alarm times that follow from it, and in the manager's
-// list.
+// lists of absences and call-outs.
 pub fn absence_changes_no_other_reply(
   edit state: State,
   viewer: Str,
@@ -82,7 +86,7 @@ pub fn absence_changes_no_other_reply(
 ) -> ProofOnly<Bool> fails nothing {
   claim result
 
-  if get is :plan | :own_alarm | :absence_list { return proof_only(true) }
+  if get is :plan | :own_alarm | :absence_list | :callout_list { return proof_only(true) }
 
   before = reply_to(state, viewer, now, get)
   if new_absence is some(away) { state.absences.put(id, away) } else { state.absences.remove(id) }
@@ -90,7 +94,8 @@ pub fn absence_changes_no_other_reply(
   proof_only(identical(before, after))
 }
 
-// Whether someone else is trusted or leaving shows only there too, and in the manager's staff list.
+// Whether someone else is trusted or leaving shows only in the plan and the alarm times too, and in
+// the manager's lists of staff and call-outs.
 pub fn standing_changes_no_other_reply(
   edit state: State,
   viewer: Str,
@@ -103,7 +108,9 @@ pub fn standing_changes_no_other_reply(
 ) -> ProofOnly<Bool> fails nothing {
   claim result
 
-  if viewer == id or get is :plan | :own_alarm | :staff_list { return proof_only(true) }
+  if viewer == id or get is :plan | :own_alarm | :staff_list | :callout_list {
+    return proof_only(true)
+  }
 
   person = state.people.get(id) else return proof_only(true)
   before = reply_to(state, viewer, now, get)

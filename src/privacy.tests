@@ -1,7 +1,7 @@
 // Each test plays a scene with and without a secret, and compares every reply that others get.
 import server/scenarios { anonymous, TestClient }
 import server/two_worlds
-import ./scene { call_in_sick, confirm, enter, hire, log_in, resign, skip_to, with_server }
+import ./scene { book, call_in_sick, confirm, enter, hire, log_in, resign, skip_to, with_server }
 
 with scenarios
 
@@ -24,6 +24,7 @@ test "nobody else can tell that Ann has an alarm code, even while it works" {
       () => ann.post("/me/alarm", ""),
     )
     skip_to("tue 08:00")
+    for asker in [meg, bo, anonymous()] { _ = book(asker, "ann closing tue 22:00") }
   })
 }
 
@@ -36,6 +37,8 @@ test "staff can't tell of an absence, a resignation or lost trust that doesn't c
       1 => resign(meg, "cy", "tue 12:00")
       else => meg.put("/people/cy/trust", `{"trusted":false}`)
     })
+
+    for asker in [bo, anonymous()] { _ = book(asker, "cy closing tue 22:00") }
 
     // The id of a later shift mustn't count the rows that were added before it.
     _ = enter(meg, ["bo wed 08:00 16:00"])
@@ -56,6 +59,7 @@ test "staff can't tell who else is on the staff list" {
       for label in ["red", "blue"] { _ = confirm(asker, label, from: "dee") }
     }
 
+    for asker in [ann, bo, anonymous()] { _ = book(asker, "dee closing tue 22:00") }
     _ = anonymous().post("/login", `{"name":"dee","password":"a wild guess"}`)
   })
 }

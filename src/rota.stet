@@ -62,6 +62,9 @@ pub spec fn is_real_duty(shifts: [Shift], duty: Duty) -> Bool {
   }
 }
 
+// A call-out that counts. For its `hours`, its person is at work as far as handovers go.
+pub data Visit { duty: Duty, hours: Shift }
+
 // For those who are `leaving`, their last shift here is their final one. Someone who has resigned
 // isn't among them while they can still expect more shifts.
 pub data Rota { shifts: List<Shift>, trusted: Set<Text>, leaving: Set<Text> }

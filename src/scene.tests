@@ -114,3 +114,10 @@ pub fn call_in_sick(manager: TestClient, name: Str, from: Str, until: Str) -> Re
 pub fn resign(manager: TestClient, name: Str, time: Str) -> Reply {
   manager.put("/people/{name}/resignation", json.object().put("leaves_at", "{at(time)}").finish())
 }
+
+// Books a call-out such as "ann opening tue 08:00".
+pub fn book(manager: TestClient, line: Str) -> Reply {
+  [person, duty, day, clock] = line.words().list() else panic("that isn't a call-out")
+  body = json.object().put("person", person).put("duty", duty).put("at", "{at("{day} {clock}")}")
+  manager.post("/callouts", body.finish())
+}

@@ -4,7 +4,7 @@ import unicode
 import server/saved_state { Tx }
 import server/store
 import ./absence { Absence }
-import ./rota { leeway, Shift }
+import ./rota { Duty, leeway, Shift }
 
 // Someone who works at the restaurant, or used to.
 pub data Person {
@@ -77,6 +77,15 @@ pub AbsenceIndexes is store.Indexes<Text, Absence> {
   }
 }
 
+// Someone who is booked to come just for one duty. callout.stet says whether it counts.
+pub data Callout { person: Text, duty: Duty }
+
+pub data CalloutIndexes { at: store.Index<Moment> }
+
+pub CalloutIndexes is store.Indexes<Text, Callout> {
+  fn add_keys(edit self, _id: Text, callout: Callout) { @at.add(callout.duty.at) }
+}
+
 pub data AlarmCode { hash: Text }
 pub data AlarmCodeIndexes { hash: store.Index<Text> }
 
@@ -90,6 +99,7 @@ pub type State {
   pub keys: store.Table<Text, DoorKey> = store.Table(),  // by label
   pub shifts: store.Table<Text, Shift, store.InMemory, ShiftIndexes> = store.Table(),
   pub absences: store.Table<Text, Absence, store.InMemory, AbsenceIndexes> = store.Table(),
+  pub callouts: store.Table<Text, Callout, store.InMemory, CalloutIndexes> = store.Table(),
 
   // By the key's label, and then oldest first.
   pub receipts: store.Table<(Text, Text), Receipt, store.InMemory, ReceiptIndexes> = store.Table(),
@@ -145,6 +155,16 @@ pub fn State.current_absences(self, now: Moment) -> List<(Text, Absence)> {
   @absences.all_by(it => it.end).from(now - leeway).to_list()
 }
 
+// By time and then name, so that a plan doesn't depend on their ids.
+pub fn State.current_callouts(self, now: Moment) -> List<(Text, Callout)> {
+  current = @callouts.all_by(it => it.at).from(now - leeway).to_list()
+  current.sorted_by(((_, it)) => (it.duty.at, unicode.name_key(@person(it.person).name)))
+}
+
+pub fn State.has_callout(self, callout: Callout) -> Bool {
+  @callouts.all_with_key(it => it.at, callout.duty.at).values().has(callout)
+}
+
 pub const database = saved_state.Database<State>.new()
 
 // The role of a manager's account. Everyone else's is 0.
@@ -157,7 +177,7 @@ pub State is saved_state.Stored {
   fn check_caller(self, user: saved_state.AppUser, now: Moment) { @refuse_if_left(user.id, now) }
 
   fn rules(before: State, after: State, edit tx: Tx) {
-    State { people, keys, receipts, shifts, absences, alarm_codes } = after
+    State { people, keys, receipts, shifts, absences, callouts, alarm_codes } = after
     is_manager = tx.role >= manager_role
 
     tx.guard_rule(
@@ -235,7 +255,8 @@ pub State is saved_state.Stored {
     tx.guard_rule(
       "only a manager changes the rota",
       shifts.all_changes(before.shifts, (_, _, _) => is_manager)
-        and absences.all_changes(before.absences, (_, _, _) => is_manager),
+        and absences.all_changes(before.absences, (_, _, _) => is_manager)
+        and callouts.all_changes(before.callouts, (_, _, _) => is_manager),
     )
 
     tx.guard_rule(
@@ -279,6 +300,12 @@ fn guard_quotas(before: State, after: State, edit tx: Tx) {
     "the quota of absences",
     after.absences.size() <= before.absences.size() or after.current_absences(now).size <= 200,
     message: "At most 200 absences can be entered ahead.",
+  )
+
+  tx.guard_rule(
+    "the quota of call-outs",
+    after.callouts.size() <= before.callouts.size() or after.current_callouts(now).size <= 200,
+    message: "At most 200 call-outs can be booked ahead.",
   )
 }
 

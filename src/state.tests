@@ -96,6 +96,10 @@ test "only a manager changes the rota" {
   absence = Absence { person: "ann", from: shift.starts, until: shift.ends }
   expect is_allowed("meg", state => state.absences.insert("1", absence))
   expect not is_allowed("ann", state => state.absences.insert("1", absence))
+
+  callout = Callout { person: "ann", duty: Duty { kind: :opening, at: shift.starts } }
+  expect is_allowed("meg", state => state.callouts.insert("1", callout))
+  expect not is_allowed("ann", state => state.callouts.insert("1", callout))
 }
 
 test "only its owner sets an alarm code, though a manager may cancel one" {
@@ -109,7 +113,7 @@ test "only its owner sets an alarm code, though a manager may cancel one" {
 test "each quota allows its number, and no more" {
   (extra, shift) = (each(0, 1), week.shift("ann mon 08:00 16:00"))
   absence = Absence { person: "ann", from: shift.starts, until: shift.ends }
-  quota = each(0..5)
+  quota = each(0..6)
   allowed = is_allowed("meg", state => match quota {
     0 => for n in 4..2_000 + extra {
       state.people.put("{n}", Person { name: "{n}", is_trusted: false })
@@ -119,7 +123,11 @@ test "each quota allows its number, and no more" {
     }
     2 => for n in 1..12 + extra { state.keys.put("{n}", DoorKey { holder: "meg" }) }
     3 => for n in 0..1_000 + extra { state.shifts.put("{n}", shift) }
-    else => for n in 0..200 + extra { state.absences.put("{n}", absence) }
+    4 => for n in 0..200 + extra { state.absences.put("{n}", absence) }
+    else => for n in 0..200 + extra {
+      duty = Duty { kind: :opening, at: shift.starts + 24h * n }
+      state.callouts.put("{n}", Callout { person: "ann", duty })
+    }
   })
 
   expect allowed == (extra == 0)
