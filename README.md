@@ -34,7 +34,7 @@ In another shell, plan a day on which Meg opens and Ann locks up, with one key:
 
 The plan, with its times shortened:
 
-    {"uncovered":0, "to_collect":[],
+    {"uncovered":0, "to_collect":[], "callouts":[],
      "handovers":[{"key":"red","from":"meg","to":"ann","earliest":"14:00","latest":"16:00"}],
      "duties":[{"duty":"opening","at":"08:00","uncovered":false,"person":"meg","key":"red"},
                {"duty":"closing","at":"23:00","uncovered":false,"person":"ann","key":"red"}]}
@@ -58,7 +58,7 @@ counts as a new one if the key has since gone back to the same giver.
 | `POST /login` | anyone | `name`, `password`. Returns a bearer `token` |
 | `GET /healthz` | anyone | Whether the server is up |
 | `POST /logout`, `GET /me` | staff | |
-| `GET /plan` | staff | The handovers, the duties, and the keys for the manager `to_collect` |
+| `GET /plan` | staff | The handovers, the duties, the `callouts` that count, and the keys for the manager `to_collect` |
 | `GET /keys`, `GET /shifts` | staff | Who has each key, and the shifts as they were entered |
 | `POST /keys/:label/handovers` | the receiver | `from`, which is the key's recorded holder |
 | `GET /keys/:label/handovers` | staff | Confirmed handovers, newest first. Pass `next` as `?cursor=` |

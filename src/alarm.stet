@@ -1,6 +1,6 @@
 // When a person's alarm code works.
 import ./plan { Facts, has_had_key, is_own_duty, Plan }
-import ./rota { Duty, is_at_door, is_real_duty, leeway }
+import ./rota { Duty, is_at_door, is_called_out, is_real_duty, leeway }
 
 pub data Window { from: Moment, until: Moment }
 
@@ -32,12 +32,14 @@ pub fn is_active(facts: Facts, person: Str) -> Bool {
     is_due(facts, duty) and is_own_duty(facts, plan.make(facts).journeys, person, duty)
   }
 
-  // Whatever the plan is, it works only for someone who is trusted, and who is first in or last out
-  // about now. Once that time has passed, a key that they were only planned to get isn't enough.
+  // Whatever the plan is, it works only for someone who is trusted, and who is first in, last out
+  // or called out about now. Once that time has passed, a key that they were only planned to get
+  // isn't enough.
   claim if result {
     facts.rota.trusted.has(person) and any duty: Duty {
       is_due(facts, duty)
-        and is_at_door(facts.rota.shifts, person, duty)
+        and (is_at_door(facts.rota.shifts, person, duty)
+          or is_called_out(facts.rota.visits, person, duty))
         and (facts.now <= duty.at or has_had_key(facts, person, duty.at))
     }
   }

@@ -1,16 +1,10 @@
 import server/scenarios { anonymous, count_writes_containing, TestClient }
 import ./scene {
-  alarm_times, call_in_sick, confirm, duties, enter, hire, hire_with_key, log_in, panel, resign,
-  skip_to, with_server,
+  alarm_times, call_in_sick, confirm, duties, enter, hire, hire_with_key, log_in, new_code, panel,
+  resign, skip_to, with_server, works,
 }
 import ./state { DoorKey, Person }
 import ./week { at, shift }
-
-fn new_code(person: TestClient) -> Text { person.post("/me/alarm", "").text_at("code") }
-
-fn works(code: Str) -> Bool {
-  panel().post("/alarm/check", json.object().put("code", code).finish()).json_at("active") == "true"
-}
 
 // Ann opens on Tuesday, and is to give her key to Bo, who closes.
 fn set_up_tuesday() -> (TestClient, TestClient, TestClient) {

@@ -7,6 +7,15 @@ import ./state { Callout, State }
 
 const length = 15m
 
+// The booked call-outs that count, by time and then name.
+pub fn visits(state: State, now: Moment) -> List<Visit> {
+  current = state.current_callouts(now)
+  if current.is_empty() { return [] }
+
+  outlook = outlook_at(state, now)
+  current.filter_map(((_, booked)) => outlook.visit(booked))
+}
+
 // What call-outs are judged by. `duties` are those of the rota's shifts.
 pub type Outlook { now: Moment, rota: Rota, duties: List<Duty>, absences: List<Absence> }
 
@@ -38,9 +47,7 @@ pub fn Outlook.visit(self, booked: Callout) -> Visit? {
     away.person == person and away.from < hours.ends and hours.starts < away.until
   })
 
-  is_gone = @rota.leaving.has(person)
-    and not @rota.shifts.any(shift => shift.ends > hours.ends and shift.person == person)
-  if is_absent or is_gone { none } else { Visit { duty, hours } }
+  if is_absent or @rota.has_finished_by(person, hours.ends) { none } else { Visit { duty, hours } }
 }
 
 // When the restaurant opens and closes on the day of one of its duties.

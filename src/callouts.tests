@@ -1,7 +1,8 @@
 import tasks
 import server/scenarios { kill, start, TestClient }
 import ./scene {
-  book, call_in_sick, enter, hire, hire_with_key, log_in, resign, skip_to, with_server,
+  alarm_times, book, call_in_sick, confirm, duties, enter, handovers, hire, hire_with_key, log_in,
+  new_code, resign, skip_to, with_server, works,
 }
 import ./week { at, brief }
 
@@ -15,6 +16,8 @@ fn booked(meg: TestClient) -> List<Text> {
     "{seen.person} {seen.duty} {brief(seen.at)}{if seen.lapsed { " LAPSED" } else { "" }}"
   })
 }
+
+fn uncovered(asker: TestClient) -> Int { asker.get("/plan").int_at("uncovered") }
 
 // Ann has the only key and no shifts, and Bo works on Thursday. Returns Meg, Ann and Bo.
 fn set_up_thursday() -> (TestClient, TestClient, TestClient) {
@@ -89,14 +92,16 @@ test "of several bookings of one call-out at once, just one is made" {
 
 test "a call-out lapses when its duty moves, and counts again when it moves back" {
   with_server(() => {
-    (meg, _, _) = set_up_thursday()
+    (meg, ann, _) = set_up_thursday()
     _ = hire(meg, "cy")
     _ = book(meg, "ann opening thu 08:00")
     added = enter(meg, ["cy thu 07:00 09:00"])
     expect booked(meg) == ["ann opening thu 08:00 LAPSED"]
+    expect meg.get("/plan").json_at("callouts") == "[]" and alarm_times(ann).is_empty()
+    expect uncovered(meg) == 2
 
     _ = meg.delete("/shifts/{added.text_at("shifts.0.id")}")
-    expect booked(meg) == ["ann opening thu 08:00"]
+    expect booked(meg) == ["ann opening thu 08:00"] and uncovered(meg) == 0
   })
 }
 
@@ -120,11 +125,12 @@ test "a call-out lapses if its person is absent for any of it, isn't trusted or 
 
 test "a call-out stays lapsed after the plan has forgotten the absence" {
   with_server(() => {
-    (meg, _, _) = set_up_thursday()
+    (meg, ann, _) = set_up_thursday()
+    code = new_code(ann)
     _ = book(meg, "ann closing thu 16:00")
     _ = call_in_sick(meg, "ann", "thu 12:00", "thu 15:46")
     skip_to("thu 16:29")
-    expect booked(meg) == ["ann closing thu 16:00 LAPSED"]
+    expect booked(meg) == ["ann closing thu 16:00 LAPSED"] and not works(code)
   })
 }
 
@@ -141,5 +147,105 @@ test "a leaver's call-out has to end before their final shift does" {
     body = `{"leaves_at":"2027-04-01T00:00:00Z","more_shifts":true}`
     _ = meg.put("/people/ann/resignation", body)
     expect book(meg, "ann opening sat 08:00").status() == 201
+  })
+}
+
+test "someone who is called out opens, and leaves their key with whoever will lock up" {
+  with_server(() => {
+    (meg, ann, bo) = set_up_thursday()
+    code = new_code(ann)
+    expect uncovered(bo) == 2 and bo.get("/plan").json_at("callouts") == "[]"
+
+    id = book(meg, "ann opening thu 08:00").text_at("id")
+    if each(false, true) {
+      kill()
+      start([])
+    }
+
+    expect bo.get("/plan").json_at("callouts")
+      == `[{"person":"ann","duty":"opening","at":"2027-03-04T08:00:00.000Z",`
+        + `"from":"2027-03-04T08:00:00.000Z","until":"2027-03-04T08:15:00.000Z"}]`
+    expect handovers(bo) == ["thu 08:00-08:15 ann gives red to bo"]
+    expect duties(bo) == ["thu 08:00 ann opens with red", "thu 16:00 bo closes with red"]
+    expect uncovered(bo) == 0 and bo.get("/shifts").int_at("shifts.size") == 1
+    expect alarm_times(ann) == ["thu 07:30-08:30"]
+
+    for (time, is_due) in [("07:30", true), ("08:29", true), ("08:31", false), ("16:00", false)] {
+      skip_to("thu {time}")
+      expect works(code) == is_due
+    }
+
+    skip_to("thu 07:45")
+    _ = meg.delete("/callouts/{id}")
+    expect uncovered(bo) == 2 and not works(code)
+  })
+}
+
+test "someone who is called out without a key has no working code" {
+  with_server(() => {
+    (meg, _, _) = set_up_thursday()
+    expect book(meg, "meg opening thu 08:00").status() == 201
+    expect alarm_times(meg).is_empty() and uncovered(meg) == 2
+  })
+}
+
+test "a call-out gets back a key that was to be collected" {
+  with_server(() => {
+    (meg, _, _) = set_up_thursday()
+    _ = enter(meg, ["ann fri 08:00 12:00", "bo sat 08:00 16:00"])
+    _ = meg.put("/people/ann/resignation", `{"leaves_at":"2027-04-01T00:00:00Z"}`)
+    expect meg.get("/plan").text_at("to_collect.0.key") == "red" and uncovered(meg) == 5
+
+    _ = book(meg, "bo closing fri 12:00")
+    expect handovers(meg) == ["fri 11:45-12:00 ann gives red to bo"]
+    expect duties(meg)[3] == "fri 12:00 bo closes with red"
+    expect meg.get("/plan").json_at("to_collect") == "[]" and uncovered(meg) == 2
+  })
+}
+
+test "a call-out ends when the restaurant shuts, and is for just one duty" {
+  with_server(() => {
+    meg = log_in("meg")
+    (ann, _, _) = (hire_with_key(meg, "ann", "red"), hire(meg, "bo"), hire(meg, "cy"))
+    _ = enter(meg, ["bo thu 08:00 08:10", "cy thu 08:12 16:00"])
+    _ = book(meg, "ann opening thu 08:00")
+    expect meg.get("/plan").text_at("callouts.0.until") == "2027-03-04T08:10:00.000Z"
+    expect handovers(meg) == ["thu 08:00-08:10 ann gives red to bo"]
+    expect duties(meg) == [
+      "thu 08:00 ann opens with red",
+      "thu 08:10 bo closes with red",
+      "thu 08:12 UNCOVERED opening",
+      "thu 16:00 UNCOVERED closing",
+    ]
+    expect alarm_times(ann) == ["thu 07:30-08:30"]
+  })
+}
+
+test "a call-out keeps its hours after the plan has forgotten the shifts around them" {
+  with_server(() => {
+    (meg, _, _) = set_up_thursday()
+    _ = enter(meg, ["bo fri 15:47 15:55", "meg fri 15:55 16:00"])
+    _ = book(meg, "ann closing fri 16:00")
+    for time in ["fri 12:00", "fri 16:29"] {
+      skip_to(time)
+      expect meg.get("/plan").text_at("callouts.0.from") == "2027-03-05T15:47:00.000Z"
+    }
+  })
+}
+
+test "several people who are called out for one duty meet, and each who has a key has a code" {
+  with_server(() => {
+    (meg, ann, bo) = set_up_thursday()
+    cy = hire(meg, "cy")
+    _ = enter(meg, ["cy fri 08:00 16:00"])
+    _ = meg.put("/people/bo/trust", `{"trusted":false}`)
+    for name in ["cy", "ann"] { _ = book(meg, "{name} opening thu 08:00") }
+    expect [0, 1].map(n => bo.get("/plan").text_at("callouts.{n}.person")) == ["ann", "cy"]
+    expect handovers(meg) == ["thu 08:00-08:15 ann gives red to cy"]
+    expect alarm_times(cy) == ["fri 07:30-08:30", "fri 15:30-16:30"]
+
+    skip_to("thu 08:05")
+    _ = confirm(cy, "red", from: "ann")
+    expect alarm_times(ann) == ["thu 07:30-08:30"] and alarm_times(cy)[0] == "thu 07:30-08:30"
   })
 }

@@ -89,7 +89,7 @@ pub spec fn can_be_made(journey: Journey, rota: Rota, now: Moment) -> Bool {
       and (i == 0 or journey.handovers[i - 1].earliest <= step.earliest)
       and (i == 0 or journey.handovers[i - 1].latest <= step.latest)
       and rota.trusted.has(step.receiver)
-      and works_through(rota.shifts, step.giver, step.earliest, step.latest)
-      and works_through(rota.shifts, step.receiver, step.earliest, step.latest)
+      and works_through(rota, step.giver, step.earliest, step.latest)
+      and works_through(rota, step.receiver, step.earliest, step.latest)
   }
 }

@@ -1,4 +1,5 @@
-import ./week { at, handover, rota_of }
+import ./rota { Visit }
+import ./week { at, handover, rota_of, shift }
 
 // Dee isn't trusted.
 fn is_sound(lines: [Str], now: Str = "mon 09:00") -> Bool {
@@ -32,6 +33,19 @@ test "a handover comes after an opening at the same time, and before a closing" 
   journey = Journey { key: "red", holder: "ann", handovers: [handover("ann bo mon 12:00 12:00")] }
   expect journey.holder_for(Duty { kind: :opening, at: at("mon 12:00") }) == "ann"
   expect journey.holder_for(Duty { kind: :closing, at: at("mon 12:00") }) == "bo"
+}
+
+test "the check allows a handover during a call-out, unless the restaurant shuts meanwhile" {
+  var rota = rota_of(["bo mon 08:00 08:10", "cy mon 08:12 16:00"])
+  rota.trusted.add("ann")
+  for name in ["ann", "cy"] {
+    duty = Duty { kind: :opening, at: at("mon 08:00") }
+    rota.visits.push(Visit { duty, hours: shift("{name} mon 08:00 08:15") })
+  }
+
+  (until, is_open) = each(("08:10", true), ("08:11", false), ("08:15", false))
+  journey = Journey { key: "red", holder: "ann", handovers: [handover("ann cy mon 08:00 {until}")] }
+  expect journey.is_sound(rota, at("mon 07:00")) == is_open
 }
 
 test "the check refuses a journey that ends with a leaver" {

@@ -20,6 +20,10 @@ pub data Facts {
   deserted: List<Duty> = [],  // The duties of days that were entered, but that nobody works.
 }
   where every duty in deserted { rota.is_empty_at(duty.at) },
+    every visit in rota.visits {
+      not rota.is_empty_at(visit.duty.at)
+        and not rota.has_finished_by(visit.hours.person, visit.hours.ends)
+    },
     every i in 0..deserted.size {
       every j in 0..i { deserted[j].at < deserted[i].at }
     }

@@ -41,7 +41,7 @@ type Score = (Int, Int, Int)
 // The `fixed` keys stay with those people, and the `free` ones may move. Returns none if the free
 // ones can't all end up with people who may keep them.
 fn best_score(facts: Facts, free: [Text], fixed: [Text] = []) -> Score? {
-  Rota { shifts, trusted, leaving } = facts.rota
+  Rota { shifts, trusted, leaving, .. } = facts.rota
 
   // Any key opens the door, so the holders are kept sorted.
   var best = Map<List<Text>, Score>()

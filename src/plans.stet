@@ -6,16 +6,22 @@ import server/slots
 import server/verbs { Verbs }
 import ./absence { is_missed, is_part_of, is_within }
 import ./access { Worker }
+import ./callout
 import ./deserted { is_deserted_day }
 import ./journey { Handover }
 import ./plan { Assignment, Facts, KeyPlace, Plan, RecentHolder }
-import ./rota { DutyKind, leeway, Rota, Shift }
+import ./rota { DutyKind, leeway, Rota, Shift, Visit }
 import ./state { database, Receipt, State }
 
 pub fn add_routes(edit router: http.Router<Text>) { router.read("GET /plan", show) }
 
 pub fn facts_at(state: State, now: Moment) -> Facts {
-  claim result.now == now and identical(result.rota, rota_at(state, now, since: now))
+  claim result.now == now
+  claim identical(result.rota, Rota {
+    ..rota_at(state, now, since: now),
+    visits: callout.visits(state, now),
+  })
+
   claim result.deserted == deserted.duties(state, now)
 
   // Each key is there once, with its recorded holder.
@@ -60,7 +66,7 @@ pub fn facts_at(state: State, now: Moment) -> Facts {
 
   Facts {
     now,
-    rota: rota_at(state, now, since: now),
+    rota: Rota { ..rota_at(state, now, since: now), visits: callout.visits(state, now) },
     keys,
     recent_holders,
     deserted: deserted.duties(state, now),
@@ -74,7 +80,7 @@ spec fn is_giver(recent: RecentHolder, label: Str, receipt: Receipt, now: Moment
     and receipt.at <= now + 30m
 }
 
-// It has the shifts and absences that were current at `since`.
+// It has the shifts and absences that were current at `since`, and no call-outs.
 pub fn rota_at(state: State, now: Moment, since: Moment) -> Rota {
   claim every id: Text {
     result.trusted.has(id) == (state.people.row(id) is some(person) and person.may_carry_key(now))
@@ -136,12 +142,14 @@ DutyView is Json { writes_null = true }
 
 pub data HandoverView is Json { key: Text, from: Text, to: Text, earliest: Moment, latest: Moment }
 pub data RecallView is Json { key: Text, from: Text, by: Moment }
+pub data VisitView is Json { person: Text, duty: DutyKind, at: Moment, from: Moment, until: Moment }
 
 pub data PlanView is Json {
   uncovered: Int,
   to_collect: List<RecallView>,
   handovers: List<HandoverView>,
   duties: List<DutyView>,
+  callouts: List<VisitView>,
 }
 
 // A plan at the quotas takes a second and 100 MB, so staff take turns at having one made. The alarm
@@ -156,7 +164,7 @@ fn show(_: Worker, request: Request) -> PlanView {
 }
 
 pub fn current_plan(state: State, now: Moment) -> PlanView {
-  claim result == view(state, plan.make(facts_at(state, now)))
+  claim result == view(state, plan.make(facts_at(state, now)), callout.visits(state, now))
 
   // A day that was entered never leaves the plan unflagged because nobody is left to work it.
   claim every opens: Moment {
@@ -168,7 +176,8 @@ pub fn current_plan(state: State, now: Moment) -> PlanView {
     }
   }
 
-  shown = view(state, plan.make(facts_at(state, now)))
+  facts = facts_at(state, now)
+  shown = view(state, plan.make(facts), facts.rota.visits)
 
   // A step for the claim above, whose proof is slow without it.
   prove every duty in deserted.duties(state, now) {
@@ -182,7 +191,7 @@ spec fn PlanView.flags(self, kind: DutyKind, at: Moment) -> Bool {
   any shown in @duties { shown.duty == kind and shown.at == at and shown.uncovered }
 }
 
-fn view(state: State, made: Plan) -> PlanView {
+fn view(state: State, made: Plan, visits: [Visit]) -> PlanView {
   // The reply shows all of the plan, and nothing else.
   claim result.duties.size == made.assignments.size
   claim every i, listed in made.assignments { shows_duty(state, result.duties[i], listed) }
@@ -212,6 +221,9 @@ fn view(state: State, made: Plan) -> PlanView {
     every j in 0..i { result.handovers[j].earliest <= result.handovers[i].earliest }
   }
 
+  claim result.callouts.size == visits.size
+  claim every i, visit in visits { shows_visit(state, result.callouts[i], visit) }
+
   handovers = made.journeys.flat_map(journey => journey.handovers.map(handover => HandoverView {
     key: journey.key,
     from: state.person(handover.giver).name,
@@ -228,6 +240,13 @@ fn view(state: State, made: Plan) -> PlanView {
     }),
     handovers: handovers.sorted_by(handover => handover.earliest),
     duties,
+    callouts: visits.map(visit => VisitView {
+      person: state.person(visit.hours.person).name,
+      duty: visit.duty.kind,
+      at: visit.duty.at,
+      from: visit.hours.starts,
+      until: visit.hours.ends,
+    }),
   }
 }
 
@@ -260,6 +279,14 @@ spec fn shows_handover(state: State, shown: HandoverView, key: Str, step: Handov
     and shown.to == name_of(state, step.receiver)
     and shown.earliest == step.earliest
     and shown.latest == step.latest
+}
+
+spec fn shows_visit(state: State, shown: VisitView, visit: Visit) -> Bool {
+  shown.person == name_of(state, visit.hours.person)
+    and shown.duty == visit.duty.kind
+    and shown.at == visit.duty.at
+    and shown.from == visit.hours.starts
+    and shown.until == visit.hours.ends
 }
 
 spec fn name_of(state: State, id: Str) -> Text? { state.people.row(id)?.name }

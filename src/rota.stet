@@ -67,21 +67,29 @@ pub data Visit { duty: Duty, hours: Shift }
 
 // For those who are `leaving`, their last shift here is their final one. Someone who has resigned
 // isn't among them while they can still expect more shifts.
-pub data Rota { shifts: List<Shift>, trusted: Set<Text>, leaving: Set<Text> }
+pub data Rota {
+  shifts: List<Shift>,
+  trusted: Set<Text>,
+  leaving: Set<Text>,
+  visits: List<Visit> = [],  // These aren't among the shifts, so they make no duties.
+}
 
 // Whether this person can do the duty, if they have a key. Whoever locks up takes the key home, so
 // nobody can do that at the end of their final shift.
 pub fn Rota.can_do(self, person: Str, duty: Duty) -> Bool {
   claim result
     == (@trusted.has(person)
-      and is_at_door(@shifts, person, duty)
+      and (is_at_door(@shifts, person, duty) or is_called_out(@visits, person, duty))
       and (duty.kind is :opening or not is_gone_for_good(self, person, duty.at)))
 
   if not @trusted.has(person) { return false }
 
+  is_called = @visits.any(visit => visit.duty == duty and visit.hours.person == person)
   match duty.kind {
-    :opening => @shifts.any(shift => shift.starts == duty.at and shift.person == person)
-    :closing => @shifts.any(shift => shift.ends == duty.at and shift.person == person)
+    :opening =>
+      is_called or @shifts.any(shift => shift.starts == duty.at and shift.person == person)
+    :closing => (is_called
+        or @shifts.any(shift => shift.ends == duty.at and shift.person == person))
       and (not @leaving.has(person)
         or @shifts.any(shift => shift.starts > duty.at and shift.person == person))
   }
@@ -100,20 +108,61 @@ pub spec fn is_at_door(shifts: [Shift], person: Str, duty: Duty) -> Bool {
   }
 }
 
+pub spec fn is_called_out(visits: [Visit], person: Str, duty: Duty) -> Bool {
+  any visit in visits { visit.hours.person == person and visit.duty == duty }
+}
+
 pub fn Rota.is_empty_at(self, time: Moment) -> Bool {
   @shifts.all(shift => time < shift.starts or shift.ends < time)
 }
 
 pub fn Rota.is_at_work(self, person: Str, from: Moment, until: Moment) -> Bool {
-  claim result == works_through(@shifts, person, from, until)
+  claim result == works_through(self, person, from, until)
 
-  @shifts.any(shift => shift.starts <= from and until <= shift.ends and shift.person == person)
+  @shifts.any(shift => shift.includes(person, from, until))
+    or (@visits.any(visit => visit.hours.includes(person, from, until))
+      and @stays_open(from, until))
 }
 
-pub spec fn works_through(shifts: [Shift], person: Str, from: Moment, until: Moment) -> Bool {
-  any shift in shifts {
+fn Shift.includes(self, person: Str, from: Moment, until: Moment) -> Bool {
+  @starts <= from and until <= @ends and @person == person
+}
+
+fn Rota.stays_open(self, from: Moment, until: Moment) -> Bool {
+  claim result == has_no_duty_between(@shifts, from, until)
+
+  @shifts.all(shift => {
+    may_open = from < shift.starts <= until
+    may_close = from <= shift.ends < until
+    (not may_open or @shifts.any(other => other.starts < shift.starts <= other.ends))
+      and (not may_close or @shifts.any(other => other.starts <= shift.ends < other.ends))
+  })
+}
+
+// A shift keeps the restaurant open by itself, but a call-out doesn't.
+pub spec fn works_through(rota: Rota, person: Str, from: Moment, until: Moment) -> Bool {
+  has_shift = any shift in rota.shifts {
     shift.person == person and shift.starts <= from and until <= shift.ends
   }
+
+  has_visit = any visit in rota.visits {
+    visit.hours.person == person and visit.hours.starts <= from and until <= visit.hours.ends
+  }
+
+  has_shift or (has_visit and has_no_duty_between(rota.shifts, from, until))
+}
+
+// The restaurant may open at `from` and close at `until`, but does neither in between.
+pub spec fn has_no_duty_between(shifts: [Shift], from: Moment, until: Moment) -> Bool {
+  every shift in shifts {
+    not (from < shift.starts <= until and finds_nobody_in(shifts, shift))
+      and not (from <= shift.ends < until and leaves_nobody_in(shifts, shift))
+  }
+}
+
+// Whether this person has no shift that goes on after `time`, and can't expect any.
+pub fn Rota.has_finished_by(self, person: Str, time: Moment) -> Bool {
+  @leaving.has(person) and not @shifts.any(shift => shift.ends > time and shift.person == person)
 }
 
 // Whether a key may stay with this person after all of the shifts that have been entered.

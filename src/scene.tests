@@ -93,6 +93,12 @@ pub fn handovers(asker: TestClient) -> List<Text> {
   })
 }
 
+pub fn new_code(person: TestClient) -> Text { person.post("/me/alarm", "").text_at("code") }
+
+pub fn works(code: Str) -> Bool {
+  panel().post("/alarm/check", json.object().put("code", code).finish()).json_at("active") == "true"
+}
+
 data SeenWindow is json.Json { from: Moment, until: Moment }
 
 // The times at which this person's code will work, each as a line.
