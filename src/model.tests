@@ -4,9 +4,10 @@ import random
 import ./absence { Absence }
 import ./alarm
 import ./alarm_codes
-import ./plans { PlanView }
+import ./callouts
+import ./plans { PlanView, VisitView }
 import ./rota { Duty, Shift }
-import ./state { DoorKey, Person, Receipt, State }
+import ./state { Callout, DoorKey, Person, Receipt, State }
 import ./week { at }
 
 const staff: [Str] = ["ann", "bo", "cy", "dee"]
@@ -14,19 +15,20 @@ const slots = 24
 const seven_days = 24h * 7
 
 // When the half hour with this number begins.
-fn slot(n: Int) -> Moment { at("mon 00:00") + 30m * n }
+fn slot(n: Int, step: Duration = 30m) -> Moment { at("mon 00:00") + step * n }
 
-// Many shifts tie or touch, and many are missed, some through several absences in a row.
-fn random_state(seed: u64) -> State {
+// Many shifts tie or touch, and many are missed, some through several absences in a row. Every time
+// is a whole number of steps.
+fn random_state(seed: u64, step: Duration = 30m) -> State {
   var rng = random.new(seed), state = State {}
   for person in staff {
     var row = Person { name: person, is_trusted: rng.below(6) > 0 }
     if rng.below(2) == 0 {
       // They leave among these shifts, or about a week after the last of them.
       row.leaves_at = if rng.below(2) == 0 {
-        slot(rng.below(slots))
+        slot(rng.below(slots), step)
       } else {
-        slot(slots + 4 - rng.below(10)) + seven_days
+        slot(slots + 4 - rng.below(10), step) + seven_days
       }
 
       row.more_shifts = rng.below(4) > 0
@@ -38,14 +40,14 @@ fn random_state(seed: u64) -> State {
     var hours = random.new(seed ^ u64(1 + rng.below(3))), starts = hours.below(8)
     while starts < slots - 4 {
       ends = starts + 1 + hours.below(4)
-      shift = Shift { person, starts: slot(starts), ends: slot(ends) }
+      shift = Shift { person, starts: slot(starts, step), ends: slot(ends, step) }
       state.shifts.insert("{person} {starts}", shift)
       starts = ends + hours.below(12)
     }
 
     for n in 0..rng.below(5) {
-      from = slot(rng.below(slots) - 2)
-      away = Absence { person, from, until: from + 30m * (1 + rng.below(8)) }
+      from = slot(rng.below(slots) - 2, step)
+      away = Absence { person, from, until: from + step * (1 + rng.below(8)) }
       state.absences.insert("{person} {n}", away)
     }
   }
@@ -54,11 +56,31 @@ fn random_state(seed: u64) -> State {
     state.keys.insert("key-{n}", DoorKey { holder: staff[rng.below(staff.size)] })
   }
 
+  // Most are for the start or the end of a shift, which is often a duty.
+  shifts = state.shifts.all().values()
+  for n in 0..rng.below(12) {
+    shift = shifts[rng.below(shifts.size)]
+    var duty = if rng.below(2) == 0 {
+      Duty { kind: :opening, at: shift.starts }
+    } else {
+      Duty { kind: :closing, at: shift.ends }
+    }
+
+    if rng.below(4) == 0 { duty.at = slot(rng.below(slots), step) }
+    booked = Callout { person: staff[rng.below(staff.size)], duty }
+    if not state.has_callout(booked) { state.callouts.insert("{n}", booked) }
+  }
+
   state
 }
 
 // Every quarter of an hour, from before the first duty until after the last has left the plan.
 fn all_times() -> List<Moment> { List.filled_by(2 * slots + 8, n => slot(-2) + 15m * n) }
+
+// A call-out can outlast a day only if the day is short, so its own tests use this smaller step.
+const tick = 5m
+
+fn all_ticks() -> List<Moment> { List.filled_by(slots + 9, n => slot(n - 1, tick)) }
 
 fn is_entered(state: State, person: Str, n: Int) -> Bool {
   state.shifts.all().values().any(it => it.person == person and it.starts <= slot(n) < it.ends)
@@ -133,13 +155,55 @@ fn is_as_if_staying(state: State, now: Moment, name: Str) -> Bool {
     and state.shifts.all().values().all(shift => leaves_at - shift.ends > seven_days)
 }
 
+// These three are about the tick that begins at `time`.
+fn is_away_at(state: State, person: Str, time: Moment) -> Bool {
+  state.absences.all().values().any(it => it.person == person and it.from <= time < it.until)
+}
+
+fn works_at(state: State, person: Str, time: Moment) -> Bool {
+  state.shifts.all().values().any(it => it.person == person and it.starts <= time < it.ends)
+    and not is_away_at(state, person, time)
+    and not (state.person(person).leaves_at is some(left) and left <= time)
+}
+
+fn is_open_at(state: State, time: Moment) -> Bool {
+  staff.any(person => works_at(state, person, time))
+}
+
+// When a call-out begins and ends, or none if it has lapsed. This goes in from the door a tick at a
+// time.
+fn hours_of(state: State, now: Moment, booked: Callout) -> (Moment, Moment)? {
+  Callout { person, duty } = booked
+  (outside, inward) = if duty.kind is :opening { (duty.at - tick, 1) } else { (duty.at, -1) }
+  var ticks = List<Moment>()
+  for n in 1..=3 {
+    if not is_open_at(state, outside + tick * (n * inward)) { break }
+    ticks.push(outside + tick * (n * inward))
+  }
+
+  (from, until) = (try ticks.min(), (try ticks.max()) + tick)
+  row = state.person(person)
+  counts = now <= duty.at + 30m
+    and not is_open_at(state, outside)
+    and row.is_trusted
+    and not (row.leaves_at is some(time) and time <= now)
+    and not ticks.any(time => is_away_at(state, person, time))
+    and (is_as_if_staying(state, now, person)
+      or List
+        .filled_by(6 * slots, n => until + tick * n)
+        .any(time => works_at(state, person, time)))
+  if counts { (from, until) } else { none }
+}
+
 fn could_do(state: State, now: Moment, name: Str, listed: ModelDuty) -> Bool {
   person = state.person(name)
   comes_back = is_as_if_staying(state, now, name)
     or not runs(listed.door + 1, slots, n => works(state, name, n)).is_empty()
+  booked = Callout { person: name, duty: listed.duty }
+  is_called = state.callouts.all().values().has(booked) and hours_of(state, now, booked) is not none
   person.is_trusted
     and not (person.leaves_at is some(time) and time <= now)
-    and works(state, name, listed.door)
+    and (works(state, name, listed.door) or is_called)
     and (listed.duty.kind is :opening or comes_back)
 }
 
@@ -213,5 +277,50 @@ test "handovers are listed by their earliest time, and each key's in the order t
       expect holders.get(handover.key)?.holder == handover.from
       holders[handover.key] = DoorKey { holder: handover.to }
     }
+  }
+}
+
+test "at any time, the plan has just the call-outs that count, and the rest have lapsed" (
+  seed: u64,
+) {
+  state = random_state(seed, tick)
+  all_booked = state.callouts.all().values().sorted_by(it => (it.duty.at, copy it.person))
+  for now in all_ticks() {
+    current = all_booked.filter(it => now <= it.duty.at + 30m)
+    listed = callouts.listing(state, now).callouts
+    expect listed.map(it => (it.at, copy it.person))
+      == current.map(it => (it.duty.at, copy it.person))
+    for it in listed {
+      booked = Callout { person: it.person, duty: Duty { kind: it.duty, at: it.at } }
+      expect state.callouts.get(it.id) == booked
+      expect it.lapsed == (hours_of(state, now, booked) is none)
+    }
+
+    expect plans.current_plan(state, now).callouts == current.filter_map(booked => {
+      (from, until) = try hours_of(state, now, booked)
+      VisitView { person: booked.person, duty: booked.duty.kind, at: booked.duty.at, from, until }
+    })
+  }
+}
+
+test "no call-out changes the duties, and a lapsed one changes no plan and no alarm times" (
+  seed: u64,
+) {
+  state = random_state(seed, tick)
+  for now in all_ticks() {
+    var fewer = copy state
+    for (id, booked) in state.callouts.all().to_list() {
+      if hours_of(state, now, booked) is none { fewer.callouts.remove(id) }
+    }
+
+    shown = plans.current_plan(state, now)
+    expect plans.current_plan(fewer, now) == shown
+    for name in staff {
+      expect alarm_codes.own_alarm(fewer, name, now) == alarm_codes.own_alarm(state, name, now)
+    }
+
+    fewer.callouts.clear()
+    expect plans.current_plan(fewer, now).duties.map(it => (it.duty, it.at))
+      == shown.duties.map(it => (it.duty, it.at))
   }
 }

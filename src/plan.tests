@@ -1,7 +1,7 @@
 // Compares plans with a slow model that knows nothing of days, relays or placings. It goes through
 // a small rota an hour at a time, and tries every handover at every hour.
 import random
-import ./rota { Shift }
+import ./rota { Shift, Visit }
 import ./week { at }
 
 const staff: [Str] = ["ann", "bo", "cy", "dee", "ed", "fay", "gus", "hal"]
@@ -34,6 +34,20 @@ fn random_facts(seed: u64, key_count: Int, staff_count: Int = 5) -> Facts {
   Facts { now: hour(rng.below(10)), rota: Rota { shifts, trusted, leaving }, keys }
 }
 
+// Calls people out for some of the duties. Here a call-out lasts an hour, which may be a whole day.
+fn with_callouts(take facts: Facts, seed: u64) -> Facts {
+  var rng = random.new(~seed), called = facts.rota
+  for duty in rota.duties(called.shifts) {
+    starts = if duty.kind is :opening { duty.at } else { duty.at - 1h }
+    for person in called.trusted.keys() {
+      if rng.below(5) > 0 or called.has_finished_by(person, starts + 1h) { continue }
+      called.visits.push(Visit { duty, hours: Shift { person, starts, ends: starts + 1h } })
+    }
+  }
+
+  Facts { now: facts.now, rota: called, keys: facts.keys }
+}
+
 // The nights that keys spend with people who aren't trusted, the uncovered duties, and the
 // handovers. Less is better, in that order.
 type Score = (Int, Int, Int)
@@ -41,7 +55,7 @@ type Score = (Int, Int, Int)
 // The `fixed` keys stay with those people, and the `free` ones may move. Returns none if the free
 // ones can't all end up with people who may keep them.
 fn best_score(facts: Facts, free: [Text], fixed: [Text] = []) -> Score? {
-  Rota { shifts, trusted, leaving, .. } = facts.rota
+  Rota { shifts, trusted, leaving, visits } = facts.rota
 
   // Any key opens the door, so the holders are kept sorted.
   var best = Map<List<Text>, Score>()
@@ -50,10 +64,17 @@ fn best_score(facts: Facts, free: [Text], fixed: [Text] = []) -> Score? {
     present = shifts.filter(shift => shift.starts <= now <= shift.ends)
     if present.is_empty() { continue }
 
-    receivers = present.map(shift => copy shift.person).filter(person => trusted.has(person))
+    working = present.map(shift => copy shift.person)
+    visiting = visits.filter(visit => visit.hours.starts <= now <= visit.hours.ends)
+    there = working + visiting.map(visit => copy visit.hours.person)
+    receivers = there.filter(person => trusted.has(person))
+
+    // Who could do the duty, if there's one now.
+    called = visiting.filter(visit => visit.duty.at == now).map(visit => copy visit.hours.person)
+    at_door = (working + called).filter(person => trusted.has(person))
     if present.all(shift => shift.starts == now) {
       for holders, score in copy best {
-        if not receivers.any(person => holders.has(person) or fixed.has(person)) {
+        if not at_door.any(person => holders.has(person) or fixed.has(person)) {
           best[holders] = (score.0, score.1 + 1, score.2)
         }
       }
@@ -64,7 +85,7 @@ fn best_score(facts: Facts, free: [Text], fixed: [Text] = []) -> Score? {
       (nights, missed, handovers) = best.get(holders) else panic("it has a score")
       after = (nights, missed, handovers + 1)
       for key, holder in holders {
-        if not present.any(shift => shift.person == holder) { continue }
+        if not there.has(holder) { continue }
 
         for receiver in receivers {
           var moved = copy holders
@@ -78,7 +99,7 @@ fn best_score(facts: Facts, free: [Text], fixed: [Text] = []) -> Score? {
     }
 
     if present.all(shift => shift.ends == now) {
-      closers = receivers.filter(person => {
+      closers = at_door.filter(person => {
         not leaving.has(person) or shifts.any(shift => shift.person == person and shift.ends > now)
       })
 
@@ -134,6 +155,13 @@ test "with more keys, no plan is better either" (seed: u64) {
   expect score_of(facts, make(facts)) == model_score(facts)
 }
 
+test "with call-outs, no plan is better, and no other key is recalled" (seed: u64) {
+  facts = with_callouts(random_facts(seed, 1 + Int(seed % 5), staff_count: 7), seed)
+  plan = make(facts)
+  expect score_of(facts, plan) == model_score(facts)
+  expect plan.recalls.size == facts.keys.count(key => is_stranded(facts, key.holder))
+}
+
 // The planner's answer if it has no time to try other choices of who does each duty.
 fn hurried_plan(facts: Facts) -> Plan {
   unplanned = facts.keys.map(key => Journey { key: key.label, holder: key.holder })
@@ -147,7 +175,9 @@ fn hurried_plan(facts: Facts) -> Plan {
 }
 
 test "a search that runs out of time covers just as much" (seed: u64) {
-  facts = random_facts(seed, 4 + Int(seed % 9), staff_count: 8)
+  var facts = random_facts(seed, 4 + Int(seed % 9), staff_count: 8)
+  if each(false, true) { facts = with_callouts(facts, seed) }
+
   (hurried, full) = (score_of(facts, hurried_plan(facts)), score_of(facts, make(facts)))
   expect (hurried.0, hurried.1) == (full.0, full.1) and hurried.2 >= full.2
 }
@@ -171,7 +201,10 @@ test "more than three keys never cover less than three of them do" (seed: u64) {
 }
 
 test "following the plan doesn't change the rest of it" (seed: u64) {
-  var facts = random_facts(seed, 3), plan = make(facts)
+  var facts = random_facts(seed, 3)
+  if each(false, true) { facts = with_callouts(facts, seed) }
+
+  var plan = make(facts)
   loop {
     waiting = [0, 1, 2].filter(key => not plan.journeys[key].handovers.is_empty())
     key = waiting.min_by(key => plan.journeys[key].handovers[0].earliest) else break
