@@ -74,6 +74,7 @@ counts as a new one if the key has since gone back to the same giver.
 | `GET`, `POST /absences`, `DELETE /absences/:id` | manager | A sick call: `person`, `from`, `until` |
 | `POST /callouts` | manager | Books a call-out: `person`, `duty` (`opening` or `closing`), `at` |
 | `GET /callouts`, `DELETE /callouts/:id` | manager | Each has those, an `id`, and whether it has `lapsed` |
+| `GET /callouts/suggestions?at=TIME` | manager | Who to ring for the duty at that time. Send a `+` as `%2B` |
 
 A leaver's last entered shift counts as their final one, so the plan asks for their key by then. If
 they have more shifts to come, send `"more_shifts": true` with the resignation, and they're planned

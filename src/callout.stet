@@ -17,7 +17,7 @@ pub fn visits(state: State, now: Moment) -> List<Visit> {
 }
 
 // What call-outs are judged by. `duties` are those of the rota's shifts.
-pub type Outlook { now: Moment, rota: Rota, duties: List<Duty>, absences: List<Absence> }
+pub data Outlook { now: Moment, rota: Rota, duties: List<Duty>, absences: List<Absence> }
 
 // A call-out may begin before its duty, so this looks further back than a plan does. Otherwise one
 // that an absence had made lapse could count again, once the plan had forgotten the absence.
@@ -51,7 +51,7 @@ pub fn Outlook.visit(self, booked: Callout) -> Visit? {
 }
 
 // When the restaurant opens and closes on the day of one of its duties.
-fn Outlook.day_of(self, duty: Duty) -> (Moment, Moment) {
+pub fn Outlook.day_of(self, duty: Duty) -> (Moment, Moment) {
   match duty.kind {
     :opening => (
       duty.at,

@@ -4,9 +4,9 @@ import json { Json }
 import server/http { Request, Response }
 import server/verbs { Verbs }
 import ./access { Manager }
-import ./callout
+import ./callout { Outlook }
 import ./rota { Duty, DutyKind }
-import ./state { Callout, database, State }
+import ./state { Callout, database, max_callouts, State }
 
 pub fn add_routes(edit router: http.Router<Text>) {
   router.read("GET /callouts", list)
@@ -42,18 +42,25 @@ fn add(manager: Manager, request: Request, new: NewCallout) -> Response {
   database.write(request, manager, (state, tx) => {
     (person, _) = state.person_named(new.person)
     booked = Callout { person, duty: Duty { kind: new.duty, at: new.at } }
-    if callout.outlook_at(state, tx.now).visit(booked) is none {
-      fail error.conflict("that call-out wouldn't count", code: "would_lapse")
-    }
-
-    if state.has_callout(booked) {
-      fail error.conflict("that person is already called out for that duty", code: "already_booked")
-    }
+    if refusal(state, callout.outlook_at(state, tx.now), booked) is some(reason) { fail reason }
 
     id = tx.new_id()
     state.callouts.insert(id, booked)
     http.json_of(201, view(state, id, booked, lapsed: false))
   })
+}
+
+// Returns none if the call-out can be booked.
+pub fn refusal(state: State, outlook: Outlook, booked: Callout) -> error.Error? {
+  if outlook.visit(booked) is none {
+    error.conflict("that call-out wouldn't count", code: "would_lapse")
+  } else if state.has_callout(booked) {
+    error.conflict("that person is already called out for that duty", code: "already_booked")
+  } else if state.current_callouts(outlook.now).size >= max_callouts {
+    error.conflict("no more call-outs can be booked ahead", code: "too_many")
+  } else {
+    none
+  }
 }
 
 fn cancel(manager: Manager, request: Request, id: Str) -> Response {

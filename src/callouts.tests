@@ -2,7 +2,7 @@ import tasks
 import server/scenarios { kill, start, TestClient }
 import ./scene {
   alarm_times, book, call_in_sick, confirm, duties, enter, handovers, hire, hire_with_key, log_in,
-  new_code, resign, skip_to, with_server, works,
+  new_code, resign, set_up_thursday, skip_to, with_server, works,
 }
 import ./week { at, brief }
 
@@ -18,14 +18,6 @@ fn booked(meg: TestClient) -> List<Text> {
 }
 
 fn uncovered(asker: TestClient) -> Int { asker.get("/plan").int_at("uncovered") }
-
-// Ann has the only key and no shifts, and Bo works on Thursday. Returns Meg, Ann and Bo.
-fn set_up_thursday() -> (TestClient, TestClient, TestClient) {
-  meg = log_in("meg")
-  (ann, bo) = (hire_with_key(meg, "ann", "red"), hire(meg, "bo"))
-  _ = enter(meg, ["bo thu 08:00 16:00"])
-  (meg, ann, bo)
-}
 
 test "a call-out is listed until it's cancelled, even after a restart" {
   with_server(() => {

@@ -19,6 +19,7 @@ import ./plans
 import ./privacy
 import ./shifts
 import ./state { database, manager_role }
+import ./suggestions
 
 fn add_routes(edit router: http.Router<Text>) {
   accounts.add_routes(edit router)
@@ -27,6 +28,7 @@ fn add_routes(edit router: http.Router<Text>) {
   shifts.add_routes(edit router)
   absences.add_routes(edit router)
   callouts.add_routes(edit router)
+  suggestions.add_routes(edit router)
   plans.add_routes(edit router)
   alarm_codes.add_routes(edit router)
   router.health("/healthz", () => true)

@@ -10,6 +10,7 @@ import ./people
 import ./plans
 import ./shifts
 import ./state { AlarmCode, Person, State }
+import ./suggestions
 
 // Every GET route that reads the stored data. Add a case for each new one.
 pub type Get =
@@ -22,6 +23,7 @@ pub type Get =
   | staff_list
   | absence_list
   | callout_list
+  | who_to_ring(at: Moment)
 
 type Reply =
   | person(people.PersonView)
@@ -33,6 +35,7 @@ type Reply =
   | staff_list(people.PeopleView)
   | absence_list(absences.AbsencesView)
   | callout_list(callouts.CalloutsView)
+  | who_to_ring(suggestions.SuggestionsView)
   | refused(error.Error)
 
 fn reply_to(state: State, viewer: Str, now: Moment, get: Get) -> Reply {
@@ -47,6 +50,9 @@ fn reply_to(state: State, viewer: Str, now: Moment, get: Get) -> Reply {
     :staff_list => :staff_list(people.listing(state))
     :absence_list => :absence_list(absences.listing(state, now))
     :callout_list => :callout_list(callouts.listing(state, now))
+    :who_to_ring(at) => :who_to_ring(suggestions.for_duty_at(state, now, at) catch refusal {
+      return :refused(refusal)
+    })
   }
 }
 
@@ -75,7 +81,7 @@ pub fn alarm_code_changes_no_reply(
 }
 
 // An absence shows only in the plan, in the alarm times that follow from it, and in the manager's
-// lists of absences and call-outs.
+// lists of absences, call-outs and who to ring.
 pub fn absence_changes_no_other_reply(
   edit state: State,
   viewer: Str,
@@ -86,7 +92,9 @@ pub fn absence_changes_no_other_reply(
 ) -> ProofOnly<Bool> fails nothing {
   claim result
 
-  if get is :plan | :own_alarm | :absence_list | :callout_list { return proof_only(true) }
+  if get is :plan | :own_alarm | :absence_list | :callout_list | :who_to_ring(_) {
+    return proof_only(true)
+  }
 
   before = reply_to(state, viewer, now, get)
   if new_absence is some(away) { state.absences.put(id, away) } else { state.absences.remove(id) }
@@ -95,7 +103,7 @@ pub fn absence_changes_no_other_reply(
 }
 
 // Whether someone else is trusted or leaving shows only in the plan and the alarm times too, and in
-// the manager's lists of staff and call-outs.
+// the manager's lists of staff, call-outs and who to ring.
 pub fn standing_changes_no_other_reply(
   edit state: State,
   viewer: Str,
@@ -108,7 +116,7 @@ pub fn standing_changes_no_other_reply(
 ) -> ProofOnly<Bool> fails nothing {
   claim result
 
-  if viewer == id or get is :plan | :own_alarm | :staff_list | :callout_list {
+  if viewer == id or get is :plan | :own_alarm | :staff_list | :callout_list | :who_to_ring(_) {
     return proof_only(true)
   }
 

@@ -127,3 +127,11 @@ pub fn book(manager: TestClient, line: Str) -> Reply {
   body = json.object().put("person", person).put("duty", duty).put("at", "{at("{day} {clock}")}")
   manager.post("/callouts", body.finish())
 }
+
+// Ann has the only key and no shifts, and Bo works on Thursday. Returns Meg, Ann and Bo.
+pub fn set_up_thursday() -> (TestClient, TestClient, TestClient) {
+  meg = log_in("meg")
+  (ann, bo) = (hire_with_key(meg, "ann", "red"), hire(meg, "bo"))
+  _ = enter(meg, ["bo thu 08:00 16:00"])
+  (meg, ann, bo)
+}

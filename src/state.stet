@@ -270,6 +270,8 @@ pub State is saved_state.Stored {
   }
 }
 
+pub const max_callouts = 200
+
 // These keep planning quick. A change that goes over one gets 409, with its message.
 fn guard_quotas(before: State, after: State, edit tx: Tx) {
   now = tx.now
@@ -304,7 +306,8 @@ fn guard_quotas(before: State, after: State, edit tx: Tx) {
 
   tx.guard_rule(
     "the quota of call-outs",
-    after.callouts.size() <= before.callouts.size() or after.current_callouts(now).size <= 200,
+    after.callouts.size() <= before.callouts.size()
+      or after.current_callouts(now).size <= max_callouts,
     message: "At most 200 call-outs can be booked ahead.",
   )
 }
