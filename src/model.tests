@@ -8,6 +8,7 @@ import ./callouts
 import ./plans { PlanView, VisitView }
 import ./rota { Duty, Shift }
 import ./state { Callout, DoorKey, Person, Receipt, State }
+import ./suggestions { Suggestion }
 import ./week { at }
 
 const staff: [Str] = ["ann", "bo", "cy", "dee"]
@@ -322,5 +323,79 @@ test "no call-out changes the duties, and a lapsed one changes no plan and no al
     fewer.callouts.clear()
     expect plans.current_plan(fewer, now).duties.map(it => (it.duty, it.at))
       == shown.duties.map(it => (it.duty, it.at))
+  }
+}
+
+// Of this person's arrivals or departures that are still to come on the duty's day, the nearest.
+fn nearest_time(state: State, now: Moment, person: Str, duty: Duty) -> Moment? {
+  inward = if duty.kind is :opening { tick } else { tick * -1 }
+  var time = duty.at
+  loop {
+    (inside, outside) = if duty.kind is :opening {
+      (time, time - tick)
+    } else {
+      (time - tick, time)
+    }
+
+    if not is_open_at(state, inside) { return none }
+    if now <= time and works_at(state, person, inside) and not works_at(state, person, outside) {
+      return time
+    }
+
+    time += inward
+  }
+}
+
+// Books each person in turn. The booking's id comes before, after or among the others.
+fn model_suggestions(state: State, now: Moment, duty: Duty, id: Str) -> List<Suggestion> {
+  var found = List<Suggestion>()
+  for person in staff {
+    booked = Callout { person, duty }
+    if hours_of(state, now, booked) is none or state.callouts.all().values().has(booked) {
+      continue
+    }
+
+    var after = copy state
+
+    // allow(lost-edit): each person is booked in a copy
+    after.callouts.insert(id, booked)
+    shown = plans.current_plan(after, now)
+    if shown.uncovered < plans.current_plan(state, now).uncovered
+        and shown.duties.all(it => it.at != duty.at or not it.uncovered) {
+      found.push(Suggestion {
+        person,
+        uncovered: shown.uncovered,
+        handovers: shown.handovers.size,
+        otherwise_at: nearest_time(state, now, person, duty),
+      })
+    }
+  }
+
+  // The sorts are stable, so the last one matters most.
+  found.sort_by(it => it.handovers)
+  found.sort_by(it => it.otherwise_at.map(time => (time - duty.at).ms().abs()) else Int.max_value())
+  found.sort_by(it => it.uncovered)
+  found
+}
+
+test "the suggestions are everyone whose booking would help, with the counts that it would give" (
+  seed: u64,
+) {
+  var state = random_state(seed, tick), rng = random.new(seed)
+  for n in 0..rng.below(4) {
+    state.keys.insert("spare-{n}", DoorKey { holder: staff[rng.below(staff.size)] })
+  }
+
+  for _ in 0..4 {
+    now = slot(rng.below(slots) - 1, tick)
+    for listed in plans.current_plan(state, now).duties {
+      (duty, id) = (Duty { kind: listed.duty, at: listed.at }, "{rng.below(10)} new")
+      shown = suggestions.for_duty_at(state, now, listed.at)
+      expect shown.people == model_suggestions(state, now, duty, id)
+      expect shown.keys.map(key => copy key.label) == state.keys.all().keys()
+      if listed.key is some(label) and now <= listed.at {
+        expect shown.keys.any(key => key.label == label and key.holder == listed.person)
+      }
+    }
   }
 }
