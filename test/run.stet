@@ -1,83 +1,30 @@
 // Fills the built server to its quotas, times the plan and the alarm check, and checks that the
-// plan survives a kill. This starts in an empty folder, with the program's path in PROGRAM, a free
-// port in PORT, and its address in URL.
+// plan survives a kill.
 import exec
 import json { Json }
-import settings
 import tasks
 import web
+import ./driver {
+  client, Code, fill_quotas, log_in, Login, manager, name_of, NewShifts, panel_token, post, rota,
+  Shift, start, timed,
+}
 
-data Login is Json { name: Text, password: Text }
-data Session is Json { token: Text }
-data NewPerson is Json { name: Text, trusted: Bool }
 data Invited is Json { invitation: Text }
 data Joining is Json { invitation: Text, password: Text }
-data Code is Json { code: Text }
-data NewKey is Json { label: Text }
-data Shift is Json { person: Text, starts: Moment, ends: Moment }
-data NewShifts is Json { shifts: List<Shift> }
-data Absence is Json { person: Text, from: Moment, until: Moment }
 data Resignation is Json { leaves_at: Moment }
 data Added is Json { shifts: List<AddedShift> }
 data AddedShift is Json { id: Text }
-
-const manager = Login { name: "meg", password: "a long password" }
-const panel_token: Literal = "0123456789abcdef0123456789abcdef"
 
 // All that any member of staff can ask for.
 const staff_reads: [Url] = [
   "/me", "/keys", "/keys/key-0/handovers", "/shifts", "/me/alarm", "/plan",
 ]
 
-// Starts the server, and waits until it says that it's ready.
-fn start() -> exec.Child {
-  program = settings.program("PROGRAM") else panic("PROGRAM isn't set")
-  options = exec.Start {
-    output: :pipe,
-    error: :inherit,
-    overrides: exec.any_environment(),
-    settings: [
-      exec.EnvVar { name: "MANAGER_NAME", value: "meg" },
-      exec.EnvVar { name: "MANAGER_PASSWORD", value: "a long password" },
-      exec.EnvVar { name: "ALARM_PANELS", value: "door:{panel_token}" },
-    ],
-  }
-
-  :started(server) = exec.start(program, options) else panic("the server didn't start")
-  if Exec.stream(server, :output)?.next() is none { panic("the server didn't start") }
-  server
-}
-
-fn post<T: Json>(api: web.Client, list: Str, body: T) {
-  _ = api.post_json<json.RawJson>("/{list}", json.encode(body))
-}
-
-// The first 30 people are trusted.
-fn name_of(n: Int) -> Text {
-  if n == 0 { "meg" } else { "person-{n}" }
-}
-
-// Each day has `per_day` shifts, and each shift overlaps the next. The staff take turns.
-fn rota(begins: Moment, per_day: Int, staff: Int = 30, apart: Duration = 10m) -> List<Shift> {
-  List.filled_by(1_000, n => {
-    starts = begins + 24h * (n / per_day) + apart * (n % per_day)
-    Shift { person: name_of(n * 7 % staff), starts, ends: starts + 4h }
-  })
-}
-
 // One person's shifts, each an hour long.
 fn alone(person: Int, begins: Moment, apart: Duration) -> List<Shift> {
   List.filled_by(1_000, n => {
     Shift { person: name_of(person), starts: begins + apart * n, ends: begins + apart * n + 1h }
   })
-}
-
-fn timed<E>(what: Str, call: fn() fails E) -> Duration {
-  began = Clock.monotonic()
-  call()
-  took = Clock.monotonic() - began
-  Console.print("{what}: {took}")
-  took
 }
 
 fn get_plan(api: web.Client) -> json.RawJson { api.get_json<json.RawJson>("/plan") }
@@ -91,17 +38,6 @@ fn time_to_plan(api: web.Client, what: Str, shifts: List<Shift>) -> Duration {
   }
 
   took
-}
-
-fn client(token: Str? = none) -> web.Client {
-  url = settings.url("URL") else panic("URL isn't set")
-  var api = web.Client { site: web.site(url), timeout: 60s }
-  if token is some(bearer) { api.auth = web.bearer_from_secret(copy bearer, url) }
-  api
-}
-
-fn log_in(login: Login) -> web.Client {
-  client(client().post_json<Session>("/login", json.encode(login)).token)
 }
 
 fn join(api: web.Client, name: Str) -> web.Client {
@@ -139,18 +75,8 @@ fn time_to_check(code: Code, staff: [web.Client], path: Url) -> Duration {
 fn main() {
   var server = start()
   api = log_in(manager)
-
-  for n in 1..2_000 {
-    post(api, "people", NewPerson { name: name_of(n), trusted: n < 30 })
-  }
-
-  for n in 0..12 { post(api, "keys", NewKey { label: "key-{n}" }) }
-
   begins = Clock.now() + 24h
-  for n in 0..200 {
-    from = begins + 24h * (n / 7) + 1h
-    post(api, "absences", Absence { person: name_of(n % 30), from, until: from + 1h })
-  }
+  fill_quotas(api, begins)
 
   // Many small days and a few crowded ones are slow in different ways.
   var slowest = 0s
