@@ -16,8 +16,9 @@ import ./rota { Duty }
 import ./state { Callout, database, State }
 
 pub fn add_routes(edit router: http.Router<Text>) {
-  // At the quotas, this makes 31 plans.
-  router.with(http.Options { time_limit: 3m }, group => {
+  // At the quotas, this makes 31 plans. Other requests are served during `database.read`, so there
+  // it may use 40 times its `cpu`.
+  router.with(http.Options { time_limit: 3m, cpu: 5s }, group => {
     group.read("GET /callouts/suggestions", show)
   })
 }

@@ -13,6 +13,9 @@ pub data NewKey is Json { label: Text }
 pub data Shift is Json { person: Text, starts: Moment, ends: Moment }
 pub data NewShifts is Json { shifts: List<Shift> }
 pub data Absence is Json { person: Text, from: Moment, until: Moment }
+data NewCallout is Json { person: Text, duty: Text, at: Moment }
+data Suggestion is Json { person: Text }
+data Suggestions is Json { people: List<Suggestion> }
 
 pub const manager = Login { name: "meg", password: "a long password" }
 pub const panel_token: Literal = "0123456789abcdef0123456789abcdef"
@@ -84,4 +87,21 @@ pub fn fill_quotas(api: web.Client, begins: Moment) {
     from = begins + 24h * (n / 7) + 1h
     post(api, "absences", Absence { person: name_of(n % 30), from, until: from + 1h })
   }
+}
+
+// Books someone for each of this many daily openings, which come after `fill_quotas`'s absences.
+pub fn book_openings(api: web.Client, begins: Moment, count: Int) {
+  for n in 0..count {
+    at = begins + 24h * (30 + n)
+    post(api, "callouts", NewCallout { person: name_of(n * 11 % 30), duty: "opening", at })
+  }
+}
+
+pub fn suggestions_path(at: Moment) -> Url {
+  time: Text = "{at}"
+  "/callouts/suggestions?at={time}"
+}
+
+pub fn who_to_ring(api: web.Client, at: Moment) -> List<Text> {
+  api.get_json<Suggestions>(suggestions_path(at)).people.map(it => copy it.person)
 }

@@ -5,8 +5,8 @@ import json { Json }
 import tasks
 import web
 import ./driver {
-  client, Code, fill_quotas, log_in, Login, manager, name_of, NewShifts, panel_token, post, rota,
-  Shift, start, timed,
+  book_openings, client, Code, fill_quotas, log_in, Login, manager, name_of, NewShifts, panel_token,
+  post, rota, Shift, start, suggestions_path, timed,
 }
 
 data Invited is Json { invitation: Text }
@@ -49,8 +49,6 @@ fn join(api: web.Client, name: Str) -> web.Client {
 
 // How long the panel waits for an answer while each of `staff` asks for `path` 100 times at once.
 fn time_to_check(code: Code, staff: [web.Client], path: Url) -> Duration {
-  // It has to work when it's asked for once. In the rush, it may be refused.
-  _ = staff[0].get(path)
   (took, _) = tasks.race(
     () => {
       _ = tasks.sleep(500ms)
@@ -122,9 +120,19 @@ fn main() {
   code = api.post_json<Code>("/me/alarm", "\{}")
   staff = [join(api, name_of(1)), join(api, name_of(30)), join(api, name_of(31))]
   for path in staff_reads {
+    // It has to work when it's asked for once. In the rush, it may be refused.
+    _ = staff[0].get(path)
     if time_to_check(code, staff, path) > slowest * 5 {
       panic("staff can keep the alarm panel waiting")
     }
+  }
+
+  // The last place is left free, or nobody would be tried. slow/suggestions.stet waits for the
+  // answer.
+  book_openings(api, begins, 199)
+  _ = timed("the list of call-outs", () => { _ = api.get("/callouts") })
+  if time_to_check(code, [log_in(manager)], suggestions_path(begins + 24h * 400)) > slowest * 5 {
+    panic("suggestions can keep the alarm panel waiting")
   }
 
   plan = get_plan(api)
