@@ -1,14 +1,27 @@
 // When a call-out counts, and how long it lasts. That's worked out from the facts whenever someone
 // asks, so one that has lapsed counts again if they change back.
-import ./absence { Absence }
+import ./absence { Absence, is_missed }
 import ./plans
-import ./rota { Duty, leeway, Rota, Shift, Visit }
+import ./rota { Duty, is_real_duty, leeway, Rota, Shift, Visit }
 import ./state { Callout, State }
 
 const length = 15m
 
 // The booked call-outs that count, by time and then name.
 pub fn visits(state: State, now: Moment) -> List<Visit> {
+  claim every visit in result {
+    any id: Text {
+      state.callouts.row(id) is some(booked) and outlook_at(state, now).visit(booked) == visit
+    }
+  }
+
+  claim every id: Text {
+    if state.callouts.row(id) is some(booked)
+        and outlook_at(state, now).visit(booked) is some(visit) {
+      result.has(visit)
+    }
+  }
+
   current = state.current_callouts(now)
   if current.is_empty() { return [] }
 
@@ -16,12 +29,29 @@ pub fn visits(state: State, now: Moment) -> List<Visit> {
   current.filter_map(((_, booked)) => outlook.visit(booked))
 }
 
-// What call-outs are judged by. `duties` are those of the rota's shifts.
-pub data Outlook { now: Moment, rota: Rota, duties: List<Duty>, absences: List<Absence> }
+// What call-outs are judged by.
+pub type Outlook {
+  pub readonly now: Moment,
+  pub readonly rota: Rota,
+  pub readonly duties: List<Duty>,
+  pub readonly absences: List<Absence>,
+}
+  claim every duty: Duty { @duties.has(duty) == is_real_duty(@rota.shifts, duty) }
+  claim every i in 0..@duties.size {
+    every j in 0..i { @duties[j].at < @duties[i].at }
+  }
 
 // A call-out may begin before its duty, so this looks further back than a plan does. Otherwise one
 // that an absence had made lapse could count again, once the plan had forgotten the absence.
 pub fn outlook_at(state: State, now: Moment) -> Outlook {
+  claim result.now == now and identical(result.rota, plans.rota_at(state, now, since: now - 15m))
+
+  // It has every absence that could overlap a call-out for one of the plan's duties.
+  claim every away: Absence {
+    result.absences.has(away)
+      == (away.until >= now - 45m and any id: Text { state.absences.row(id) == away })
+  }
+
   worked = plans.rota_at(state, now, since: now - length)
   Outlook {
     now,
@@ -33,6 +63,18 @@ pub fn outlook_at(state: State, now: Moment) -> Outlook {
 
 // Returns none if the call-out has lapsed.
 pub fn Outlook.visit(self, booked: Callout) -> Visit? {
+  claim if result is some(visit) {
+    visit.duty == booked.duty
+      and are_its_hours(self, booked, visit.hours)
+      and counts(self, booked.duty, visit.hours)
+  }
+
+  claim every hours: Shift {
+    if are_its_hours(self, booked, hours) and counts(self, booked.duty, hours) {
+      result is not none
+    }
+  }
+
   Callout { person, duty } = booked
   if duty.at < @now - leeway or not @duties.has(duty) { return none }
   if not @rota.trusted.has(person) { return none }
@@ -43,6 +85,12 @@ pub fn Outlook.visit(self, booked: Callout) -> Visit? {
     :closing => Shift { person, starts: max(closes - length, opens), ends: closes }
   }
 
+  prove every other: Shift {
+    if are_its_hours(self, booked, other) {
+      other.starts == hours.starts and other.ends == hours.ends
+    }
+  }
+
   is_absent = @absences.any(away => {
     away.person == person and away.from < hours.ends and hours.starts < away.until
   })
@@ -50,8 +98,40 @@ pub fn Outlook.visit(self, booked: Callout) -> Visit? {
   if is_absent or @rota.has_finished_by(person, hours.ends) { none } else { Visit { duty, hours } }
 }
 
+// They run inward from the duty for 15 minutes, or until the next duty if that's nearer.
+spec fn are_its_hours(outlook: Outlook, booked: Callout, hours: Shift) -> Bool {
+  (at_door, far_end) = if booked.duty.kind is :opening {
+    (hours.starts, hours.ends)
+  } else {
+    (hours.ends, hours.starts)
+  }
+
+  hours.person == booked.person
+    and at_door == booked.duty.at
+    and hours.ends - hours.starts <= 15m
+    and (hours.ends - hours.starts == 15m or any other in outlook.duties { other.at == far_end })
+    and not any other in outlook.duties { hours.starts < other.at < hours.ends }
+}
+
+spec fn counts(outlook: Outlook, duty: Duty, hours: Shift) -> Bool {
+  Rota { shifts, trusted, leaving, .. } = outlook.rota
+  has_later_shift = any shift in shifts { shift.person == hours.person and hours.ends < shift.ends }
+  is_real_duty(shifts, duty)
+    and outlook.now <= duty.at + 30m
+    and trusted.has(hours.person)
+    and (not any away in outlook.absences { is_missed(hours, away) })
+    and (has_later_shift or not leaving.has(hours.person))
+}
+
 // When the restaurant opens and closes on the day of one of its duties.
 pub fn Outlook.day_of(self, duty: Duty) -> (Moment, Moment) {
+  claim result.0 < result.1 and duty.at == if duty.kind is :opening { result.0 } else { result.1 }
+  claim any other in @duties {
+    other.at == if duty.kind is :opening { result.1 } else { result.0 }
+  }
+
+  claim every other in @duties { other.at <= result.0 or result.1 <= other.at }
+
   match duty.kind {
     :opening => (
       duty.at,

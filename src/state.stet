@@ -157,6 +157,11 @@ pub fn State.current_absences(self, now: Moment) -> List<(Text, Absence)> {
 
 // By time and then name, so that a plan doesn't depend on their ids.
 pub fn State.current_callouts(self, now: Moment) -> List<(Text, Callout)> {
+  claim every (id, it) in result { @callouts.row(id) == it and it.duty.at >= now - 30m }
+  claim every id: Text {
+    if @callouts.row(id) is some(it) and it.duty.at >= now - 30m { result.has((id, it)) }
+  }
+
   current = @callouts.all_by(it => it.at).from(now - leeway).to_list()
   current.sorted_by(((_, it)) => (it.duty.at, unicode.name_key(@person(it.person).name)))
 }

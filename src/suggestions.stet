@@ -39,35 +39,69 @@ fn show(_: Manager, request: Request, asked: Asked) -> SuggestionsView {
 }
 
 pub fn for_duty_at(state: State, now: Moment, at: Moment) -> SuggestionsView {
+  claim if succeeds {
+    if plans.current_plan(state, now) returns shown {
+      every listed in shown.duties {
+        duty = Duty { kind: listed.duty, at: listed.at }
+        if helpers(state, callout.outlook_at(state, now), duty, shown.uncovered) returns found {
+          every offered in result.people { duty.at != at or found.has(offered) }
+        }
+      }
+    }
+  }
+
   present = plan.make(plans.facts_at(state, now))
   duty = present.assignments.first_where(listed => listed.duty.at == at)?.duty
     else fail error.new(404, "the plan has no duty at that time", code: "no_such_duty")
 
   uncovered = present.assignments.count(listed => listed.covers.is_empty())
-  outlook = callout.outlook_at(state, now)
-  people = state.people.all().keys().filter_map(person => {
-    suggestion(state, outlook, Callout { person, duty }, uncovered)
-  })
-
   SuggestionsView {
     keys: present.journeys.map(journey => {
       KeyView { label: journey.key, holder: state.person(journey.holder_for(duty)).name }
     }),
-    people: people.sorted_by(
-      it => (
-        it.uncovered,
-        it.otherwise_at is none,
-        it.otherwise_at.map(time => max(time - at, at - time)) else 0s,
-        it.handovers,
-        unicode.name_key(it.person),
-      )
-    ),
+    people: best_first(helpers(state, callout.outlook_at(state, now), duty, uncovered), at),
   }
 }
 
-// Returns none unless this can be booked, covers its duty, and leaves fewer than `uncovered` in
-// all.
+fn best_first(people: [Suggestion], at: Moment) -> List<Suggestion> {
+  claim every offered in result { people.has(offered) }
+
+  people.sorted_by(it => {
+    distance = it.otherwise_at.map(time => max(time - at, at - time))
+    (it.uncovered, distance is none, distance else 0s, it.handovers, unicode.name_key(it.person))
+  })
+}
+
+fn helpers(state: State, outlook: Outlook, duty: Duty, uncovered: Int) -> List<Suggestion> {
+  // Each is someone who can be booked, and says what the plan would then be.
+  claim every offered in result {
+    offered.uncovered < uncovered and any person: Text {
+      callouts.refusal(state, outlook, Callout { person, duty }) is none
+        and offered.person == state.people.row(person)?.name
+        and keeps_promise(plan_with(state, outlook.now, Callout { person, duty }), duty.at, offered)
+    }
+  }
+
+  state.people.all().keys().filter_map(person => {
+    suggestion(state, outlook, Callout { person, duty }, uncovered)
+  })
+}
+
+spec fn keeps_promise(shown: PlanView, at: Moment, offered: Suggestion) -> Bool {
+  shown.uncovered == offered.uncovered
+    and shown.handovers.size == offered.handovers
+    and any listed in shown.duties { listed.at == at and not listed.uncovered }
+}
+
+// Returns none unless this can be booked, covers its duty, and leaves fewer than `uncovered`.
 fn suggestion(state: State, outlook: Outlook, booked: Callout, uncovered: Int) -> Suggestion? {
+  claim if result is some(offered) {
+    callouts.refusal(state, outlook, booked) is none
+      and offered.person == state.people.row(booked.person)?.name
+      and keeps_promise(plan_with(state, outlook.now, booked), booked.duty.at, offered)
+      and offered.uncovered < uncovered
+  }
+
   if callouts.refusal(state, outlook, booked) is not none { return none }
 
   shown = plan_with(state, outlook.now, booked)
@@ -83,11 +117,31 @@ fn suggestion(state: State, outlook: Outlook, booked: Callout, uncovered: Int) -
 }
 
 fn plan_with(state: State, now: Moment, booked: Callout) -> PlanView {
-  var trial = copy state
+  // Every table is named, so that a new one can't be forgotten. A plan is proved not to depend on
+  // the alarm codes, and leaving them out shows that suggestions don't either.
+  State { people, keys, receipts, shifts, absences, callouts: booked_already, alarm_codes: _ } =
+    state
+  var trial = State {
+    people: copy people,
+    keys: copy keys,
+    receipts: copy receipts,
+    shifts: copy shifts,
+    absences: copy absences,
+    callouts: copy booked_already,
+  }
 
   // allow(lost-edit): this booking is only a trial
   trial.callouts.insert("trial", booked)
   plans.current_plan(trial, now)
+}
+
+// Nothing calls this. It proves that the copy gives the plan that the stored data would.
+pub fn trial_is_faithful(edit state: State, now: Moment, booked: Callout) -> ProofOnly<Bool> {
+  claim result
+
+  promised = plan_with(state, now, booked)
+  state.callouts.insert("trial", booked)
+  proof_only(identical(promised, plans.current_plan(state, now)))
 }
 
 // Their next arrival on the day of an opening, or their last departure on the day of a closing.
