@@ -85,12 +85,6 @@ pub fn Outlook.visit(self, booked: Callout) -> Visit? {
     :closing => Shift { person, starts: max(closes - length, opens), ends: closes }
   }
 
-  prove every other: Shift {
-    if are_its_hours(self, booked, other) {
-      other.starts == hours.starts and other.ends == hours.ends
-    }
-  }
-
   is_absent = @absences.any(away => {
     away.person == person and away.from < hours.ends and hours.starts < away.until
   })
