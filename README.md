@@ -83,11 +83,25 @@ is seven days or less after now, or seven days or less after the end of anyone's
 service takes the manager's word for it, so if the promised shifts never come, a key may have to be
 collected.
 
-There's room for 2,000 people, 30 of them trusted at a time, 12 keys, and 1,000 shifts and 200
-absences ahead. Planning takes about a second at those limits, and about a millisecond for a week
-with nine people and three keys. More than three keys can add about 30 ms. Staff take turns for
-`GET /plan` and `GET /me/alarm`, two people at a time, and get 429 after waiting 25 seconds. The
+When a duty has no key, the manager can call someone out just to open or lock up. For the 15 minutes
+after the opening, or before the closing, they can also bring, leave or take a key. The suggestions
+show who has each of the `keys` at that duty, and the `people` whose booking would cover it and
+leave fewer duties uncovered. Each has the plan's `uncovered` and `handovers` if they're booked, and
+`otherwise_at`, which is their arrival or departure that day that's nearest to the duty and still to
+come. They're ordered by fewest `uncovered`, nearest `otherwise_at`, fewest `handovers` and name. A
+call-out has `lapsed` while it doesn't count, as when its duty has moved, and a booking that
+wouldn't count gets 409. NOTES.md has the rules.
+
+There's room for 2,000 people, 30 of them trusted at a time, 12 keys, and 1,000 shifts, 200 absences
+and 200 call-outs ahead. Planning takes about a second at those limits, and about a millisecond for
+a week with nine people and three keys. More than three keys can add about 30 ms. Staff take turns
+for `GET /plan` and `GET /me/alarm`, two people at a time, and get 429 after waiting 25 seconds. The
 alarm panel doesn't wait for a turn.
+
+Suggestions make a plan for each person who could be booked. That takes under a tenth of a second
+for four weeks with nine people and three keys, and 40 to 50 seconds at the limits, which
+slow/suggestions.stet measures. They're worked out one at a time, apart from the staff's turns, and
+get 429 after waiting 25 seconds.
 
 ## What's proved, and what's tested
 
@@ -102,10 +116,11 @@ don't say that a request gets an answer.
   trusted person who names the holder is accepted, within their hourly limit.
 - *Duties (2).* The plan lists each opening and closing once, until 30 minutes after its time, and
   nothing else but those of the days that were found to have nobody left to work them, which are
-  flagged. A duty belongs to each trusted person who arrives or leaves just then, and who has a key
-  however early or late each handover is made within its window. Once its time has passed, they have
-  to really hold a key, or have held one since. A leaver's final closing is never theirs. The plan
-  names one of those whom a duty belongs to, and flags it only if there's none.
+  flagged. A duty belongs to each trusted person who arrives or leaves just then or is called out
+  for it, and who has a key however early or late each handover is made within its window. Once its
+  time has passed, they have to really hold a key, or have held one since. A leaver's final closing
+  is never theirs. The plan names one of those whom a duty belongs to, and flags it only if there's
+  none.
 - *Days that nobody works (7).* If everyone who was entered for a stretch of shifts is absent or has
   left, for all of it, the reply flags its opening and its closing until 30 minutes after each.
 - *Leavers (3).* Someone who has resigned is planned as a leaver unless `more_shifts` counts, and it
@@ -117,35 +132,51 @@ don't say that a request gets an answer.
   trusted or leaving. Its shifts are the entered ones, less absences and any time after a
   resignation, and nothing else is taken out. The reply shows all of that plan's duties, handovers
   and keys to collect, and no others. The handovers are in order of `earliest`.
+- *Call-outs (9, 10).* The openings and closings come from the shifts alone, whoever is called out.
+  A call-out counts just when NOTES.md says, and lasts for 15 minutes, or the whole day if
+  that's shorter. The plan and the alarm codes are worked out from all of those that count and no
+  others, and the plan lists just those.
+- *Suggestions (8).* Each is someone who passes the checks that a booking makes. With their call-out
+  added to the stored rows, the plan at that same moment covers that duty, has the counts that were
+  promised, and has fewer uncovered than before. That's proved for the trial booking's id. That a
+  real booking's id makes no difference is only tested.
 - *Alarm codes (6).* The panel is told that a code is active exactly within 30 minutes of a duty
-  that belongs to its owner, whoever the plan names. So they're trusted, and first in or last out.
-  Just after a duty, the code works for everyone who could do it and really has a key, or has had
-  one since. A code that's out of its hours gets the same answer as a wrong one.
+  that belongs to its owner, whoever the plan names. So they're trusted, and first in, last out or
+  called out. Just after a duty, the code works for everyone who could do it and really has a key,
+  or has had one since. A code that's out of its hours gets the same answer as a wrong one.
 - *Secrets.* No GET's reply depends on anyone else's alarm code. Absences, and whether someone else
   is trusted or leaving, make no difference to any GET but the plan, the caller's alarm times and
-  the manager's own lists. This covers the routes that src/privacy.stet lists, and not timing.
+  the manager's own lists and suggestions. This covers the routes that src/privacy.stet lists, and
+  not timing.
 
 **Checked on every plan,** by a check that's proved. If it failed, the request would get a 500.
 What's proved above about who has a key for a duty rests on this.
 - Each key's handovers start from its recorded holder, go only to trusted people, are still to come,
-  and find both people at work (4).
+  and find both people at work or on a call-out, with no closing or opening partway through (4).
+- A leaver's call-out ends before their final shift does (3).
 - A key's handovers never end with a leaver, so a leaver passes on any key that isn't to be
   collected by the end of their final shift, however late each handover is made (3).
-- If a day is flagged because nobody works it, nobody is at work at its opening or its closing, so
-  no code works for them (7).
+- If a day is flagged because nobody works it, nobody is at work at its opening or its closing, or
+  called out for them, so no code works for them (7).
 
 **Checked by the store at every change**
-- Only a manager edits the staff list or the rota, or adds or retires a key. Only its owner sets an
-  alarm code. The quotas hold.
+- Only a manager edits the staff list, the rota or the call-outs, or adds or retires a key. Only its
+  owner sets an alarm code. The quotas hold.
 
 **Only tested**
 - That a plan covers all that can be covered, with the fewest handovers (5), and that it passes the
   check above. Small random rotas with one to six keys, including keys to collect, are compared with
-  a slow model that tries everything. No plan that gets keys back as promptly, and leaves those to
-  collect where they are, covers more duties, or as many with fewer handovers.
+  a slow model that tries everything, as are rotas with call-outs and up to five keys. No plan that
+  gets keys back as promptly, and leaves those to collect where they are, covers more duties, or as
+  many with fewer handovers.
 - That no other day is taken to have nobody left to work it (7). Random shifts, absences and
   resignations are compared with a slow model at every quarter of an hour.
 - The times that `GET /me/alarm` lists (6), against the same model.
+- That removing the lapsed call-outs leaves the very same plan and alarm times (10), which call-outs
+  `GET /callouts` shows as lapsed, and the order of both lists, on random rotas.
+- That the suggestions leave out nobody who would help, and their order, `otherwise_at` and `keys`.
+  They're compared with booking each person in turn (8).
+- Which bookings are refused.
 - With more than three keys, the search for the fewest handovers stops after about 30 ms (5).
   With up to twelve keys, it's tested that stopping early uncovers nothing.
 - A key is left to collect only if no handovers could get it back.
@@ -156,8 +187,8 @@ What's proved above about who has a key for a duty rests on this.
   writing JSON, and the replies of the other routes.
 - So are who may use each route, confirmations that race, and crashes.
 - A leaver's password and sessions stop working, and so do the invitations that they made.
-- The time that a plan takes at the quotas, and that a rush of reads by staff doesn't hold up the
-  alarm panel.
+- The time that a plan takes at the quotas, and that suggestions take for four weeks. A rush of
+  reads by staff, or of suggestions, doesn't hold up the alarm panel.
 - Others get the same replies, to reads and to writes, whether or not someone has an alarm code. So
   do staff, whether or not there's an absence, a resignation, a loss of trust or a new colleague
   that leaves the plan as it was.

@@ -78,6 +78,41 @@ test "someone who could be passed a key in time is suggested" {
   })
 }
 
+test "a nearer time outranks fewer handovers, which outrank a name" {
+  with_server(() => {
+    meg = log_in("meg")
+    (zoe, _, _) = (hire_with_key(meg, "zoe", "red"), hire(meg, "bo"), hire(meg, "cy"))
+    _ = hire_with_key(meg, "Zuri", "green")
+    _ = meg.post("/keys", `{"label":"blue"}`)
+    _ = confirm(zoe, "blue", from: "meg")
+    _ = enter(meg, ["zoe thu 08:00 16:00", "bo thu 10:00 14:00", "cy fri 07:00 15:00"])
+    expect suggested(meg, "fri 07:00") == ["zoe 0 1", "Zuri 0 1", "bo 0 2"]
+
+    _ = enter(meg, ["bo fri 09:00 10:00"])
+    expect suggested(meg, "fri 07:00") == ["bo 0 2 fri 09:00", "zoe 0 1", "Zuri 0 1"]
+  })
+}
+
+test "fewer uncovered outrank a nearer time, and covering only other duties isn't enough" {
+  with_server(() => {
+    meg = log_in("meg")
+    (_, _) = (hire_with_key(meg, "ann", "red"), hire_with_key(meg, "cy", "green"))
+    (_, _) = (hire(meg, "bo"), hire(meg, "dee", trusted: false))
+    _ = enter(meg, ["dee thu 08:00 16:00", "bo thu 08:05 08:10", "cy thu 12:00 13:00"])
+    _ = enter(meg, ["bo fri 08:00 16:00", "cy sat 08:00 16:00"])
+    expect suggested(meg, "thu 08:00") == ["ann 1 1", "cy 3 0 thu 12:00"]
+
+    // If Cy were called out now, he could give his key to Bo, and take Ann's.
+    _ = enter(meg, ["ann thu 08:12 08:14", "meg sun 08:00 16:00"])
+    expect suggested(meg, "thu 08:00") == ["ann 3 1 thu 08:12", "cy 3 2 thu 12:00"]
+
+    // Meg would get a key for Sunday, but too late to open with it.
+    expect meg.get("/plan").int_at("uncovered") == 6
+    _ = book(meg, "meg opening thu 08:00")
+    expect meg.get("/plan").int_at("uncovered") == 4
+  })
+}
+
 test "those who could take a leaver's key at their final closing are suggested" {
   with_server(() => {
     (meg, _, _) = set_up_thursday()
