@@ -1,10 +1,9 @@
 # Notes
 
 ## Open questions
-- Should someone's other call-out count as an arrival or a departure for `otherwise_at`? For now it
-  doesn't, since a call-out counts as being at work only for handovers.
-- In the 30 minutes after a duty, should the suggestions' `keys` say who had each key at the duty,
-  or who has it now? For now it's who has it now, which is where the present plan starts.
+- What should happen to a kept key whose holder is leaving, or isn't trusted? It can't be handed
+  over (rule 11), and mustn't go home with a leaver for good (rule 3). For now the manager is to
+  collect it, even if a handover could have got it back. Sending `kept` false lets the plan do that.
 
 ## Rules that must always hold
 1. Each key has exactly one recorded holder, which changes only when the receiver confirms.
@@ -13,8 +12,8 @@
 4. A handover is planned only for a time when both people are at work, on a shift or on a call-out
    that counts, and only to someone who is trusted with a key.
 5. A plan starts from where the keys really are, covers all that can be covered without moving a key
-   that's to be collected, and asks for no more handovers than that takes. With more than three
-   keys, a long rota may have handovers to spare, but never less cover.
+   that's kept or is to be collected, and asks for no more handovers than that takes. With more than
+   three keys, a long rota may have handovers to spare, but never less cover.
 6. Someone's alarm code works around a duty just when they could do it and have a key for it,
    whoever the plan names. It works at no other time.
 7. A day that was entered never leaves the plan unflagged because nobody is left to work it.
@@ -22,6 +21,8 @@
    those promised.
 9. A call-out never adds, moves or removes an opening or a closing.
 10. A lapsed call-out changes no plan, and makes no code work.
+11. The plan never asks for a kept key to be handed over, even if that leaves a duty uncovered.
+12. Only a manager marks a key as kept, and it stops being kept when its holder changes.
 
 ## Other rules
 - Whoever is first in opens, and whoever is last out locks up. If several arrive or leave together,
@@ -41,7 +42,8 @@
   one that they're at work for. They're suggested only if booking them would leave that duty covered
   and fewer uncovered in all. Nobody is suggested while 200 call-outs are ahead.
 - `otherwise_at` goes by the shifts that will be worked, so coming back from an absence is an
-  arrival, and going straight from one shift to the next isn't.
+  arrival, and going straight from one shift to the next isn't. Nor is another call-out.
+- After a duty's time, the suggestions' `keys` shows who has each key now.
 - Call-outs and suggestions that tie are in order of name, ignoring case, as the staff list is.
 - Entered shifts that overlap or touch make a *stretch*. If somebody works part of one, even a part
   that's over, its duties move to the first arrival and the last departure, which isn't flagged.
@@ -52,10 +54,10 @@
   allow a handover at that moment. Any gap with nobody at work is a closing and an opening.
 - A shift lasts at most 24 hours, and can't overlap another of the same person's. A list of shifts
   is entered whole or not at all.
-- A plan first gets keys back from leavers and from people who aren't trusted, the latter on the
-  first day that it can. Then it covers duties, and then it saves handovers. Of two equal plans, it
-  takes the one that hands over sooner, though with more than three keys it may take either. One
-  person may hold several keys.
+- A plan first gets the keys that aren't kept back from leavers and from people who aren't trusted,
+  the latter on the first day that it can. Then it covers duties, and then it saves handovers. Of
+  two equal plans, it takes the one that hands over sooner, though with more than three keys it may
+  take either. One person may hold several keys.
 - The plan lists handovers by `earliest`, and each key's in the order that they're made.
 - A leaver's last entered shift counts as their final one, unless their resignation has
   `more_shifts`. Shifts are cut off at `leaves_at`, and if they're absent for the last, the one
@@ -67,10 +69,16 @@
 - If a leaver has a key and meets nobody who may keep it, the manager is to collect it. A key that's
   to be collected stays put, even if another leaver could use it. Its holder can still use it until
   their final shift ends, if they're trusted.
-- Any trusted person can confirm that they have a key, at any time, planned or not. They have to
-  name its recorded holder, and any other name gets the same refusal, whether or not it's on the
-  staff list. Confirming a key that's already theirs changes nothing. Each person may send 100
-  confirmations at once, and earns 100 more an hour. The same goes for asking for a new alarm code.
+- A kept key's holder uses it for their own duties and call-outs, and may carry other keys too.
+- A key stays kept through its holder's absence, resignation or loss of trust. It's to be collected
+  when a leaver's final shift ends, or now if that's over or its holder isn't trusted.
+- Any key can be marked, whoever has it, and that adds nothing to its history. A new key isn't kept,
+  and nor is one that comes back to someone who had kept it.
+- Any trusted person can confirm that they have a key, at any time, planned or not, even a kept one.
+  They have to name its recorded holder, and any other name gets the same refusal, whether or not
+  it's on the staff list. Confirming a key that's already theirs changes nothing. Each person may
+  send 100 confirmations at once, and earns 100 more an hour. The same goes for asking for a new
+  alarm code.
 - A new key is with the manager who adds it. A lost key is retired, and its history is kept. If it
   was ever handed over, its label can't be used again, even if the key turns up.
 - A duty stays in the plan for 30 minutes after its time. Beforehand, having a key for it goes by
