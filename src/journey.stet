@@ -4,8 +4,8 @@ import ./rota { Duty, is_real_duty, Rota, works_through }
 // It can be made at any time from `earliest` to `latest`.
 pub data Handover { giver: Text, receiver: Text, earliest: Moment, latest: Moment }
 
-// `holder` is the key's recorded holder.
-pub data Journey { key: Text, holder: Text, handovers: List<Handover> = [] }
+// `holder` is the key's recorded holder. If the key is kept, it stays with them.
+pub data Journey { key: Text, holder: Text, is_kept: Bool = false, handovers: List<Handover> = [] }
 
 // Who has the key once the first `count` handovers have been made.
 pub fn Journey.holder_after(self, count: Size) -> Str {

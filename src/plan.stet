@@ -7,7 +7,11 @@ import ./rota {
 }
 
 // Where a key really is.
-pub data KeyPlace { label: Text, holder: Text }
+pub data KeyPlace { label: Text, holder: Text, is_kept: Bool = false }
+
+fn KeyPlace.unplanned(self) -> Journey {
+  Journey { key: @label, holder: @holder, is_kept: @is_kept }
+}
 
 // `person` had the key until a handover that was confirmed in the last few minutes.
 pub data RecentHolder { person: Text, key: Text, until: Moment }
@@ -217,11 +221,11 @@ fn checked_journeys(facts: Facts) -> List<Journey> {
       and (result[i].handovers.is_empty() or facts.rota.may_keep_key(result[i].last_holder()))
   }
 
-  unplanned = facts.keys.map(key => Journey { key: key.label, holder: key.holder })
+  unplanned = facts.keys.map(key => key.unplanned())
   proposed = planner.best_journeys(facts.rota, facts.now, unplanned)
   var journeys = List<Journey>()
   for index, key in facts.keys {
-    journey = Journey { key: key.label, holder: key.holder, handovers: proposed[index].handovers }
+    journey = Journey { ..key.unplanned(), handovers: proposed[index].handovers }
     if not journey.is_sound(facts.rota, facts.now) { panic("the planner broke a rule") }
     journeys.push(journey)
   }

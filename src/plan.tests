@@ -48,6 +48,12 @@ fn with_callouts(take facts: Facts, seed: u64) -> Facts {
   Facts { now: facts.now, rota: called, keys: facts.keys }
 }
 
+// Marks about a third of the keys as kept, whoever has them.
+fn with_kept_keys(take facts: Facts, seed: u64) -> Facts {
+  var rng = random.new(seed ^ 1)
+  Facts { ..facts, keys: facts.keys.map(key => KeyPlace { ..key, is_kept: rng.below(3) == 0 }) }
+}
+
 // The nights that keys spend with people who aren't trusted, the uncovered duties, and the
 // handovers. Less is better, in that order.
 type Score = (Int, Int, Int)
@@ -119,14 +125,15 @@ fn best_score(facts: Facts, free: [Text], fixed: [Text] = []) -> Score? {
 
 fn is_stranded(facts: Facts, holder: Text) -> Bool { best_score(facts, [holder]) is none }
 
-// A key that can't be got back stays where it is, and its holder may still use it.
+// A key that's kept, or can't be got back, stays where it is, and its holder may still use it.
 fn model_score(facts: Facts) -> Score? {
-  holders = facts.keys.map(key => copy key.holder)
-  best_score(
-    facts,
-    free: holders.filter(holder => not is_stranded(facts, holder)),
-    fixed: holders.filter(holder => is_stranded(facts, holder)),
-  )
+  var free = List<Text>(), fixed = List<Text>()
+  for key in facts.keys {
+    stays = key.is_kept or is_stranded(facts, key.holder)
+    if stays { fixed.push(key.holder) } else { free.push(key.holder) }
+  }
+
+  best_score(facts, free, fixed)
 }
 
 fn score_of(facts: Facts, plan: Plan) -> Score {
@@ -162,9 +169,24 @@ test "with call-outs, no plan is better, and no other key is recalled" (seed: u6
   expect plan.recalls.size == facts.keys.count(key => is_stranded(facts, key.holder))
 }
 
+test "kept keys stay put, and no plan for the others is better" (seed: u64) {
+  var facts = with_kept_keys(random_facts(seed, 1 + Int(seed % 6), staff_count: 7), seed)
+  if each(false, true) { facts = with_callouts(facts, seed) }
+
+  plan = make(facts)
+  expect score_of(facts, plan) == model_score(facts)
+  for index, key in facts.keys {
+    if key.is_kept { expect plan.journeys[index].handovers.is_empty() }
+
+    is_in_wrong_hands = facts.rota.leaving.has(key.holder) or not facts.rota.trusted.has(key.holder)
+    expect plan.recalls.any(recall => recall.key == key.label)
+      == if key.is_kept { is_in_wrong_hands } else { is_stranded(facts, key.holder) }
+  }
+}
+
 // The planner's answer if it has no time to try other choices of who does each duty.
 fn hurried_plan(facts: Facts) -> Plan {
-  unplanned = facts.keys.map(key => Journey { key: key.label, holder: key.holder })
+  unplanned = facts.keys.map(key => key.unplanned())
   journeys = planner.best_journeys(facts.rota, facts.now, unplanned, max_work: 0)
   expect journeys.all(journey => journey.is_sound(facts.rota, facts.now))
   assignments = make(facts).assignments.map(listed => {
@@ -177,6 +199,7 @@ fn hurried_plan(facts: Facts) -> Plan {
 test "a search that runs out of time covers just as much" (seed: u64) {
   var facts = random_facts(seed, 4 + Int(seed % 9), staff_count: 8)
   if each(false, true) { facts = with_callouts(facts, seed) }
+  if each(false, true) { facts = with_kept_keys(facts, seed) }
 
   (hurried, full) = (score_of(facts, hurried_plan(facts)), score_of(facts, make(facts)))
   expect (hurried.0, hurried.1) == (full.0, full.1) and hurried.2 >= full.2
@@ -188,7 +211,7 @@ test "choosing who does a shared duty can save a handover" {
   expect score_of(facts, make(facts)) == (0, 1, 2) and model_score(facts) == (0, 1, 2)
 }
 
-test "a key is recalled only if no handovers could get it back" (seed: u64) {
+test "a key that isn't kept is recalled only if no handovers could get it back" (seed: u64) {
   facts = random_facts(seed, 5)
   stranded = facts.keys.filter(key => is_stranded(facts, key.holder))
   expect make(facts).recalls.map(recall => copy recall.key) == stranded.map(key => copy key.label)
@@ -203,6 +226,7 @@ test "more than three keys never cover less than three of them do" (seed: u64) {
 test "following the plan doesn't change the rest of it" (seed: u64) {
   var facts = random_facts(seed, 3)
   if each(false, true) { facts = with_callouts(facts, seed) }
+  if each(false, true) { facts = with_kept_keys(facts, seed) }
 
   var plan = make(facts)
   loop {

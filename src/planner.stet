@@ -29,9 +29,12 @@ pub fn best_journeys(
 ) -> List<Journey> {
   days = day.days(rota, now, holders: unplanned.map(key => copy key.holder))
 
-  // A key that can't reach anyone who may keep it stays put, so that it's at least easy to find.
+  // A kept key stays put. So does one that can't reach anyone who may keep it, so that it's at
+  // least easy to find.
   var journeys = copy unplanned, movable = List<Size>()
   for index, key in unplanned {
+    if key.is_kept { continue }
+
     alone = copy search(rota, days, [key], others: [])[0]
     if rota.may_keep_key(alone.last_holder()) { movable.push(index) }
   }
