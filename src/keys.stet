@@ -12,15 +12,16 @@ pub fn add_routes(edit router: http.Router<Text>) {
   router.read("GET /keys", list)
   router.write("POST /keys", add)
   router.write("DELETE /keys/:label", retire)
+  router.write("PUT /keys/:label/kept", set_kept)
   router.read("GET /keys/:label/handovers", history)
   router.write("POST /keys/:label/handovers", confirm_handover)
 }
 
-pub data KeyView is Json { label: Text, holder: Text }
+pub data KeyView is Json { label: Text, holder: Text, kept: Bool }
 pub data KeysView is Json { keys: List<KeyView> }
 
 fn view(state: State, label: Str, key: DoorKey) -> KeyView {
-  KeyView { label, holder: state.person(key.holder).name }
+  KeyView { label, holder: state.person(key.holder).name, kept: key.is_kept }
 }
 
 fn list(_: Worker, request: Request) -> KeysView { database.read(request, state => listing(state)) }
@@ -55,6 +56,16 @@ fn retire(manager: Manager, request: Request, label: Str) -> Response {
 
     state.keys.remove(label)
     http.empty(204)
+  })
+}
+
+data Marking is Json { kept: Bool }
+
+fn set_kept(manager: Manager, request: Request, label: Str, sent: Marking) -> Response {
+  database.write(request, manager, (state, _) => {
+    key = DoorKey { ..error.found(state.keys.get(label)), is_kept: sent.kept }
+    state.keys.put(label, key)
+    http.json_of(200, view(state, label, key))
   })
 }
 
@@ -95,7 +106,7 @@ fn confirm_handover(
   rate.enforce(confirmations, receiver.id)
   database.write(request, receiver, (state, tx) => {
     receive(edit state, edit tx, label, sent.from)
-    http.json_of(200, view(state, label, DoorKey { holder: tx.user_id }))
+    http.json_of(200, view(state, label, error.found(state.keys.get(label))))
   })
 }
 
@@ -131,6 +142,6 @@ fn receive(edit state: State, edit tx: Tx, label: Str, giver_name: Str) {
   }
 
   receipt = Receipt { giver: key.holder, receiver: tx.user_id, at: tx.now }
-  state.keys.put(label, DoorKey { holder: tx.user_id })
+  state.keys.put(label, DoorKey { holder: tx.user_id, is_kept: false })
   state.receipts.insert((label, tx.new_id()), receipt)
 }

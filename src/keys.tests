@@ -1,6 +1,6 @@
 import tasks
 import server/scenarios
-import ./scene { confirm, hire, holder_of, log_in, with_server }
+import ./scene { confirm, hire, holder_of, keep, log_in, with_server }
 
 test "a key stays with its holder until its receiver confirms" with scenarios {
   with_server(() => {
@@ -121,5 +121,68 @@ test "a confirmation that's resent with its idempotency key can't take a returne
     _ = confirm(ann, "red", from: "meg")
     _ = confirm(meg, "red", from: "ann")
     expect confirm(ann, "red", from: "meg").status() == 200 and holder_of(meg, "red") == "meg"
+  })
+}
+
+test "only a manager marks a key as kept, whoever has it" with scenarios {
+  with_server(() => {
+    meg = log_in("meg")
+    ann = hire(meg, "ann")
+    expect meg.post("/keys", `{"label":"red"}`).body
+      == `{"label":"red","holder":"meg","kept":false}`
+    expect keep(ann, "red").status() == 403
+    _ = confirm(ann, "red", from: "meg")
+    expect keep(ann, "red").status() == 403 and keep(meg, "green").status() == 404
+    for body in ["", "\{}", `{"kept":null}`, `{"kept":"yes"}`] {
+      expect meg.put("/keys/red/kept", body).status() == 400
+    }
+
+    for kept in [true, true, false, false] {
+      (reply, shown) = (keep(meg, "red", kept), `{"label":"red","holder":"ann","kept":` + "{kept}}")
+      expect reply.status() == 200 and reply.body == shown
+      expect ann.get("/keys").json_at("keys.0") == shown
+      expect ann.get("/keys/red/handovers").int_at("handovers.size") == 1
+    }
+
+    _ = keep(meg, "red")
+    expect meg.post("/keys", `{"label":"blue"}`).json_at("kept") == "false"
+    expect meg.delete("/keys/red").status() == 204 and keep(meg, "red").status() == 404
+  })
+}
+
+test "a key is kept until its holder changes, and not again when it comes back" with scenarios {
+  with_server(() => {
+    meg = log_in("meg")
+    (ann, cy) = (hire(meg, "ann"), hire(meg, "cy", trusted: false))
+    _ = meg.post("/keys", `{"label":"red"}`)
+    _ = keep(meg, "red")
+    expect meg.get("/keys/red/handovers").json_at("handovers") == "[]"
+
+    expect confirm(cy, "red", from: "meg").status() == 403
+    expect confirm(ann, "red", from: "cy").status() == 409
+    expect confirm(meg, "red", from: "meg").body == `{"label":"red","holder":"meg","kept":true}`
+    expect confirm(ann, "red", from: "meg").body == `{"label":"red","holder":"ann","kept":false}`
+    _ = confirm(meg, "red", from: "ann")
+    expect meg.get("/keys").json_at("keys") == `[{"label":"red","holder":"meg","kept":false}]`
+
+    history = meg.get("/keys/red/handovers")
+    expect history.int_at("handovers.size") == 2
+    expect history.text_at("handovers.0.to") == "meg" and history.text_at("handovers.1.to") == "ann"
+  })
+}
+
+test "a key that's marked as it's handed over is kept only if the mark came second" with scenarios {
+  with_server(() => {
+    meg = log_in("meg")
+    ann = hire(meg, "ann")
+    _ = meg.post("/keys", `{"label":"red"}`)
+    replies = simulate(only: [], () => tasks.map_index(2, i => {
+      if i == 0 { keep(meg, "red") } else { confirm(ann, "red", from: "meg") }
+    }))
+
+    expect replies[0].json_at("kept") == "true" and replies[1].json_at("kept") == "false"
+    key = meg.get("/keys")
+    expect key.text_at("keys.0.holder") == "ann"
+    expect key.json_at("keys.0.kept") == "{replies[0].text_at("holder") == "ann"}"
   })
 }

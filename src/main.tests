@@ -22,6 +22,7 @@ fn set_up_staff(name: Str) -> Customer {
       "/callouts/*",
       "POST /keys",
       "DELETE /keys/:label",
+      "PUT /keys/:label/kept",
       "POST DELETE /shifts/*",
     ],
   }

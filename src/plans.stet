@@ -44,7 +44,9 @@ pub fn facts_at(state: State, now: Moment) -> Facts {
     }
   }
 
-  keys = state.keys.all().to_list().map(((label, key)) => KeyPlace { label, holder: key.holder })
+  keys = state.keys.all()
+    .to_list()
+    .map(((label, key)) => KeyPlace { label, holder: key.holder, is_kept: key.is_kept })
 
   // A handover may be dated after `now`, if it was confirmed since or the clock has been set back.
   receipts = state.receipts.all_by(it => it.at).from(now - leeway).through(now + leeway).to_list()

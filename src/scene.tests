@@ -45,6 +45,10 @@ pub fn confirm(receiver: TestClient, label: Str, from: Str) -> Reply {
   receiver.post("/keys/{label}/handovers", json.object().put("from", from).finish())
 }
 
+pub fn keep(manager: TestClient, label: Str, kept: Bool = true) -> Reply {
+  manager.put("/keys/{label}/kept", json.object().put("kept", kept).finish())
+}
+
 // Returns the new person, logged in and holding a new key.
 pub fn hire_with_key(meg: TestClient, name: Str, label: Str) -> TestClient {
   person = hire(meg, name)

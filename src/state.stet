@@ -48,7 +48,8 @@ pub type Label = Text
   where 1 <= it.size <= 40 and it.bytes.all(c => c is 'a'..='z' | '0'..='9' | '-'),
     "must be 1 to 40 lower-case letters, digits or hyphens"
 
-pub data DoorKey { holder: Text }
+// A kept key stays with its holder, so the plan asks for no handover of it.
+pub data DoorKey { holder: Text, is_kept: Bool = false }
 
 // A handover that its receiver has confirmed.
 pub data Receipt { giver: Text, receiver: Text, at: Moment }
@@ -250,6 +251,21 @@ pub State is saved_state.Stored {
       "only a manager adds or retires a key",
       keys.all_changes(before.keys, (_, was, key) => is_manager or (was is none) == (key is none)),
     )
+
+    tx.guard_rule(
+      "only a manager marks a key as kept, or as not kept",
+      keys.all_changes(before.keys, (_, was, key) => {
+        is_manager or was?.holder != key?.holder or was?.is_kept == key?.is_kept
+      }),
+    )
+
+    kept_unmarked = tx.keeps_rule(
+      "a key isn't kept when it's new, or when its holder changes",
+      keys.all_changes(before.keys, (_, was, key) => {
+        key?.is_kept != true or was?.holder == key?.holder
+      }),
+    )
+    proved require kept_unmarked
 
     kept_history = tx.keeps_rule(
       "a confirmed handover is never edited or removed",

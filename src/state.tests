@@ -2,7 +2,8 @@
 // would notice if a rule were weakened or removed.
 import ./week
 
-// Meg is the manager. Ann and Bo are trusted with a key, and Cy isn't. Ann has the red key.
+// Meg is the manager. Ann and Bo are trusted with a key, and Cy isn't. Ann has the red key, and
+// Bo keeps the green one.
 fn restaurant() -> State {
   var state = State {}
   for name in ["meg", "ann", "bo", "cy"] {
@@ -10,6 +11,7 @@ fn restaurant() -> State {
   }
 
   state.keys.insert("red", DoorKey { holder: "ann" })
+  state.keys.insert("green", DoorKey { holder: "bo", is_kept: true })
   state.receipts.insert(("red", "1"), Receipt { giver: "meg", receiver: "ann", at: Moment.epoch() })
   state.receipts.insert(("lost", "1"), receipt("meg", "bo"))
   state.alarm_codes.insert("ann", AlarmCode { hash: "old" })
@@ -79,6 +81,29 @@ test "only a manager adds or retires a key" {
   expect not is_allowed("ann", state => state.keys.put("blue", DoorKey { holder: "ann" }))
 }
 
+test "only a manager marks a key as kept" {
+  kept = DoorKey { holder: "ann", is_kept: true }
+  expect is_allowed("meg", state => state.keys.put("red", kept))
+  expect not is_allowed("ann", state => state.keys.put("red", kept))
+}
+
+test "a kept key is unmarked by a manager or by a change of holder, and by nothing else" {
+  unmarked = DoorKey { holder: "bo" }
+  expect is_allowed("meg", state => state.keys.put("green", unmarked))
+  expect not is_allowed("bo", state => state.keys.put("green", unmarked))
+
+  (receiver, is_kept) = (each("ann", "meg"), each(false, true))
+  expect is_kept != is_allowed(receiver, state => {
+    state.keys.put("green", DoorKey { holder: receiver, is_kept })
+    state.receipts.insert(("green", "1"), receipt("bo", receiver))
+  })
+}
+
+test "a new key isn't kept" {
+  kept = DoorKey { holder: "meg", is_kept: true }
+  expect not is_allowed("meg", state => state.keys.put("blue", kept))
+}
+
 test "a new key starts with no history" {
   expect is_allowed("meg", state => state.keys.put("blue", DoorKey { holder: "meg" }))
   expect not is_allowed("meg", state => state.keys.put("lost", DoorKey { holder: "meg" }))
@@ -121,7 +146,7 @@ test "each quota allows its number, and no more" {
     1 => for n in 3..30 + extra {
       state.people.put("{n}", Person { name: "{n}", is_trusted: true })
     }
-    2 => for n in 1..12 + extra { state.keys.put("{n}", DoorKey { holder: "meg" }) }
+    2 => for n in 2..12 + extra { state.keys.put("{n}", DoorKey { holder: "meg" }) }
     3 => for n in 0..1_000 + extra { state.shifts.put("{n}", shift) }
     4 => for n in 0..200 + extra { state.absences.put("{n}", absence) }
     else => for n in 0..200 + extra {

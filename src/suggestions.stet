@@ -57,7 +57,11 @@ pub fn for_duty_at(state: State, now: Moment, at: Moment) -> SuggestionsView {
   uncovered = present.assignments.count(listed => listed.covers.is_empty())
   SuggestionsView {
     keys: present.journeys.map(journey => {
-      KeyView { label: journey.key, holder: state.person(journey.holder_for(duty)).name }
+      KeyView {
+        label: journey.key,
+        holder: state.person(journey.holder_for(duty)).name,
+        kept: journey.is_kept,
+      }
     }),
     people: best_first(helpers(state, callout.outlook_at(state, now), duty, uncovered), at),
   }

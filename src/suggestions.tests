@@ -24,7 +24,7 @@ test "the keyholder is suggested, and asking changes nothing" {
     (meg, _, bo) = set_up_thursday()
     before = meg.get("/plan").body
     expect ask(meg, "thu 08:00").body
-      == `{"keys":[{"label":"red","holder":"ann"}],`
+      == `{"keys":[{"label":"red","holder":"ann","kept":false}],`
         + `"people":[{"person":"ann","uncovered":0,"handovers":1,"otherwise_at":null}]}`
     expect suggested(meg, "thu 16:00") == ["ann 1 0"]
     expect meg.get("/plan").body == before and meg.get("/callouts").json_at("callouts") == "[]"
@@ -145,7 +145,8 @@ test "nobody is suggested if the keyholder is absent, or if nobody works that da
   with_server(() => {
     (meg, _, _) = set_up_thursday()
     _ = call_in_sick(meg, each("ann", "bo"), "thu 00:00", "fri 00:00")
-    expect ask(meg, "thu 08:00").body == `{"keys":[{"label":"red","holder":"ann"}],"people":[]}`
+    expect ask(meg, "thu 08:00").body
+      == `{"keys":[{"label":"red","holder":"ann","kept":false}],"people":[]}`
   })
 }
 
