@@ -1,8 +1,8 @@
 import tasks
-import server/scenarios { TestClient, wait }
+import server/scenarios { kill, start, TestClient, wait }
 import ./scene {
-  call_in_sick, confirm, duties, enter, handovers, hire, hire_with_key, log_in, resign, skip_to,
-  with_server,
+  alarm_times, call_in_sick, confirm, duties, enter, handovers, hire, hire_with_key, keep, log_in,
+  new_code, resign, set_up_overlap, skip_to, with_server, works,
 }
 
 test "each opening and closing has a key, or is flagged" with scenarios {
@@ -246,5 +246,114 @@ test "handovers are listed by their earliest time, whatever their keys are calle
     _ = enter(meg, ["cy fri 08:00 16:00", "dee fri 14:00 23:00"])
     expect handovers(meg)
       == ["thu 14:00-16:00 ann gives red to bo", "fri 14:00-16:00 cy gives blue to dee"]
+  })
+}
+
+test "a kept key isn't handed over, even if that leaves a duty uncovered" with scenarios {
+  with_server(() => {
+    (meg, ann) = set_up_overlap()
+    before = meg.get("/plan").body
+    expect handovers(meg) == ["thu 14:00-16:00 meg gives red to ann"]
+    expect keep(meg, "red").body == `{"label":"red","holder":"meg","kept":true}`
+    if each(false, true) {
+      kill()
+      start([])
+    }
+
+    expect meg.get("/keys").json_at("keys.0.kept") == "true"
+    expect handovers(meg).is_empty() and meg.get("/plan").int_at("uncovered") == 1
+    expect duties(meg) == ["thu 08:00 meg opens with red", "thu 23:00 UNCOVERED closing"]
+    expect alarm_times(meg) == ["thu 07:30-08:30"] and alarm_times(ann).is_empty()
+    expect meg.get("/plan").json_at("to_collect") == "[]"
+
+    _ = keep(meg, "red", kept: false)
+    expect meg.get("/plan").body == before and meg.get("/plan").int_at("uncovered") == 0
+  })
+}
+
+test "the panel takes a kept key's holder's code, and not that of who would have had it"
+    with scenarios {
+  with_server(() => {
+    (meg, ann) = set_up_overlap()
+    (megs, anns) = (new_code(meg), new_code(ann))
+    _ = keep(meg, "red")
+    for (time, is_active) in [
+      ("07:29", false),
+      ("07:31", true),
+      ("08:29", true),
+      ("08:31", false),
+    ] {
+      skip_to("thu {time}")
+      expect works(megs) == is_active
+    }
+
+    skip_to("thu 22:45")
+    expect not works(anns) and not works(megs)
+  })
+}
+
+test "someone else's key is planned around a kept one" with scenarios {
+  with_server(() => {
+    (meg, _) = set_up_overlap()
+    _ = keep(meg, "red")
+    _ = hire_with_key(meg, "bo", "blue")
+    _ = enter(meg, ["bo thu 12:00 15:00"])
+    expect handovers(meg) == ["thu 14:00-15:00 bo gives blue to ann"]
+    expect duties(meg) == ["thu 08:00 meg opens with red", "thu 23:00 ann closes with blue"]
+  })
+}
+
+test "someone who keeps one key still hands over another" with scenarios {
+  with_server(() => {
+    (meg, _) = set_up_overlap()
+    _ = keep(meg, "red")
+    _ = meg.post("/keys", `{"label":"blue"}`)
+    expect handovers(meg) == ["thu 14:00-16:00 meg gives blue to ann"]
+    expect meg.get("/plan").int_at("uncovered") == 0
+
+    _ = keep(meg, "blue")
+    expect handovers(meg).is_empty() and meg.get("/plan").int_at("uncovered") == 1
+  })
+}
+
+// Ann keeps the only key, and meets Bo at the end of her last shift. Returns the manager.
+fn set_up_keeper() -> TestClient {
+  meg = log_in("meg")
+  (_, _) = (hire_with_key(meg, "ann", "red"), hire(meg, "bo"))
+  _ = enter(meg, ["ann thu 08:00 16:00", "bo thu 14:00 23:00"])
+  _ = keep(meg, "red")
+  meg
+}
+
+test "a leaver's kept key is to be collected when their final shift ends" with scenarios {
+  with_server(() => {
+    meg = set_up_keeper()
+    _ = meg.put(
+      "/people/ann/resignation",
+      `{"leaves_at":"2027-04-01T00:00:00Z","more_shifts":true}`,
+    )
+    expect handovers(meg).is_empty() and meg.get("/plan").json_at("to_collect") == "[]"
+
+    _ = resign(meg, "ann", "sun 00:00")
+    expect handovers(meg).is_empty() and meg.get("/keys").json_at("keys.0.kept") == "true"
+    expect duties(meg) == ["thu 08:00 ann opens with red", "thu 23:00 UNCOVERED closing"]
+    expect meg.get("/plan").json_at("to_collect")
+      == `[{"key":"red","from":"ann","by":"2027-03-04T16:00:00.000Z"}]`
+
+    _ = keep(meg, "red", kept: false)
+    expect handovers(meg) == ["thu 14:00-16:00 ann gives red to bo"]
+    expect meg.get("/plan").json_at("to_collect") == "[]"
+  })
+}
+
+test "a kept key is to be collected now if its holder isn't trusted" with scenarios {
+  with_server(() => {
+    meg = set_up_keeper()
+    _ = meg.put("/people/ann/trust", `{"trusted":false}`)
+    expect handovers(meg).is_empty() and meg.get("/plan").is_time_near("to_collect.0.by", 0s)
+    expect duties(meg) == ["thu 08:00 UNCOVERED opening", "thu 23:00 UNCOVERED closing"]
+
+    expect confirm(meg, "red", from: "ann").json_at("kept") == "false"
+    expect meg.get("/plan").json_at("to_collect") == "[]"
   })
 }

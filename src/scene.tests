@@ -139,3 +139,12 @@ pub fn set_up_thursday() -> (TestClient, TestClient, TestClient) {
   _ = enter(meg, ["bo thu 08:00 16:00"])
   (meg, ann, bo)
 }
+
+// Meg has red, the only key. On Thursday she opens, and Ann locks up. Returns Meg and Ann.
+pub fn set_up_overlap() -> (TestClient, TestClient) {
+  meg = log_in("meg")
+  ann = hire(meg, "ann")
+  _ = meg.post("/keys", `{"label":"red"}`)
+  _ = enter(meg, ["meg thu 08:00 16:00", "ann thu 14:00 23:00"])
+  (meg, ann)
+}

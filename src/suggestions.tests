@@ -1,8 +1,8 @@
 import tasks
 import server/scenarios { Reply, TestClient }
 import ./scene {
-  book, call_in_sick, confirm, enter, handovers, hire, hire_with_key, log_in, new_code,
-  set_up_thursday, skip_to, with_server, works,
+  book, call_in_sick, confirm, duties, enter, handovers, hire, hire_with_key, keep, log_in,
+  new_code, set_up_overlap, set_up_thursday, skip_to, with_server, works,
 }
 import ./week { at, brief }
 
@@ -180,5 +180,42 @@ test "suggestions that are asked for at once, while someone is booked, each see 
     })
 
     expect suggested(meg, "thu 08:00") == ["ann 0 0"]
+  })
+}
+
+test "someone who keeps their key is suggested to come back and lock up with it" {
+  with_server(() => {
+    (meg, _) = set_up_overlap()
+    _ = keep(meg, "red")
+    expect ask(meg, "thu 23:00").json_at("keys") == `[{"label":"red","holder":"meg","kept":true}]`
+    expect suggested(meg, "thu 23:00") == ["meg 0 0 thu 16:00"]
+
+    _ = book(meg, "meg closing thu 23:00")
+    expect duties(meg)[1] == "thu 23:00 meg closes with red" and handovers(meg).is_empty()
+  })
+}
+
+test "someone who is called out to open takes their kept key home again" {
+  with_server(() => {
+    (meg, _, _) = set_up_thursday()
+    _ = keep(meg, "red")
+    expect suggested(meg, "thu 08:00") == ["ann 1 0"]
+
+    _ = book(meg, "ann opening thu 08:00")
+    expect duties(meg) == ["thu 08:00 ann opens with red", "thu 16:00 UNCOVERED closing"]
+    expect handovers(meg).is_empty()
+
+    // Her first call-out isn't a departure.
+    expect suggested(meg, "thu 16:00") == ["ann 0 0"]
+  })
+}
+
+test "after a duty's time, each key is shown with whoever has it now" {
+  with_server(() => {
+    (meg, ann) = set_up_overlap()
+    _ = keep(meg, "red")
+    skip_to("thu 08:10")
+    _ = confirm(ann, "red", from: "meg")
+    expect ask(meg, "thu 08:00").json_at("keys") == `[{"label":"red","holder":"ann","kept":false}]`
   })
 }
