@@ -72,6 +72,10 @@ fn random_state(seed: u64, step: Duration = 30m) -> State {
     if not state.has_callout(booked) { state.callouts.insert("{n}", booked) }
   }
 
+  for (label, key) in state.keys.all().to_list() {
+    state.keys.put(label, DoorKey { ..key, is_kept: rng.below(4) == 0 })
+  }
+
   state
 }
 
@@ -265,6 +269,15 @@ test "a key is left with a leaver only while more shifts count, or if it's to be
   }
 }
 
+test "at any time, no handover of a kept key is shown" (seed: u64) {
+  state = random_state(seed)
+  for now in all_times() {
+    for handover in plans.current_plan(state, now).handovers {
+      expect state.keys.get(handover.key)?.is_kept == false
+    }
+  }
+}
+
 test "handovers are listed by their earliest time, and each key's in the order that they're made" (
   seed: u64,
 ) {
@@ -393,6 +406,12 @@ test "the suggestions are everyone whose booking would help, with the counts tha
       shown = suggestions.for_duty_at(state, now, listed.at)
       expect shown.people == model_suggestions(state, now, duty, id)
       expect shown.keys.map(key => copy key.label) == state.keys.all().keys()
+      for key in shown.keys {
+        stored = state.keys.get(key.label) else panic("it's one of the keys")
+        expect key.kept == stored.is_kept
+        if stored.is_kept or listed.at < now { expect key.holder == stored.holder }
+      }
+
       if listed.key is some(label) and now <= listed.at {
         expect shown.keys.any(key => key.label == label and key.holder == listed.person)
       }
