@@ -128,6 +128,12 @@ fn receive(edit state: State, edit tx: Tx, label: Str, giver_name: Str) {
           and state.people.row(tx.user_id) is some(person)
           and person.may_carry_key(tx.now))))
 
+  // It's still kept just if it was, and the caller had it already.
+  claim if succeeds {
+    (old state).keys.row(label) is some(was)
+      and state.keys.row(label)?.is_kept == (was.is_kept and was.holder == tx.user_id)
+  }
+
   claim state.keys.differs_only_at((old state).keys, label)
 
   key = error.found(state.keys.get(label))

@@ -56,6 +56,12 @@ pub fn make(facts: Facts) -> Plan {
       and can_be_made(result.journeys[i], facts.rota, facts.now)
   }
 
+  // A kept key is never handed over.
+  claim every i, key in facts.keys {
+    result.journeys[i].is_kept == key.is_kept
+      and (not key.is_kept or result.journeys[i].handovers.is_empty())
+  }
+
   // No opening or closing is left out, until half an hour after its time.
   claim every shift in facts.rota.shifts {
     if shift.starts >= facts.now - 30m and finds_nobody_in(facts.rota.shifts, shift) {
@@ -219,6 +225,10 @@ fn checked_journeys(facts: Facts) -> List<Journey> {
       and result[i].holder == facts.keys[i].holder
       and can_be_made(result[i], facts.rota, facts.now)
       and (result[i].handovers.is_empty() or facts.rota.may_keep_key(result[i].last_holder()))
+  }
+
+  claim every i, key in facts.keys {
+    result[i].is_kept == key.is_kept and (not key.is_kept or result[i].handovers.is_empty())
   }
 
   unplanned = facts.keys.map(key => key.unplanned())

@@ -27,6 +27,11 @@ pub fn best_journeys(
   unplanned: [Journey],
   max_work: Int = usual_max_work,
 ) -> List<Journey> {
+  claim result.size == unplanned.size
+  claim every i, key in unplanned {
+    if key.is_kept { result[i] == key }
+  }
+
   days = day.days(rota, now, holders: unplanned.map(key => copy key.holder))
 
   // A kept key stays put. So does one that can't reach anyone who may keep it, so that it's at
@@ -45,7 +50,16 @@ pub fn best_journeys(
     })
   }
 
+  prove every index in movable { not unplanned[index].is_kept }
   for group in movable.chunks(keys_at_once) {
+    invariant every i, key in unplanned {
+      if key.is_kept { journeys[i] == key }
+    }
+
+    invariant every later in _rest.remaining() {
+      every index in later { movable.has(index) }
+    }
+
     replan(edit journeys, group, (keys, others) => search(rota, days, keys, others))
   }
 
@@ -59,6 +73,8 @@ fn replan(
   group: [Size],
   plan: fn([Journey], [Journey]) -> List<Journey>,
 ) {
+  claim every i in 0..journeys.size { group.has(i) or journeys[i] == (old journeys)[i] }
+
   var others = List<Journey>()
   for index, other in journeys {
     if not group.has(index) { others.push(other) }

@@ -24,10 +24,12 @@ pub fn facts_at(state: State, now: Moment) -> Facts {
 
   claim result.deserted == deserted.duties(state, now)
 
-  // Each key is there once, with its recorded holder.
+  // Each key is there once, with its recorded holder and whether it's kept.
   claim result.keys.size == state.keys.entries().size
   claim every i, (label, key) in state.keys.entries() {
-    result.keys[i].label == label and result.keys[i].holder == key.holder
+    result.keys[i].label == label
+      and result.keys[i].holder == key.holder
+      and result.keys[i].is_kept == key.is_kept
   }
 
   // The recent holders are the givers in the handovers that are dated within half an hour of now.
@@ -175,6 +177,17 @@ pub fn current_plan(state: State, now: Moment) -> PlanView {
         (opens < now - 30m or result.flags(:opening, opens))
           and (closes < now - 30m or result.flags(:closing, closes))
       }
+    }
+  }
+
+  // No handover of a kept key is asked for.
+  claim every asked in result.handovers { state.keys.row(asked.key)?.is_kept == false }
+
+  // Keeping a key doesn't let it go missing with someone who is leaving or isn't trusted.
+  claim every (label, key) in state.keys.entries() {
+    is_trusted = state.people.row(key.holder) is some(person) and person.may_carry_key(now)
+    if key.is_kept and (not is_trusted or is_last_shift_final(state, now, key.holder)) {
+      any listed in result.to_collect { listed.key == label }
     }
   }
 
