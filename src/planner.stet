@@ -52,14 +52,6 @@ pub fn best_journeys(
 
   prove every index in movable { not unplanned[index].is_kept }
   for group in movable.chunks(keys_at_once) {
-    invariant every i, key in unplanned {
-      if key.is_kept { journeys[i] == key }
-    }
-
-    invariant every later in _rest.remaining() {
-      every index in later { movable.has(index) }
-    }
-
     replan(edit journeys, group, (keys, others) => search(rota, days, keys, others))
   }
 

@@ -192,9 +192,18 @@ pub fn current_plan(state: State, now: Moment) -> PlanView {
   }
 
   facts = facts_at(state, now)
-  shown = view(state, plan.make(facts), facts.rota.visits)
+  made = plan.make(facts)
+  shown = view(state, made, facts.rota.visits)
 
-  // A step for the claim above, whose proof is slow without it.
+  // Steps for the claims above, whose proofs are slow without them.
+  prove every i, (label, key) in state.keys.entries() {
+    made.journeys[i].key == label and (not key.is_kept or made.journeys[i].handovers.is_empty())
+  }
+
+  prove every journey in made.journeys {
+    journey.handovers.is_empty() or state.keys.row(journey.key)?.is_kept == false
+  }
+
   prove every duty in deserted.duties(state, now) {
     if duty.at >= now - 30m { shown.flags(duty.kind, duty.at) }
   }
