@@ -12,6 +12,9 @@ import ./driver {
 data Invited is Json { invitation: Text }
 data Joining is Json { invitation: Text, password: Text }
 data Resignation is Json { leaves_at: Moment }
+data Marking is Json { kept: Bool }
+data Handovers is Json { handovers: List<Handover> }
+data Handover is Json { key: Text }
 data Added is Json { shifts: List<AddedShift> }
 data AddedShift is Json { id: Text }
 
@@ -38,6 +41,20 @@ fn time_to_plan(api: web.Client, what: Str, shifts: List<Shift>) -> Duration {
   }
 
   took
+}
+
+// Marks the key of the plan's first handover as kept, and checks that it's no longer handed over.
+fn keep_first_key(api: web.Client) {
+  label = copy api.get_json<Handovers>("/plan").handovers[0].key
+  _ = api.request("/keys/{label}/kept", web.Request {
+    method: "PUT",
+    body: :json(json.encode(Marking { kept: true })),
+  })
+
+  _ = timed("a plan with a kept key", () => {
+    asked = api.get_json<Handovers>("/plan").handovers
+    if asked.any(it => it.key == label) { panic("a kept key is to be handed over") }
+  })
 }
 
 fn join(api: web.Client, name: Str) -> web.Client {
@@ -135,6 +152,7 @@ fn main() {
     panic("suggestions can keep the alarm panel waiting")
   }
 
+  keep_first_key(api)
   plan = get_plan(api)
 
   _ = exec.stop(server, :kill, 0s)
