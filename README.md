@@ -59,7 +59,7 @@ counts as a new one if the key has since gone back to the same giver.
 | `GET /healthz` | anyone | Whether the server is up |
 | `POST /logout`, `GET /me` | staff | |
 | `GET /plan` | staff | The handovers, the duties, the `callouts` that count, and the keys for the manager `to_collect` |
-| `GET /keys`, `GET /shifts` | staff | Who has each key, and the shifts as they were entered |
+| `GET /keys`, `GET /shifts` | staff | Each key's `holder` and whether it's `kept`, and the shifts as they were entered |
 | `POST /keys/:label/handovers` | the receiver | `from`, which is the key's recorded holder |
 | `GET /keys/:label/handovers` | staff | Confirmed handovers, newest first. Pass `next` as `?cursor=` |
 | `POST /me/alarm` | staff | Returns a new six-digit `code`, once |
@@ -70,6 +70,7 @@ counts as a new one if the key has since gone back to the same giver.
 | `PUT /people/:name/trust` | manager | `trusted` |
 | `PUT`, `DELETE /people/:name/resignation` | manager | `leaves_at`, and optionally `more_shifts` |
 | `POST /keys`, `DELETE /keys/:label` | manager | `label` |
+| `PUT /keys/:label/kept` | manager | `kept`, true or false. Returns the key |
 | `POST /shifts`, `DELETE /shifts/:id` | manager | `shifts`, each with `person`, `starts`, `ends` |
 | `GET`, `POST /absences`, `DELETE /absences/:id` | manager | A sick call: `person`, `from`, `until` |
 | `POST /callouts` | manager | Books a call-out: `person`, `duty` (`opening` or `closing`), `at` |
@@ -82,6 +83,12 @@ like someone who's staying. It's shown wherever `leaves_at` is. It stops countin
 is seven days or less after now, or seven days or less after the end of anyone's entered shift. The
 service takes the manager's word for it, so if the promised shifts never come, a key may have to be
 collected.
+
+The manager can mark any key as `kept`, which is shown wherever its `label` and `holder` are. It
+then stays with its holder, who uses it for their own duties and call-outs. The plan asks for no
+handover of it, even if that leaves a duty uncovered, and plans the other keys around it. If its
+holder is a leaver or isn't trusted, it's listed in `to_collect`. Anyone trusted can still confirm
+that they have it, and it stops being kept when its holder changes.
 
 When a duty has no key, the manager can call someone out just to open or lock up. For the 15 minutes
 after the opening, or before the closing, they can also bring, leave or take a key. The suggestions
@@ -128,10 +135,13 @@ don't say that a request gets an answer.
   key that a leaver, or someone who isn't trusted, has and isn't planned to hand over is listed for
   the manager to collect, and no other key is. That's due at the end of the leaver's final shift, or
   now if that's over or the holder isn't trusted.
-- *What a plan starts from (5).* It's made from the stored holders, and from who is stored as
-  trusted or leaving. Its shifts are the entered ones, less absences and any time after a
-  resignation, and nothing else is taken out. The reply shows all of that plan's duties, handovers
-  and keys to collect, and no others. The handovers are in order of `earliest`.
+- *Kept keys (11, 12).* The plan shows no handover of a kept key. If its holder is a leaver or isn't
+  trusted, it's listed to collect. A key isn't kept when it's new, or when its holder changes.
+  Confirming a key that's already yours leaves it kept, and marking one adds nothing to its history.
+- *What a plan starts from (5).* It's made from the stored holders and which keys are kept, and from
+  who is stored as trusted or leaving. Its shifts are the entered ones, less absences and any time
+  after a resignation, and nothing else is taken out. The reply shows all of that plan's duties,
+  handovers and keys to collect, and no others. The handovers are in order of `earliest`.
 - *Call-outs (9, 10).* The openings and closings come from the shifts alone, whoever is called out.
   A call-out counts just when NOTES.md says, and lasts for 15 minutes, or the whole day if
   that's shorter. The plan and the alarm codes are worked out from all of those that count and no
@@ -160,15 +170,15 @@ What's proved above about who has a key for a duty rests on this.
   called out for them, so no code works for them (7).
 
 **Checked by the store at every change**
-- Only a manager edits the staff list, the rota or the call-outs, or adds or retires a key. Only its
-  owner sets an alarm code. The quotas hold.
+- Only a manager edits the staff list, the rota or the call-outs, or adds, retires or marks a key.
+  Only its owner sets an alarm code. The quotas hold.
 
 **Only tested**
 - That a plan covers all that can be covered, with the fewest handovers (5), and that it passes the
-  check above. Small random rotas with one to six keys, including keys to collect, are compared with
-  a slow model that tries everything, as are rotas with call-outs and up to five keys. No plan that
-  gets keys back as promptly, and leaves those to collect where they are, covers more duties, or as
-  many with fewer handovers.
+  check above. Small random rotas with one to six keys, including kept keys and keys to collect, are
+  compared with a slow model that tries everything, as are rotas with call-outs. No plan that gets
+  keys back as promptly, and leaves those that are kept or to collect where they are, covers more
+  duties, or as many with fewer handovers.
 - That no other day is taken to have nobody left to work it (7). Random shifts, absences and
   resignations are compared with a slow model at every quarter of an hour.
 - The times that `GET /me/alarm` lists (6), against the same model.
@@ -177,9 +187,10 @@ What's proved above about who has a key for a duty rests on this.
 - That the suggestions leave out nobody who would help, and their order, `otherwise_at` and `keys`.
   They're compared with booking each person in turn (8).
 - Which bookings are refused.
+- That marking a key saves the value that was sent, and that replies show the `kept` that's saved.
 - With more than three keys, the search for the fewest handovers stops after about 30 ms (5).
   With up to twelve keys, it's tested that stopping early uncovers nothing.
-- A key is left to collect only if no handovers could get it back.
+- A key that isn't kept is left to collect only if no handovers could get it back.
 - Each key's handovers are listed in the order that they're made.
 - Following a plan for three keys doesn't change the rest of its handovers.
 - The proofs stop at the functions that the handlers call. That a handler passes the real caller,
