@@ -195,15 +195,12 @@ pub fn current_plan(state: State, now: Moment) -> PlanView {
   made = plan.make(facts)
   shown = view(state, made, facts.rota.visits)
 
-  // Steps for the claims above, whose proofs are slow without them.
+  // A step for the claims about kept keys, whose proofs are slow without it.
   prove every i, (label, key) in state.keys.entries() {
     made.journeys[i].key == label and (not key.is_kept or made.journeys[i].handovers.is_empty())
   }
 
-  prove every journey in made.journeys {
-    journey.handovers.is_empty() or state.keys.row(journey.key)?.is_kept == false
-  }
-
+  // Likewise for the claim about days that nobody works.
   prove every duty in deserted.duties(state, now) {
     if duty.at >= now - 30m { shown.flags(duty.kind, duty.at) }
   }
