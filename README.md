@@ -112,62 +112,62 @@ get 429 after waiting 25 seconds.
 
 ## What's proved, and what's tested
 
-The numbers are those of the rules in NOTES.md. The proofs take the store's word for its rows, and
-don't say that a request gets an answer.
+The numbers are those of the rules in NOTES.md. The proofs run from the stored data to what a reply
+says. They trust the store, and don't say that a request gets an answer. Who sent a request, what
+it said, the time, matching names, hashing codes and writing JSON are only tested.
 
 **Proved**
-- *Holders (1).* A key has one field for its holder, so it has exactly one. No request can make
-  anyone but its own sender a key's holder, or alter a recorded handover. Each change of holder adds
-  exactly one handover to that key's history, from the old holder to the new one, who is trusted.
-  A new key starts with no history, and no other handover is ever added. A confirmation from a
-  trusted person who names the holder is accepted, within their hourly limit.
-- *Duties (2).* The plan lists each opening and closing once, until 30 minutes after its time, and
-  nothing else but those of the days that were found to have nobody left to work them, which are
-  flagged. A duty belongs to each trusted person who arrives or leaves just then or is called out
-  for it, and who has a key however early or late each handover is made within its window. Once its
-  time has passed, they have to really hold a key, or have held one since. A leaver's final closing
-  is never theirs. The plan names one of those whom a duty belongs to, and flags it only if there's
-  none.
-- *Days that nobody works (7).* If everyone who was entered for a stretch of shifts is absent or has
-  left, for all of it, the reply flags its opening and its closing until 30 minutes after each.
-- *Leavers (3).* Someone who has resigned is planned as a leaver unless `more_shifts` counts, and it
-  counts just as described above. Nobody is planned to lock up at the end of their final shift. A
-  key that a leaver, or someone who isn't trusted, has and isn't planned to hand over is listed for
-  the manager to collect, and no other key is. That's due at the end of the leaver's final shift, or
+- *Holders (1).* Each key has exactly one holder. A request can make nobody but its sender the
+  holder, though a manager can act as someone else by using their invitation. A trusted person who
+  names the holder gets the key, within their hourly limit.
+- *History (1).* A new key has no history. Each change of holder adds one handover to it, from the
+  old holder to the new one, who is trusted. Nothing else adds to it, and nothing alters it.
+- *What a plan starts from (5).* It uses what's stored: who has each key, which keys are kept, and
+  who is trusted or leaving. Its shifts are the entered ones, less absences and any time after
+  someone leaves. The reply shows the whole plan and nothing else, with the handovers in order of
+  `earliest`. That it's the best plan is only tested.
+- *Duties (2).* The plan lists each opening and closing of those shifts once, until 30 minutes after
+  its time. It names someone whom the duty belongs to, and flags it just when there's nobody.
+- *Whose duty it is (2, 6).* It belongs to each trusted person who arrives or leaves just then, or
+  is called out for it, and who has a key. Until its time, that means the key that they'd have if
+  every planned handover were made within its window. Afterward, they have to really hold a key, or
+  have held one since.
+- *Days that nobody works (7).* If everyone on a day's shifts is absent or has left, for the whole
+  of them, its opening and closing stay in the plan, flagged. That no other day is flagged this way
+  is only tested.
+- *Leavers (3).* Someone who has resigned is planned as a leaver unless `more_shifts` counts, as
+  described above. A leaver is never planned to lock up at the end of their final shift.
+- *Keys to collect (3).* A key is listed to collect just when its holder is a leaver or isn't
+  trusted, and the plan doesn't hand it over. It's due at the end of the leaver's final shift, or
   now if that's over or the holder isn't trusted.
-- *Kept keys (11, 12).* The plan shows no handover of a kept key. If its holder is a leaver or isn't
-  trusted, it's listed to collect. A key isn't kept when it's new, or when its holder changes.
-  Confirming a key that's already yours leaves it kept, and marking one adds nothing to its history.
-- *What a plan starts from (5).* It's made from the stored holders and which keys are kept, and from
-  who is stored as trusted or leaving. Its shifts are the entered ones, less absences and any time
-  after a resignation, and nothing else is taken out. The reply shows all of that plan's duties,
-  handovers and keys to collect, and no others. The handovers are in order of `earliest`.
-- *Call-outs (9, 10).* The openings and closings come from the shifts alone, whoever is called out.
-  A call-out counts just when NOTES.md says, and lasts for 15 minutes, or the whole day if
-  that's shorter. The plan and the alarm codes are worked out from all of those that count and no
-  others, and the plan lists just those.
-- *Suggestions (8).* Each is someone who passes the checks that a booking makes. With their call-out
-  added to the stored rows, the plan at that same moment covers that duty, has the counts that were
-  promised, and has fewer uncovered than before. That's proved for the trial booking's id. That a
-  real booking's id makes no difference is only tested.
-- *Alarm codes (6).* The panel is told that a code is active exactly within 30 minutes of a duty
-  that belongs to its owner, whoever the plan names. So they're trusted, and first in, last out or
-  called out. Just after a duty, the code works for everyone who could do it and really has a key,
-  or has had one since. A code that's out of its hours gets the same answer as a wrong one.
+- *Kept keys (11, 12).* The plan shows no handover of a kept key. So if its holder is a leaver or
+  isn't trusted, it's listed to collect. A new key isn't kept, and a key stops being kept when its
+  holder changes. Confirming a key that's already yours leaves it kept.
+- *Call-outs (9, 10).* A call-out never changes the openings and closings. It counts just when
+  NOTES.md says, and lasts for 15 minutes, or the whole day if that's shorter. The plan and the
+  alarm codes use just the call-outs that count, and the plan lists just those.
+- *Suggestions (8).* Each suggested person passes the checks that a booking makes. A trial booking
+  of them, at that same moment, covers the duty, leaves fewer duties uncovered, and gives the
+  promised counts. That a real booking gives the same plan as the trial is only tested.
+- *Alarm codes (6).* The panel is told that a code is active just when it's within 30 minutes of a
+  duty that belongs to its owner, whoever the plan names. So before a duty, the code can work for
+  someone who hasn't yet been given the key, and not for the person who still has it. A code that's
+  out of its hours gets the same answer as a wrong one.
 - *Secrets.* No GET's reply depends on anyone else's alarm code. Absences, and whether someone else
-  is trusted or leaving, make no difference to any GET but the plan, the caller's alarm times and
-  the manager's own lists and suggestions. This covers the routes that src/privacy.stet lists, and
-  not timing.
+  is trusted or leaving, can show only in the plan, which all staff see, in the caller's alarm
+  times, and in the manager's lists and suggestions. This covers the GETs that src/privacy.stet
+  lists, which is all that read the stored data, but not how long a reply takes.
 
-**Checked on every plan,** by a check that's proved. If it failed, the request would get a 500.
-What's proved above about who has a key for a duty rests on this.
-- Each key's handovers start from its recorded holder, go only to trusted people, are still to come,
-  and find both people at work or on a call-out, with no closing or opening partway through (4).
+**Checked on every plan.** The check itself is proved, and a plan that failed it would give a 500.
+What's said above about who has a key for a duty rests on it.
+- Each key's handovers start from its recorded holder, go only to trusted people, and are still to
+  come. Both people are at work or on a call-out for the whole window, and the restaurant doesn't
+  shut partway through it (4).
+- A leaver passes on every key that isn't to be collected by the end of their final shift, however
+  late in its window each handover is made (3).
 - A leaver's call-out ends before their final shift does (3).
-- A key's handovers never end with a leaver, so a leaver passes on any key that isn't to be
-  collected by the end of their final shift, however late each handover is made (3).
-- If a day is flagged because nobody works it, nobody is at work at its opening or its closing, or
-  called out for them, so no code works for them (7).
+- If a day is flagged because nobody works it, nobody is at work or called out at its opening or its
+  closing, so no code works for those duties (7).
 
 **Checked by the store at every change**
 - Only a manager edits the staff list, the rota or the call-outs, or adds, retires or marks a key.
@@ -187,16 +187,15 @@ What's proved above about who has a key for a duty rests on this.
 - That the suggestions leave out nobody who would help, and their order, `otherwise_at` and `keys`.
   They're compared with booking each person in turn (8).
 - Which bookings are refused.
-- That marking a key saves the value that was sent, and that replies show the `kept` that's saved.
-- With more than three keys, the search for the fewest handovers stops after about 30 ms (5).
-  With up to twelve keys, it's tested that stopping early uncovers nothing.
+- That marking a key saves the value that was sent and leaves its holder alone, so that it adds no
+  history. That a key stays kept when its holder resigns, and that replies show the saved `kept`.
+- With more than three keys, the search for the fewest handovers stops after about 30 ms, so even
+  one week's plan may have some to spare (5). With up to twelve keys, it's tested that stopping
+  early uncovers nothing.
 - A key that isn't kept is left to collect only if no handovers could get it back.
 - Each key's handovers are listed in the order that they're made.
 - Following a plan for three keys doesn't change the rest of its handovers.
-- The proofs stop at the functions that the handlers call. That a handler passes the real caller,
-  the time and what was sent is tested through the server, as are matching names, hashing codes,
-  writing JSON, and the replies of the other routes.
-- So are who may use each route, confirmations that race, and crashes.
+- The replies of the other routes, who may use each route, confirmations that race, and crashes.
 - A leaver's password and sessions stop working, and so do the invitations that they made.
 - The time that a plan takes at the quotas, and that suggestions take for four weeks. A rush of
   reads by staff, or of suggestions, doesn't hold up the alarm panel.
