@@ -76,3 +76,60 @@ All of it was against the built server.
   and survived `kill -9`. A second server on the same data, and a journal cut short, were refused.
 - Seven shapes of rota with about 1,000 shifts, 30 trusted people, 12 keys, 200 absences and
   call-outs. A plan took up to 1.5 s, and suggestions up to 43 s, without holding up the panel.
+
+## 2027-01-09, a second review, at 26186c2
+
+I looked where the review above didn't, and found no new bug. The code hasn't changed since then, so
+its two bugs are still open. Its bug 2 grows with the rota: of 1,345 random rotas of one to four
+weeks, at least 52 had spare handovers, and one had four. All 52 had more than three keys, and all
+but one were two or four weeks long, which rule 5 may excuse.
+
+### For the owner to decide
+
+No rule forbids these, but they could hurt someone. I saw each of them in the built server.
+- **A shift that ended over 30 minutes ago can't be found, so it's hard to change.** Ann's shift
+  ended 40 minutes ago, but she's still there to lock up, and her code is refused. NOTES.md says
+  that the manager changes the shift. But `GET /shifts` no longer lists it, so there's no id to
+  delete, and entering the longer shift gets 409 `overlap`. Adding a second shift from the end of
+  the first does work. Neither README.md nor NOTES.md says that, or that the list drops old shifts.
+- **One shift that's far ahead ends `more_shifts`.** Ann has red, works on 4 March, and leaves on 1
+  May with `more_shifts`. Enter Bo for 25 December, and her closing on 4 March is uncovered and red
+  is to be collected. `GET /people` still shows `more_shifts` true, so nothing says why.
+- **A dismissed manager keeps any account that they joined as.** Max invites Zed as trusted, uses
+  the invitation himself, and is dismissed. As Zed, he still reads the plan and confirms a key. The
+  staff list doesn't show who invited whom, so Meg can't tell whom to invite again.
+- **With 30 people trusted, a lost manager's password has no way out.** A second manager is refused,
+  with a warning in the log, and only a manager can free a place.
+- **Nobody can be promoted, and a name is taken for good.** Starting with `MANAGER_NAME=ann` leaves
+  Ann as staff, with a warning in the log. A new Ann can't be added after the old one has left.
+  Withdrawing the resignation to reuse the name gives the old Ann her session and alarm code back,
+  until she's invited again.
+- **A handover's window stops where a shift does, even if the person stays.** Meg has red and works
+  08:00 to 16:00. Ann works 12:00 to 14:00, and 14:00 to 23:00. `latest` is 14:00, and not 16:00.
+
+### What I tried
+
+The first two ran the real `main` on a simulated clock and disk, and the rest used the built server.
+- Living through 200 random weeks, with one to five keys, kept keys, sick calls and leavers, and
+  confirming each handover early or late. Following the plan never lost cover, and at each covered
+  duty the named person's code worked. Whoever locked up really had the key.
+- Invitations just under and over a week old, inviting again after 400 days, a full disk, a power
+  cut, and a restart with the clock two days back.
+- Following 11,641 random plans for up to three keys, in any order and at any time in each window.
+  The rest of the plan kept its keys, people and days.
+- The 1,345 rotas above, with ten people and two to eight keys. With no key kept, each plan was the
+  same as the one from the build before the ticket. With and without a kept key, cover matched a
+  separate minimum-cost flow. For 1,076 uncovered duties, the suggestions matched real bookings.
+- Upgrading the data of three earlier releases after `kill -9`. Sessions, codes, invitations and
+  history all carried over, and `kept` was false. Once a key was kept, the older release refused to
+  start.
+- Accounts: 48 odd names, of which each that was accepted could join, log in and be named in a
+  route, and `MANAGER_NAME` set to names in use. Inviting someone again while they logged in and
+  drew codes left them no session or code. Of three who used one invitation at once, one got in.
+- Times with fractions of a second, mistyped fields, paging a history while it grew and across a
+  restart, and README.md's example. I found no code, token or password in the log.
+- The data folder through a link, and swapped for a copy while in use. The server accepted one more
+  write, which the copy didn't get, and 12 seconds later was refusing writes with 503.
+- 30,000 past shifts, which didn't slow the plan. Four more shapes of rota at the quotas, with all
+  12 keys held by people who aren't trusted. A plan took up to 1.9 s, and suggestions up to 46 s.
+  Eight codes at once took up to 3.8 s each, and the server's memory peaked at 1.2 GB.
