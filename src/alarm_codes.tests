@@ -1,7 +1,7 @@
 import server/scenarios { anonymous, count_writes_containing, TestClient }
 import ./scene {
-  alarm_times, call_in_sick, confirm, duties, enter, hire, hire_with_key, log_in, new_code, panel,
-  resign, skip_to, with_server, works,
+  alarm_times, call_in_sick, confirm, duties, enter, handovers, hire, hire_with_key, log_in,
+  new_code, panel, resign, skip_to, with_server, works,
 }
 import ./state { DoorKey, Person }
 import ./week { at, shift }
@@ -164,5 +164,52 @@ test "if an opener passes their key to someone who came with them, both codes wo
     _ = confirm(bo, "red", from: "ann")
     skip_to("thu 08:10")
     expect works(anns) and works(bos)
+  })
+}
+
+// Ann has red, the only key, and locks up on Thursday. Bo opens on Friday, so he's to get it first.
+// Returns Meg, Ann and Bo.
+fn set_up_late_handover(bo_leaves: Str) -> (TestClient, TestClient, TestClient) {
+  meg = log_in("meg")
+  (ann, bo) = (hire_with_key(meg, "ann", "red"), hire(meg, "bo"))
+  _ = enter(meg, ["ann thu 08:00 23:00", "bo thu 16:00 {bo_leaves}", "bo fri 08:00 16:00"])
+  expect handovers(meg) == ["thu 16:00-{bo_leaves} ann gives red to bo"]
+  (meg, ann, bo)
+}
+
+test "someone who still has the key just before a closing has a working code" with scenarios {
+  with_server(() => {
+    (meg, ann, bo) = set_up_late_handover(bo_leaves: "23:00")
+    cy = hire(meg, "cy")
+    _ = enter(meg, ["cy thu 16:00 23:00"])
+    codes = [new_code(ann), new_code(bo), new_code(cy)]
+    skip_to("thu 22:29")
+    expect not codes.any(code => works(code)) and alarm_times(ann).is_empty()
+
+    for time in ["22:30", "22:55"] {
+      skip_to("thu {time}")
+      expect codes.map(code => works(code)) == [true, true, false]
+      expect alarm_times(ann) == ["thu 22:30-23:30"]
+      expect duties(meg)[0] == "thu 23:00 bo closes with red"
+    }
+
+    skip_to("thu 22:56")
+    _ = confirm(bo, "red", from: "ann")
+    for time in ["22:57", "23:05"] {
+      skip_to("thu {time}")
+      expect codes.map(code => works(code)) == [false, true, false]
+    }
+  })
+}
+
+test "a key's holder has a working code even if the plan has their closing uncovered"
+    with scenarios {
+  with_server(() => {
+    (meg, ann, bo) = set_up_late_handover(bo_leaves: "22:45")
+    (anns, bos) = (new_code(ann), new_code(bo))
+    skip_to("thu 22:40")
+    expect handovers(meg) == ["thu 22:40-22:45 ann gives red to bo"]
+    expect duties(meg)[0] == "thu 23:00 UNCOVERED closing"
+    expect works(anns) and not works(bos)
   })
 }
