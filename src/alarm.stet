@@ -44,6 +44,13 @@ pub fn is_active(facts: Facts, person: Str) -> Bool {
     }
   }
 
+  // Nobody who comes to the door with a key is refused, whatever the plan is.
+  claim every duty: Duty {
+    if is_due(facts, duty) and facts.rota.can_do(person, duty) {
+      every key in facts.keys { key.holder != person or result }
+    }
+  }
+
   // Nobody who has just used their key is left with the alarm going off.
   claim every duty: Duty {
     if is_due(facts, duty) and duty.at < facts.now and has_had_key(facts, person, duty.at) {
