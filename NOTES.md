@@ -14,8 +14,8 @@
 5. A plan starts from where the keys really are, covers all that can be covered without moving a key
    that's kept or is to be collected, and asks for no more handovers than that takes. With more than
    three keys, a long rota may have handovers to spare, but never less cover.
-6. Someone's alarm code works around a duty just when they could do it and have a key for it,
-   whoever the plan names. It works at no other time.
+6. Someone's alarm code works around a duty just when they could do it, and either have a key for it
+   or are a key's recorded holder, whoever the plan names. It works at no other time.
 7. A day that was entered never leaves the plan unflagged because nobody is left to work it.
 8. If a suggested person is booked straight away, that duty is covered, and the plan's counts are
    those promised.
@@ -87,8 +87,11 @@
 - "Around" a duty is 30 minutes on each side. The panel asks the service about each code that's
   typed. The service puts no limit on a panel's tries, and takes longer over a real code than a
   wrong one, so the panel limits guessing and keeps its token safe.
-- Nobody's code works for an uncovered duty. For someone who comes or goes more than 30 minutes off
-  their time, the manager changes the shift or enters an absence.
+- In the 30 minutes before a duty, a key's recorded holder who could do it has a working code, even
+  if the plan has them giving the key away first, or has the duty uncovered. Their alarm times list
+  it only then. No other code works for an uncovered duty.
+- For someone who comes or goes more than 30 minutes off their time, the manager changes the shift
+  or enters an absence.
 - From `leaves_at` on, a person can't log in or use a session or their alarm code. Withdrawing the
   resignation gives all of those back. A manager can't record their own resignation.
 - A manager is fully trusted until they leave. One can use someone's invitation to act as them, and

@@ -150,9 +150,10 @@ it said, the time, matching names, hashing codes and writing JSON are only teste
   of them, at that same moment, covers the duty, leaves fewer duties uncovered, and gives the
   promised counts. That a real booking gives the same plan as the trial is only tested.
 - *Alarm codes (6).* The panel is told that a code is active just when it's within 30 minutes of a
-  duty that belongs to its owner, whoever the plan names. So before a duty, the code can work for
-  someone who hasn't yet been given the key, and not for the person who still has it. A code that's
-  out of its hours gets the same answer as a wrong one.
+  duty that belongs to its owner, whoever the plan names, or of one that they could do while they're
+  a key's recorded holder. So before a duty, it works both for someone who is yet to be given the
+  key, and for the person who still has it. A code that's out of its hours gets the same answer as a
+  wrong one.
 - *Secrets.* No GET's reply depends on anyone else's alarm code. Absences, and whether someone else
   is trusted or leaving, can show only in the plan, which all staff see, in the caller's alarm
   times, and in the manager's lists and suggestions. This covers the GETs that src/privacy.stet

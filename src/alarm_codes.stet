@@ -28,7 +28,8 @@ fn show_windows(caller: Worker, request: Request) -> AlarmView {
 }
 
 pub fn own_alarm(state: State, viewer: Str, now: Moment) -> AlarmView {
-  windows = alarm.windows(plan.make(facts_at(state, now)), viewer)
+  facts = facts_at(state, now)
+  windows = alarm.windows(facts, plan.make(facts), viewer)
   AlarmView {
     has_code: state.alarm_codes.has(viewer),
     windows: windows.map(window => WindowView { from: window.from, until: window.until }),

@@ -240,10 +240,12 @@ test "a code works around a duty just when its owner could do it and has a key f
 
     shown = plans.current_plan(state, now)
     for name in staff {
+      is_holder = state.keys.all().values().any(key => key.holder == name)
       own = all_duties.filter(listed => {
         now <= listed.duty.at + 30m
           and could_do(state, now, name, listed)
-          and has_key(state, now, shown, name, listed.duty)
+          and (has_key(state, now, shown, name, listed.duty)
+            or (is_holder and listed.duty.at - 30m <= now))
       })
 
       expect alarm_codes.own_alarm(state, name, now).windows.map(it => (it.from, it.until))
