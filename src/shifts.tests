@@ -1,5 +1,5 @@
 import server/scenarios { wait }
-import ./scene { enter, hire, log_in, with_server }
+import ./scene { duties, enter, hire, hire_with_key, log_in, new_code, skip_to, with_server, works }
 
 test "staff see the shifts in order, until they're over" with scenarios {
   with_server(() => {
@@ -39,5 +39,27 @@ test "one bad shift refuses the whole list" with scenarios {
     expect meg.post("/shifts", `{"shifts":[` + long + "]}").status() == 400
     expect meg.get("/shifts").int_at("shifts.size") == 0
     expect enter(meg, [good, "meg tue 16:00 18:00", "meg tue 06:00 08:00"]).status() == 201
+  })
+}
+
+test "the manager can change the shift of someone who is locking up late" with scenarios {
+  with_server(() => {
+    meg = log_in("meg")
+    code = new_code(hire_with_key(meg, "ann", "red"))
+    _ = enter(meg, ["ann thu 14:00 23:00"])
+    skip_to("thu 23:40")
+    expect not works(code) and duties(meg).is_empty()
+
+    listed = meg.get("/shifts")
+    expect listed.int_at("shifts.size") == 1
+    expect meg.delete("/shifts/{listed.text_at("shifts.0.id")}").status() == 204
+    expect enter(meg, ["ann thu 14:00 23:45"]).status() == 201
+    expect duties(meg) == ["thu 23:45 ann closes with red"] and works(code)
+
+    skip_to("fri 23:44")
+    expect meg.get("/shifts").int_at("shifts.size") == 1
+
+    skip_to("fri 23:46")
+    expect meg.get("/shifts").int_at("shifts.size") == 0
   })
 }
