@@ -26,6 +26,20 @@ fn list(_: Worker, request: Request) -> ShiftsView {
 }
 
 pub fn listing(state: State, now: Moment) -> ShiftsView {
+  // The manager can find any shift until a day after its end, and no other is listed.
+  claim every id: Text {
+    if state.shifts.row(id) is some(shift) and now <= shift.ends + 24h {
+      any shown in result.shifts { shown.id == id }
+    }
+  }
+
+  claim every shown in result.shifts {
+    state.shifts.row(shown.id) is some(shift)
+      and now <= shift.ends + 24h
+      and shown.person == state.people.row(shift.person)?.name
+      and (shown.starts, shown.ends) == (shift.starts, shift.ends)
+  }
+
   shifts = state.current_shifts(now).map(((id, shift)) => view(state, id, shift))
   ShiftsView { shifts: shifts.sorted_by(shift => shift.starts) }
 }
