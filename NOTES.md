@@ -53,7 +53,8 @@
 - A shift includes its first and last moments. So back-to-back shifts keep the restaurant open, and
   allow a handover at that moment. Any gap with nobody at work is a closing and an opening.
 - A shift lasts at most 24 hours, and can't overlap another of the same person's. A list of shifts
-  is entered whole or not at all.
+  is entered whole or not at all. A shift counts towards the 1,000 until 30 minutes after its end,
+  though it's listed for longer.
 - A plan first gets the keys that aren't kept back from leavers and from people who aren't trusted,
   the latter on the first day that it can. Then it covers duties, and then it saves handovers. Of
   two equal plans, it takes the one that hands over sooner, though with more than three keys it may

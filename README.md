@@ -59,7 +59,7 @@ counts as a new one if the key has since gone back to the same giver.
 | `GET /healthz` | anyone | Whether the server is up |
 | `POST /logout`, `GET /me` | staff | |
 | `GET /plan` | staff | The handovers, the duties, the `callouts` that count, and the keys for the manager `to_collect` |
-| `GET /keys`, `GET /shifts` | staff | Each key's `holder` and whether it's `kept`, and the shifts as they were entered |
+| `GET /keys`, `GET /shifts` | staff | Each key's `holder` and whether it's `kept`, and the shifts as they were entered, until 24 hours after each ends |
 | `POST /keys/:label/handovers` | the receiver | `from`, which is the key's recorded holder |
 | `GET /keys/:label/handovers` | staff | Confirmed handovers, newest first. Pass `next` as `?cursor=` |
 | `POST /me/alarm` | staff | Returns a new six-digit `code`, once |
@@ -76,6 +76,10 @@ counts as a new one if the key has since gone back to the same giver.
 | `POST /callouts` | manager | Books a call-out: `person`, `duty` (`opening` or `closing`), `at` |
 | `GET /callouts`, `DELETE /callouts/:id` | manager | Each has those, an `id`, and whether it has `lapsed` |
 | `GET /callouts/suggestions?at=TIME` | manager | Who to ring for the duty at that time. Send a `+` as `%2B` |
+
+If someone is locking up more than 30 minutes late, their code is refused. The manager then finds
+their shift in `GET /shifts`, deletes it, and enters it again with the time that they'll really
+leave. The closing moves to that time, and their code works around it if they have a key.
 
 A leaver's last entered shift counts as their final one, so the plan asks for their key by then. If
 they have more shifts to come, send `"more_shifts": true` with the resignation, and they're planned
@@ -132,6 +136,8 @@ it said, the time, matching names, hashing codes and writing JSON are only teste
   is called out for it, and who has a key. Until its time, that means the key that they'd have if
   every planned handover were made within its window. Afterward, they have to really hold a key, or
   have held one since.
+- *Shifts.* `GET /shifts` lists each shift as it was entered, until 24 hours after its end, and no
+  other.
 - *Days that nobody works (7).* If everyone on a day's shifts is absent or has left, for the whole
   of them, its opening and closing stay in the plan, flagged. That no other day is flagged this way
   is only tested.

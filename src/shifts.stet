@@ -25,6 +25,9 @@ fn list(_: Worker, request: Request) -> ShiftsView {
   database.read(request, state => listing(state, now))
 }
 
+// A shift that's running late has to be found to be changed, after the plan has finished with it.
+const listed_for = 24h
+
 pub fn listing(state: State, now: Moment) -> ShiftsView {
   // The manager can find any shift until a day after its end, and no other is listed.
   claim every id: Text {
@@ -40,7 +43,8 @@ pub fn listing(state: State, now: Moment) -> ShiftsView {
       and (shown.starts, shown.ends) == (shift.starts, shift.ends)
   }
 
-  shifts = state.current_shifts(now).map(((id, shift)) => view(state, id, shift))
+  recent = state.shifts.all_by(it => it.end).from(now - listed_for).to_list()
+  shifts = recent.map(((id, shift)) => view(state, id, shift))
   ShiftsView { shifts: shifts.sorted_by(shift => shift.starts) }
 }
 

@@ -1,7 +1,9 @@
 import server/scenarios { wait }
 import ./scene { duties, enter, hire, hire_with_key, log_in, new_code, skip_to, with_server, works }
+import ./state { Person }
+import ./week { at, brief, shift }
 
-test "staff see the shifts in order, until they're over" with scenarios {
+test "staff see the shifts in order, until a day after they're over" with scenarios {
   with_server(() => {
     meg = log_in("meg")
     ann = hire(meg, "ann")
@@ -12,6 +14,9 @@ test "staff see the shifts in order, until they're over" with scenarios {
     expect meg.delete("/shifts/{added.text_at("shifts.0.id")}").status() == 204
     expect meg.delete("/shifts/{added.text_at("shifts.0.id")}").status() == 404
     wait(4h)
+    expect ann.get("/shifts").int_at("shifts.size") == 2
+
+    wait(24h)
     expect ann.get("/shifts").int_at("shifts.size") == 1
   })
 }
@@ -61,5 +66,30 @@ test "the manager can change the shift of someone who is locking up late" with s
 
     skip_to("fri 23:46")
     expect meg.get("/shifts").int_at("shifts.size") == 0
+  })
+}
+
+// A scene's requests take time, so they can't ask at an exact moment.
+test "a shift is still listed exactly a day after its end" {
+  var state = State {}
+  state.people.insert("ann", Person { name: "ann", is_trusted: true })
+  state.shifts.insert("late", shift("ann thu 14:00 23:45"))
+  expect listing(state, at("fri 23:45")).shifts.size == 1
+}
+
+test "a shift that ended over half an hour ago is listed, but isn't one of the 1,000"
+    with scenarios {
+  with_server(() => {
+    meg = log_in("meg")
+    expect enter(meg, ["meg mon 07:00 08:00"]).status() == 201
+
+    ahead = List.filled_by(1_000, n => {
+      starts = at("tue 00:00") + 1m * n
+      "meg {brief(starts)} {brief(starts + 1m)[4..]}"
+    })
+
+    expect enter(meg, ahead.map(line => line[..])).status() == 201
+    expect enter(meg, ["meg wed 08:00 16:00"]).status() == 409
+    expect meg.get("/shifts").int_at("shifts.size") == 1_001
   })
 }
