@@ -23,6 +23,7 @@
 10. A lapsed call-out changes no plan, and makes no code work.
 11. The plan never asks for a kept key to be handed over, even if that leaves a duty uncovered.
 12. Only a manager marks a key as kept, and it stops being kept when its holder changes.
+13. Once someone has changed their password, their old password, sessions and alarm code don't work.
 
 ## Other rules
 - Whoever is first in opens, and whoever is last out locks up. If several arrive or leave together,
@@ -99,6 +100,10 @@
   can withdraw their own resignation before it takes effect, even if another manager recorded it.
 - Whoever holds an invitation can choose that person's password. It stops working when the manager
   who made it leaves. Inviting someone again ends their password, sessions and alarm code.
+- A wrong `old_password` gets 403 and changes nothing. Guesses are limited as at logging in, so
+  after five they wait or get 429. The new password may be the same as the old, which just ends the
+  sessions and the code. Changing it undoes nothing that was done with the old one, such as inviting
+  someone.
 - A manager is added as trusted, so a new one can't be added while 30 people already are.
 - Absences, the staff list, suggestions and lapsed call-outs are for managers only. All staff see
   the shifts, the keys and the plan, which can show that someone is away, leaving or not trusted.

@@ -16,6 +16,12 @@ It listens on `HOST` and `PORT` (127.0.0.1:8080), and keeps its data in the fold
 The manager's account is made the first time that their name is given. `ALARM_PANELS` is an optional
 list of `name:token` pairs, separated by commas.
 
+`MANAGER_PASSWORD` is only that account's first password. To change it, use `POST /me/password`. If a
+manager has forgotten theirs, restart with a new `MANAGER_NAME` and `MANAGER_PASSWORD`, which adds a
+second manager. As that one, confirm any keys that the old account has, and record its resignation.
+A manager is added as trusted, so this needs one of the 30 trusted places to be free. Keep one spare,
+since only a manager can free one.
+
 In another shell, plan a day on which Meg opens and Ann locks up, with one key:
 
     api() { curl -s "127.0.0.1:8080$2" -H "Authorization: Bearer $1" ${3:+--json "$3"}; echo; }
@@ -58,6 +64,7 @@ counts as a new one if the key has since gone back to the same giver.
 | `POST /login` | anyone | `name`, `password`. Returns a bearer `token` |
 | `GET /healthz` | anyone | Whether the server is up |
 | `POST /logout`, `GET /me` | staff | |
+| `POST /me/password` | staff | `old_password`, `password`. Ends the caller's sessions and alarm code, and returns a new `token` |
 | `GET /plan` | staff | The handovers, the duties, the `callouts` that count, and the keys for the manager `to_collect` |
 | `GET /keys`, `GET /shifts` | staff | Each key's `holder` and whether it's `kept`, and the shifts as they were entered, until 24 hours after each ends |
 | `POST /keys/:label/handovers` | the receiver | `from`, which is the key's recorded holder |
@@ -66,7 +73,7 @@ counts as a new one if the key has since gone back to the same giver.
 | `GET /me/alarm` | staff | The times at which the caller's code will work |
 | `POST /alarm/check` | a panel | `code`. Returns `active`, and if so the `person` |
 | `GET`, `POST /people` | manager | `name`, `trusted`. Returns an `invitation`, good for a week |
-| `POST /people/:name/invitation` | manager | Invites them again, as for a forgotten password |
+| `POST /people/:name/invitation` | manager | Invites them again, as for a forgotten password. A manager can't be invited again |
 | `PUT /people/:name/trust` | manager | `trusted` |
 | `PUT`, `DELETE /people/:name/resignation` | manager | `leaves_at`, and optionally `more_shifts` |
 | `POST /keys`, `DELETE /keys/:label` | manager | `label` |
@@ -204,6 +211,8 @@ What's said above about who has a key for a duty rests on it.
 - Following a plan for three keys doesn't change the rest of its handovers.
 - The replies of the other routes, who may use each route, confirmations that race, and crashes.
 - A leaver's password and sessions stop working, and so do the invitations that they made.
+- Changing a password ends the old one, and its owner's sessions and alarm code (13), even if
+  they're in use just then or the power fails. Guessing the old one is limited.
 - The time that a plan takes at the quotas, and that suggestions take for four weeks. A rush of
   reads by staff, or of suggestions, doesn't hold up the alarm panel.
 - Others get the same replies, to reads and to writes, whether or not someone has an alarm code. So

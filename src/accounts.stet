@@ -1,4 +1,4 @@
-// Joining, and logging in and out. Only those whom a manager has invited can join.
+// Joining, logging in and out, and passwords. Only those whom a manager has invited can join.
 import error
 import json { Json }
 import server/account
@@ -16,6 +16,7 @@ pub fn add_routes(edit router: http.Router<Text>) {
   router.with(members.slow, group => {
     group.write("POST /join", join)
     group.write("POST /login", log_in)
+    group.write("POST /me/password", change_password)
   })
 }
 
@@ -63,4 +64,16 @@ fn log_in(_: Anyone<NoLimit>, request: Request) -> Response {
 
 fn log_out(caller: Worker, request: Request) -> Response {
   members.log_out(request, caller, database)
+}
+
+data NewPassword is Json { old_password: account.Password, password: account.Password }
+
+// The library limits guessing, ends the caller's sessions and adds a new token to the reply.
+// Whoever knew the old password could also have drawn an alarm code.
+fn change_password(caller: Worker, request: Request, sent: NewPassword) -> Response {
+  NewPassword { old_password, password } = sent
+  members.new_password(request, caller, old_password, password, database, (draft, member) => {
+    draft.state.alarm_codes.remove(member.id)
+    member.to_response()
+  })
 }

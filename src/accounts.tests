@@ -1,7 +1,11 @@
 import json
 import tasks
-import server/scenarios { anonymous, as_user, kill, power_loss, Reply, start, TestClient }
-import ./scene { enter, hire, hire_with_key, new_code, skip_to, with_server, works }
+import server/scenarios {
+  anonymous, as_user, checkpoint, kill, power_loss, Reply, start, TestClient, wait,
+}
+import ./scene {
+  confirm, enter, hire, hire_with_key, new_code, resign, skip_to, with_server, works,
+}
 
 with scenarios
 
@@ -151,5 +155,61 @@ test "of two changes at once from the same old password, just one is made" {
     for n, reply in replies {
       expect (try_login("meg", "secret number {n}").status() == 200) == (reply.status() == 200)
     }
+  })
+}
+
+test "a new password has the same rules as at joining, and a refused one changes nothing" {
+  with_server(() => {
+    meg = set_up_opening()
+    code = new_code(meg)
+    invitation = meg.post("/people", `{"name":"ann","trusted":true}`).text_at("invitation")
+    for password in ["", "seven c", "password", "long".repeat(1_025)] {
+      body = json.object().put("invitation", invitation).put("password", password)
+      (joined, changed) =
+        (anonymous().post("/join", body.finish()), change(meg, "meg password", password))
+      expect changed.status() == 400 and joined.status() == 400
+      expect changed.text_at("error") == joined.text_at("error")
+    }
+
+    expect meg.post("/me/password", `{"password":"a new secret"}`).status() == 400
+    expect change(meg, from: "", to: "a new secret").status() == 403
+    expect is_logged_in(meg) and works(code) and try_login("meg", "meg password").status() == 200
+  })
+}
+
+test "a stolen session can't be used to guess the password quickly" {
+  with_server(() => {
+    thief = scene.log_in("meg")
+
+    // There are five at once, then one every 1.5 seconds, and after thirty, one every 30 seconds.
+    began = checkpoint().at
+    statuses = tasks.map_index(40, n => change(thief, "guess {n}", "a new secret").status())
+    expect statuses.all(status => status is 403 | 429)
+    expect statuses.count(status => status == 403) <= 5 + (checkpoint().at - began) / 1_500
+
+    var answered = statuses.count(status => status == 403)
+    for n in 0..100 {
+      wait(2s)
+      if change(thief, "try {n}", "a new secret").status() != 429 { answered += 1 }
+    }
+
+    expect answered <= 30 + (checkpoint().at - began) / 30_000
+  })
+}
+
+test "a manager who has forgotten her password is replaced, if there's a free trusted place" {
+  with_server(() => {
+    (meg, is_full) = (set_up_opening(), each(false, true))
+    for n in 1..if is_full { 30 } else { 29 } {
+      _ = meg.post("/people", json.object().put("name", "p{n}").put("trusted", true).finish())
+    }
+
+    start(["MANAGER_NAME=meg2", "MANAGER_PASSWORD=meg2 password"])
+    expect try_login("meg2", "meg2 password").status() == if is_full { 401 } else { 200 }
+    if is_full { return }
+
+    second = scene.log_in("meg2")
+    expect confirm(second, "red", from: "meg").status() == 200
+    expect resign(second, "meg", "thu 08:00").status() == 200 and not is_logged_in(meg)
   })
 }
