@@ -1,4 +1,4 @@
-import server/scenarios { anonymous, count_writes_containing, TestClient }
+import server/scenarios { anonymous, count_writes_containing, kill, start, TestClient }
 import ./scene {
   alarm_times, call_in_sick, confirm, duties, enter, handovers, hire, hire_with_key, log_in,
   new_code, panel, resign, skip_to, with_server, works,
@@ -211,5 +211,44 @@ test "a key's holder has a working code even if the plan has their closing uncov
     expect handovers(meg) == ["thu 22:40-22:45 ann gives red to bo"]
     expect duties(meg)[0] == "thu 23:00 UNCOVERED closing"
     expect works(anns) and not works(bos)
+  })
+}
+
+// This person has red, the only key, and works alone on Thursday. Returns Meg, and their code.
+fn retire_only_key(name: Str, time: Str) -> (TestClient, Text) {
+  meg = log_in("meg")
+  if name == "meg" { _ = meg.post("/keys", `{"label":"red"}`) }
+  code = new_code(if name == "meg" { meg } else { hire_with_key(meg, name, "red") })
+  _ = enter(meg, ["{name} thu 08:00 16:00"])
+  skip_to(time)
+  expect meg.delete("/keys/red").status() == 204
+  (meg, code)
+}
+
+test "retiring a key doesn't stop the code of someone who has just opened with it" with scenarios {
+  with_server(() => {
+    name = each("ann", "meg")
+    (meg, code) = retire_only_key(name, "thu 08:05")
+    if each(false, true) {
+      kill()
+      start([])
+    }
+
+    skip_to("thu 08:10")
+    expect works(code) and meg.get("/plan").int_at("uncovered") == 1
+    expect duties(meg) == ["thu 08:00 {name} opens with red", "thu 16:00 UNCOVERED closing"]
+
+    skip_to("thu 08:31")
+    expect not works(code)
+  })
+}
+
+test "a key that's retired before a duty doesn't count for it" with scenarios {
+  with_server(() => {
+    (meg, code) = retire_only_key(each("ann", "meg"), "thu 07:55")
+    for time in ["07:58", "08:10"] {
+      skip_to("thu {time}")
+      expect not works(code) and meg.get("/plan").int_at("uncovered") == 2
+    }
   })
 }
