@@ -1,10 +1,11 @@
+import random
 import server/scenarios { anonymous, count_writes_containing, kill, start, TestClient }
 import ./scene {
   alarm_times, call_in_sick, confirm, duties, enter, handovers, hire, hire_with_key, log_in,
   new_code, panel, resign, skip_to, with_server, works,
 }
 import ./state { DoorKey, Person }
-import ./week { at, shift }
+import ./week { at, brief, shift }
 
 // Ann opens on Tuesday, and is to give her key to Bo, who closes.
 fn set_up_tuesday() -> (TestClient, TestClient, TestClient) {
@@ -249,6 +250,42 @@ test "a key that's retired before a duty doesn't count for it" with scenarios {
     for time in ["07:58", "08:10"] {
       skip_to("thu {time}")
       expect not works(code) and meg.get("/plan").int_at("uncovered") == 2
+    }
+  })
+}
+
+// This remembers who has had a key from the replies alone, and not from what the server stores.
+test "whoever has had a key since an opening keeps their code, whatever becomes of the key" (
+  seed: u64,
+) with scenarios {
+  with_server(() => {
+    (meg, names) = (log_in("meg"), ["meg", "ann", "bo"])
+    staff = [meg, hire_with_key(meg, "ann", "red"), hire(meg, "bo")]
+    codes = staff.map(person => new_code(person))
+    _ = enter(meg, ["meg thu 08:00 16:00", "ann thu 08:00 16:00", "bo thu 08:00 16:00"])
+
+    var rng = random.new(seed), holders = Map<Text, Text>(), have_had = Set<Text>()
+    holders["red"] = "ann"
+    for step in 0..12 {
+      now = at("thu 07:49") + 4m * step
+      skip_to(brief(now))
+      (label, who) = (["red", "blue"][rng.below(2)], rng.below(3))
+      match rng.below(4) {
+        0 => if meg.delete("/keys/{label}").status() == 204 { _ = holders.swap_remove(label) }
+        1 => if meg.post("/keys", json.object().put("label", label).finish()).status() == 201 {
+          holders[label] = "meg"
+        }
+        2 => if confirm(staff[who], label, from: holders.get(label) else "").status() == 200 {
+          holders[label] = names[who]
+        }
+        else => {}
+      }
+
+      if now < at("thu 08:00") { have_had.clear() }
+      have_had.extend(holders.values())
+      is_due = now <= at("thu 08:30")
+      for n, code in codes { expect works(code) == (is_due and have_had.has(names[n])) }
+      expect duties(meg).has("thu 08:00 UNCOVERED opening") == (is_due and have_had.is_empty())
     }
   })
 }
