@@ -84,8 +84,9 @@
 - A new key is with the manager who adds it. A lost key is retired, and its history is kept. If it
   was ever handed over, its label can't be used again, even if the key turns up.
 - A duty stays in the plan for 30 minutes after its time. Beforehand, having a key for it goes by
-  the plan. Afterward, it means really having one, or having had one since, so an unconfirmed
-  handover ends the receiver's alarm window until they confirm it.
+  the plan. Afterward, it means really having one, or having had one at or since its time,
+  even one that's now retired. So an unconfirmed handover ends the receiver's alarm window until they
+  confirm it.
 - "Around" a duty is 30 minutes on each side. The panel asks the service about each code that's
   typed. The service puts no limit on a panel's tries, and takes longer over a real code than a
   wrong one, so the panel limits guessing and keeps its token safe.

@@ -132,7 +132,8 @@ it said, the time, matching names, hashing codes and writing JSON are only teste
   holder, though a manager can act as someone else by using their invitation. A trusted person who
   names the holder gets the key, within their hourly limit.
 - *History (1).* A new key has no history. Each change of holder adds one handover to it, from the
-  old holder to the new one, who is trusted. Nothing else adds to it, and nothing alters it.
+  old holder to the new one, who is trusted. Nothing else adds to it, and nothing alters it. Who
+  had a key when it was retired is recorded apart from its history, with the time.
 - *What a plan starts from (5).* It uses what's stored: who has each key, which keys are kept, and
   who is trusted or leaving. Its shifts are the entered ones, less absences and any time after
   someone leaves. The reply shows the whole plan and nothing else, with the handovers in order of
@@ -142,7 +143,7 @@ it said, the time, matching names, hashing codes and writing JSON are only teste
 - *Whose duty it is (2, 6).* It belongs to each trusted person who arrives or leaves just then, or
   is called out for it, and who has a key. Until its time, that means the key that they'd have if
   every planned handover were made within its window. Afterward, they have to really hold a key, or
-  have held one since.
+  have held one at or since its time, even if it's now retired.
 - *Shifts.* `GET /shifts` lists each shift as it was entered, until 24 hours after its end, and no
   other.
 - *Days that nobody works (7).* If everyone on a day's shifts is absent or has left, for the whole

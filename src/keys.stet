@@ -6,7 +6,7 @@ import server/rate
 import server/saved_state { Tx }
 import server/verbs { Verbs }
 import ./access { Manager, Worker }
-import ./state { database, DoorKey, Label, Receipt, State }
+import ./state { database, DoorKey, Label, Receipt, Retirement, State }
 
 pub fn add_routes(edit router: http.Router<Text>) {
   router.read("GET /keys", list)
@@ -51,10 +51,10 @@ fn is_in_use(state: State, label: Str) -> Bool {
 
 // For a key that's lost or no longer fits. Its history is kept.
 fn retire(manager: Manager, request: Request, label: Str) -> Response {
-  database.write(request, manager, (state, _) => {
-    if not state.keys.has(label) { fail error.not_found() }
-
+  database.write(request, manager, (state, tx) => {
+    retired = Retirement { holder: error.found(state.keys.get(label)).holder, at: tx.now }
     state.keys.remove(label)
+    state.retirements.insert((label, tx.new_id()), retired)
     http.empty(204)
   })
 }

@@ -7,7 +7,7 @@ import ./alarm_codes
 import ./callouts
 import ./plans { PlanView, VisitView }
 import ./rota { Duty, Shift }
-import ./state { Callout, DoorKey, Person, Receipt, State }
+import ./state { Callout, DoorKey, Person, Receipt, Retirement, State }
 import ./suggestions { Suggestion }
 import ./week { at }
 
@@ -223,15 +223,23 @@ fn has_key(state: State, now: Moment, shown: PlanView, name: Str, duty: Duty) ->
 
   holders.any((_, key) => key.holder == name)
     or state.receipts.all().values().any(it => it.giver == name and duty.at <= it.at)
+    or state.retirements.all().values().any(it => it.holder == name and duty.at <= it.at)
 }
 
 test "a code works around a duty just when its owner could do it and has a key for it" (seed: u64) {
   var state = random_state(seed), rng = random.new(seed)
   all_duties = model_duties(state)
   for now in all_times() {
-    // The keys move about, whatever is planned.
+    // The keys move about, whatever is planned, and some are lost and replaced.
     for (label, key) in state.keys.all().to_list() {
       receiver = staff[rng.below(staff.size)]
+      if rng.below(8) == 0 {
+        state.keys.remove(label)
+        state.retirements.insert((label, "1"), Retirement { holder: key.holder, at: now })
+        state.keys.insert("{label}+", DoorKey { holder: receiver })
+        continue
+      }
+
       if rng.below(4) > 0 or receiver == key.holder { continue }
 
       state.keys.put(label, DoorKey { holder: receiver })

@@ -13,7 +13,7 @@ fn KeyPlace.unplanned(self) -> Journey {
   Journey { key: @label, holder: @holder, is_kept: @is_kept }
 }
 
-// `person` had the key until a handover that was confirmed in the last few minutes.
+// `person` had the key until it was handed over or retired, in the last few minutes.
 pub data RecentHolder { person: Text, key: Text, until: Moment }
 
 pub data Facts {
@@ -257,7 +257,7 @@ fn covers_for(facts: Facts, journeys: [Journey], duty: Duty) -> List<Cover> {
     if facts.rota.can_do(person, duty) { covers.push(Cover { person, key: journey.key }) }
   }
 
-  // An opening doesn't become uncovered because its key has since been passed on.
+  // An opening doesn't become uncovered because its key has since been passed on or retired.
   for recent in facts.recent_holders {
     if duty.at <= recent.until and facts.rota.can_do(recent.person, duty) {
       covers.push(Cover { person: recent.person, key: recent.key })

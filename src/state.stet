@@ -60,6 +60,15 @@ pub ReceiptIndexes is store.Indexes<(Text, Text), Receipt> {
   fn add_keys(edit self, _id: (Text, Text), receipt: Receipt) { @at.add(receipt.at) }
 }
 
+// Who had a key when it was retired. That's no handover, so it isn't in the key's history.
+pub data Retirement { holder: Text, at: Moment }
+
+pub data RetirementIndexes { at: store.Index<Moment> }
+
+pub RetirementIndexes is store.Indexes<(Text, Text), Retirement> {
+  fn add_keys(edit self, _id: (Text, Text), retired: Retirement) { @at.add(retired.at) }
+}
+
 pub data ShiftIndexes { end: store.Index<Moment>, person_and_end: store.Index<(Text, Moment)> }
 
 pub ShiftIndexes is store.Indexes<Text, Shift> {
@@ -104,6 +113,10 @@ pub type State {
 
   // By the key's label, and then oldest first.
   pub receipts: store.Table<(Text, Text), Receipt, store.InMemory, ReceiptIndexes> = store.Table(),
+
+  // Likewise, since a label can be used again if its key was never handed over.
+  pub retirements: store.Table<(Text, Text), Retirement, store.InMemory, RetirementIndexes> =
+    store.Table(),
 
   // By person.
   pub alarm_codes: store.Table<Text, AlarmCode, store.InMemory, AlarmCodeIndexes> = store.Table(),
@@ -183,7 +196,7 @@ pub State is saved_state.Stored {
   fn check_caller(self, user: saved_state.AppUser, now: Moment) { @refuse_if_left(user.id, now) }
 
   fn rules(before: State, after: State, edit tx: Tx) {
-    State { people, keys, receipts, shifts, absences, callouts, alarm_codes } = after
+    State { people, keys, receipts, retirements, shifts, absences, callouts, alarm_codes } = after
     is_manager = tx.role >= manager_role
 
     tx.guard_rule(
@@ -251,6 +264,28 @@ pub State is saved_state.Stored {
       "only a manager adds or retires a key",
       keys.all_changes(before.keys, (_, was, key) => is_manager or (was is none) == (key is none)),
     )
+
+    kept_retired = tx.keeps_rule(
+      "each key that's removed is recorded as retired",
+      keys.all_changes(before.keys, (label, was, key) => {
+        was is none
+          or key is not none
+          or retirements.count_under(label) == before.retirements.count_under(label) + 1
+      }),
+    )
+    proved require kept_retired
+
+    kept_last_holder = tx.keeps_rule(
+      "a retirement names the key's last holder, is dated now, and is never edited or removed",
+      retirements.all_changes(before.retirements, ((label, _), was, added) => {
+        was is none
+          and added is some(retired)
+          and before.keys.get(label)?.holder == retired.holder
+          and not keys.has(label)
+          and retired.at == tx.now
+      }),
+    )
+    proved require kept_last_holder
 
     tx.guard_rule(
       "only a manager marks a key as kept, or as not kept",

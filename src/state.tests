@@ -14,6 +14,7 @@ fn restaurant() -> State {
   state.keys.insert("green", DoorKey { holder: "bo", is_kept: true })
   state.receipts.insert(("red", "1"), Receipt { giver: "meg", receiver: "ann", at: Moment.epoch() })
   state.receipts.insert(("lost", "1"), receipt("meg", "bo"))
+  state.retirements.insert(("lost", "1"), retirement("bo"))
   state.alarm_codes.insert("ann", AlarmCode { hash: "old" })
   state
 }
@@ -75,9 +76,28 @@ test "a key is handed over only to someone who is trusted" {
   expect not may_record("cy", "cy", [receipt("ann", "cy")])
 }
 
+fn retirement(holder: Str) -> Retirement { Retirement { holder, at: Moment.epoch() } }
+
+// Returns whether `user_id` may remove the red key, and record these.
+fn may_retire(user_id: Str, records: [Retirement]) -> Bool {
+  is_allowed(user_id, state => {
+    state.keys.remove("red")
+    for index, added in records { state.retirements.insert(("red", "{index}"), added) }
+  })
+}
+
+test "a key's retirement is recorded once, says what really happened, and stays" {
+  expect not may_retire("meg", [])
+  expect not may_retire("meg", [retirement("ann"), retirement("ann")])
+  expect not may_retire("meg", [retirement("bo")])
+  expect not may_retire("meg", [Retirement { holder: "ann", at: Moment.epoch() + 1s }])
+  expect not is_allowed("meg", state => state.retirements.insert(("red", "1"), retirement("ann")))
+  expect not is_allowed("meg", state => state.retirements.remove(("lost", "1")))
+}
+
 test "only a manager adds or retires a key" {
-  expect is_allowed("meg", state => state.keys.remove("red"))
-  expect not is_allowed("ann", state => state.keys.remove("red"))
+  expect may_retire("meg", [retirement("ann")])
+  expect not may_retire("ann", [retirement("ann")])
   expect not is_allowed("ann", state => state.keys.put("blue", DoorKey { holder: "ann" }))
 }
 

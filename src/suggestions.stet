@@ -123,12 +123,22 @@ fn suggestion(state: State, outlook: Outlook, booked: Callout, uncovered: Int) -
 fn plan_with(state: State, now: Moment, booked: Callout) -> PlanView {
   // Every table is named, so that a new one can't be forgotten. A plan is proved not to depend on
   // the alarm codes, and leaving them out shows that suggestions don't either.
-  State { people, keys, receipts, shifts, absences, callouts: booked_already, alarm_codes: _ } =
-    state
+  State {
+    people,
+    keys,
+    receipts,
+    retirements,
+    shifts,
+    absences,
+    callouts: booked_already,
+    alarm_codes: _,
+  } = state
+
   var trial = State {
     people: copy people,
     keys: copy keys,
     receipts: copy receipts,
+    retirements: copy retirements,
     shifts: copy shifts,
     absences: copy absences,
     callouts: copy booked_already,

@@ -219,3 +219,13 @@ test "after a duty's time, each key is shown with whoever has it now" {
     expect ask(meg, "thu 08:00").json_at("keys") == `[{"label":"red","holder":"ann","kept":false}]`
   })
 }
+
+test "the promised counts allow for an opening whose key has just been retired" {
+  with_server(() => {
+    (meg, _) = set_up_overlap()
+    _ = hire_with_key(meg, "bo", "blue")
+    skip_to("thu 08:05")
+    _ = meg.delete("/keys/red")
+    expect suggested(meg, "thu 23:00") == ["bo 0 0"]
+  })
+}
