@@ -43,8 +43,7 @@ pub fn listing(state: State, now: Moment) -> ShiftsView {
       and (shown.starts, shown.ends) == (shift.starts, shift.ends)
   }
 
-  recent = state.shifts.all_by(it => it.end).from(now - listed_for).to_list()
-  shifts = recent.map(((id, shift)) => view(state, id, shift))
+  shifts = state.shifts_ending_from(now - listed_for).map(((id, shift)) => view(state, id, shift))
   ShiftsView { shifts: shifts.sorted_by(shift => shift.starts) }
 }
 

@@ -157,7 +157,16 @@ pub fn State.current_shifts(self, now: Moment) -> List<(Text, Shift)> {
     if @shifts.row(id) is some(shift) and shift.ends >= now - 30m { result.has((id, shift)) }
   }
 
-  @shifts.all_by(it => it.end).from(now - leeway).to_list()
+  @shifts_ending_from(now - leeway)
+}
+
+pub fn State.shifts_ending_from(self, time: Moment) -> List<(Text, Shift)> {
+  claim every (id, shift) in result { @shifts.row(id) == shift and shift.ends >= time }
+  claim every id: Text {
+    if @shifts.row(id) is some(shift) and shift.ends >= time { result.has((id, shift)) }
+  }
+
+  @shifts.all_by(it => it.end).from(time).to_list()
 }
 
 pub fn State.current_absences(self, now: Moment) -> List<(Text, Absence)> {
