@@ -357,3 +357,27 @@ test "a kept key is to be collected now if its holder isn't trusted" with scenar
     expect meg.get("/plan").json_at("to_collect") == "[]"
   })
 }
+
+test "of two who could take the key and lock up, it goes to whoever comes first" with scenarios {
+  with_server(() => {
+    meg = log_in("meg")
+    for name in each(["bo", "ann"], ["ann", "bo"]) { _ = hire(meg, name) }
+    _ = meg.post("/keys", `{"label":"red"}`)
+    bo_starts = each("16:00", "12:00")
+    _ = enter(meg, ["meg thu 08:00 16:00", "ann thu 10:00 23:00", "bo thu {bo_starts} 23:00"])
+    expect handovers(meg) == ["thu 10:00-16:00 meg gives red to ann"]
+
+    skip_to("thu 12:30")
+    expect handovers(meg) == ["thu 12:30-16:00 meg gives red to ann"]
+  })
+}
+
+test "of two keys that would do, the one that can be handed over sooner is" with scenarios {
+  with_server(() => {
+    meg = log_in("meg")
+    (anns, bos) = each(("red", "blue"), ("blue", "red"))
+    (_, _) = (hire_with_key(meg, "ann", anns), hire_with_key(meg, "bo", bos))
+    _ = enter(meg, ["ann thu 08:00 16:00", "bo thu 18:00 19:00", "meg thu 10:00 23:00"])
+    expect handovers(meg) == ["thu 10:00-16:00 ann gives {anns} to meg"]
+  })
+}
