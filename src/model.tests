@@ -304,6 +304,31 @@ test "handovers are listed by their earliest time, and each key's in the order t
   }
 }
 
+test "waiting within a window, or making a handover at any time in it, leaves the rest alone" (
+  seed: u64,
+) {
+  // The shifts are long enough to outlast the plan's memory of what came before.
+  var state = random_state(seed, step: 2h), rng = random.new(seed)
+  var left = plans.current_plan(state, slot(0)).handovers
+  for now in List.filled_by(8 * slots, n => slot(n, step: 15m)) {
+    for edit handover in left { handover.earliest = max(handover.earliest, now) }
+
+    loop {
+      expect plans.current_plan(state, now).handovers.sorted_by(it => copy it.key)
+        == left.sorted_by(it => copy it.key)
+
+      next = left.find_where(it => {
+        it.earliest == now
+          and state.keys.get(it.key)?.holder == it.from
+          and (it.latest == now or rng.below(20) == 0)
+      })
+
+      made = left.remove(next else break)
+      state.keys.put(made.key, DoorKey { holder: made.to })
+    }
+  }
+}
+
 test "at any time, the plan has just the call-outs that count, and the rest have lapsed" (
   seed: u64,
 ) {

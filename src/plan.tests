@@ -59,8 +59,9 @@ fn with_kept_keys(take facts: Facts, seed: u64) -> Facts {
 type Score = (Int, Int, Int)
 
 // The `fixed` keys stay with those people, and the `free` ones may move. Returns none if the free
-// ones can't all end up with people who may keep them.
-fn best_score(facts: Facts, free: [Text], fixed: [Text] = []) -> Score? {
+// ones can't all end up with people who may keep them. The first handover has to be made by the
+// first of any `deadlines`, and so on. With those, it only matters whether the usual score is met.
+fn best_score(facts: Facts, free: [Text], fixed: [Text] = [], deadlines: [Moment] = []) -> Score? {
   Rota { shifts, trusted, leaving, visits } = facts.rota
 
   // Any key opens the door, so the holders are kept sorted.
@@ -89,6 +90,8 @@ fn best_score(facts: Facts, free: [Text], fixed: [Text] = []) -> Score? {
     var waiting = best.keys()
     while waiting.pop() is some(holders) {
       (nights, missed, handovers) = best.get(holders) else panic("it has a score")
+      if deadlines.get(handovers) is some(deadline) and deadline < now { continue }
+
       after = (nights, missed, handovers + 1)
       for key, holder in holders {
         if not there.has(holder) { continue }
@@ -126,14 +129,14 @@ fn best_score(facts: Facts, free: [Text], fixed: [Text] = []) -> Score? {
 fn is_stranded(facts: Facts, holder: Text) -> Bool { best_score(facts, [holder]) is none }
 
 // A key that's kept, or can't be got back, stays where it is, and its holder may still use it.
-fn model_score(facts: Facts) -> Score? {
+fn model_score(facts: Facts, deadlines: [Moment] = []) -> Score? {
   var free = List<Text>(), fixed = List<Text>()
   for key in facts.keys {
     stays = key.is_kept or is_stranded(facts, key.holder)
     if stays { fixed.push(key.holder) } else { free.push(key.holder) }
   }
 
-  best_score(facts, free, fixed)
+  best_score(facts, free, fixed, deadlines)
 }
 
 fn score_of(facts: Facts, plan: Plan) -> Score {
@@ -151,6 +154,39 @@ test "with up to three keys, no plan is better" (seed: u64) {
   plan = make(facts)
   expect plan.recalls.is_empty() == facts.keys.all(key => not is_stranded(facts, key.holder))
   expect score_of(facts, plan) == model_score(facts)
+}
+
+// These have up to three keys, and may have call-outs and kept keys.
+fn facts_with_few_keys(seed: u64) -> Facts {
+  var facts = random_facts(seed, 1 + Int(seed % 3), staff_count: 5 + Int(seed / 3 % 4))
+  if each(false, true) { facts = with_callouts(facts, seed) }
+  if each(false, true) { facts = with_kept_keys(facts, seed) }
+  facts
+}
+
+fn starts_of(plan: Plan) -> List<Moment> {
+  plan.journeys.flat_map(journey => journey.handovers.map(handover => handover.earliest)).sorted()
+}
+
+test "no equal plan can start each handover as soon, and one sooner" (seed: u64) {
+  facts = facts_with_few_keys(seed)
+  plan = make(facts)
+  (score, starts) = (score_of(facts, plan), starts_of(plan))
+  expect model_score(facts) == score and model_score(facts, deadlines: starts) == score
+  for n in 0..starts.size {
+    var sooner = copy starts
+    sooner[n] -= 1h
+    expect model_score(facts, deadlines: sooner.sorted()) != score
+  }
+}
+
+test "no equal plan can start a handover sooner, and each of those after it as soon" (seed: u64) {
+  facts = facts_with_few_keys(seed)
+  plan = make(facts)
+  (score, starts) = (score_of(facts, plan), starts_of(plan))
+  for n, start in starts {
+    expect model_score(facts, deadlines: List.filled(n + 1, start - 1h) + starts[n + 1..]) != score
+  }
 }
 
 fn facts_with_many_keys(seed: u64) -> Facts {

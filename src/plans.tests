@@ -381,3 +381,18 @@ test "of two keys that would do, the one that can be handed over sooner is" with
     expect handovers(meg) == ["thu 10:00-16:00 ann gives {anns} to meg"]
   })
 }
+
+test "a handover stays as it is, long after someone else has come back from an absence"
+    with scenarios {
+  with_server(() => {
+    meg = log_in("meg")
+    for name in each(["bo", "ann"], ["ann", "bo"]) { _ = hire(meg, name) }
+    _ = meg.post("/keys", `{"label":"red"}`)
+    _ = enter(meg, ["meg thu 08:00 16:00", "ann thu 10:00 23:00", "bo thu 09:00 23:00"])
+    _ = call_in_sick(meg, "bo", "thu 09:00", "thu 12:00")
+    for time in ["10:00", "12:15", "12:45", "15:59"] {
+      skip_to("thu {time}")
+      expect handovers(meg) == ["thu {time}-16:00 meg gives red to ann"]
+    }
+  })
+}
