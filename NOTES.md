@@ -24,6 +24,9 @@
 11. The plan never asks for a kept key to be handed over, even if that leaves a duty uncovered.
 12. Only a manager marks a key as kept, and it stops being kept when its holder changes.
 13. Once someone has changed their password, their old password, sessions and alarm code don't work.
+14. With up to three keys, no equal plan can start each handover as soon, and one sooner. Handing
+    over sooner never costs cover or an extra handover.
+15. With up to three keys, following a plan, or waiting within a window, leaves the rest of it alone.
 
 ## Other rules
 - Whoever is first in opens, and whoever is last out locks up. If several arrive or leave together,
@@ -57,9 +60,11 @@
   is entered whole or not at all. A shift counts towards the 1,000 until 30 minutes after its end,
   though it's listed for longer.
 - A plan first gets the keys that aren't kept back from leavers and from people who aren't trusted,
-  the latter on the first day that it can. Then it covers duties, and then it saves handovers. Of
-  two equal plans, it takes the one that hands over sooner, though with more than three keys it may
-  take either. One person may hold several keys.
+  the latter on the first day that it can. Then it covers duties, and then it saves handovers. One
+  person may hold several keys.
+- Of two equal plans, it takes the one whose last handover can start sooner. If those tie, it goes
+  by the one before, and so on. A window that's already open counts from when it opened. With more
+  than three keys, it may take either plan.
 - The plan lists handovers by `earliest`, and each key's in the order that they're made.
 - A leaver's last entered shift counts as their final one, unless their resignation has
   `more_shifts`. Shifts are cut off at `leaves_at`, and if they're absent for the last, the one

@@ -88,6 +88,9 @@ If someone is locking up more than 30 minutes late, their code is refused. The m
 their shift in `GET /shifts`, deletes it, and enters it again with the time that they'll really
 leave. The closing moves to that time, and their code works around it if they have a key.
 
+Of two plans that cover as much with as few handovers, it takes the one whose last handover can start
+sooner, and if those tie, it goes by the one before. With more than three keys, it may take either.
+
 A leaver's last entered shift counts as their final one, so the plan asks for their key by then. If
 they have more shifts to come, send `"more_shifts": true` with the resignation, and they're planned
 like someone who's staying. It's shown wherever `leaves_at` is. It stops counting once `leaves_at`
@@ -209,7 +212,10 @@ What's said above about who has a key for a duty rests on it.
   early uncovers nothing.
 - A key that isn't kept is left to collect only if no handovers could get it back.
 - Each key's handovers are listed in the order that they're made.
-- Following a plan for three keys doesn't change the rest of its handovers.
+- That with up to three keys, no equal plan hands over sooner (14), against the model that tries
+  everything.
+- That with up to three keys, waiting within a window, or making a handover at any time in it,
+  doesn't change the rest of the plan's handovers (15).
 - The replies of the other routes, who may use each route, confirmations that race, and crashes.
 - A leaver's password and sessions stop working, and so do the invitations that they made.
 - Changing a password ends the old one, and its owner's sessions and alarm code (13), even if

@@ -2,8 +2,9 @@
 import ./journey { Handover }
 import ./rota { duties, Duty, Rota, Shift }
 
-// The shortest run of handovers that takes a key from one person to `receiver`.
-pub data Relay { receiver: Text, handovers: List<Handover> }
+// The shortest run of handovers that takes a key from one person to `receiver`, and of those the
+// soonest. `starts` says when each one's window opens, even if that's past, with the latest first.
+pub data Relay { receiver: Text, handovers: List<Handover> = [], starts: List<Moment> = [] }
 
 // The restaurant may have two of these on one date, or one that lasts for several.
 pub data Day {
@@ -26,13 +27,13 @@ pub fn days(rota: Rota, now: Moment, holders: [Text]) -> List<Day> {
 
     shifts = carrying.filter(shift => opening.at <= shift.starts and shift.ends <= closing.at)
     people = Set.of(shifts.map(shift => copy shift.person)).keys()
-    meetings = meetings_in(shifts, now)
+    meetings = meetings_in(shifts.filter(shift => shift.ends >= now))
     found.push(Day {
       opening,
       closing,
       openers: people.filter(person => rota.can_do(person, opening)),
       closers: people.filter(person => rota.can_do(person, closing)),
-      relays: Map.of(people, person => (person, relays_from(person, meetings, rota.trusted))),
+      relays: Map.of(people, person => (person, relays_from(person, meetings, rota.trusted, now))),
     })
   }
 
@@ -42,9 +43,9 @@ pub fn days(rota: Rota, now: Moment, holders: [Text]) -> List<Day> {
 // Everyone who is at work at one moment. Those who stay longest come first.
 data Meeting { at: Moment, present: List<Shift> }
 
-// Any two people who will meet are both there now, or when the later of them arrives.
-fn meetings_in(shifts: [Shift], now: Moment) -> List<Meeting> {
-  var times = shifts.map(shift => max(shift.starts, now)).sorted()
+// Any two people who will meet are both there when the later of them arrives.
+fn meetings_in(shifts: [Shift]) -> List<Meeting> {
+  var times = shifts.map(shift => shift.starts).sorted()
   times.dedup()
   latest_first = shifts.sorted_by(shift => shift.ends).reversed()
   times.map(at => Meeting {
@@ -53,27 +54,35 @@ fn meetings_in(shifts: [Shift], now: Moment) -> List<Meeting> {
   })
 }
 
-fn relays_from(holder: Str, meetings: [Meeting], trusted: Set<Text>) -> List<Relay> {
-  var shortest = Map<Text, List<Handover>>()
-  shortest[holder] = []
+fn relays_from(holder: Str, meetings: [Meeting], trusted: Set<Text>, now: Moment) -> List<Relay> {
+  var shortest = Map<Text, Relay>()
+  shortest[holder] = Relay { receiver: holder }
   for meeting in meetings {
-    reached = meeting.present.filter_map(shift => (copy shift, copy try shortest.get(shift.person)))
-    (giver, so_far) = reached.min_by(((_, handovers)) => handovers.size) else continue
+    reached = meeting.present.filter_map(shift => (shift, try shortest.get(shift.person)))
+    (giver, so_far) =
+      copy (reached.min_by(((_, relay)) => (relay.starts.size, relay.starts[..])) else continue)
     for receiver in meeting.present {
       if not trusted.has(receiver.person) { continue }
-      if shortest.get(receiver.person) is some(known) and known.size <= so_far.size + 1 { continue }
+      if shortest.get(receiver.person) is some(known)
+          and known.starts.size <= so_far.starts.size + 1 {
+        continue
+      }
 
-      shortest[receiver.person] = followed_by(so_far, Handover {
-        giver: giver.person,
+      shortest[receiver.person] = Relay {
         receiver: receiver.person,
-        earliest: meeting.at,
-        latest: min(giver.ends, receiver.ends),
-      })
+        handovers: followed_by(so_far.handovers, Handover {
+          giver: giver.person,
+          receiver: receiver.person,
+          earliest: max(meeting.at, now),
+          latest: min(giver.ends, receiver.ends),
+        }),
+        starts: [meeting.at] + so_far.starts,
+      }
     }
   }
 
   _ = shortest.swap_remove(holder)
-  shortest.map((receiver, handovers) => Relay { receiver, handovers })
+  shortest.values()
 }
 
 // The earlier handovers have to be made in time for the next one.

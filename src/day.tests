@@ -34,3 +34,15 @@ test "only the time that's left is offered" {
   expect ann_to_cy(shifts, now: "mon 16:00") == relay(["ann cy mon 16:00 16:00"])
   expect ann_to_cy(shifts, now: "mon 16:01") is none
 }
+
+test "of two equal ways, a key goes by the one that starts sooner" {
+  shifts: [Str] = [
+    "ann mon 08:00 12:00",
+    "bo mon 09:00 18:00",
+    "ed mon 11:00 20:00",
+    "cy mon 17:00 23:00",
+  ]
+  expect ann_to_cy(shifts) == relay(["ann bo mon 09:00 12:00", "bo cy mon 17:00 18:00"])
+  expect ann_to_cy(shifts, now: "mon 11:30")
+    == relay(["ann bo mon 11:30 12:00", "bo cy mon 17:00 18:00"])
+}

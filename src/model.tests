@@ -304,12 +304,34 @@ test "handovers are listed by their earliest time, and each key's in the order t
   }
 }
 
+// Eight people work on each of three days, so many plans tie. Some of them come in late.
+fn busy_state(seed: u64) -> State {
+  var rng = random.new(seed), state = State {}
+  for person in List.filled_by(8, n => "{n}") {
+    state.people.insert(person, Person { name: person, is_trusted: true })
+    for opens in [0, 16, 32] {
+      starts = slot(opens + rng.below(7), step: 1h)
+      shift = Shift { person, starts, ends: starts + 1h * (3 + rng.below(7)) }
+      state.shifts.insert("{person} {opens}", shift)
+
+      late = Absence { person, from: starts, until: starts + 1h * (1 + rng.below(3)) }
+      if rng.below(3) == 0 { state.absences.insert("{person} {opens}", late) }
+    }
+  }
+
+  for n in 0..1 + rng.below(3) {
+    state.keys.insert("key-{n}", DoorKey { holder: "{rng.below(8)}" })
+  }
+
+  state
+}
+
 test "waiting within a window, or making a handover at any time in it, leaves the rest alone" (
   seed: u64,
 ) {
   // The shifts are long enough to outlast the plan's memory of what came before.
-  var state = random_state(seed, step: 2h), rng = random.new(seed)
-  var left = plans.current_plan(state, slot(0)).handovers
+  var state = if each(false, true) { busy_state(seed) } else { random_state(seed, step: 2h) }
+  var rng = random.new(seed), left = plans.current_plan(state, slot(0)).handovers
   for now in List.filled_by(8 * slots, n => slot(n, step: 15m)) {
     for edit handover in left { handover.earliest = max(handover.earliest, now) }
 

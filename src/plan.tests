@@ -156,9 +156,27 @@ test "with up to three keys, no plan is better" (seed: u64) {
   expect score_of(facts, plan) == model_score(facts)
 }
 
+// Nearly everyone works on both of two days, so there are many equal ways to pass a key along.
+fn with_busy_days(take facts: Facts, seed: u64) -> Facts {
+  var rng = random.new(seed ^ 2), shifts = List<Shift>()
+  for opens in [0, 15] {
+    for person in staff {
+      starts = opens + rng.below(9)
+      shift = Shift { person, starts: hour(starts), ends: hour(starts + 2 + rng.below(5)) }
+      if rng.below(6) > 0 { shifts.push(shift) }
+    }
+  }
+
+  Facts {
+    ..facts,
+    rota: Rota { shifts, trusted: Set.of(staff.map(name => copy name)), leaving: Set() },
+  }
+}
+
 // These have up to three keys, and may have call-outs and kept keys.
 fn facts_with_few_keys(seed: u64) -> Facts {
   var facts = random_facts(seed, 1 + Int(seed % 3), staff_count: 5 + Int(seed / 3 % 4))
+  if each(false, true) { facts = with_busy_days(facts, seed) }
   if each(false, true) { facts = with_callouts(facts, seed) }
   if each(false, true) { facts = with_kept_keys(facts, seed) }
   facts

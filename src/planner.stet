@@ -11,6 +11,7 @@ import ./day { Day, Relay }
 import ./flow { Arc, Network, Paths }
 import ./journey { Journey }
 import ./rota { Duty, DutyKind, Rota }
+import ./timing { Draft, Timings }
 
 const keys_at_once = 3
 
@@ -131,8 +132,8 @@ type Chance {
 
 type Move { receiver: Size, relay: Relay }
 
-// Of two plans that cost the same, the one that moves a key sooner is better, since a handover
-// that's missed then has another chance. So the longest relay comes first, and staying put last.
+// This order settles exact ties, with staying put last. It's still the same once a relay's first
+// handover has been made, so following a plan doesn't change the rest of it.
 fn Placings.moves_on(self, today: Day) -> List<List<Move>> {
   @people.map(holder => {
     relays = today.relays.get(holder) else return List<Move>()
@@ -141,18 +142,52 @@ fn Placings.moves_on(self, today: Day) -> List<List<Move>> {
   })
 }
 
-// Turns the costs from just after a key's chance to move into those from just before it.
-fn Placings.weigh(self, edit costs: List<Int>, key: Size, moves: [List<Move>]) -> Chance {
-  (later, stride) = (copy costs, @stride(key))
-  var best = List<u8?>.filled(@size, none)
-  for placing, holder in @digits[key] {
-    for index, move in reverse moves[holder] {
-      moved = placing + (move.receiver - holder) * stride
-      cost = later[moved] + move.relay.handovers.size * one_handover
-      if cost <= costs[placing] {
-        costs[placing] = cost
-        best[placing] = u8(index)
+// Turns each placing's cost and timing from just after a key's chance to move into those from just
+// before it. Of two plans that cost the same, the one that hands over sooner is better, since a
+// handover that's missed then has another chance.
+fn Placings.weigh(
+  self,
+  edit costs: List<Int>,
+  edit timings: Timings,
+  key: Size,
+  moves: [List<Move>],
+) -> Chance {
+  stride = @stride(key)
+  involved = List.filled_by(@people.size, person => person).filter(person => {
+    not moves[person].is_empty() or moves.any(own => own.any(move => move.receiver == person))
+  })
+
+  var best = List<u8?>.filled(@size, none), later = List.filled(@people.size, (0, u32(0)))
+  for first, digit in @digits[key] {
+    if digit > 0 { continue }
+
+    // These placings differ only in who has this key. No move can improve on the cheapest.
+    var least = Int.max_value()
+    for holder in involved {
+      placing = first + holder * stride
+      later[holder] = (costs[placing], timings.by_placing[placing])
+      least = min(least, costs[placing])
+    }
+
+    for holder in involved {
+      placing = first + holder * stride
+      if costs[placing] == least { continue }
+
+      var chosen = Draft { timing: later[holder].1, starts: [] }
+      for index, move in reverse moves[holder] {
+        (later_cost, timing) = later[move.receiver]
+        cost = later_cost + move.relay.handovers.size * one_handover
+        if cost > costs[placing] { continue }
+
+        draft = Draft { timing, starts: move.relay.starts }
+        if cost < costs[placing] or timings.is_as_soon(draft, chosen) {
+          costs[placing] = cost
+          chosen = draft
+          best[placing] = u8(index)
+        }
       }
+
+      timings.by_placing[placing] = timings.number_of(chosen)
     }
   }
 
@@ -165,13 +200,18 @@ fn search(rota: Rota, days: [Day], keys: [Journey], others: [Journey]) -> List<J
   placings = Placings(rota.trusted.union(holders).keys().sorted(), keys.size)
 
   var costs = List.filled(placings.size, 0), chances = List<Chance>()
+  var timings = Timings(placings.size)
   placings.charge_keys(edit costs, left_in_wrong_hands, person => not rota.may_keep_key(person))
   for today in reverse days {
     placings.charge_keys(edit costs, untrusted_at_closing, person => not rota.trusted.has(person))
     placings.charge_duty(edit costs, today.closing, today.closers, others)
     moves = placings.moves_on(today)
     if moves.any(own => not own.is_empty()) {
-      for key in reverse 0..keys.size { chances.push(placings.weigh(edit costs, key, moves)) }
+      for key in reverse 0..keys.size {
+        chances.push(placings.weigh(edit costs, edit timings, key, moves))
+      }
+
+      timings.finish_day()
     }
 
     placings.charge_duty(edit costs, today.opening, today.openers, others)

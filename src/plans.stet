@@ -10,7 +10,7 @@ import ./callout
 import ./deserted { is_deserted_day }
 import ./journey { Handover }
 import ./plan { Assignment, Facts, KeyPlace, Plan, RecentHolder }
-import ./rota { DutyKind, leeway, Rota, Shift, Visit }
+import ./rota { DutyKind, leeway, longest_shift, Rota, Shift, Visit }
 import ./state { database, State }
 
 pub fn add_routes(edit router: http.Router<Text>) { router.read("GET /plan", show) }
@@ -128,7 +128,7 @@ spec fn had_key_until(
     and at <= now + 30m
 }
 
-// It has the shifts and absences that were current at `since`, and no call-outs.
+// It has the shifts that were current at `since`, and no call-outs.
 pub fn rota_at(state: State, now: Moment, since: Moment) -> Rota {
   claim every id: Text {
     result.trusted.has(id) == (state.people.row(id) is some(person) and person.may_carry_key(now))
@@ -149,7 +149,9 @@ pub fn rota_at(state: State, now: Moment, since: Moment) -> Rota {
   }
 
   entered = state.current_shifts(since).filter_map(((_, shift)) => state.before_leaving(shift))
-  absences = state.current_absences(since).map(((_, away)) => away)
+
+  // An absence that's long over still says when its person came in, which decides between plans.
+  absences = state.current_absences(since - longest_shift).map(((_, away)) => away)
   Rota { shifts: absence.attended(entered, absences), trusted, leaving }
 }
 
@@ -180,7 +182,7 @@ spec fn is_last_shift_final(state: State, now: Moment, id: Str) -> Bool {
 
 spec fn will_be_worked(state: State, since: Moment, stretch: Shift) -> Bool {
   is_entered = any (_, shift) in state.current_shifts(since) { is_part_of(stretch, shift) }
-  is_absent = any (_, away) in state.current_absences(since) { is_missed(stretch, away) }
+  is_absent = any (_, away) in state.current_absences(since - 24h) { is_missed(stretch, away) }
   has_left = state.people.row(stretch.person)?.leaves_at is some(time) and time < stretch.ends
   is_entered and not is_absent and not has_left
 }

@@ -4,6 +4,8 @@
 // leaves.
 pub data Shift { person: Text, starts: Moment, ends: Moment } where starts < ends
 
+pub const longest_shift = 24h
+
 // How early or late someone may be for an opening or a closing.
 pub const leeway = 30m
 

@@ -4,7 +4,7 @@ import json { Json }
 import server/http { Request, Response }
 import server/verbs { Verbs }
 import ./access { Manager, Worker }
-import ./rota { Shift }
+import ./rota { longest_shift, Shift }
 import ./state { database, State }
 
 pub fn add_routes(edit router: http.Router<Text>) {
@@ -49,7 +49,8 @@ pub fn listing(state: State, now: Moment) -> ShiftsView {
 
 // A mistyped date would otherwise hide the closings of several days.
 data NewShift is Json { person: Text, starts: Moment, ends: Moment }
-  where starts < ends and ends <= starts + 24h, "must end after it starts, and within 24 hours"
+  where starts < ends and ends <= starts + longest_shift,
+    "must end after it starts, and within 24 hours"
 
 data NewShifts is Json { shifts: List<NewShift> }
 
