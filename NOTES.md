@@ -1,9 +1,7 @@
 # Notes
 
 ## Open questions
-- What should happen to a kept key whose holder is leaving, or isn't trusted? It can't be handed
-  over (rule 11), and mustn't go home with a leaver for good (rule 3). For now the manager is to
-  collect it, even if a handover could have got it back. Sending `kept` false lets the plan do that.
+None.
 
 ## Rules that must always hold
 1. Each key has exactly one recorded holder, which changes only when the receiver confirms.
@@ -13,7 +11,7 @@
    that counts, and only to someone who is trusted with a key.
 5. A plan starts from where the keys really are, covers all that can be covered without moving a key
    that's kept or is to be collected, and asks for no more handovers than that takes. With more than
-   three keys, a long rota may have handovers to spare, but never less cover.
+   three keys, any rota may have handovers to spare, even one week's, but never less cover.
 6. Someone's alarm code works around a duty just when they could do it, and either have a key for it
    or are a key's recorded holder, whoever the plan names. It works at no other time.
 7. A day that was entered never leaves the plan unflagged because nobody is left to work it.
@@ -78,7 +76,8 @@
   their final shift ends, if they're trusted.
 - A kept key's holder uses it for their own duties and call-outs, and may carry other keys too.
 - A key stays kept through its holder's absence, resignation or loss of trust. It's to be collected
-  when a leaver's final shift ends, or now if that's over or its holder isn't trusted.
+  when a leaver's final shift ends, or now if that's over or its holder isn't trusted. That's so
+  even if a handover could have got it back, and sending `kept` false lets the plan do that.
 - Any key can be marked, whoever has it, and that adds nothing to its history. A new key isn't kept,
   and nor is one that comes back to someone who had kept it.
 - Any trusted person can confirm that they have a key, at any time, planned or not, even a kept one.

@@ -101,8 +101,9 @@ collected.
 The manager can mark any key as `kept`, which is shown wherever its `label` and `holder` are. It
 then stays with its holder, who uses it for their own duties and call-outs. The plan asks for no
 handover of it, even if that leaves a duty uncovered, and plans the other keys around it. If its
-holder is a leaver or isn't trusted, it's listed in `to_collect`. Anyone trusted can still confirm
-that they have it, and it stops being kept when its holder changes.
+holder is a leaver or isn't trusted, it's listed in `to_collect`, and sending `kept` false lets the
+plan hand it over instead. Anyone trusted can still confirm that they have it, and it stops being
+kept when its holder changes.
 
 When a duty has no key, the manager can call someone out just to open or lock up. For the 15 minutes
 after the opening, or before the closing, they can also bring, leave or take a key. The suggestions
