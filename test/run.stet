@@ -1,16 +1,17 @@
 // Fills the built server to its quotas, times the plan and the alarm check, and checks that the
-// plan survives a kill.
+// plan and a new password survive a kill.
 import exec
 import json { Json }
 import tasks
 import web
 import ./driver {
   book_openings, client, Code, fill_quotas, log_in, Login, manager, name_of, NewShifts, panel_token,
-  post, rota, Shift, start, suggestions_path, timed,
+  post, rota, Session, Shift, start, suggestions_path, timed,
 }
 
 data Invited is Json { invitation: Text }
 data Joining is Json { invitation: Text, password: Text }
+data NewPassword is Json { old_password: Text, password: Text }
 data Resignation is Json { leaves_at: Moment }
 data Marking is Json { kept: Bool }
 data Handovers is Json { handovers: List<Handover> }
@@ -153,10 +154,16 @@ fn main() {
   }
 
   keep_first_key(api)
+  _ = api.request("/keys/key-11", web.Request { method: "DELETE" })
   plan = get_plan(api)
+
+  // The scenes use quick hashes, so this is the one change of password with real ones.
+  change = NewPassword { old_password: manager.password, password: "the longest one ".repeat(256) }
+  _ = api.post_json<Session>("/me/password", json.encode(change))
 
   _ = exec.stop(server, :kill, 0s)
   server = start()
-  if get_plan(api) != plan { panic("the plan has changed") }
+  again = log_in(Login { ..manager, password: change.password })
+  if get_plan(again) != plan { panic("the plan has changed") }
   if exec.stop(server, :term, 10s) is not :exited(0) { panic("the server didn't stop cleanly") }
 }
