@@ -24,7 +24,7 @@ None.
 13. Once someone has changed their password, their old password, sessions and alarm code don't work.
 14. With up to three keys, no equal plan can start each handover as soon, and one sooner. Handing
     over sooner never costs cover or an extra handover.
-15. With up to three keys, following a plan, or waiting within a window, leaves the rest of it alone.
+15. With up to three keys, following a plan, or waiting within a window, leaves the rest alone.
 
 ## Other rules
 - Whoever is first in opens, and whoever is last out locks up. If several arrive or leave together,
@@ -89,8 +89,8 @@ None.
   was ever handed over, its label can't be used again, even if the key turns up.
 - A duty stays in the plan for 30 minutes after its time. Beforehand, having a key for it goes by
   the plan. Afterward, it means really having one, or having had one at or since its time,
-  even one that's now retired. So an unconfirmed handover ends the receiver's alarm window until they
-  confirm it.
+  even one that's now retired. So an unconfirmed handover ends the receiver's alarm window until
+  they confirm it.
 - "Around" a duty is 30 minutes on each side. The panel asks the service about each code that's
   typed. The service puts no limit on a panel's tries, and takes longer over a real code than a
   wrong one, so the panel limits guessing and keeps its token safe.

@@ -16,11 +16,11 @@ It listens on `HOST` and `PORT` (127.0.0.1:8080), and keeps its data in the fold
 The manager's account is made the first time that their name is given. `ALARM_PANELS` is an optional
 list of `name:token` pairs, separated by commas.
 
-`MANAGER_PASSWORD` is only that account's first password. To change it, use `POST /me/password`. If a
-manager has forgotten theirs, restart with a new `MANAGER_NAME` and `MANAGER_PASSWORD`, which adds a
-second manager. As that one, confirm any keys that the old account has, and record its resignation.
-A manager is added as trusted, so this needs one of the 30 trusted places to be free. Keep one spare,
-since only a manager can free one.
+`MANAGER_PASSWORD` is only that account's first password. To change it, use `POST /me/password`. If
+a manager has forgotten theirs, restart with a new `MANAGER_NAME` and `MANAGER_PASSWORD`, which adds
+a second manager. As that one, confirm any keys that the old account has, and record its
+resignation. A manager is added as trusted, so this needs one of the 30 trusted places to be free.
+Keep one spare, since only a manager can free one.
 
 In another shell, plan a day on which Meg opens and Ann locks up, with one key:
 
@@ -88,8 +88,9 @@ If someone is locking up more than 30 minutes late, their code is refused. The m
 their shift in `GET /shifts`, deletes it, and enters it again with the time that they'll really
 leave. The closing moves to that time, and their code works around it if they have a key.
 
-Of two plans that cover as much with as few handovers, it takes the one whose last handover can start
-sooner, and if those tie, it goes by the one before. With more than three keys, it may take either.
+Of two plans that cover as much with as few handovers, it takes the one whose last handover can
+start sooner, and if those tie, it goes by the one before. With more than three keys, it may take
+either.
 
 A leaver's last entered shift counts as their final one, so the plan asks for their key by then. If
 they have more shifts to come, send `"more_shifts": true` with the resignation, and they're planned
@@ -115,13 +116,13 @@ call-out has `lapsed` while it doesn't count, as when its duty has moved, and a 
 wouldn't count gets 409. NOTES.md has the rules.
 
 There's room for 2,000 people, 30 of them trusted at a time, 12 keys, and 1,000 shifts, 200 absences
-and 200 call-outs ahead. Planning takes about a second at those limits, and about a millisecond for
+and 200 call-outs ahead. Planning takes a second or two at those limits, and about a millisecond for
 a week with nine people and three keys. More than three keys can add about 30 ms. Staff take turns
 for `GET /plan` and `GET /me/alarm`, two people at a time, and get 429 after waiting 25 seconds. The
 alarm panel doesn't wait for a turn.
 
 Suggestions make a plan for each person who could be booked. That takes under a tenth of a second
-for four weeks with nine people and three keys, and 40 to 50 seconds at the limits, which
+for four weeks with nine people and three keys, and 30 to 50 seconds at the limits, which
 slow/suggestions.stet measures. They're worked out one at a time, apart from the staff's turns, and
 get 429 after waiting 25 seconds.
 
