@@ -88,23 +88,15 @@ If someone is locking up more than 30 minutes late, their code is refused. The m
 their shift in `GET /shifts`, deletes it, and enters it again with the time that they'll really
 leave. The closing moves to that time, and their code works around it if they have a key.
 
-Of two plans that cover as much with as few handovers, it takes the one whose last handover can
-start sooner, and if those tie, it goes by the one before. With more than three keys, it may take
-either.
-
 A leaver's last entered shift counts as their final one, so the plan asks for their key by then. If
 they have more shifts to come, send `"more_shifts": true` with the resignation, and they're planned
-like someone who's staying. It's shown wherever `leaves_at` is. It stops counting once `leaves_at`
-is seven days or less after now, or seven days or less after the end of anyone's entered shift. The
-service takes the manager's word for it, so if the promised shifts never come, a key may have to be
-collected.
+like someone who's staying. It's shown wherever `leaves_at` is, even after it stops counting.
+That's once `leaves_at` is seven days or less after now, or after the end of anyone's entered shift,
+worked or not. It's false if it's left out, even when a resignation is sent again, and withdrawing
+the resignation clears it. The service takes the manager's word for it, so if the promised shifts
+never come, a key may have to be collected.
 
-The manager can mark any key as `kept`, which is shown wherever its `label` and `holder` are. It
-then stays with its holder, who uses it for their own duties and call-outs. The plan asks for no
-handover of it, even if that leaves a duty uncovered, and plans the other keys around it. If its
-holder is a leaver or isn't trusted, it's listed in `to_collect`, and sending `kept` false lets the
-plan hand it over instead. Anyone trusted can still confirm that they have it, and it stops being
-kept when its holder changes.
+The manager can mark a key as `kept`, so that it stays with its holder (rule 9 in NOTES.md).
 
 When a duty has no key, the manager can call someone out just to open or lock up. For the 15 minutes
 after the opening, or before the closing, they can also bring, leave or take a key. The suggestions
@@ -145,13 +137,13 @@ it said, the time, matching names, hashing codes and writing JSON are only teste
   `earliest`. That it's the best plan is only tested.
 - *Duties (2).* The plan lists each opening and closing of those shifts once, until 30 minutes after
   its time. It names someone whom the duty belongs to, and flags it just when there's nobody.
-- *Whose duty it is (2, 6).* It belongs to each trusted person who arrives or leaves just then, or
+- *Whose duty it is (2, 8).* It belongs to each trusted person who arrives or leaves just then, or
   is called out for it, and who has a key. Until its time, that means the key that they'd have if
   every planned handover were made within its window. Afterward, they have to really hold a key, or
   have held one at or since its time, even if it's now retired.
 - *Shifts.* `GET /shifts` lists each shift as it was entered, until 24 hours after its end, and no
   other.
-- *Days that nobody works (7).* If everyone on a day's shifts is absent or has left, for the whole
+- *Days that nobody works (2).* If everyone on a day's shifts is absent or has left, for the whole
   of them, its opening and closing stay in the plan, flagged. That no other day is flagged this way
   is only tested.
 - *Leavers (3).* Someone who has resigned is planned as a leaver unless `more_shifts` counts, as
@@ -159,16 +151,16 @@ it said, the time, matching names, hashing codes and writing JSON are only teste
 - *Keys to collect (3).* A key is listed to collect just when its holder is a leaver or isn't
   trusted, and the plan doesn't hand it over. It's due at the end of the leaver's final shift, or
   now if that's over or the holder isn't trusted.
-- *Kept keys (11, 12).* The plan shows no handover of a kept key. So if its holder is a leaver or
+- *Kept keys (9).* The plan shows no handover of a kept key. So if its holder is a leaver or
   isn't trusted, it's listed to collect. A new key isn't kept, and a key stops being kept when its
   holder changes. Confirming a key that's already yours leaves it kept.
-- *Call-outs (9, 10).* A call-out never changes the openings and closings. It counts just when
+- *Call-outs (10).* A call-out never changes the openings and closings. It counts just when
   NOTES.md says, and lasts for 15 minutes, or the whole day if that's shorter. The plan and the
   alarm codes use just the call-outs that count, and the plan lists just those.
-- *Suggestions (8).* Each suggested person passes the checks that a booking makes. A trial booking
+- *Suggestions (11).* Each suggested person passes the checks that a booking makes. A trial booking
   of them, at that same moment, covers the duty, leaves fewer duties uncovered, and gives the
   promised counts. That a real booking gives the same plan as the trial is only tested.
-- *Alarm codes (6).* The panel is told that a code is active just when it's within 30 minutes of a
+- *Alarm codes (8).* The panel is told that a code is active just when it's within 30 minutes of a
   duty that belongs to its owner, whoever the plan names, or of one that they could do while they're
   a key's recorded holder. So before a duty, it works both for someone who is yet to be given the
   key, and for the person who still has it. A code that's out of its hours gets the same answer as a
@@ -187,7 +179,7 @@ What's said above about who has a key for a duty rests on it.
   late in its window each handover is made (3).
 - A leaver's call-out ends before their final shift does (3).
 - If a day is flagged because nobody works it, nobody is at work or called out at its opening or its
-  closing, so no code works for those duties (7).
+  closing, so no code works for those duties (2).
 
 **Checked by the store at every change**
 - Only a manager edits the staff list, the rota or the call-outs, or adds, retires or marks a key.
@@ -199,13 +191,13 @@ What's said above about who has a key for a duty rests on it.
   compared with a slow model that tries everything, as are rotas with call-outs. No plan that gets
   keys back as promptly, and leaves those that are kept or to collect where they are, covers more
   duties, or as many with fewer handovers.
-- That no other day is taken to have nobody left to work it (7). Random shifts, absences and
+- That no other day is taken to have nobody left to work it (2). Random shifts, absences and
   resignations are compared with a slow model at every quarter of an hour.
-- The times that `GET /me/alarm` lists (6), against the same model.
+- The times that `GET /me/alarm` lists (8), against the same model.
 - That removing the lapsed call-outs leaves the very same plan and alarm times (10), which call-outs
   `GET /callouts` shows as lapsed, and the order of both lists, on random rotas.
 - That the suggestions leave out nobody who would help, and their order, `otherwise_at` and `keys`.
-  They're compared with booking each person in turn (8).
+  They're compared with booking each person in turn (11).
 - Which bookings are refused.
 - That marking a key saves the value that was sent and leaves its holder alone, so that it adds no
   history. That a key stays kept when its holder resigns, and that replies show the saved `kept`.
@@ -214,13 +206,13 @@ What's said above about who has a key for a duty rests on it.
   early uncovers nothing.
 - A key that isn't kept is left to collect only if no handovers could get it back.
 - Each key's handovers are listed in the order that they're made.
-- That with up to three keys, no equal plan hands over sooner (14), against the model that tries
+- That with up to three keys, no equal plan hands over sooner (6), against the model that tries
   everything.
 - That with up to three keys, waiting within a window, or making a handover at any time in it,
-  doesn't change the rest of the plan's handovers (15).
+  doesn't change the rest of the plan's handovers (7).
 - The replies of the other routes, who may use each route, confirmations that race, and crashes.
 - A leaver's password and sessions stop working, and so do the invitations that they made.
-- Changing a password ends the old one, and its owner's sessions and alarm code (13), even if
+- Changing a password ends the old one, and its owner's sessions and alarm code (12), even if
   they're in use just then or the power fails. Guessing the old one is limited.
 - The time that a plan takes at the quotas, and that suggestions take for four weeks. A rush of
   reads by staff, or of suggestions, doesn't hold up the alarm panel.
