@@ -107,6 +107,10 @@ come. They're ordered by fewest `uncovered`, nearest `otherwise_at`, fewest `han
 call-out has `lapsed` while it doesn't count, as when its duty has moved, and a booking that
 wouldn't count gets 409. NOTES.md has the rules.
 
+Nobody can be promoted, so a new manager needs a new name. A name can't be used again, even after
+its person has left. A handover's window can end with a shift, even if its person works on into
+their next one.
+
 There's room for 2,000 people, 30 of them trusted at a time, 12 keys, and 1,000 shifts, 200 absences
 and 200 call-outs ahead. Planning takes a second or two at those limits, and about a millisecond for
 a week with nine people and three keys. More than three keys can add about 30 ms. Staff take turns
