@@ -68,3 +68,35 @@ test "if somebody works part of a day, even a part that's over, its duties move"
     expect duties(meg).is_empty()
   })
 }
+
+test "someone who works alone locks up for an absence, and opens again after it" with scenarios {
+  with_server(() => {
+    meg = log_in("meg")
+    ann = hire_with_key(meg, "ann", "red")
+    _ = enter(meg, ["ann thu 08:00 23:00"])
+    _ = call_in_sick(meg, "ann", "thu 12:00", "thu 14:00")
+    expect duties(meg) == [
+      "thu 08:00 ann opens with red",
+      "thu 12:00 ann closes with red",
+      "thu 14:00 ann opens with red",
+      "thu 23:00 ann closes with red",
+    ]
+    expect alarm_times(ann)
+      == ["thu 07:30-08:30", "thu 11:30-12:30", "thu 13:30-14:30", "thu 22:30-23:30"]
+  })
+}
+
+test "an absence is listed until half an hour after its end, and can be withdrawn later still"
+    with scenarios {
+  with_server(() => {
+    meg = log_in("meg")
+    _ = hire(meg, "ann")
+    skip_to("thu 12:00")
+    older = call_in_sick(meg, "ann", "thu 09:00", "thu 11:29")
+    newer = call_in_sick(meg, "ann", "thu 09:00", "thu 11:31")
+    expect meg.get("/absences").json_at("absences") == "[{newer.body}]"
+    for status in [204, 404] {
+      expect meg.delete("/absences/{older.text_at("id")}").status() == status
+    }
+  })
+}

@@ -213,3 +213,35 @@ test "a manager who has forgotten her password is replaced, if there's a free tr
     expect resign(second, "meg", "thu 08:00").status() == 200 and not is_logged_in(meg)
   })
 }
+
+// Ann has a key and a code, and has just opened up. Returns Meg, Ann and the code.
+fn set_up_ann_opening() -> (TestClient, TestClient, Text) {
+  meg = scene.log_in("meg")
+  ann = hire_with_key(meg, "ann", "red")
+  code = new_code(ann)
+  _ = enter(meg, ["ann thu 08:00 16:00"])
+  skip_to("thu 08:05")
+  expect works(code)
+  (meg, ann, code)
+}
+
+test "withdrawing a resignation gives back the same session and code" {
+  with_server(() => {
+    (meg, ann, code) = set_up_ann_opening()
+    _ = resign(meg, "ann", "thu 08:04")
+    expect ann.get("/me").status() == 401 and not works(code)
+
+    _ = meg.delete("/people/ann/resignation")
+    expect is_logged_in(ann) and works(code)
+  })
+}
+
+test "logging out ends just that session, and not the code" {
+  with_server(() => {
+    (_, ann, code) = set_up_ann_opening()
+    spare = scene.log_in("ann")
+    expect ann.post("/logout", "").status() == 204
+    expect ann.get("/me").status() == 401
+    expect is_logged_in(spare) and works(code)
+  })
+}

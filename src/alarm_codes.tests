@@ -289,3 +289,16 @@ test "whoever has had a key since an opening keeps their code, whatever becomes 
     }
   })
 }
+
+test "of two openers who have parted with their keys, the plan names the one who handed theirs over"
+    with scenarios {
+  with_server(() => {
+    meg = log_in("meg")
+    (_, _) = (hire_with_key(meg, "ann", "blue"), hire_with_key(meg, "bo", "red"))
+    _ = enter(meg, ["ann thu 08:00 16:00", "bo thu 08:00 16:00"])
+    skip_to("thu 08:05")
+    _ = meg.delete("/keys/blue")
+    _ = confirm(meg, "red", from: "bo")
+    expect duties(meg)[0] == "thu 08:00 bo opens with red"
+  })
+}

@@ -1,6 +1,6 @@
 import tasks
 import server/scenarios
-import ./scene { confirm, hire, holder_of, keep, log_in, with_server }
+import ./scene { confirm, hire, hire_with_key, holder_of, keep, log_in, with_server }
 
 test "a key stays with its holder until its receiver confirms" with scenarios {
   with_server(() => {
@@ -184,5 +184,34 @@ test "a key that's marked as it's handed over is kept only if the mark came seco
     key = meg.get("/keys")
     expect key.text_at("keys.0.holder") == "ann"
     expect key.json_at("keys.0.kept") == "{replies[0].text_at("holder") == "ann"}"
+  })
+}
+
+test "confirming your own key changes nothing, whoever you name and even if you aren't trusted"
+    with scenarios {
+  with_server(() => {
+    meg = log_in("meg")
+    ann = hire_with_key(meg, "ann", "red")
+    _ = keep(meg, "red")
+    _ = meg.put("/people/ann/trust", `{"trusted":false}`)
+    expect confirm(ann, "red", from: "zed").status() == 200
+    expect meg.get("/keys").json_at("keys") == `[{"label":"red","holder":"ann","kept":true}]`
+    expect meg.get("/keys/red/handovers").int_at("handovers.size") == 1
+  })
+}
+
+test "a retired key can't be confirmed, and has a history only if it was handed over"
+    with scenarios {
+  with_server(() => {
+    meg = log_in("meg")
+    (_, bo) = (hire_with_key(meg, "ann", "red"), hire(meg, "bo"))
+    _ = meg.delete("/keys/red")
+    expect confirm(bo, "red", from: "ann").status() == 404
+    history = bo.get("/keys/red/handovers")
+    expect history.status() == 200 and history.int_at("handovers.size") == 1
+
+    _ = meg.post("/keys", `{"label":"blue"}`)
+    expect meg.delete("/keys/blue").status() == 204
+    expect meg.get("/keys/blue/handovers").status() == 404
   })
 }

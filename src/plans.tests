@@ -396,3 +396,27 @@ test "a handover stays as it is, long after someone else has come back from an a
     }
   })
 }
+
+test "a handover's window ends with a shift, even if its person works on" with scenarios {
+  with_server(() => {
+    meg = log_in("meg")
+    _ = hire(meg, "ann")
+    _ = meg.post("/keys", `{"label":"red"}`)
+    _ = enter(meg, ["meg thu 08:00 16:00", "ann thu 12:00 14:00", "ann thu 14:00 23:00"])
+    expect handovers(meg) == ["thu 12:00-14:00 meg gives red to ann"]
+    expect duties(meg) == ["thu 08:00 meg opens with red", "thu 23:00 ann closes with red"]
+  })
+}
+
+test "the first day that a key can be got back runs from an opening to a closing" with scenarios {
+  with_server(() => {
+    meg = log_in("meg")
+    (_, _, _) = (hire_with_key(meg, "cy", "red"), hire(meg, "ann"), hire(meg, "bo"))
+    _ = meg.put("/people/cy/trust", `{"trusted":false}`)
+    _ = enter(meg, ["cy thu 10:00 12:00", "cy fri 10:00 12:00"])
+    _ = enter(meg, ["ann thu 08:00 fri 08:00", "bo fri 06:00 16:00"])
+    expect handovers(meg) == ["fri 10:00-12:00 cy gives red to bo"]
+    expect duties(meg) == ["thu 08:00 UNCOVERED opening", "fri 16:00 bo closes with red"]
+    expect meg.get("/plan").json_at("to_collect") == "[]"
+  })
+}

@@ -66,11 +66,20 @@ pub fn holder_of(asker: TestClient, label: Str) -> Text {
 
 data SentShift is json.Json { person: Text, starts: Moment, ends: Moment }
 
-// Enters shifts such as "ann tue 08:00 16:00".
+// Enters shifts such as "ann tue 08:00 16:00", or "ann tue 22:00 wed 06:00".
 pub fn enter(manager: TestClient, lines: [Str]) -> Reply {
-  shifts = lines.map(line => {
-    [person, day, starts, ends] = line.words().list() else panic("that isn't a shift")
-    SentShift { person, starts: at("{day} {starts}"), ends: at("{day} {ends}") }
+  shifts = lines.map(line => match line.words().list() {
+    [person, day, starts, ends] => SentShift {
+      person,
+      starts: at("{day} {starts}"),
+      ends: at("{day} {ends}"),
+    }
+    [person, day, starts, last_day, ends] => SentShift {
+      person,
+      starts: at("{day} {starts}"),
+      ends: at("{last_day} {ends}"),
+    }
+    else => panic("that isn't a shift")
   })
 
   manager.post("/shifts", json.object().put("shifts", shifts).finish())
