@@ -9,8 +9,9 @@ import server/verbs { Verbs }
 import ./access { Panel, Worker }
 import ./alarm
 import ./plan
-import ./plans { facts_at }
+import ./plans
 import ./state { AlarmCode, database, State }
+import ./stored_facts { facts_at }
 
 pub fn add_routes(edit router: http.Router<Text>) {
   router.read("GET /me/alarm", show_windows)

@@ -1,9 +1,9 @@
 // When a call-out counts, and how long it lasts. That's worked out from the facts whenever someone
 // asks, so one that has lapsed counts again if they change back.
 import ./absence { Absence, is_missed }
-import ./plans
 import ./rota { Duty, is_real_duty, leeway, Rota, Shift, Visit }
 import ./state { Callout, State }
+import ./stored_rota { rota_at }
 
 const length = 15m
 
@@ -44,7 +44,7 @@ pub type Outlook {
 // A call-out may begin before its duty, so this looks further back than a plan does. Otherwise one
 // that an absence had made lapse could count again, once the plan had forgotten the absence.
 pub fn outlook_at(state: State, now: Moment) -> Outlook {
-  claim result.now == now and identical(result.rota, plans.rota_at(state, now, since: now - 15m))
+  claim result.now == now and identical(result.rota, rota_at(state, now, since: now - 15m))
 
   // It has every absence that could overlap a call-out for one of the plan's duties.
   claim every away: Absence {
@@ -52,7 +52,7 @@ pub fn outlook_at(state: State, now: Moment) -> Outlook {
       == (away.until >= now - 45m and any id: Text { state.absences.row(id) == away })
   }
 
-  worked = plans.rota_at(state, now, since: now - length)
+  worked = rota_at(state, now, since: now - length)
   Outlook {
     now,
     rota: worked,

@@ -8,6 +8,7 @@ import ./callouts
 import ./plans { PlanView, VisitView }
 import ./rota { Duty, Shift }
 import ./state { Callout, DoorKey, Person, Receipt, Retirement, State }
+import ./stored_facts { facts_at }
 import ./suggestions { Suggestion }
 import ./week { at }
 
@@ -258,7 +259,7 @@ test "a code works around a duty just when its owner could do it and has a key f
 
       expect alarm_codes.own_alarm(state, name, now).windows.map(it => (it.from, it.until))
         == own.map(listed => (listed.duty.at - 30m, listed.duty.at + 30m))
-      expect alarm.is_active(plans.facts_at(state, now), name)
+      expect alarm.is_active(facts_at(state, now), name)
         == own.any(listed => listed.duty.at - 30m <= now)
     }
   }

@@ -4,188 +4,17 @@ import json { Json }
 import server/http { Request }
 import server/slots
 import server/verbs { Verbs }
-import ./absence { is_missed, is_part_of, is_within }
 import ./access { Worker }
 import ./callout
 import ./deserted { is_deserted_day }
 import ./journey { Handover }
-import ./plan { Assignment, Facts, KeyPlace, Plan, RecentHolder }
-import ./rota { DutyKind, leeway, longest_shift, Rota, Shift, Visit }
+import ./plan { Assignment, Plan }
+import ./rota { DutyKind, Visit }
 import ./state { database, State }
+import ./stored_facts { facts_at }
+import ./stored_rota { is_last_shift_final }
 
 pub fn add_routes(edit router: http.Router<Text>) { router.read("GET /plan", show) }
-
-pub fn facts_at(state: State, now: Moment) -> Facts {
-  claim result.now == now
-  claim identical(result.rota, Rota {
-    ..rota_at(state, now, since: now),
-    visits: callout.visits(state, now),
-  })
-
-  claim result.deserted == deserted.duties(state, now)
-
-  // Each key is there once, with its recorded holder and whether it's kept.
-  claim result.keys.size == state.keys.entries().size
-  claim every i, (label, key) in state.keys.entries() {
-    result.keys[i].label == label
-      and result.keys[i].holder == key.holder
-      and result.keys[i].is_kept == key.is_kept
-  }
-
-  claim result.recent_holders == recent_givers(state, now) + recently_retired(state, now)
-
-  keys = state.keys.all()
-    .to_list()
-    .map(((label, key)) => KeyPlace { label, holder: key.holder, is_kept: key.is_kept })
-
-  Facts {
-    now,
-    rota: Rota { ..rota_at(state, now, since: now), visits: callout.visits(state, now) },
-    keys,
-    recent_holders: recent_givers(state, now) + recently_retired(state, now),
-    deserted: deserted.duties(state, now),
-  }
-}
-
-// The givers in the handovers that are dated within half an hour of now. None of them is taken to
-// have the key any later than now.
-fn recent_givers(state: State, now: Moment) -> List<RecentHolder> {
-  claim every recent in result {
-    now - 30m <= recent.until <= now and any ((label, _), receipt) in state.receipts.entries() {
-      had_key_until(recent, label, receipt.giver, receipt.at, now)
-    }
-  }
-
-  claim every id: (Text, Text) {
-    if state.receipts.row(id) is some(receipt) and now - 30m <= receipt.at <= now + 30m {
-      any recent in result { had_key_until(recent, id.0, receipt.giver, receipt.at, now) }
-    }
-  }
-
-  // A handover may be dated after `now`, if it was confirmed since or the clock has been set back.
-  receipts = state.receipts.all_by(it => it.at).from(now - leeway).through(now + leeway).to_list()
-  prove every id: (Text, Text) {
-    if state.receipts.row(id) is some(receipt) and now - 30m <= receipt.at <= now + 30m {
-      receipts.has((id, receipt))
-    }
-  }
-
-  givers = receipts.map((((key, _), receipt)) => {
-    RecentHolder { person: receipt.giver, key, until: min(receipt.at, now) }
-  })
-
-  prove every i, ((label, _), receipt) in receipts {
-    had_key_until(givers[i], label, receipt.giver, receipt.at, now)
-  }
-
-  prove every recent in givers { now - 30m <= recent.until <= now }
-  givers
-}
-
-// Likewise for the last holders of the keys that were retired.
-fn recently_retired(state: State, now: Moment) -> List<RecentHolder> {
-  claim every recent in result {
-    now - 30m <= recent.until <= now and any ((label, _), retired) in state.retirements.entries() {
-      had_key_until(recent, label, retired.holder, retired.at, now)
-    }
-  }
-
-  claim every id: (Text, Text) {
-    if state.retirements.row(id) is some(retired) and now - 30m <= retired.at <= now + 30m {
-      any recent in result { had_key_until(recent, id.0, retired.holder, retired.at, now) }
-    }
-  }
-
-  rows = state.retirements.all_by(it => it.at).from(now - leeway).through(now + leeway).to_list()
-  prove every id: (Text, Text) {
-    if state.retirements.row(id) is some(retired) and now - 30m <= retired.at <= now + 30m {
-      rows.has((id, retired))
-    }
-  }
-
-  holders = rows.map((((key, _), retired)) => {
-    RecentHolder { person: retired.holder, key, until: min(retired.at, now) }
-  })
-
-  prove every i, ((label, _), retired) in rows {
-    had_key_until(holders[i], label, retired.holder, retired.at, now)
-  }
-
-  prove every recent in holders { now - 30m <= recent.until <= now }
-  holders
-}
-
-spec fn had_key_until(
-  recent: RecentHolder,
-  label: Str,
-  person: Str,
-  at: Moment,
-  now: Moment,
-) -> Bool {
-  recent.key == label
-    and recent.person == person
-    and recent.until == min(at, now)
-    and at <= now + 30m
-}
-
-// It has the shifts that were current at `since`, and no call-outs.
-pub fn rota_at(state: State, now: Moment, since: Moment) -> Rota {
-  claim every id: Text {
-    result.trusted.has(id) == (state.people.row(id) is some(person) and person.may_carry_key(now))
-      and result.leaving.has(id) == is_last_shift_final(state, now, id)
-  }
-
-  // The shifts are the entered ones, less absences and any time after a resignation.
-  claim every part in result.shifts { will_be_worked(state, since, part) }
-  claim every stretch: Shift {
-    if will_be_worked(state, since, stretch) { is_within(stretch, result.shifts) }
-  }
-
-  horizon = horizon_at(state, now)
-  var trusted = Set<Text>(), leaving = Set<Text>()
-  for (id, person) in state.people.all().to_list() {
-    if person.may_carry_key(now) { trusted.add(id) }
-    if person.has_final_shift(horizon) { leaving.add(id) }
-  }
-
-  entered = state.current_shifts(since).filter_map(((_, shift)) => state.before_leaving(shift))
-
-  // An absence that's long over still says when its person came in, which decides between plans.
-  absences = state.current_absences(since - longest_shift).map(((_, away)) => away)
-  Rota { shifts: absence.attended(entered, absences), trusted, leaving }
-}
-
-// The end of anyone's last entered shift, or now if that's later.
-fn horizon_at(state: State, now: Moment) -> Moment {
-  claim now <= result
-  claim every id: Text {
-    if state.shifts.row(id) is some(shift) { shift.ends <= result }
-  }
-
-  claim result == now or any id: Text { state.shifts.row(id)?.ends == result }
-
-  var horizon = now
-  for (_, shift) in state.current_shifts(now) { horizon = max(horizon, shift.ends) }
-
-  horizon
-}
-
-// They've resigned, and either weren't promised more shifts, or leave seven days or less after now
-// or after the end of anyone's entered shift.
-spec fn is_last_shift_final(state: State, now: Moment, id: Str) -> Bool {
-  person = state.people.row(id) else return false
-  leaves_at = person.leaves_at else return false
-  not person.more_shifts or leaves_at <= now + 24h * 7 or any shift_id: Text {
-    state.shifts.row(shift_id) is some(shift) and leaves_at <= shift.ends + 24h * 7
-  }
-}
-
-spec fn will_be_worked(state: State, since: Moment, stretch: Shift) -> Bool {
-  is_entered = any (_, shift) in state.current_shifts(since) { is_part_of(stretch, shift) }
-  is_absent = any (_, away) in state.current_absences(since - 24h) { is_missed(stretch, away) }
-  has_left = state.people.row(stretch.person)?.leaves_at is some(time) and time < stretch.ends
-  is_entered and not is_absent and not has_left
-}
 
 pub data DutyView { duty: DutyKind, at: Moment, uncovered: Bool, person: Text?, key: Text? }
 DutyView is Json { writes_null = true }

@@ -14,6 +14,7 @@ import ./plan
 import ./plans { PlanView }
 import ./rota { Duty }
 import ./state { Callout, database, State }
+import ./stored_facts { facts_at }
 
 pub fn add_routes(edit router: http.Router<Text>) {
   // At the quotas, this makes 31 plans. Other requests are served during `database.read`, so there
@@ -50,7 +51,7 @@ pub fn for_duty_at(state: State, now: Moment, at: Moment) -> SuggestionsView {
     }
   }
 
-  present = plan.make(plans.facts_at(state, now))
+  present = plan.make(facts_at(state, now))
   duty = present.assignments.first_where(listed => listed.duty.at == at)?.duty
     else fail error.new(404, "the plan has no duty at that time", code: "no_such_duty")
 
