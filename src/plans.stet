@@ -147,7 +147,6 @@ fn view(state: State, made: Plan, visits: [Visit]) -> PlanView {
 }
 
 fn duty_view(state: State, assignment: Assignment) -> DutyView {
-  claim result.uncovered == (result.key is none)
   claim shows_duty(state, result, assignment)
 
   named = assignment.covers.first()

@@ -69,6 +69,27 @@ pub RetirementIndexes is store.Indexes<(Text, Text), Retirement> {
   fn add_keys(edit self, _id: (Text, Text), retired: Retirement) { @at.add(retired.at) }
 }
 
+// A row that says who stopped having a key, and when.
+pub trait Parting {
+  last_holder(self) -> Str
+  time(self) -> Moment
+}
+
+pub Receipt is Parting {
+  fn last_holder(self) -> Str {
+    claim result == @giver
+
+    @giver
+  }
+
+  fn time(self) -> Moment { @at }
+}
+
+pub Retirement is Parting {
+  fn last_holder(self) -> Str { @holder }
+  fn time(self) -> Moment { @at }
+}
+
 pub data ShiftIndexes { end: store.Index<Moment>, person_and_end: store.Index<(Text, Moment)> }
 
 pub ShiftIndexes is store.Indexes<Text, Shift> {

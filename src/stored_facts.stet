@@ -1,9 +1,10 @@
 // Turns the stored rows into the facts that a plan is made from.
+import server/store
 import ./callout
 import ./deserted
 import ./plan { Facts, KeyPlace, RecentHolder }
 import ./rota { leeway, Rota }
-import ./state { State }
+import ./state { Parting, State }
 import ./stored_rota { rota_at }
 
 pub fn facts_at(state: State, now: Moment) -> Facts {
@@ -38,68 +39,47 @@ pub fn facts_at(state: State, now: Moment) -> Facts {
   }
 }
 
-// The givers in the handovers that are dated within half an hour of now. None of them is taken to
-// have the key any later than now.
 fn recent_givers(state: State, now: Moment) -> List<RecentHolder> {
-  claim every recent in result {
-    now - 30m <= recent.until <= now and any ((label, _), receipt) in state.receipts.entries() {
-      had_key_until(recent, label, receipt.giver, receipt.at, now)
-    }
-  }
-
-  claim every id: (Text, Text) {
-    if state.receipts.row(id) is some(receipt) and now - 30m <= receipt.at <= now + 30m {
-      any recent in result { had_key_until(recent, id.0, receipt.giver, receipt.at, now) }
-    }
-  }
-
-  // A handover may be dated after `now`, if it was confirmed since or the clock has been set back.
-  receipts = state.receipts.all_by(it => it.at).from(now - leeway).through(now + leeway).to_list()
-  prove every id: (Text, Text) {
-    if state.receipts.row(id) is some(receipt) and now - 30m <= receipt.at <= now + 30m {
-      receipts.has((id, receipt))
-    }
-  }
-
-  givers = receipts.map((((key, _), receipt)) => {
-    RecentHolder { person: receipt.giver, key, until: min(receipt.at, now) }
-  })
-
-  prove every i, ((label, _), receipt) in receipts {
-    had_key_until(givers[i], label, receipt.giver, receipt.at, now)
-  }
-
-  prove every recent in givers { now - 30m <= recent.until <= now }
-  givers
+  recent_holders(state.receipts, it => it.at, now)
 }
 
-// Likewise for the last holders of the keys that were retired.
 fn recently_retired(state: State, now: Moment) -> List<RecentHolder> {
+  recent_holders(state.retirements, it => it.at, now)
+}
+
+// Those who parted with a key within half an hour of now. None of them is taken to have it any
+// later than now.
+fn recent_holders<Row: Parting + Copy + Owned + Equal, By: store.Indexes<(Text, Text), Row>>(
+  table: store.Table<(Text, Text), Row, store.InMemory, By>,
+  by_time: pure fn(By) -> store.Index<Moment>,
+  now: Moment,
+) -> List<RecentHolder> {
   claim every recent in result {
-    now - 30m <= recent.until <= now and any ((label, _), retired) in state.retirements.entries() {
-      had_key_until(recent, label, retired.holder, retired.at, now)
+    now - 30m <= recent.until <= now and any ((label, _), row) in table.entries() {
+      had_key_until(recent, label, row.last_holder(), row.time(), now)
     }
   }
 
   claim every id: (Text, Text) {
-    if state.retirements.row(id) is some(retired) and now - 30m <= retired.at <= now + 30m {
-      any recent in result { had_key_until(recent, id.0, retired.holder, retired.at, now) }
+    if table.row(id) is some(row) and now - 30m <= row.time() <= now + 30m {
+      any recent in result {
+        had_key_until(recent, id.0, row.last_holder(), row.time(), now)
+      }
     }
   }
 
-  rows = state.retirements.all_by(it => it.at).from(now - leeway).through(now + leeway).to_list()
+  // A row may be dated after `now`, if it was saved since or the clock has been set back.
+  rows = table.all_by(by_time).from(now - leeway).through(now + leeway).to_list()
   prove every id: (Text, Text) {
-    if state.retirements.row(id) is some(retired) and now - 30m <= retired.at <= now + 30m {
-      rows.has((id, retired))
-    }
+    if table.row(id) is some(row) and now - 30m <= row.time() <= now + 30m { rows.has((id, row)) }
   }
 
-  holders = rows.map((((key, _), retired)) => {
-    RecentHolder { person: retired.holder, key, until: min(retired.at, now) }
+  holders = rows.map((((key, _), row)) => {
+    RecentHolder { person: row.last_holder(), key, until: min(row.time(), now) }
   })
 
-  prove every i, ((label, _), retired) in rows {
-    had_key_until(holders[i], label, retired.holder, retired.at, now)
+  prove every i, ((label, _), row) in rows {
+    had_key_until(holders[i], label, row.last_holder(), row.time(), now)
   }
 
   prove every recent in holders { now - 30m <= recent.until <= now }
