@@ -5,6 +5,7 @@ import server/http { Request, Response }
 import server/verbs { Verbs }
 import ./absence { Absence }
 import ./access { Manager }
+import ./look_back
 import ./state { database, State }
 
 pub fn add_routes(edit router: http.Router<Text>) {
@@ -26,7 +27,8 @@ fn list(_: Manager, request: Request) -> AbsencesView {
 }
 
 pub fn listing(state: State, now: Moment) -> AbsencesView {
-  AbsencesView { absences: state.current_absences(now).map(((id, away)) => view(state, id, away)) }
+  current = state.absences_ending_from(now - look_back.for_current_rows)
+  AbsencesView { absences: current.map(((id, away)) => view(state, id, away)) }
 }
 
 // `from` has no default, since "now" would say that someone who never came had opened up.

@@ -1,11 +1,10 @@
 // When a call-out counts, and how long it lasts. That's worked out from the facts whenever someone
 // asks, so one that has lapsed counts again if they change back.
 import ./absence { Absence, is_missed }
-import ./rota { Duty, is_real_duty, leeway, Rota, Shift, Visit }
+import ./look_back
+import ./rota { callout_length, Duty, is_real_duty, leeway, Rota, Shift, Visit }
 import ./state { Callout, State }
 import ./stored_rota { rota_at }
-
-const length = 15m
 
 // The booked call-outs that count, by time and then name.
 pub fn visits(state: State, now: Moment) -> List<Visit> {
@@ -41,10 +40,8 @@ pub type Outlook {
     every j in 0..i { @duties[j].at < @duties[i].at }
   }
 
-// A call-out may begin before its duty, so this looks further back than a plan does. Otherwise one
-// that an absence had made lapse could count again, once the plan had forgotten the absence.
 pub fn outlook_at(state: State, now: Moment) -> Outlook {
-  claim result.now == now and identical(result.rota, rota_at(state, now, since: now - 15m))
+  claim result.now == now and identical(result.rota, rota_at(state, now, look_back.for_callouts))
 
   // It has every absence that could overlap a call-out for one of the plan's duties.
   claim every away: Absence {
@@ -52,12 +49,14 @@ pub fn outlook_at(state: State, now: Moment) -> Outlook {
       == (away.until >= now - 45m and any id: Text { state.absences.row(id) == away })
   }
 
-  worked = rota_at(state, now, since: now - length)
+  // No call-out that could count began any earlier.
+  since = now - look_back.for_callouts.shifts
+  worked = rota_at(state, now, look_back.for_callouts)
   Outlook {
     now,
     rota: worked,
     duties: rota.duties(worked.shifts),
-    absences: state.current_absences(now - length).map(((_, away)) => away),
+    absences: state.absences_ending_from(since).map(((_, away)) => away),
   }
 }
 
@@ -81,8 +80,8 @@ pub fn Outlook.visit(self, booked: Callout) -> Visit? {
 
   (opens, closes) = @day_of(duty)
   hours = match duty.kind {
-    :opening => Shift { person, starts: opens, ends: min(opens + length, closes) }
-    :closing => Shift { person, starts: max(closes - length, opens), ends: closes }
+    :opening => Shift { person, starts: opens, ends: min(opens + callout_length, closes) }
+    :closing => Shift { person, starts: max(closes - callout_length, opens), ends: closes }
   }
 
   is_absent = @absences.any(away => {

@@ -115,7 +115,7 @@ test "a call-out lapses if its person is absent for any of it, isn't trusted or 
   })
 }
 
-test "a call-out stays lapsed after the plan has forgotten the absence" {
+test "an absence in a call-out's first minute keeps it lapsed while its duty is in the plan" {
   with_server(() => {
     (meg, ann, _) = set_up_thursday()
     code = new_code(ann)

@@ -1,6 +1,7 @@
 // The days that were entered, but that nobody is left to work. Entered shifts that overlap or touch
 // make a *stretch*, which is *deserted* if nobody works any part of it.
 import ./absence { is_missed, is_part_of }
+import ./look_back
 import ./rota { Duty, leeway, Shift }
 import ./state { State }
 
@@ -44,7 +45,7 @@ fn entered_duties(state: State, now: Moment) -> List<Duty> {
     every j in 0..i { result[j].at < result[i].at }
   }
 
-  rota.duties(state.current_shifts(now).map(((_, shift)) => shift))
+  rota.duties(state.shifts_ending_from(now - look_back.for_plan.shifts).map(((_, shift)) => shift))
 }
 
 // When the stretch that has this duty closes.

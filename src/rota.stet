@@ -5,6 +5,7 @@
 pub data Shift { person: Text, starts: Moment, ends: Moment } where starts < ends
 
 pub const longest_shift = 24h
+pub const callout_length = 15m
 
 // How early or late someone may be for an opening or a closing.
 pub const leeway = 30m

@@ -4,6 +4,7 @@ import json { Json }
 import server/http { Request, Response }
 import server/verbs { Verbs }
 import ./access { Manager, Worker }
+import ./look_back
 import ./rota { longest_shift, Shift }
 import ./state { database, State }
 
@@ -25,9 +26,6 @@ fn list(_: Worker, request: Request) -> ShiftsView {
   database.read(request, state => listing(state, now))
 }
 
-// A shift that's running late has to be found to be changed, after the plan has finished with it.
-const listed_for = 24h
-
 pub fn listing(state: State, now: Moment) -> ShiftsView {
   // The manager can find any shift until a day after its end, and no other is listed.
   claim every id: Text {
@@ -43,7 +41,8 @@ pub fn listing(state: State, now: Moment) -> ShiftsView {
       and (shown.starts, shown.ends) == (shift.starts, shift.ends)
   }
 
-  shifts = state.shifts_ending_from(now - listed_for).map(((id, shift)) => view(state, id, shift))
+  listed = state.shifts_ending_from(now - look_back.for_shift_list)
+  shifts = listed.map(((id, shift)) => view(state, id, shift))
   ShiftsView { shifts: shifts.sorted_by(shift => shift.starts) }
 }
 

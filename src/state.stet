@@ -4,7 +4,8 @@ import unicode
 import server/saved_state { Tx }
 import server/store
 import ./absence { Absence }
-import ./rota { Duty, leeway, Shift }
+import ./look_back
+import ./rota { Duty, Shift }
 
 // Someone who works at the restaurant, or used to.
 pub data Person {
@@ -171,16 +172,7 @@ pub fn State.before_leaving(self, shift: Shift) -> Shift? {
   if shift.starts < leaves_at { Shift { ..shift, ends: min(shift.ends, leaves_at) } } else { none }
 }
 
-// The shifts that aren't over, or only just are, with their ids.
-pub fn State.current_shifts(self, now: Moment) -> List<(Text, Shift)> {
-  claim every (id, shift) in result { @shifts.row(id) == shift and shift.ends >= now - 30m }
-  claim every id: Text {
-    if @shifts.row(id) is some(shift) and shift.ends >= now - 30m { result.has((id, shift)) }
-  }
-
-  @shifts_ending_from(now - leeway)
-}
-
+// These two return each row with its id. look_back.stet says which time each reader passes.
 pub fn State.shifts_ending_from(self, time: Moment) -> List<(Text, Shift)> {
   claim every (id, shift) in result { @shifts.row(id) == shift and shift.ends >= time }
   claim every id: Text {
@@ -190,13 +182,13 @@ pub fn State.shifts_ending_from(self, time: Moment) -> List<(Text, Shift)> {
   @shifts.all_by(it => it.end).from(time).to_list()
 }
 
-pub fn State.current_absences(self, now: Moment) -> List<(Text, Absence)> {
-  claim every (id, away) in result { @absences.row(id) == away and away.until >= now - 30m }
+pub fn State.absences_ending_from(self, time: Moment) -> List<(Text, Absence)> {
+  claim every (id, away) in result { @absences.row(id) == away and away.until >= time }
   claim every id: Text {
-    if @absences.row(id) is some(away) and away.until >= now - 30m { result.has((id, away)) }
+    if @absences.row(id) is some(away) and away.until >= time { result.has((id, away)) }
   }
 
-  @absences.all_by(it => it.end).from(now - leeway).to_list()
+  @absences.all_by(it => it.end).from(time).to_list()
 }
 
 // By time and then name, so that a plan doesn't depend on their ids.
@@ -206,7 +198,7 @@ pub fn State.current_callouts(self, now: Moment) -> List<(Text, Callout)> {
     if @callouts.row(id) is some(it) and it.duty.at >= now - 30m { result.has((id, it)) }
   }
 
-  current = @callouts.all_by(it => it.at).from(now - leeway).to_list()
+  current = @callouts.all_by(it => it.at).from(now - look_back.for_current_rows).to_list()
   current.sorted_by(((_, it)) => (it.duty.at, unicode.name_key(@person(it.person).name)))
 }
 
@@ -361,6 +353,7 @@ pub const max_callouts = 200
 // These keep planning quick. A change that goes over one gets 409, with its message.
 fn guard_quotas(before: State, after: State, edit tx: Tx) {
   now = tx.now
+  since = now - look_back.for_current_rows
   tx.guard_rule(
     "the quota of people",
     after.people.size() <= 2_000,
@@ -380,13 +373,14 @@ fn guard_quotas(before: State, after: State, edit tx: Tx) {
 
   tx.guard_rule(
     "the quota of shifts",
-    after.shifts.size() <= before.shifts.size() or after.current_shifts(now).size <= 1_000,
+    after.shifts.size() <= before.shifts.size() or after.shifts_ending_from(since).size <= 1_000,
     message: "At most 1,000 shifts can be entered ahead.",
   )
 
   tx.guard_rule(
     "the quota of absences",
-    after.absences.size() <= before.absences.size() or after.current_absences(now).size <= 200,
+    after.absences.size() <= before.absences.size()
+      or after.absences_ending_from(since).size <= 200,
     message: "At most 200 absences can be entered ahead.",
   )
 

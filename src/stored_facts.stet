@@ -2,6 +2,7 @@
 import server/store
 import ./callout
 import ./deserted
+import ./look_back
 import ./plan { Facts, KeyPlace, RecentHolder }
 import ./rota { leeway, Rota }
 import ./state { Parting, State }
@@ -10,7 +11,7 @@ import ./stored_rota { rota_at }
 pub fn facts_at(state: State, now: Moment) -> Facts {
   claim result.now == now
   claim identical(result.rota, Rota {
-    ..rota_at(state, now, since: now),
+    ..rota_at(state, now, look_back.for_plan),
     visits: callout.visits(state, now),
   })
 
@@ -32,7 +33,7 @@ pub fn facts_at(state: State, now: Moment) -> Facts {
 
   Facts {
     now,
-    rota: Rota { ..rota_at(state, now, since: now), visits: callout.visits(state, now) },
+    rota: Rota { ..rota_at(state, now, look_back.for_plan), visits: callout.visits(state, now) },
     keys,
     recent_holders: recent_givers(state, now) + recently_retired(state, now),
     deserted: deserted.duties(state, now),

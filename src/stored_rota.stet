@@ -1,19 +1,20 @@
 // Reads the rota from the stored rows: who will really work when, and who is trusted or leaving.
 import ./absence { is_missed, is_part_of, is_within }
-import ./rota { longest_shift, Rota, Shift }
+import ./look_back { LookBack }
+import ./rota { Rota, Shift }
 import ./state { State }
 
-// It has the shifts that were current at `since`, and no call-outs.
-pub fn rota_at(state: State, now: Moment, since: Moment) -> Rota {
+// It has no call-outs, since those are judged by it.
+pub fn rota_at(state: State, now: Moment, back: LookBack) -> Rota {
   claim every id: Text {
     result.trusted.has(id) == (state.people.row(id) is some(person) and person.may_carry_key(now))
       and result.leaving.has(id) == is_last_shift_final(state, now, id)
   }
 
   // The shifts are the entered ones, less absences and any time after a resignation.
-  claim every part in result.shifts { will_be_worked(state, since, part) }
+  claim every part in result.shifts { will_be_worked(state, now, back, part) }
   claim every stretch: Shift {
-    if will_be_worked(state, since, stretch) { is_within(stretch, result.shifts) }
+    if will_be_worked(state, now, back, stretch) { is_within(stretch, result.shifts) }
   }
 
   horizon = horizon_at(state, now)
@@ -23,10 +24,9 @@ pub fn rota_at(state: State, now: Moment, since: Moment) -> Rota {
     if person.has_final_shift(horizon) { leaving.add(id) }
   }
 
-  entered = state.current_shifts(since).filter_map(((_, shift)) => state.before_leaving(shift))
-
-  // An absence that's long over still says when its person came in, which decides between plans.
-  absences = state.current_absences(since - longest_shift).map(((_, away)) => away)
+  entered = state.shifts_ending_from(now - back.shifts)
+    .filter_map(((_, shift)) => state.before_leaving(shift))
+  absences = state.absences_ending_from(now - back.absences).map(((_, away)) => away)
   Rota { shifts: absence.attended(entered, absences), trusted, leaving }
 }
 
@@ -40,7 +40,7 @@ fn horizon_at(state: State, now: Moment) -> Moment {
   claim result == now or any id: Text { state.shifts.row(id)?.ends == result }
 
   var horizon = now
-  for (_, shift) in state.current_shifts(now) { horizon = max(horizon, shift.ends) }
+  for (_, shift) in state.shifts_ending_from(now) { horizon = max(horizon, shift.ends) }
 
   horizon
 }
@@ -55,9 +55,15 @@ pub spec fn is_last_shift_final(state: State, now: Moment, id: Str) -> Bool {
   }
 }
 
-spec fn will_be_worked(state: State, since: Moment, stretch: Shift) -> Bool {
-  is_entered = any (_, shift) in state.current_shifts(since) { is_part_of(stretch, shift) }
-  is_absent = any (_, away) in state.current_absences(since - 24h) { is_missed(stretch, away) }
+spec fn will_be_worked(state: State, now: Moment, back: LookBack, stretch: Shift) -> Bool {
+  is_entered = any (_, shift) in state.shifts_ending_from(now - back.shifts) {
+    is_part_of(stretch, shift)
+  }
+
+  is_absent = any (_, away) in state.absences_ending_from(now - back.absences) {
+    is_missed(stretch, away)
+  }
+
   has_left = state.people.row(stretch.person)?.leaves_at is some(time) and time < stretch.ends
   is_entered and not is_absent and not has_left
 }
