@@ -10,6 +10,7 @@ pub type Network<T> { arcs: List<Arc<T>> = [], ends: List<Size> = [], node_count
 pub fn Network.new() -> Network<T> { Network {} }
 
 // Adds a node, with all of the arcs that lead to it.
+// allow(slow-guard): it goes through the same arcs anyway, to add them
 pub fn Network.add_node(edit self, take arcs_in: List<Arc<T>>) -> Size {
   require every arc in arcs_in { arc.from < @node_count }
 

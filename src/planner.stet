@@ -11,7 +11,7 @@ import ./day { Day, Relay }
 import ./flow { Arc, Network, Paths }
 import ./journey { Journey }
 import ./rota { Duty, DutyKind, Rota }
-import ./timing { Draft, Timings }
+import ./timing { Draft, TimingId, Timings }
 
 const keys_at_once = 3
 
@@ -83,7 +83,12 @@ fn is_covered_by(journeys: [Journey], duty: Duty, able: [Text]) -> Bool {
 
 // Numbers every placing of some keys among some people. Written in base `people.size`, a placing's
 // number has a digit for each key, which is the position of its holder in `people`.
-type Placings { people: List<Text>, digits: List<List<Size>>, size: Int }
+type Placings {
+  people: List<Text>,
+  digits: List<List<Size>>,  // By key, and then by placing.
+  bases: List<List<Size>>,   // By key, the placings in which its digit is 0.
+  size: Int,
+}
 
 fn Placings.new(take people: List<Text>, key_count: Size) -> Placings {
   size = people.size.pow(key_count)
@@ -91,7 +96,11 @@ fn Placings.new(take people: List<Text>, key_count: Size) -> Placings {
     List.filled_by(size, placing => Size(placing / people.size.pow(key) % people.size))
   })
 
-  Placings { people, digits, size }
+  bases = digits.map(holders => {
+    List.filled_by(size, placing => Size(placing)).filter(placing => holders[placing] == 0)
+  })
+
+  Placings { people, digits, bases, size }
 }
 
 fn Placings.position(self, person: Str) -> Size {
@@ -142,9 +151,19 @@ fn Placings.moves_on(self, today: Day) -> List<List<Move>> {
   })
 }
 
+// The positions of those who could give or get a key. A move changes nothing for anyone else.
+fn involved_in(moves: [List<Move>]) -> List<Int> {
+  List.filled_by(moves.size, person => person).filter(person => {
+    not moves[person].is_empty() or moves.any(own => own.any(move => move.receiver == person))
+  })
+}
+
+// The best plan from one placing to the end of the rota.
+data Prospect { cost: Int, timing: TimingId }
+
 // Turns each placing's cost and timing from just after a key's chance to move into those from just
-// before it. Of two plans that cost the same, the one that hands over sooner is better, since a
-// handover that's missed then has another chance.
+// before it. A move leads to a placing that differs only in who has this key, so those are weighed
+// together.
 fn Placings.weigh(
   self,
   edit costs: List<Int>,
@@ -152,46 +171,63 @@ fn Placings.weigh(
   key: Size,
   moves: [List<Move>],
 ) -> Chance {
-  stride = @stride(key)
-  involved = List.filled_by(@people.size, person => person).filter(person => {
-    not moves[person].is_empty() or moves.any(own => own.any(move => move.receiver == person))
-  })
-
-  var best = List<u8?>.filled(@size, none), later = List.filled(@people.size, (0, u32(0)))
-  for first, digit in @digits[key] {
-    if digit > 0 { continue }
-
-    // These placings differ only in who has this key. No move can improve on the cheapest.
-    var least = Int.max_value()
+  (stride, involved) = (@stride(key), involved_in(moves))
+  var best = List<u8?>.filled(@size, none)
+  var if_held_by = List.filled(@people.size, Prospect { cost: 0, timing: timing.no_handovers })
+  for base in @bases[key] {
+    var least_cost = Int.max_value()
     for holder in involved {
-      placing = first + holder * stride
-      later[holder] = (costs[placing], timings.by_placing[placing])
-      least = min(least, costs[placing])
+      placing = base + holder * stride
+      if_held_by[holder] = Prospect { cost: costs[placing], timing: timings.by_placing[placing] }
+      least_cost = min(least_cost, costs[placing])
     }
 
     for holder in involved {
-      placing = first + holder * stride
-      if costs[placing] == least { continue }
+      // Every move costs something, so none can improve on the cheapest of these placings.
+      if if_held_by[holder].cost == least_cost { continue }
 
-      var chosen = Draft { timing: later[holder].1, starts: [] }
-      for index, move in reverse moves[holder] {
-        (later_cost, timing) = later[move.receiver]
-        cost = later_cost + move.relay.handovers.size * one_handover
-        if cost > costs[placing] { continue }
-
-        draft = Draft { timing, starts: move.relay.starts }
-        if cost < costs[placing] or timings.is_as_soon(draft, chosen) {
-          costs[placing] = cost
-          chosen = draft
-          best[placing] = u8(index)
-        }
-      }
-
-      timings.by_placing[placing] = timings.number_of(chosen)
+      choice = best_choice(holder, moves[holder], if_held_by, edit timings)
+      placing = base + holder * stride
+      costs[placing] = choice.cost
+      timings.by_placing[placing] = timings.id_of(choice.draft)
+      best[placing] = choice.move
     }
   }
 
   Chance { key, moves, best }
+}
+
+// `move` is a position among the holder's moves, or none if the key stays put.
+data Choice { move: u8?, cost: Int, draft: Draft }
+
+// What `holder` should do with the key. `if_held_by` says what follows if each person ends up with
+// it. The moves are tried from last to first, so an exact tie goes to the first.
+fn best_choice(
+  holder: Int,
+  moves: [Move],
+  if_held_by: [Prospect],
+  edit timings: Timings,
+) -> Choice {
+  staying = if_held_by[holder]
+  var best = Choice {
+    move: none,
+    cost: staying.cost,
+    draft: Draft { timing: staying.timing, starts: [] },
+  }
+
+  for index, move in reverse moves {
+    afterward = if_held_by[move.receiver]
+    cost = afterward.cost + move.relay.handovers.size * one_handover
+    if cost > best.cost { continue }
+
+    // At the same cost, sooner is better, since a handover that's missed then has another chance.
+    draft = Draft { timing: afterward.timing, starts: move.relay.starts }
+    if cost < best.cost or timings.is_as_soon(draft, best.draft) {
+      best = Choice { move: u8(index), cost, draft }
+    }
+  }
+
+  best
 }
 
 // Returns the best journeys for `keys`, given that the `others` cover some duties already.

@@ -3,66 +3,85 @@
 // those handovers could all start now.
 //
 // The search goes back a day at a time, with a plan for each placing. Many of those plans start
-// their handovers at the same times, so each such *timing* is stored once, and known by a number.
+// their handovers at the same times, so each such *timing* is stored once, and known by an id.
 
-// `later` ranks the handovers of the days after this one. `today` has the latest first.
-data Timing { later: Int, today: List<Moment> }
+// Where some days' handovers come among those of every placing's plan. The soonest is 0.
+data Rank { from_soonest: Int }
+Rank is Ordered
+
+// `today` has the latest first.
+data Timing { later_days: Rank, today: List<Moment> }
 Timing is Ordered
 
-pub type Timings {
-  pub by_placing: List<u32>,
-  known: List<Timing> = [Timing { later: 0, today: [] }],
-  added: Map<(u32, Moment), u32> = Map(),
-}
+// It says nothing about which timing is sooner, and lasts only until `finish_day`.
+pub type TimingId { position: u32 }
 
 // To begin with, no plan has any handovers.
+pub const no_handovers = TimingId { position: 0 }
+
+pub type Timings {
+  pub by_placing: List<TimingId>,
+  known: List<Timing> = [Timing { later_days: Rank { from_soonest: 0 }, today: [] }],
+  with_start: Map<(TimingId, Moment), TimingId> = Map(),  // A timing, with one more handover today.
+}
+
 pub fn Timings.new(placing_count: Int) -> Timings {
-  Timings { by_placing: List.filled(placing_count, u32(0)) }
+  Timings { by_placing: List.filled(placing_count, no_handovers) }
 }
 
 // A plan that has a known timing, and more handovers today at these times, with the latest first.
-pub data Draft { timing: u32, starts: [Moment] }
+pub data Draft { timing: TimingId, starts: [Moment] }
 
-pub fn Timings.number_of(edit self, draft: Draft) -> u32 {
-  var number = draft.timing
+pub fn Timings.id_of(edit self, draft: Draft) -> TimingId {
+  var id = draft.timing
   for start in draft.starts {
-    number = @added.get_or_insert_by((number, start), () => {
-      Timing { later, today } = @known[number]
-      @known.push(Timing { later, today: (today + [start]).sorted().reversed() })
-      u32(@known.size - 1)
+    id = @with_start.get_or_insert_by((id, start), () => {
+      Timing { later_days, today } = @known[id.position]
+      @known.push(Timing { later_days, today: (today + [start]).sorted().reversed() })
+      TimingId { position: u32(@known.size - 1) }
     })
   }
 
-  number
+  id
 }
 
 pub fn Timings.is_as_soon(edit self, draft: Draft, other: Draft) -> Bool {
   // These settle nearly every tie, and are much quicker.
   if draft.timing == other.timing { return draft.starts <= other.starts }
 
-  (later, others_later) = (@known[draft.timing].later, @known[other.timing].later)
-  if later != others_later { return later < others_later }
+  rank = @known[draft.timing.position].later_days
+  other_rank = @known[other.timing.position].later_days
+  if rank != other_rank { return rank < other_rank }
 
-  (number, others) = (@number_of(draft), @number_of(other))
-  @known[number] <= @known[others]
+  (id, other_id) = (@id_of(draft), @id_of(other))
+  @known[id.position] <= @known[other_id.position]
 }
 
-// Goes back to the day before. Only the timings that some placing has are kept, with new numbers.
+// Goes back to the day before, so today becomes one of the later days. Each timing that some
+// placing has is replaced by one that has just its rank, and the rest are dropped.
 pub fn Timings.finish_day(edit self) {
-  var is_used = List.filled(@known.size, false)
-  for number in @by_placing { is_used[number] = true }
+  soonest_first = @positions_in_use()
+  var ranked = List<Timing>(), new_ids = List.filled(@known.size, no_handovers)
+  for index, position in soonest_first {
+    if index == 0 or @known[position] != @known[soonest_first[index - 1]] {
+      ranked.push(Timing { later_days: Rank { from_soonest: ranked.size }, today: [] })
+    }
 
-  var soonest_first =
-    List.filled_by(@known.size, number => number).filter(number => is_used[number])
-  soonest_first.sort_with((a, b) => @known[a] < @known[b])
-
-  var ranks = List.filled(@known.size, u32(0)), rank = 0
-  for index, number in soonest_first {
-    if index > 0 and @known[number] != @known[soonest_first[index - 1]] { rank += 1 }
-    ranks[number] = u32(rank)
+    new_ids[position] = TimingId { position: u32(ranked.size - 1) }
   }
 
-  for edit number in @by_placing { number = ranks[number] }
-  @known = List.filled_by(rank + 1, later => Timing { later, today: [] })
-  @added.clear()
+  for edit id in @by_placing { id = new_ids[id.position] }
+  @known = ranked
+  @with_start.clear()
+}
+
+// The positions of the timings that some placing has, with the soonest first.
+fn Timings.positions_in_use(self) -> List<Int> {
+  var is_used = List.filled(@known.size, false)
+  for id in @by_placing { is_used[id.position] = true }
+
+  var positions =
+    List.filled_by(@known.size, position => position).filter(position => is_used[position])
+  positions.sort_with((a, b) => @known[a] < @known[b])
+  positions
 }
