@@ -1,15 +1,13 @@
 import server/scenarios
 import ./scene {
-  alarm_times, call_in_sick, confirm, duties, enter, handovers, hire, hire_with_key, log_in, resign,
-  skip_to, with_server,
+  alarm_times, call_in_sick, duties, enter, handovers, hire, hire_with_key, log_in, resign, skip_to,
+  uncovered, with_server,
 }
 
 test "after a sick call, the plan starts again from where the key really is" with scenarios {
   with_server(() => {
     meg = log_in("meg")
-    (ann, _, _) = (hire(meg, "ann"), hire(meg, "bo"), hire(meg, "cy"))
-    _ = meg.post("/keys", `{"label":"red"}`)
-    _ = confirm(ann, "red", from: "meg")
+    (_, _, _) = (hire_with_key(meg, "ann", "red"), hire(meg, "bo"), hire(meg, "cy"))
     _ = enter(meg, ["ann tue 08:00 16:00", "bo tue 12:00 23:00", "cy tue 14:00 22:00"])
     expect handovers(meg) == ["tue 12:00-16:00 ann gives red to bo"]
 
@@ -24,7 +22,7 @@ test "after a sick call, the plan starts again from where the key really is" wit
     expect duties(meg) == ["tue 14:00 UNCOVERED opening", "tue 22:00 UNCOVERED closing"]
 
     expect meg.delete("/absences/{call.text_at("id")}").status() == 204
-    expect meg.get("/plan").int_at("uncovered") == 0
+    expect uncovered(meg) == 0
     expect meg.get("/absences").int_at("absences.size") == 1
     expect call_in_sick(meg, "ann", "wed 00:00", "tue 00:00").status() == 400
   })
@@ -44,11 +42,11 @@ test "a day whose only worker is sick or has left stays in the plan, uncovered" 
     ]
     expect meg.get("/plan").json_at("duties.0")
       == `{"duty":"opening","at":"2027-03-04T08:00:00.000Z","uncovered":true,"person":null,"key":null}`
-    expect meg.get("/plan").int_at("uncovered") == 2
+    expect uncovered(meg) == 2
     expect alarm_times(ann) == ["fri 07:30-08:30", "fri 15:30-16:30"]
 
     _ = meg.delete("/shifts/{added.text_at("shifts.0.id")}")
-    expect meg.get("/plan").int_at("uncovered") == 0
+    expect uncovered(meg) == 0
 
     _ = resign(meg, "ann", "fri 00:00")
     expect duties(meg) == ["fri 08:00 UNCOVERED opening", "fri 16:00 UNCOVERED closing"]
@@ -62,7 +60,7 @@ test "if somebody works part of a day, even a part that's over, its duties move"
     _ = enter(meg, ["ann thu 08:00 16:00", "bo thu 14:00 23:00"])
     _ = call_in_sick(meg, "bo", "thu 00:00", "fri 00:00")
     expect duties(meg) == ["thu 08:00 ann opens with red", "thu 16:00 ann closes with red"]
-    expect meg.get("/plan").int_at("uncovered") == 0
+    expect uncovered(meg) == 0
 
     skip_to("thu 17:00")
     expect duties(meg).is_empty()

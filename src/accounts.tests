@@ -4,7 +4,7 @@ import server/scenarios {
   anonymous, as_user, checkpoint, kill, power_loss, Reply, start, TestClient, wait,
 }
 import ./scene {
-  confirm, enter, hire, hire_with_key, new_code, resign, skip_to, with_server, works,
+  add_key, confirm, enter, hire, hire_with_key, new_code, resign, skip_to, with_server, works,
 }
 
 with scenarios
@@ -22,7 +22,7 @@ fn is_logged_in(person: TestClient) -> Bool { person.get("/me").status() == 200 
 // Meg has a key, and has just opened up. Returns her, logged in.
 fn set_up_opening() -> TestClient {
   meg = scene.log_in("meg")
-  _ = meg.post("/keys", `{"label":"red"}`)
+  _ = add_key(meg, "red")
   _ = enter(meg, ["meg thu 08:00 16:00"])
   skip_to("thu 08:05")
   meg

@@ -1,21 +1,12 @@
 import random
 import server/scenarios { anonymous, count_writes_containing, kill, start, TestClient }
 import ./scene {
-  alarm_times, call_in_sick, confirm, duties, enter, handovers, hire, hire_with_key, log_in,
-  new_code, panel, resign, skip_to, with_server, works,
+  add_key, alarm_times, call_in_sick, confirm, distrust, duties, enter, handovers, hire,
+  hire_with_key, log_in, new_code, panel, resign, set_up_tuesday, skip_to, uncovered, with_server,
+  works,
 }
 import ./state { DoorKey, Person }
 import ./week { at, brief, shift }
-
-// Ann opens on Tuesday, and is to give her key to Bo, who closes.
-fn set_up_tuesday() -> (TestClient, TestClient, TestClient) {
-  meg = log_in("meg")
-  (ann, bo) = (hire(meg, "ann"), hire(meg, "bo"))
-  _ = meg.post("/keys", `{"label":"red"}`)
-  _ = confirm(ann, "red", from: "meg")
-  _ = enter(meg, ["ann tue 08:00 16:00", "bo tue 12:00 22:00"])
-  (meg, ann, bo)
-}
 
 test "a code works for half an hour on each side of its owner's duties" with scenarios {
   with_server(() => {
@@ -53,7 +44,7 @@ test "a code stops at once when its owner's duty or standing ends" with scenario
     reply = match each(0..5) {
       0 => call_in_sick(meg, "ann", "tue 00:00", "wed 00:00")
       1 => resign(meg, "ann", "tue 08:04")
-      2 => meg.put("/people/ann/trust", `{"trusted":false}`)
+      2 => distrust(meg, "ann")
       3 => meg.post("/people/ann/invitation", "")
       else => ann.post("/me/alarm", "")
     }
@@ -218,7 +209,7 @@ test "a key's holder has a working code even if the plan has their closing uncov
 // This person has red, the only key, and works alone on Thursday. Returns Meg, and their code.
 fn retire_only_key(name: Str, time: Str) -> (TestClient, Text) {
   meg = log_in("meg")
-  if name == "meg" { _ = meg.post("/keys", `{"label":"red"}`) }
+  if name == "meg" { _ = add_key(meg, "red") }
   code = new_code(if name == "meg" { meg } else { hire_with_key(meg, name, "red") })
   _ = enter(meg, ["{name} thu 08:00 16:00"])
   skip_to(time)
@@ -236,7 +227,7 @@ test "retiring a key doesn't stop the code of someone who has just opened with i
     }
 
     skip_to("thu 08:10")
-    expect works(code) and meg.get("/plan").int_at("uncovered") == 1
+    expect works(code) and uncovered(meg) == 1
     expect duties(meg) == ["thu 08:00 {name} opens with red", "thu 16:00 UNCOVERED closing"]
 
     skip_to("thu 08:31")
@@ -249,7 +240,7 @@ test "a key that's retired before a duty doesn't count for it" with scenarios {
     (meg, code) = retire_only_key(each("ann", "meg"), "thu 07:55")
     for time in ["07:58", "08:10"] {
       skip_to("thu {time}")
-      expect not works(code) and meg.get("/plan").int_at("uncovered") == 2
+      expect not works(code) and uncovered(meg) == 2
     }
   })
 }
@@ -272,9 +263,7 @@ test "whoever has had a key since an opening keeps their code, whatever becomes 
       (label, who) = (["red", "blue"][rng.below(2)], rng.below(3))
       match rng.below(4) {
         0 => if meg.delete("/keys/{label}").status() == 204 { _ = holders.swap_remove(label) }
-        1 => if meg.post("/keys", json.object().put("label", label).finish()).status() == 201 {
-          holders[label] = "meg"
-        }
+        1 => if add_key(meg, label).status() == 201 { holders[label] = "meg" }
         2 => if confirm(staff[who], label, from: holders.get(label) else "").status() == 200 {
           holders[label] = names[who]
         }

@@ -1,10 +1,10 @@
 import tasks
 import server/scenarios { kill, start, TestClient }
 import ./scene {
-  alarm_times, book, call_in_sick, confirm, duties, enter, handovers, hire, hire_with_key, log_in,
-  new_code, resign, set_up_thursday, skip_to, with_server, works,
+  alarm_times, book, call_in_sick, confirm, distrust, duties, enter, handovers, hire, hire_with_key,
+  log_in, new_code, resign, set_up_thursday, skip_to, to_collect, uncovered, with_server, works,
 }
-import ./week { at, brief }
+import ./week { april_1, at, brief }
 
 with scenarios
 
@@ -16,8 +16,6 @@ fn booked(meg: TestClient) -> List<Text> {
     "{seen.person} {seen.duty} {brief(seen.at)}{if seen.lapsed { " LAPSED" } else { "" }}"
   })
 }
-
-fn uncovered(asker: TestClient) -> Int { asker.get("/plan").int_at("uncovered") }
 
 test "a call-out is listed until it's cancelled, even after a restart" {
   with_server(() => {
@@ -107,7 +105,7 @@ test "a call-out lapses if its person is absent for any of it, isn't trusted or 
 
     _ = match each(0..3) {
       0 => call_in_sick(meg, "ann", "thu 08:10", "thu 12:00")
-      1 => meg.put("/people/ann/trust", `{"trusted":false}`)
+      1 => distrust(meg, "ann")
       else => resign(meg, "ann", "mon 00:00")
     }
 
@@ -130,14 +128,13 @@ test "a leaver's call-out has to end before their final shift does" {
   with_server(() => {
     (meg, _, _) = set_up_thursday()
     _ = enter(meg, ["ann fri 08:00 12:00", "bo sat 08:00 16:00"])
-    _ = meg.put("/people/ann/resignation", `{"leaves_at":"2027-04-01T00:00:00Z"}`)
+    _ = resign(meg, "ann", april_1)
     expect book(meg, "ann closing thu 16:00").status() == 201
     expect book(meg, "ann opening fri 08:00").status() == 201
     expect book(meg, "ann closing fri 12:00").status() == 409
     expect book(meg, "ann opening sat 08:00").status() == 409
 
-    body = `{"leaves_at":"2027-04-01T00:00:00Z","more_shifts":true}`
-    _ = meg.put("/people/ann/resignation", body)
+    _ = resign(meg, "ann", april_1, more_shifts: true)
     expect book(meg, "ann opening sat 08:00").status() == 201
   })
 }
@@ -185,13 +182,13 @@ test "a call-out gets back a key that was to be collected" {
   with_server(() => {
     (meg, _, _) = set_up_thursday()
     _ = enter(meg, ["ann fri 08:00 12:00", "bo sat 08:00 16:00"])
-    _ = meg.put("/people/ann/resignation", `{"leaves_at":"2027-04-01T00:00:00Z"}`)
+    _ = resign(meg, "ann", april_1)
     expect meg.get("/plan").text_at("to_collect.0.key") == "red" and uncovered(meg) == 5
 
     _ = book(meg, "bo closing fri 12:00")
     expect handovers(meg) == ["fri 11:45-12:00 ann gives red to bo"]
     expect duties(meg)[3] == "fri 12:00 bo closes with red"
-    expect meg.get("/plan").json_at("to_collect") == "[]" and uncovered(meg) == 2
+    expect to_collect(meg) == "[]" and uncovered(meg) == 2
   })
 }
 
@@ -230,7 +227,7 @@ test "several people who are called out for one duty meet, and each who has a ke
     (meg, ann, bo) = set_up_thursday()
     cy = hire(meg, "cy")
     _ = enter(meg, ["cy fri 08:00 16:00"])
-    _ = meg.put("/people/bo/trust", `{"trusted":false}`)
+    _ = distrust(meg, "bo")
     for name in ["cy", "ann"] { _ = book(meg, "{name} opening thu 08:00") }
     expect [0, 1].map(n => bo.get("/plan").text_at("callouts.{n}.person")) == ["ann", "cy"]
     expect handovers(meg) == ["thu 08:00-08:15 ann gives red to cy"]

@@ -1,14 +1,16 @@
 import tasks
 import server/scenarios
-import ./scene { confirm, hire, hire_with_key, holder_of, keep, log_in, with_server }
+import ./scene {
+  add_key, confirm, distrust, hire, hire_with_key, holder_of, keep, log_in, with_server,
+}
 
 test "a key stays with its holder until its receiver confirms" with scenarios {
   with_server(() => {
     meg = log_in("meg")
     (ann, bo) = (hire(meg, "ann"), hire(meg, "bo"))
-    expect meg.post("/keys", `{"label":"red"}`).text_at("holder") == "meg"
-    expect meg.post("/keys", `{"label":"red"}`).status() == 409
-    expect meg.post("/keys", `{"label":"a/b"}`).status() == 400
+    expect add_key(meg, "red").text_at("holder") == "meg"
+    expect add_key(meg, "red").status() == 409
+    expect add_key(meg, "a/b").status() == 400
 
     expect confirm(ann, "red", from: "meg").text_at("holder") == "ann"
     expect confirm(ann, "red", from: "meg").status() == 200  // A second tap does no harm.
@@ -30,11 +32,11 @@ test "someone who isn't trusted can't take a key, and losing trust doesn't move 
   with_server(() => {
     meg = log_in("meg")
     (ann, cy) = (hire(meg, "ann"), hire(meg, "cy", trusted: false))
-    _ = meg.post("/keys", `{"label":"red"}`)
+    _ = add_key(meg, "red")
     expect confirm(cy, "red", from: "meg").text_at("error") == "not_trusted"
 
     _ = confirm(ann, "red", from: "meg")
-    _ = meg.put("/people/ann/trust", `{"trusted":false}`)
+    _ = distrust(meg, "ann")
     expect holder_of(meg, "red") == "ann"
   })
 }
@@ -42,8 +44,7 @@ test "someone who isn't trusted can't take a key, and losing trust doesn't move 
 test "a retired key is gone, and its history stays" with scenarios {
   with_server(() => {
     meg = log_in("meg")
-    _ = meg.post("/keys", `{"label":"red"}`)
-    _ = confirm(hire(meg, "ann"), "red", from: "meg")
+    _ = hire_with_key(meg, "ann", "red")
     expect meg.delete("/keys/red").status() == 204
     expect meg.delete("/keys/red").status() == 404
     expect meg.get("/keys").int_at("keys.size") == 0
@@ -55,7 +56,7 @@ test "when two people confirm the same handover at once, only one gets the key" 
   with_server(() => {
     meg = log_in("meg")
     staff = [hire(meg, "ann"), hire(meg, "bo")]
-    _ = meg.post("/keys", `{"label":"red"}`)
+    _ = add_key(meg, "red")
     statuses =
       simulate(only: [], () => tasks.map_index(2, i => confirm(staff[i], "red", "meg").status()))
     expect statuses.sorted() == [200, 409]
@@ -68,7 +69,7 @@ test "whatever fails, an acknowledged handover is kept, and a retry records it o
   with_server(() => {
     meg = log_in("meg")
     ann = hire(meg, "ann")
-    _ = meg.post("/keys", `{"label":"red"}`)
+    _ = add_key(meg, "red")
     reply = simulate(() => confirm(ann, "red", from: "meg"))
     if reply.end is :status(200) { expect holder_of(meg, "red") == "ann" }
 
@@ -81,7 +82,7 @@ test "a long history comes in pages, and each person's confirmations are limited
   with_server(() => {
     meg = log_in("meg")
     ann = hire(meg, "ann")
-    _ = meg.post("/keys", `{"label":"red"}`)
+    _ = add_key(meg, "red")
     for _ in 0..100 {
       expect confirm(ann, "red", from: "meg").status() == 200
       expect confirm(meg, "red", from: "ann").status() == 200
@@ -99,16 +100,15 @@ test "a long history comes in pages, and each person's confirmations are limited
 test "a replacement key doesn't take over a lost key's history" with scenarios {
   with_server(() => {
     meg = log_in("meg")
-    _ = meg.post("/keys", `{"label":"red"}`)
-    _ = confirm(hire(meg, "ann"), "red", from: "meg")
+    _ = hire_with_key(meg, "ann", "red")
     _ = meg.delete("/keys/red")
-    expect meg.post("/keys", `{"label":"red"}`).status() == 409
-    expect meg.post("/keys", `{"label":"red-2"}`).status() == 201
+    expect add_key(meg, "red").status() == 409
+    expect add_key(meg, "red-2").status() == 201
     expect meg.get("/keys/red-2/handovers").int_at("handovers.size") == 0
 
     // A key that was added by mistake has no history, so its label is free again.
     _ = meg.delete("/keys/red-2")
-    expect meg.post("/keys", `{"label":"red-2"}`).status() == 201
+    expect add_key(meg, "red-2").status() == 201
   })
 }
 
@@ -117,7 +117,7 @@ test "a confirmation that's resent with its idempotency key can't take a returne
   with_server(() => {
     meg = log_in("meg")
     ann = hire(meg, "ann").with_header("idempotency-key", "first-confirmation")
-    _ = meg.post("/keys", `{"label":"red"}`)
+    _ = add_key(meg, "red")
     _ = confirm(ann, "red", from: "meg")
     _ = confirm(meg, "red", from: "ann")
     expect confirm(ann, "red", from: "meg").status() == 200 and holder_of(meg, "red") == "meg"
@@ -128,8 +128,7 @@ test "only a manager marks a key as kept, whoever has it" with scenarios {
   with_server(() => {
     meg = log_in("meg")
     ann = hire(meg, "ann")
-    expect meg.post("/keys", `{"label":"red"}`).body
-      == `{"label":"red","holder":"meg","kept":false}`
+    expect add_key(meg, "red").body == `{"label":"red","holder":"meg","kept":false}`
     expect keep(ann, "red").status() == 403
     _ = confirm(ann, "red", from: "meg")
     expect keep(ann, "red").status() == 403 and keep(meg, "green").status() == 404
@@ -145,7 +144,7 @@ test "only a manager marks a key as kept, whoever has it" with scenarios {
     }
 
     _ = keep(meg, "red")
-    expect meg.post("/keys", `{"label":"blue"}`).json_at("kept") == "false"
+    expect add_key(meg, "blue").json_at("kept") == "false"
     expect meg.delete("/keys/red").status() == 204 and keep(meg, "red").status() == 404
   })
 }
@@ -154,7 +153,7 @@ test "a key is kept until its holder changes, and not again when it comes back" 
   with_server(() => {
     meg = log_in("meg")
     (ann, cy) = (hire(meg, "ann"), hire(meg, "cy", trusted: false))
-    _ = meg.post("/keys", `{"label":"red"}`)
+    _ = add_key(meg, "red")
     _ = keep(meg, "red")
     expect meg.get("/keys/red/handovers").json_at("handovers") == "[]"
 
@@ -175,7 +174,7 @@ test "a key that's marked as it's handed over is kept only if the mark came seco
   with_server(() => {
     meg = log_in("meg")
     ann = hire(meg, "ann")
-    _ = meg.post("/keys", `{"label":"red"}`)
+    _ = add_key(meg, "red")
     replies = simulate(only: [], () => tasks.map_index(2, i => {
       if i == 0 { keep(meg, "red") } else { confirm(ann, "red", from: "meg") }
     }))
@@ -193,7 +192,7 @@ test "confirming your own key changes nothing, whoever you name and even if you 
     meg = log_in("meg")
     ann = hire_with_key(meg, "ann", "red")
     _ = keep(meg, "red")
-    _ = meg.put("/people/ann/trust", `{"trusted":false}`)
+    _ = distrust(meg, "ann")
     expect confirm(ann, "red", from: "zed").status() == 200
     expect meg.get("/keys").json_at("keys") == `[{"label":"red","holder":"ann","kept":true}]`
     expect meg.get("/keys/red/handovers").int_at("handovers.size") == 1
@@ -210,7 +209,7 @@ test "a retired key can't be confirmed, and has a history only if it was handed 
     history = bo.get("/keys/red/handovers")
     expect history.status() == 200 and history.int_at("handovers.size") == 1
 
-    _ = meg.post("/keys", `{"label":"blue"}`)
+    _ = add_key(meg, "blue")
     expect meg.delete("/keys/blue").status() == 204
     expect meg.get("/keys/blue/handovers").status() == 404
   })

@@ -3,14 +3,13 @@ import json
 import server/access_test { Customer }
 import server/request_search
 import server/scenarios { as_user }
-import ./scene { book, call_in_sick, confirm, enter, hire, log_in, with_server }
+import ./scene { book, call_in_sick, enter, give_new_key, hire, log_in, with_server }
 
 fn set_up_staff(name: Str) -> Customer {
   meg = log_in("meg")
   same = json.object().put("old_password", "{name} password").put("password", "{name} password")
   worker = as_user(name).with_login(hire(meg, name).post("/me/password", same.finish()))
-  _ = meg.post("/keys", json.object().put("label", name).finish())
-  _ = confirm(worker, name, from: "meg")
+  give_new_key(meg, worker, name)
   _ = enter(meg, ["{name} mon 08:00 16:00", "{name} tue 14:00 22:00"])
   _ = call_in_sick(meg, name, "tue 15:00", "tue 16:00")
   for duty in ["opening tue 14:00", "closing tue 22:00"] { _ = book(meg, "{name} {duty}") }

@@ -1,5 +1,5 @@
 import server/scenarios { anonymous, kill, Reply, start, TestClient }
-import ./scene { confirm, hire, holder_of, join, log_in, resign, skip_to, with_server }
+import ./scene { add_key, confirm, hire, holder_of, join, log_in, resign, skip_to, with_server }
 
 test "the manager is on the staff list once, however often the server starts" with scenarios {
   with_server(() => {
@@ -54,7 +54,7 @@ test "a leaver can use the service until they leave, and not afterward" with sce
   with_server(() => {
     meg = log_in("meg")
     ann = hire(meg, "ann")
-    _ = meg.post("/keys", `{"label":"red"}`)
+    _ = add_key(meg, "red")
     _ = resign(meg, "ann", "tue 12:00")
     skip_to("tue 11:59")
     expect ann.get("/plan").status() == 200
@@ -134,8 +134,7 @@ test "more_shifts is shown wherever leaves_at is, until the resignation is withd
     ann = hire(meg, "ann")
 
     // This is too soon for it to count.
-    sent =
-      meg.put("/people/ann/resignation", `{"leaves_at":"2027-03-03T00:00:00Z","more_shifts":true}`)
+    sent = resign(meg, "ann", "wed 00:00", more_shifts: true)
     shown =
       `{"name":"ann","trusted":true,"leaves_at":"2027-03-03T00:00:00.000Z","more_shifts":true}`
     expect sent.body == shown and ann.get("/me").body == shown

@@ -1,18 +1,20 @@
 import tasks
 import server/scenarios { kill, start, TestClient, wait }
 import ./scene {
-  alarm_times, call_in_sick, confirm, duties, enter, handovers, hire, hire_with_key, keep, log_in,
-  new_code, resign, set_up_overlap, skip_to, with_server, works,
+  add_key, alarm_times, call_in_sick, confirm, distrust, duties, enter, handovers, hire,
+  hire_with_key, keep, log_in, new_code, resign, set_up_overlap, skip_to, to_collect, uncovered,
+  with_server, works,
 }
+import ./week { april_1 }
 
 test "each opening and closing has a key, or is flagged" with scenarios {
   with_server(() => {
     meg = log_in("meg")
     ann = hire(meg, "ann")
     _ = enter(meg, ["meg mon 10:00 14:00", "ann mon 17:00 23:00"])
-    expect ann.get("/plan").int_at("uncovered") == 4
+    expect uncovered(ann) == 4
 
-    _ = meg.post("/keys", `{"label":"red"}`)
+    _ = add_key(meg, "red")
     expect duties(ann) == [
       "mon 10:00 meg opens with red",
       "mon 14:00 meg closes with red",
@@ -44,7 +46,7 @@ test "a handover that isn't confirmed moves no key, and the plan finds the next 
   with_server(() => {
     meg = log_in("meg")
     ann = hire(meg, "ann")
-    _ = meg.post("/keys", `{"label":"red"}`)
+    _ = add_key(meg, "red")
     _ = enter(meg, ["meg mon 10:00 14:00", "ann mon 12:00 23:00", "meg mon 18:00 19:00"])
     expect handovers(ann) == ["mon 12:00-14:00 meg gives red to ann"]
 
@@ -66,7 +68,7 @@ test "an opening stays covered when its key is passed on just afterward" with sc
   with_server(() => {
     meg = log_in("meg")
     ann = hire(meg, "ann")
-    _ = meg.post("/keys", `{"label":"red"}`)
+    _ = add_key(meg, "red")
     _ = enter(meg, ["meg mon 10:00 14:00", "ann mon 10:05 23:00"])
     skip_to("mon 10:06")
     _ = confirm(ann, "red", from: "meg")
@@ -77,9 +79,7 @@ test "an opening stays covered when its key is passed on just afterward" with sc
 test "a leaver hands their key on, even at the cost of an uncovered closing" with scenarios {
   with_server(() => {
     meg = log_in("meg")
-    (ann, _) = (hire(meg, "ann"), hire(meg, "bo"))
-    _ = meg.post("/keys", `{"label":"red"}`)
-    _ = confirm(ann, "red", from: "meg")
+    (_, _) = (hire_with_key(meg, "ann", "red"), hire(meg, "bo"))
     _ = enter(meg, ["ann tue 08:00 23:00", "bo tue 12:00 14:00", "ann wed 08:00 23:00"])
     expect handovers(meg).is_empty()
 
@@ -91,10 +91,10 @@ test "a leaver hands their key on, even at the cost of an uncovered closing" wit
       "wed 08:00 UNCOVERED opening",
       "wed 23:00 UNCOVERED closing",
     ]
-    expect meg.get("/plan").json_at("to_collect") == "[]"
+    expect to_collect(meg) == "[]"
 
     expect meg.delete("/people/ann/resignation").status() == 200
-    expect handovers(meg).is_empty() and meg.get("/plan").int_at("uncovered") == 0
+    expect handovers(meg).is_empty() and uncovered(meg) == 0
     expect resign(meg, "meg", "wed 00:00").status() == 409
   })
 }
@@ -102,24 +102,21 @@ test "a leaver hands their key on, even at the cost of an uncovered closing" wit
 test "a leaver's key that no handover can get back is flagged to collect" with scenarios {
   with_server(() => {
     meg = log_in("meg")
-    (ann, _) = (hire(meg, "ann"), hire(meg, "bo"))
-    _ = meg.post("/keys", `{"label":"red"}`)
-    _ = confirm(ann, "red", from: "meg")
+    (_, _) = (hire_with_key(meg, "ann", "red"), hire(meg, "bo"))
     _ = enter(meg, ["ann tue 08:00 23:00", "ann wed 08:00 16:00", "bo wed 12:00 23:00"])
     _ = resign(meg, "ann", "thu 00:00")
     expect handovers(meg) == ["wed 12:00-16:00 ann gives red to bo"]
 
     // Tuesday's shift turns out to be her final one.
     _ = call_in_sick(meg, "ann", "wed 00:00", "thu 00:00")
-    expect meg.get("/plan").json_at("to_collect")
-      == `[{"key":"red","from":"ann","by":"2027-03-02T23:00:00.000Z"}]`
+    expect to_collect(meg) == `[{"key":"red","from":"ann","by":"2027-03-02T23:00:00.000Z"}]`
     expect duties(meg)[..2] == ["tue 08:00 ann opens with red", "tue 23:00 UNCOVERED closing"]
 
     // It stays flagged after she has gone, until someone confirms that they have it.
     skip_to("fri 12:00")
     expect meg.get("/plan").text_at("to_collect.0.from") == "ann"
     _ = confirm(meg, "red", from: "ann")
-    expect meg.get("/plan").json_at("to_collect") == "[]"
+    expect to_collect(meg) == "[]"
   })
 }
 
@@ -127,11 +124,9 @@ test "a key that no handover can get back from someone who isn't trusted is to b
     with scenarios {
   with_server(() => {
     meg = log_in("meg")
-    ann = hire(meg, "ann")
-    _ = meg.post("/keys", `{"label":"red"}`)
-    _ = confirm(ann, "red", from: "meg")
+    _ = hire_with_key(meg, "ann", "red")
     _ = enter(meg, ["ann tue 08:00 16:00"])
-    _ = meg.put("/people/ann/trust", `{"trusted":false}`)
+    _ = distrust(meg, "ann")
     expect meg.get("/plan").is_time_near("to_collect.0.by", 0s)
     expect duties(meg) == ["tue 08:00 UNCOVERED opening", "tue 16:00 UNCOVERED closing"]
   })
@@ -155,8 +150,8 @@ test "nine people who all ask for the plan a few times at once all get it" with 
     for n in 1..9 { staff.push(hire(meg, "person-{n}")) }
 
     _ = enter(meg, ["meg tue 08:00 16:00"])
-    uncovered = tasks.map_index(27, n => staff[n % 9].get("/plan").int_at("uncovered"))
-    expect uncovered == List.filled(27, 2)
+    counts = tasks.map_index(27, n => uncovered(staff[n % 9]))
+    expect counts == List.filled(27, 2)
   })
 }
 
@@ -164,13 +159,11 @@ test "a key that's to be collected isn't passed to another leaver, even to cover
     with scenarios {
   with_server(() => {
     meg = log_in("meg")
-    (ann, _) = (hire(meg, "ann"), hire(meg, "bo"))
-    _ = meg.post("/keys", `{"label":"red"}`)
-    _ = confirm(ann, "red", from: "meg")
+    (_, _) = (hire_with_key(meg, "ann", "red"), hire(meg, "bo"))
     _ = enter(meg, ["ann tue 08:00 16:00", "bo tue 12:00 23:00", "bo wed 08:00 23:00"])
     for name in ["ann", "bo"] { _ = resign(meg, name, "sun 00:00") }
 
-    expect handovers(meg).is_empty() and meg.get("/plan").int_at("uncovered") == 3
+    expect handovers(meg).is_empty() and uncovered(meg) == 3
     expect meg.get("/plan").text_at("to_collect.0.from") == "ann"
   })
 }
@@ -180,7 +173,7 @@ fn set_up_notice() -> TestClient {
   meg = log_in("meg")
   (_, _) = (hire_with_key(meg, "ann", "red"), hire(meg, "bo"))
   _ = enter(meg, ["ann thu 08:00 23:00", "ann fri 08:00 23:00", "bo thu 12:00 15:00"])
-  _ = meg.put("/people/ann/resignation", `{"leaves_at":"2027-04-01T00:00:00Z","more_shifts":true}`)
+  _ = resign(meg, "ann", april_1, more_shifts: true)
   meg
 }
 
@@ -193,11 +186,11 @@ test "a leaver with more shifts to come is planned like someone who's staying" w
       "fri 08:00 ann opens with red",
       "fri 23:00 ann closes with red",
     ]
-    expect handovers(meg).is_empty() and meg.get("/plan").json_at("to_collect") == "[]"
+    expect handovers(meg).is_empty() and to_collect(meg) == "[]"
 
-    _ = meg.put("/people/ann/resignation", `{"leaves_at":"2027-04-01T00:00:00Z"}`)
+    _ = resign(meg, "ann", april_1)
     expect handovers(meg) == ["thu 12:00-15:00 ann gives red to bo"]
-    expect meg.get("/plan").int_at("uncovered") == 3
+    expect uncovered(meg) == 3
   })
 }
 
@@ -206,15 +199,14 @@ test "more shifts stop counting once anyone's shift ends within a week of the le
   with_server(() => {
     meg = set_up_notice()
     added = enter(meg, ["bo 24 16:00 23:59"])
-    expect handovers(meg).is_empty() and meg.get("/plan").int_at("uncovered") == 2
+    expect handovers(meg).is_empty() and uncovered(meg) == 2
     expect duties(meg)[4..] == ["24 16:00 UNCOVERED opening", "24 23:59 UNCOVERED closing"]
 
     _ = meg.delete("/shifts/{added.text_at("shifts.0.id")}")
-    shift = `{"person":"bo","starts":"2027-03-24T16:00:00Z","ends":"2027-03-25T00:00:00Z"}`
-    _ = meg.post("/shifts", `{"shifts":[` + shift + "]}")
+    _ = enter(meg, ["bo 24 16:00 25 00:00"])
     expect handovers(meg) == ["thu 12:00-15:00 ann gives red to bo"]
     expect duties(meg)[4..] == ["24 16:00 bo opens with red", "25 00:00 bo closes with red"]
-    expect meg.get("/plan").int_at("uncovered") == 3
+    expect uncovered(meg) == 3
 
     // It's enough that the shift was entered.
     _ = call_in_sick(meg, "bo", "24 00:00", "26 00:00")
@@ -227,7 +219,7 @@ test "if the promised shifts never come, the key is to be collected a week befor
   with_server(() => {
     meg = set_up_notice()
     skip_to("24 23:59")
-    expect meg.get("/plan").json_at("to_collect") == "[]"
+    expect to_collect(meg) == "[]"
 
     skip_to("25 00:00")
     shown = meg.get("/plan")
@@ -261,13 +253,13 @@ test "a kept key isn't handed over, even if that leaves a duty uncovered" with s
     }
 
     expect meg.get("/keys").json_at("keys.0.kept") == "true"
-    expect handovers(meg).is_empty() and meg.get("/plan").int_at("uncovered") == 1
+    expect handovers(meg).is_empty() and uncovered(meg) == 1
     expect duties(meg) == ["thu 08:00 meg opens with red", "thu 23:00 UNCOVERED closing"]
     expect alarm_times(meg) == ["thu 07:30-08:30"] and alarm_times(ann).is_empty()
-    expect meg.get("/plan").json_at("to_collect") == "[]"
+    expect to_collect(meg) == "[]"
 
     _ = keep(meg, "red", kept: false)
-    expect meg.get("/plan").body == before and meg.get("/plan").int_at("uncovered") == 0
+    expect meg.get("/plan").body == before and uncovered(meg) == 0
   })
 }
 
@@ -307,12 +299,12 @@ test "someone who keeps one key still hands over another" with scenarios {
   with_server(() => {
     (meg, _) = set_up_overlap()
     _ = keep(meg, "red")
-    _ = meg.post("/keys", `{"label":"blue"}`)
+    _ = add_key(meg, "blue")
     expect handovers(meg) == ["thu 14:00-16:00 meg gives blue to ann"]
-    expect meg.get("/plan").int_at("uncovered") == 0
+    expect uncovered(meg) == 0
 
     _ = keep(meg, "blue")
-    expect handovers(meg).is_empty() and meg.get("/plan").int_at("uncovered") == 1
+    expect handovers(meg).is_empty() and uncovered(meg) == 1
   })
 }
 
@@ -328,33 +320,29 @@ fn set_up_keeper() -> TestClient {
 test "a leaver's kept key is to be collected when their final shift ends" with scenarios {
   with_server(() => {
     meg = set_up_keeper()
-    _ = meg.put(
-      "/people/ann/resignation",
-      `{"leaves_at":"2027-04-01T00:00:00Z","more_shifts":true}`,
-    )
-    expect handovers(meg).is_empty() and meg.get("/plan").json_at("to_collect") == "[]"
+    _ = resign(meg, "ann", april_1, more_shifts: true)
+    expect handovers(meg).is_empty() and to_collect(meg) == "[]"
 
     _ = resign(meg, "ann", "sun 00:00")
     expect handovers(meg).is_empty() and meg.get("/keys").json_at("keys.0.kept") == "true"
     expect duties(meg) == ["thu 08:00 ann opens with red", "thu 23:00 UNCOVERED closing"]
-    expect meg.get("/plan").json_at("to_collect")
-      == `[{"key":"red","from":"ann","by":"2027-03-04T16:00:00.000Z"}]`
+    expect to_collect(meg) == `[{"key":"red","from":"ann","by":"2027-03-04T16:00:00.000Z"}]`
 
     _ = keep(meg, "red", kept: false)
     expect handovers(meg) == ["thu 14:00-16:00 ann gives red to bo"]
-    expect meg.get("/plan").json_at("to_collect") == "[]"
+    expect to_collect(meg) == "[]"
   })
 }
 
 test "a kept key is to be collected now if its holder isn't trusted" with scenarios {
   with_server(() => {
     meg = set_up_keeper()
-    _ = meg.put("/people/ann/trust", `{"trusted":false}`)
+    _ = distrust(meg, "ann")
     expect handovers(meg).is_empty() and meg.get("/plan").is_time_near("to_collect.0.by", 0s)
     expect duties(meg) == ["thu 08:00 UNCOVERED opening", "thu 23:00 UNCOVERED closing"]
 
     expect confirm(meg, "red", from: "ann").json_at("kept") == "false"
-    expect meg.get("/plan").json_at("to_collect") == "[]"
+    expect to_collect(meg) == "[]"
   })
 }
 
@@ -362,7 +350,7 @@ test "of two who could take the key and lock up, it goes to whoever comes first"
   with_server(() => {
     meg = log_in("meg")
     for name in each(["bo", "ann"], ["ann", "bo"]) { _ = hire(meg, name) }
-    _ = meg.post("/keys", `{"label":"red"}`)
+    _ = add_key(meg, "red")
     bo_starts = each("16:00", "12:00")
     _ = enter(meg, ["meg thu 08:00 16:00", "ann thu 10:00 23:00", "bo thu {bo_starts} 23:00"])
     expect handovers(meg) == ["thu 10:00-16:00 meg gives red to ann"]
@@ -387,7 +375,7 @@ test "a handover stays as it is, long after someone else has come back from an a
   with_server(() => {
     meg = log_in("meg")
     for name in each(["bo", "ann"], ["ann", "bo"]) { _ = hire(meg, name) }
-    _ = meg.post("/keys", `{"label":"red"}`)
+    _ = add_key(meg, "red")
     _ = enter(meg, ["meg thu 08:00 16:00", "ann thu 10:00 23:00", "bo thu 09:00 23:00"])
     _ = call_in_sick(meg, "bo", "thu 09:00", "thu 12:00")
     for time in ["10:00", "12:15", "12:45", "15:59"] {
@@ -401,7 +389,7 @@ test "a handover's window ends with a shift, even if its person works on" with s
   with_server(() => {
     meg = log_in("meg")
     _ = hire(meg, "ann")
-    _ = meg.post("/keys", `{"label":"red"}`)
+    _ = add_key(meg, "red")
     _ = enter(meg, ["meg thu 08:00 16:00", "ann thu 12:00 14:00", "ann thu 14:00 23:00"])
     expect handovers(meg) == ["thu 12:00-14:00 meg gives red to ann"]
     expect duties(meg) == ["thu 08:00 meg opens with red", "thu 23:00 ann closes with red"]
@@ -412,11 +400,11 @@ test "the first day that a key can be got back runs from an opening to a closing
   with_server(() => {
     meg = log_in("meg")
     (_, _, _) = (hire_with_key(meg, "cy", "red"), hire(meg, "ann"), hire(meg, "bo"))
-    _ = meg.put("/people/cy/trust", `{"trusted":false}`)
+    _ = distrust(meg, "cy")
     _ = enter(meg, ["cy thu 10:00 12:00", "cy fri 10:00 12:00"])
     _ = enter(meg, ["ann thu 08:00 fri 08:00", "bo fri 06:00 16:00"])
     expect handovers(meg) == ["fri 10:00-12:00 cy gives red to bo"]
     expect duties(meg) == ["thu 08:00 UNCOVERED opening", "fri 16:00 bo closes with red"]
-    expect meg.get("/plan").json_at("to_collect") == "[]"
+    expect to_collect(meg) == "[]"
   })
 }

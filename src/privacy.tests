@@ -1,17 +1,17 @@
 // Each test plays a scene with and without a secret, and compares every reply that others get.
 import server/scenarios { anonymous, TestClient }
 import server/two_worlds
-import ./scene { book, call_in_sick, confirm, enter, hire, log_in, resign, skip_to, with_server }
+import ./scene {
+  book, call_in_sick, confirm, distrust, enter, hire, resign, set_up_tuesday, skip_to, with_server,
+}
 
 with scenarios
 
-// Ann opens on Tuesday, and is to give her key to Bo, who closes. Cy is there in between.
+// Cy works on Tuesday too, but has no duty and no part in any handover.
 fn set_up() -> (TestClient, TestClient, TestClient) {
-  meg = log_in("meg")
-  (ann, bo, _) = (hire(meg, "ann"), hire(meg, "bo"), hire(meg, "cy"))
-  _ = meg.post("/keys", `{"label":"red"}`)
-  _ = confirm(ann, "red", from: "meg")
-  _ = enter(meg, ["ann tue 08:00 16:00", "bo tue 12:00 22:00", "cy tue 10:00 18:00"])
+  (meg, ann, bo) = set_up_tuesday()
+  _ = hire(meg, "cy")
+  _ = enter(meg, ["cy tue 10:00 18:00"])
   (meg, ann, bo)
 }
 
@@ -35,7 +35,7 @@ test "staff can't tell of an absence, a resignation or lost trust that doesn't c
     _ = worlds.secretly(owner: meg, outsiders: [bo, anonymous()], () => match secret {
       0 => call_in_sick(meg, "cy", "tue 00:00", "wed 00:00")
       1 => resign(meg, "cy", "tue 12:00")
-      else => meg.put("/people/cy/trust", `{"trusted":false}`)
+      else => distrust(meg, "cy")
     })
 
     for asker in [bo, anonymous()] { _ = book(asker, "cy closing tue 22:00") }

@@ -49,11 +49,19 @@ pub fn keep(manager: TestClient, label: Str, kept: Bool = true) -> Reply {
   manager.put("/keys/{label}/kept", json.object().put("kept", kept).finish())
 }
 
+pub fn add_key(manager: TestClient, label: Str) -> Reply {
+  manager.post("/keys", json.object().put("label", label).finish())
+}
+
+pub fn give_new_key(meg: TestClient, person: TestClient, label: Str) {
+  _ = add_key(meg, label)
+  expect confirm(person, label, from: "meg").status() < 300
+}
+
 // Returns the new person, logged in and holding a new key.
 pub fn hire_with_key(meg: TestClient, name: Str, label: Str) -> TestClient {
   person = hire(meg, name)
-  _ = meg.post("/keys", json.object().put("label", label).finish())
-  expect confirm(person, label, from: "meg").status() < 300
+  give_new_key(meg, person, label)
   person
 }
 
@@ -106,6 +114,11 @@ pub fn handovers(asker: TestClient) -> List<Text> {
   })
 }
 
+pub fn uncovered(asker: TestClient) -> Int { asker.get("/plan").int_at("uncovered") }
+
+// The plan's keys to collect, as JSON.
+pub fn to_collect(asker: TestClient) -> Text { asker.get("/plan").json_at("to_collect") }
+
 pub fn new_code(person: TestClient) -> Text { person.post("/me/alarm", "").text_at("code") }
 
 pub fn works(code: Str) -> Bool {
@@ -130,8 +143,15 @@ pub fn call_in_sick(manager: TestClient, name: Str, from: Str, until: Str) -> Re
   manager.post("/absences", body.finish())
 }
 
-pub fn resign(manager: TestClient, name: Str, time: Str) -> Reply {
-  manager.put("/people/{name}/resignation", json.object().put("leaves_at", "{at(time)}").finish())
+// Unless `more_shifts` is true, it's left out.
+pub fn resign(manager: TestClient, name: Str, time: Str, more_shifts: Bool = false) -> Reply {
+  var body = json.object().put("leaves_at", "{at(time)}")
+  if more_shifts { body = body.put("more_shifts", true) }
+  manager.put("/people/{name}/resignation", body.finish())
+}
+
+pub fn distrust(manager: TestClient, name: Str) -> Reply {
+  manager.put("/people/{name}/trust", `{"trusted":false}`)
 }
 
 // Books a call-out such as "ann opening tue 08:00".
@@ -139,6 +159,14 @@ pub fn book(manager: TestClient, line: Str) -> Reply {
   [person, duty, day, clock] = line.words().list() else panic("that isn't a call-out")
   body = json.object().put("person", person).put("duty", duty).put("at", "{at("{day} {clock}")}")
   manager.post("/callouts", body.finish())
+}
+
+// Ann opens on Tuesday, and is to give the only key to Bo, who closes. Returns Meg, Ann and Bo.
+pub fn set_up_tuesday() -> (TestClient, TestClient, TestClient) {
+  meg = log_in("meg")
+  (ann, bo) = (hire_with_key(meg, "ann", "red"), hire(meg, "bo"))
+  _ = enter(meg, ["ann tue 08:00 16:00", "bo tue 12:00 22:00"])
+  (meg, ann, bo)
 }
 
 // Ann has the only key and no shifts, and Bo works on Thursday. Returns Meg, Ann and Bo.
@@ -153,7 +181,7 @@ pub fn set_up_thursday() -> (TestClient, TestClient, TestClient) {
 pub fn set_up_overlap() -> (TestClient, TestClient) {
   meg = log_in("meg")
   ann = hire(meg, "ann")
-  _ = meg.post("/keys", `{"label":"red"}`)
+  _ = add_key(meg, "red")
   _ = enter(meg, ["meg thu 08:00 16:00", "ann thu 14:00 23:00"])
   (meg, ann)
 }

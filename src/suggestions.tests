@@ -1,10 +1,11 @@
 import tasks
 import server/scenarios { Reply, TestClient }
 import ./scene {
-  book, call_in_sick, confirm, duties, enter, handovers, hire, hire_with_key, keep, log_in,
-  new_code, set_up_overlap, set_up_thursday, skip_to, with_server, works,
+  book, call_in_sick, confirm, distrust, duties, enter, give_new_key, handovers, hire,
+  hire_with_key, keep, log_in, new_code, resign, set_up_overlap, set_up_thursday, skip_to,
+  uncovered, with_server, works,
 }
-import ./week { at, brief }
+import ./week { april_1, at, brief }
 
 with scenarios
 
@@ -58,7 +59,7 @@ test "whoever would be there nearest to the duty comes first" {
 
     _ = meg.delete("/shifts/{added.text_at("shifts.0.id")}")
     _ = enter(meg, ["dee thu 22:00 23:30"])
-    _ = meg.put("/people/dee/trust", `{"trusted":false}`)
+    _ = distrust(meg, "dee")
     expect suggested(meg, "thu 23:30") == ["ann 0 0 thu 23:00", "bo 0 0 thu 17:00", "cy 0 0"]
   })
 }
@@ -67,8 +68,7 @@ test "someone who could be passed a key in time is suggested" {
   with_server(() => {
     meg = log_in("meg")
     (ann, _, _) = (hire_with_key(meg, "ann", "red"), hire(meg, "bo"), hire(meg, "cy"))
-    _ = meg.post("/keys", `{"label":"blue"}`)
-    _ = confirm(ann, "blue", from: "meg")
+    give_new_key(meg, ann, "blue")
     _ = enter(meg, ["ann thu 08:00 16:00", "bo thu 10:00 14:00", "cy fri 07:00 15:00"])
     expect suggested(meg, "fri 07:00") == ["ann 0 1", "bo 0 2"]
 
@@ -83,8 +83,7 @@ test "a nearer time outranks fewer handovers, which outrank a name" {
     meg = log_in("meg")
     (zoe, _, _) = (hire_with_key(meg, "zoe", "red"), hire(meg, "bo"), hire(meg, "cy"))
     _ = hire_with_key(meg, "Zuri", "green")
-    _ = meg.post("/keys", `{"label":"blue"}`)
-    _ = confirm(zoe, "blue", from: "meg")
+    give_new_key(meg, zoe, "blue")
     _ = enter(meg, ["zoe thu 08:00 16:00", "bo thu 10:00 14:00", "cy fri 07:00 15:00"])
     expect suggested(meg, "fri 07:00") == ["zoe 0 1", "Zuri 0 1", "bo 0 2"]
 
@@ -107,9 +106,9 @@ test "fewer uncovered outrank a nearer time, and covering only other duties isn'
     expect suggested(meg, "thu 08:00") == ["ann 3 1 thu 08:12", "cy 3 2 thu 12:00"]
 
     // Meg would get a key for Sunday, but too late to open with it.
-    expect meg.get("/plan").int_at("uncovered") == 6
+    expect uncovered(meg) == 6
     _ = book(meg, "meg opening thu 08:00")
-    expect meg.get("/plan").int_at("uncovered") == 4
+    expect uncovered(meg) == 4
   })
 }
 
@@ -117,7 +116,7 @@ test "those who could take a leaver's key at their final closing are suggested" 
   with_server(() => {
     (meg, _, _) = set_up_thursday()
     _ = enter(meg, ["ann fri 08:00 12:00", "bo sat 08:00 16:00"])
-    _ = meg.put("/people/ann/resignation", `{"leaves_at":"2027-04-01T00:00:00Z"}`)
+    _ = resign(meg, "ann", april_1)
     expect suggested(meg, "fri 12:00") == ["bo 2 1", "meg 4 1"]
   })
 }

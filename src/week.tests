@@ -5,12 +5,15 @@ import ./rota { Rota, Shift }
 
 const days: [Str] = ["mon", "tue", "wed", "thu", "fri", "sat", "sun"]
 
-// Reads a time such as "tue 08:00", or "24 08:00" for a later day of the month.
+// Reads a time such as "tue 08:00", or "24 08:00" for a later day. The days count on past the end
+// of March.
 pub fn at(text: Str) -> Moment {
   [day, clock] = text.words().list() else panic("that isn't a time")
   date = day.to_int() else (1 + (days.find(day) else panic("that isn't a day")))
-  time.parse("2027-03-{date.zero_pad(2)}T{clock}:00Z") else panic("that isn't a time of day")
+  (time.parse("2027-03-01T{clock}:00Z") else panic("that isn't a time of day")) + 24h * (date - 1)
 }
+
+pub const april_1 = "32 00:00"
 
 // The reverse of `at`.
 pub fn brief(moment: Moment) -> Text {
