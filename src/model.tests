@@ -88,15 +88,23 @@ const tick = 5m
 
 fn all_ticks() -> List<Moment> { List.filled_by(slots + 9, n => slot(n - 1, tick)) }
 
-fn is_entered(state: State, person: Str, n: Int) -> Bool {
-  state.shifts.all().values().any(it => it.person == person and it.starts <= slot(n) < it.ends)
+// These four are about the half hour, or the tick, that begins at `time`.
+fn is_entered_at(state: State, person: Str, time: Moment) -> Bool {
+  state.shifts.all().values().any(it => it.person == person and it.starts <= time < it.ends)
 }
 
-fn works(state: State, person: Str, n: Int) -> Bool {
-  absences = state.absences.all().values()
-  is_entered(state, person, n)
-    and not absences.any(away => away.person == person and away.from <= slot(n) < away.until)
-    and not (state.person(person).leaves_at is some(time) and time <= slot(n))
+fn is_away_at(state: State, person: Str, time: Moment) -> Bool {
+  state.absences.all().values().any(it => it.person == person and it.from <= time < it.until)
+}
+
+fn works_at(state: State, person: Str, time: Moment) -> Bool {
+  is_entered_at(state, person, time)
+    and not is_away_at(state, person, time)
+    and not (state.person(person).leaves_at is some(left) and left <= time)
+}
+
+fn is_open_at(state: State, time: Moment) -> Bool {
+  staff.any(person => works_at(state, person, time))
 }
 
 // Each unbroken run of half hours that match, as its first and the one after its last.
@@ -116,8 +124,8 @@ data ModelDuty { duty: Duty, door: Int, is_deserted: Bool }
 
 fn model_duties(state: State) -> List<ModelDuty> {
   var found = List<ModelDuty>()
-  for stretch in runs(0, slots, n => staff.any(person => is_entered(state, person, n))) {
-    worked = runs(stretch.0, stretch.1, n => staff.any(person => works(state, person, n)))
+  for stretch in runs(0, slots, n => staff.any(person => is_entered_at(state, person, slot(n)))) {
+    worked = runs(stretch.0, stretch.1, n => is_open_at(state, slot(n)))
     is_deserted = worked.is_empty()
     for (opens, closes) in if is_deserted { List.filled(1, stretch) } else { worked } {
       found.push(ModelDuty {
@@ -161,21 +169,6 @@ fn is_as_if_staying(state: State, now: Moment, name: Str) -> Bool {
     and state.shifts.all().values().all(shift => leaves_at - shift.ends > seven_days)
 }
 
-// These three are about the tick that begins at `time`.
-fn is_away_at(state: State, person: Str, time: Moment) -> Bool {
-  state.absences.all().values().any(it => it.person == person and it.from <= time < it.until)
-}
-
-fn works_at(state: State, person: Str, time: Moment) -> Bool {
-  state.shifts.all().values().any(it => it.person == person and it.starts <= time < it.ends)
-    and not is_away_at(state, person, time)
-    and not (state.person(person).leaves_at is some(left) and left <= time)
-}
-
-fn is_open_at(state: State, time: Moment) -> Bool {
-  staff.any(person => works_at(state, person, time))
-}
-
 // When a call-out begins and ends, or none if it has lapsed. This goes in from the door a tick at a
 // time.
 fn hours_of(state: State, now: Moment, booked: Callout) -> (Moment, Moment)? {
@@ -204,12 +197,12 @@ fn hours_of(state: State, now: Moment, booked: Callout) -> (Moment, Moment)? {
 fn could_do(state: State, now: Moment, name: Str, listed: ModelDuty) -> Bool {
   person = state.person(name)
   comes_back = is_as_if_staying(state, now, name)
-    or not runs(listed.door + 1, slots, n => works(state, name, n)).is_empty()
+    or not runs(listed.door + 1, slots, n => works_at(state, name, slot(n))).is_empty()
   booked = Callout { person: name, duty: listed.duty }
   is_called = state.callouts.all().values().has(booked) and hours_of(state, now, booked) is not none
   person.is_trusted
     and not (person.leaves_at is some(time) and time <= now)
-    and (works(state, name, listed.door) or is_called)
+    and (works_at(state, name, slot(listed.door)) or is_called)
     and (listed.duty.kind is :opening or comes_back)
 }
 
