@@ -45,7 +45,7 @@ fn time_to_plan(api: web.Client, what: Str, shifts: List<Shift>) -> Duration {
 }
 
 // Marks the key of the plan's first handover as kept, and checks that it's no longer handed over.
-fn keep_first_key(api: web.Client) {
+fn check_kept_key(api: web.Client) {
   label = copy api.get_json<Handovers>("/plan").handovers[0].key
   _ = api.request("/keys/{label}/kept", web.Request {
     method: "PUT",
@@ -88,32 +88,33 @@ fn time_to_check(code: Code, staff: [web.Client], path: Url) -> Duration {
   took
 }
 
-fn main() {
-  var server = start()
-  api = log_in(manager)
-  begins = Clock.now() + 24h
-  fill_quotas(api, begins)
-
-  // Many small days and a few crowded ones are slow in different ways.
+// Many small days and a few crowded ones are slow in different ways. Machines differ, so the other
+// times are held to the slowest of these.
+fn time_usual_plans(api: web.Client, begins: Moment) -> Duration {
   var slowest = 0s
   for per_day in [1, 2, 30] {
     slowest = max(slowest, time_to_plan(api, "{per_day} a day", rota(begins, per_day)))
   }
 
-  // Machines differ, so the times below are held to that one.
+  slowest
+}
+
+fn check_plans_for_any_staff(api: web.Client, begins: Moment, limit: Duration) {
   for staff in [30, 100, 300, 1_000] {
     for (what, shifts) in [
       ("in pairs", rota(begins, 2, staff)),
       ("all at once", rota(begins, staff, staff, apart: 10s)),
       ("never closed", rota(begins, 1_000, staff)),
     ] {
-      if time_to_plan(api, "{staff} people, {what}", shifts) > slowest * 3 {
+      if time_to_plan(api, "{staff} people, {what}", shifts) > limit {
         panic("a rota within the quotas is slow to plan")
       }
     }
   }
+}
 
-  // A plan looks back through a stretch until it finds someone who worked. Nobody has here.
+// A plan looks back through a stretch until it finds someone who worked. Nobody has here.
+fn check_plans_with_nobody_left(api: web.Client, begins: Moment, limit: Duration) {
   leaving = Resignation { leaves_at: begins - 10_000h }
   _ = api.request("/people/{name_of(29)}/resignation", web.Request {
     method: "PUT",
@@ -128,32 +129,33 @@ fn main() {
     ("nobody left, never closed", alone(29, begins - 26h, 1h)),
     ("nobody left, 1,000 days", alone(29, begins, 24h)),
   ] {
-    if time_to_plan(api, what, shifts) > slowest * 3 {
-      panic("days that nobody works are slow to plan")
-    }
+    if time_to_plan(api, what, shifts) > limit { panic("days that nobody works are slow to plan") }
   }
 
   _ = api.request("/people/{name_of(29)}/resignation", web.Request { method: "DELETE" })
-  post(api, "shifts", NewShifts { shifts: rota(begins, 2) })
-  code = api.post_json<Code>("/me/alarm", "\{}")
+}
+
+fn check_panel_during_staff_reads(api: web.Client, code: Code, limit: Duration) {
   staff = [join(api, name_of(1)), join(api, name_of(30)), join(api, name_of(31))]
   for path in staff_reads {
     // It has to work when it's asked for once. In the rush, it may be refused.
     _ = staff[0].get(path)
-    if time_to_check(code, staff, path) > slowest * 5 {
-      panic("staff can keep the alarm panel waiting")
-    }
+    if time_to_check(code, staff, path) > limit { panic("staff can keep the alarm panel waiting") }
   }
+}
 
+fn check_panel_during_suggestions(api: web.Client, begins: Moment, code: Code, limit: Duration) {
   // The last place is left free, or nobody would be tried. slow/suggestions.stet waits for the
   // answer.
   book_openings(api, begins, 199)
   _ = timed("the list of call-outs", () => { _ = api.get("/callouts") })
-  if time_to_check(code, [log_in(manager)], suggestions_path(begins + 24h * 400)) > slowest * 5 {
+  if time_to_check(code, [log_in(manager)], suggestions_path(begins + 24h * 400)) > limit {
     panic("suggestions can keep the alarm panel waiting")
   }
+}
 
-  keep_first_key(api)
+// Retires a key and changes the manager's password, and then kills the server. Returns the new one.
+fn check_restart(api: web.Client, take server: exec.Child) -> exec.Child {
   _ = api.request("/keys/key-11", web.Request { method: "DELETE" })
   plan = get_plan(api)
 
@@ -162,8 +164,28 @@ fn main() {
   _ = api.post_json<Session>("/me/password", json.encode(change))
 
   _ = exec.stop(server, :kill, 0s)
-  server = start()
+  restarted = start()
   again = log_in(Login { ..manager, password: change.password })
   if get_plan(again) != plan { panic("the plan has changed") }
+  restarted
+}
+
+fn main() {
+  var server = start()
+  api = log_in(manager)
+  begins = Clock.now() + 24h
+  fill_quotas(api, begins)
+
+  slowest = time_usual_plans(api, begins)
+  check_plans_for_any_staff(api, begins, limit: slowest * 3)
+  check_plans_with_nobody_left(api, begins, limit: slowest * 3)
+
+  // The rest use one full rota.
+  post(api, "shifts", NewShifts { shifts: rota(begins, 2) })
+  code = api.post_json<Code>("/me/alarm", "\{}")
+  check_panel_during_staff_reads(api, code, limit: slowest * 5)
+  check_panel_during_suggestions(api, begins, code, limit: slowest * 5)
+  check_kept_key(api)
+  server = check_restart(api, server)
   if exec.stop(server, :term, 10s) is not :exited(0) { panic("the server didn't stop cleanly") }
 }
