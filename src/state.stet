@@ -1,4 +1,6 @@
-// The stored data, and the rules that every change to it has to follow.
+// The stored data. state_rules.stet has the rules that every change to it has to follow.
+part state_rules
+
 import error
 import unicode
 import server/saved_state { Tx }
@@ -210,188 +212,3 @@ pub const database = saved_state.Database<State>.new()
 
 // The role of a manager's account. Everyone else's is 0.
 pub const manager_role = 1
-
-pub State is saved_state.Stored {
-  keeps_members = true
-
-  // Someone may be dismissed while a request of theirs is under way.
-  fn check_caller(self, user: saved_state.AppUser, now: Moment) { @refuse_if_left(user.id, now) }
-
-  fn rules(before: State, after: State, edit tx: Tx) {
-    State { people, keys, receipts, retirements, shifts, absences, callouts, alarm_codes } = after
-    is_manager = tx.role >= manager_role
-
-    tx.guard_rule(
-      "only a manager changes the staff list",
-      people.all_changes(before.people, (_, _, _) => is_manager),
-    )
-
-    kept_people = tx.keeps_rule(
-      "nobody is removed from the staff list",
-      people.all_changes(before.people, (_, _, person) => person is not none),
-    )
-    proved require kept_people
-
-    kept_holders = tx.keeps_rule(
-      "a key's holder changes only when the receiver confirms",
-      keys.all_new_values(before.keys, key => key.holder, holder => holder == tx.user_id),
-    )
-    proved require kept_holders
-
-    kept_recorded = tx.keeps_rule(
-      "each change of holder adds one handover to the key's history",
-      keys.all_changes(before.keys, (label, was, key) => match (was, key) {
-        (some(from), some(to)) if from.holder != to.holder => {
-          receipts.count_under(label) == before.receipts.count_under(label) + 1
-        }
-        else => true
-      }),
-    )
-    proved require kept_recorded
-
-    // With the rules on either side, this makes each history one chain that ends with the holder.
-    kept_apart = tx.keeps_rule(
-      "a new key starts with no history",
-      keys.all_changes(before.keys, (label, was, _) => {
-        was is not none or receipts.count_under(label) == 0
-      }),
-    )
-    proved require kept_apart
-
-    kept_truthful = tx.keeps_rule(
-      "a new handover is from the key's old holder to its new one, and is dated now",
-      receipts.all_changes(before.receipts, ((label, _), _, added) => {
-        receipt = added else return true
-        before.keys.get(label)?.holder == receipt.giver
-          and keys.get(label)?.holder == receipt.receiver
-          and receipt.giver != receipt.receiver
-          and receipt.at == tx.now
-      }),
-    )
-    proved require kept_truthful
-
-    kept_trusted = tx.keeps_rule(
-      "a key is handed over only to someone who is trusted, and hasn't left",
-      receipts.all_new_values(
-        before.receipts,
-        receipt => receipt.receiver,
-        receiver => {
-          before.people.get(receiver) is some(person) and person.may_carry_key(tx.now)
-        },
-      ),
-    )
-    proved require kept_trusted
-
-    tx.guard_rule(
-      "only a manager adds or retires a key",
-      keys.all_changes(before.keys, (_, was, key) => is_manager or (was is none) == (key is none)),
-    )
-
-    kept_retired = tx.keeps_rule(
-      "each key that's removed is recorded as retired",
-      keys.all_changes(before.keys, (label, was, key) => {
-        was is none
-          or key is not none
-          or retirements.count_under(label) == before.retirements.count_under(label) + 1
-      }),
-    )
-    proved require kept_retired
-
-    kept_last_holder = tx.keeps_rule(
-      "a retirement names the key's last holder, is dated now, and is never edited or removed",
-      retirements.all_changes(before.retirements, ((label, _), was, added) => {
-        was is none
-          and added is some(retired)
-          and before.keys.get(label)?.holder == retired.holder
-          and not keys.has(label)
-          and retired.at == tx.now
-      }),
-    )
-    proved require kept_last_holder
-
-    tx.guard_rule(
-      "only a manager marks a key as kept, or as not kept",
-      keys.all_changes(before.keys, (_, was, key) => {
-        is_manager or was?.holder != key?.holder or was?.is_kept == key?.is_kept
-      }),
-    )
-
-    kept_unmarked = tx.keeps_rule(
-      "a key isn't kept when it's new, or when its holder changes",
-      keys.all_changes(before.keys, (_, was, key) => {
-        key?.is_kept != true or was?.holder == key?.holder
-      }),
-    )
-    proved require kept_unmarked
-
-    kept_history = tx.keeps_rule(
-      "a confirmed handover is never edited or removed",
-      receipts.all_old_rows(before.receipts, _ => false),
-    )
-    proved require kept_history
-
-    tx.guard_rule(
-      "only a manager changes the rota",
-      shifts.all_changes(before.shifts, (_, _, _) => is_manager)
-        and absences.all_changes(before.absences, (_, _, _) => is_manager)
-        and callouts.all_changes(before.callouts, (_, _, _) => is_manager),
-    )
-
-    tx.guard_rule(
-      "only its owner sets an alarm code, though a manager may cancel one",
-      alarm_codes.all_changes(before.alarm_codes, (owner, _, code) => {
-        owner == tx.user_id or (is_manager and code is none)
-      }),
-    )
-
-    guard_quotas(before, after, edit tx)
-  }
-}
-
-pub const max_callouts = 200
-
-// These keep planning quick. A change that goes over one gets 409, with its message.
-fn guard_quotas(before: State, after: State, edit tx: Tx) {
-  now = tx.now
-  since = now - look_back.for_current_rows
-  tx.guard_rule(
-    "the quota of people",
-    after.people.size() <= 2_000,
-    message: "The staff list can have 2,000 people.",
-  )
-
-  tx.guard_rule(
-    "the quota of trusted people",
-    after.people.all_changes(before.people, (_, _, changed) => match changed {
-      some(person) if person.may_carry_key(now) => after.carrier_count(now) <= 30
-      else => true
-    }),
-    message: "At most 30 people can be trusted with a key.",
-  )
-
-  tx.guard_rule("the quota of keys", after.keys.size() <= 12, message: "There can be 12 keys.")
-
-  tx.guard_rule(
-    "the quota of shifts",
-    after.shifts.size() <= before.shifts.size() or after.shifts_ending_from(since).size <= 1_000,
-    message: "At most 1,000 shifts can be entered ahead.",
-  )
-
-  tx.guard_rule(
-    "the quota of absences",
-    after.absences.size() <= before.absences.size()
-      or after.absences_ending_from(since).size <= 200,
-    message: "At most 200 absences can be entered ahead.",
-  )
-
-  tx.guard_rule(
-    "the quota of call-outs",
-    after.callouts.size() <= before.callouts.size()
-      or after.current_callouts(now).size <= max_callouts,
-    message: "At most 200 call-outs can be booked ahead.",
-  )
-}
-
-fn State.carrier_count(self, now: Moment) -> Int {
-  @people.all().values().count(person => person.may_carry_key(now))
-}
