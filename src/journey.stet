@@ -4,14 +4,16 @@ import ./rota { Duty, is_real_duty, Rota, works_through }
 // It can be made at any time from `earliest` to `latest`.
 pub data Handover { giver: Text, receiver: Text, earliest: Moment, latest: Moment }
 
-// `holder` is the key's recorded holder. If the key is kept, it stays with them.
-pub data Journey { key: Text, holder: Text, is_kept: Bool = false, handovers: List<Handover> = [] }
+// Where a key really is. `holder` is its recorded holder, and if it's kept, it stays with them.
+pub data KeyPlace { label: Text, holder: Text, is_kept: Bool = false }
+
+pub data Journey { key: KeyPlace, handovers: List<Handover> = [] }
 
 // Who has the key once the first `count` handovers have been made.
 pub fn Journey.holder_after(self, count: Size) -> Str {
   require count <= @handovers.size
 
-  if count == 0 { @holder } else { @handovers[count - 1].receiver }
+  if count == 0 { @key.holder } else { @handovers[count - 1].receiver }
 }
 
 pub fn Journey.last_holder(self) -> Str { @holder_after(@handovers.size) }
@@ -40,7 +42,7 @@ pub fn Journey.holder_for(self, duty: Duty) -> Str {
 pub spec fn has_key_for(journey: Journey, person: Str, duty: Duty) -> Bool {
   steps = journey.handovers
   any made in 0..=steps.size {
-    person == (if made == 0 { journey.holder } else { steps[made - 1].receiver })
+    person == (if made == 0 { journey.key.holder } else { steps[made - 1].receiver })
       and every i in 0..steps.size {
         match duty.kind {
           :opening => if i < made {
@@ -85,7 +87,8 @@ pub spec fn can_be_made(journey: Journey, rota: Rota, now: Moment) -> Bool {
   every i in 0..journey.handovers.size {
     step = journey.handovers[i]
     now <= step.earliest <= step.latest
-      and step.giver == (if i == 0 { journey.holder } else { journey.handovers[i - 1].receiver })
+      and step.giver
+        == (if i == 0 { journey.key.holder } else { journey.handovers[i - 1].receiver })
       and (i == 0 or journey.handovers[i - 1].earliest <= step.earliest)
       and (i == 0 or journey.handovers[i - 1].latest <= step.latest)
       and rota.trusted.has(step.receiver)

@@ -1,6 +1,8 @@
 import ./rota { Visit }
 import ./week { at, handover, rota_of, shift }
 
+fn anns_key() -> KeyPlace { KeyPlace { label: "red", holder: "ann" } }
+
 // Dee isn't trusted.
 fn is_sound(lines: [Str], now: Str = "mon 09:00") -> Bool {
   shifts: [Str] = [
@@ -9,7 +11,7 @@ fn is_sound(lines: [Str], now: Str = "mon 09:00") -> Bool {
     "cy mon 14:00 23:00",
     "dee mon 08:00 23:00",
   ]
-  journey = Journey { key: "red", holder: "ann", handovers: lines.map(line => handover(line)) }
+  journey = Journey { key: anns_key(), handovers: lines.map(line => handover(line)) }
   journey.is_sound(rota_of(shifts, untrusted: ["dee"]), at(now))
 }
 
@@ -30,7 +32,7 @@ test "the check refuses each kind of bad handover" {
 }
 
 test "a handover comes after an opening at the same time, and before a closing" {
-  journey = Journey { key: "red", holder: "ann", handovers: [handover("ann bo mon 12:00 12:00")] }
+  journey = Journey { key: anns_key(), handovers: [handover("ann bo mon 12:00 12:00")] }
   expect journey.holder_for(Duty { kind: :opening, at: at("mon 12:00") }) == "ann"
   expect journey.holder_for(Duty { kind: :closing, at: at("mon 12:00") }) == "bo"
 }
@@ -44,12 +46,12 @@ test "the check allows a handover during a call-out, unless the restaurant shuts
   }
 
   (until, is_open) = each(("08:10", true), ("08:11", false), ("08:15", false))
-  journey = Journey { key: "red", holder: "ann", handovers: [handover("ann cy mon 08:00 {until}")] }
+  journey = Journey { key: anns_key(), handovers: [handover("ann cy mon 08:00 {until}")] }
   expect journey.is_sound(rota, at("mon 07:00")) == is_open
 }
 
 test "the check refuses a journey that ends with a leaver" {
   rota = rota_of(["ann mon 08:00 16:00", "bo mon 12:00 20:00"], leaving: ["bo"])
-  journey = Journey { key: "red", holder: "ann", handovers: [handover("ann bo mon 12:00 16:00")] }
+  journey = Journey { key: anns_key(), handovers: [handover("ann bo mon 12:00 16:00")] }
   expect not journey.is_sound(rota, at("mon 09:00"))
 }

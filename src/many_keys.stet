@@ -32,7 +32,7 @@ fn route_together(
   rota: Rota,
   now: Moment,
   days: [Day],
-  keys: [Journey],
+  keys: [KeyPlace],
   others: [Journey],
   max_work: Int,
 ) -> List<Journey> {
@@ -46,7 +46,7 @@ fn route_together(
 
   routes.add_end(rota)
 
-  var journeys = copy keys
+  var journeys = keys.map(key => Journey { key })
   for index, steps in routes.best_paths(starts, max_work).labels {
     for step in steps {
       if step is :hand_on(relay) { journeys[index].handovers.extend(relay.handovers) }

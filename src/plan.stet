@@ -1,16 +1,9 @@
 // The plan. It's never saved, but worked out from the facts whenever someone asks, so it can't be
 // out of date. A handover that nobody confirms in time is simply not among the facts.
-import ./journey { can_be_made, has_key_for, Journey }
+import ./journey { can_be_made, has_key_for, Journey, KeyPlace }
 import ./planner
 import ./rota {
   Duty, finds_nobody_in, is_gone_for_good, is_real_duty, leaves_nobody_in, leeway, Rota,
-}
-
-// Where a key really is.
-pub data KeyPlace { label: Text, holder: Text, is_kept: Bool = false }
-
-fn KeyPlace.unplanned(self) -> Journey {
-  Journey { key: @label, holder: @holder, is_kept: @is_kept }
 }
 
 // `person` had the key until it was handed over or retired, in the last few minutes.
@@ -51,16 +44,12 @@ pub fn make(facts: Facts) -> Plan {
   // Each key has one journey, which starts from its recorded holder, and can really be made.
   claim result.journeys.size == facts.keys.size
   claim every i in 0..facts.keys.size {
-    result.journeys[i].key == facts.keys[i].label
-      and result.journeys[i].holder == facts.keys[i].holder
+    result.journeys[i].key == facts.keys[i]
       and can_be_made(result.journeys[i], facts.rota, facts.now)
   }
 
   // A kept key is never handed over.
-  claim every i, key in facts.keys {
-    result.journeys[i].is_kept == key.is_kept
-      and (not key.is_kept or result.journeys[i].handovers.is_empty())
-  }
+  claim every i, key in facts.keys { not key.is_kept or result.journeys[i].handovers.is_empty() }
 
   // No opening or closing is left out, until half an hour after its time.
   claim every shift in facts.rota.shifts {
@@ -109,7 +98,7 @@ pub fn make(facts: Facts) -> Plan {
   claim every journey in result.journeys {
     if journey.handovers.last() is some(last) {
       not must_give_up_keys(facts.rota, last.receiver)
-    } else if must_give_up_keys(facts.rota, journey.holder) {
+    } else if must_give_up_keys(facts.rota, journey.key.holder) {
       any recall in result.recalls { is_recall_of(recall, journey) }
     }
   }
@@ -124,7 +113,7 @@ pub fn make(facts: Facts) -> Plan {
   // nobody locks up as they leave for good.
   claim every journey in result.journeys {
     every made in 0..=journey.handovers.size {
-      holder = if made == 0 { journey.holder } else { journey.handovers[made - 1].receiver }
+      holder = if made == 0 { journey.key.holder } else { journey.handovers[made - 1].receiver }
       every time: Moment {
         if facts.now < time and is_past_final_shift(facts.rota, holder, time) {
           if made < journey.handovers.size {
@@ -178,10 +167,10 @@ fn all_duties(facts: Facts) -> List<Duty> {
 
 // A leaver who is still trusted can use the key until their final shift ends.
 fn recall_of(facts: Facts, journey: Journey) -> Recall {
-  claim result.key == journey.key and result.holder == journey.holder
-  claim is_deadline(facts, journey.holder, result.by)
+  claim result.key == journey.key.label and result.holder == journey.key.holder
+  claim is_deadline(facts, journey.key.holder, result.by)
 
-  Journey { key, holder, .. } = journey
+  KeyPlace { label, holder, .. } = journey.key
   var by = facts.now
   if facts.rota.trusted.has(holder) {
     for shift in facts.rota.shifts {
@@ -189,7 +178,7 @@ fn recall_of(facts: Facts, journey: Journey) -> Recall {
     }
   }
 
-  Recall { key, holder, by }
+  Recall { key: label, holder, by }
 }
 
 // The end of the holder's last shift, or now if that's over or they aren't trusted.
@@ -205,7 +194,9 @@ spec fn is_deadline(facts: Facts, holder: Str, by: Moment) -> Bool {
 }
 
 spec fn is_recall_of(recall: Recall, journey: Journey) -> Bool {
-  recall.key == journey.key and recall.holder == journey.holder and journey.handovers.is_empty()
+  recall.key == journey.key.label
+    and recall.holder == journey.key.holder
+    and journey.handovers.is_empty()
 }
 
 spec fn must_give_up_keys(rota: Rota, person: Str) -> Bool {
@@ -221,21 +212,17 @@ spec fn is_past_final_shift(rota: Rota, person: Str, time: Moment) -> Bool {
 fn checked_journeys(facts: Facts) -> List<Journey> {
   claim result.size == facts.keys.size
   claim every i in 0..facts.keys.size {
-    result[i].key == facts.keys[i].label
-      and result[i].holder == facts.keys[i].holder
+    result[i].key == facts.keys[i]
       and can_be_made(result[i], facts.rota, facts.now)
       and (result[i].handovers.is_empty() or facts.rota.may_keep_key(result[i].last_holder()))
   }
 
-  claim every i, key in facts.keys {
-    result[i].is_kept == key.is_kept and (not key.is_kept or result[i].handovers.is_empty())
-  }
+  claim every i, key in facts.keys { not key.is_kept or result[i].handovers.is_empty() }
 
-  unplanned = facts.keys.map(key => key.unplanned())
-  proposed = planner.best_journeys(facts.rota, facts.now, unplanned)
+  proposed = planner.best_journeys(facts.rota, facts.now, facts.keys)
   var journeys = List<Journey>()
   for index, key in facts.keys {
-    journey = Journey { ..key.unplanned(), handovers: proposed[index].handovers }
+    journey = Journey { key, handovers: proposed[index].handovers }
     if not journey.is_sound(facts.rota, facts.now) { panic("the planner broke a rule") }
     journeys.push(journey)
   }
@@ -247,14 +234,14 @@ fn covers_for(facts: Facts, journeys: [Journey], duty: Duty) -> List<Cover> {
   proved require is_real_duty(facts.rota.shifts, duty) or facts.deserted.has(duty)
   proved require every journey in journeys { can_be_made(journey, facts.rota, facts.now) }
   proved require journeys.size == facts.keys.size
-  proved require every i in 0..journeys.size { journeys[i].holder == facts.keys[i].holder }
+  proved require every i in 0..journeys.size { journeys[i].key.holder == facts.keys[i].holder }
   claim are_right_covers(facts, journeys, duty, result)
   claim if duty.at < facts.now { are_right_late_covers(facts, duty, result) }
 
   var covers = List<Cover>()
   for journey in journeys {
     person = journey.holder_for(duty)
-    if facts.rota.can_do(person, duty) { covers.push(Cover { person, key: journey.key }) }
+    if facts.rota.can_do(person, duty) { covers.push(Cover { person, key: journey.key.label }) }
   }
 
   // An opening doesn't become uncovered because its key has since been passed on or retired.
@@ -275,7 +262,7 @@ spec fn are_right_covers(facts: Facts, journeys: [Journey], duty: Duty, covers: 
 
 spec fn is_real_cover(facts: Facts, journeys: [Journey], duty: Duty, cover: Cover) -> Bool {
   will_have_key = any journey in journeys {
-    journey.key == cover.key and has_key_for(journey, cover.person, duty)
+    journey.key.label == cover.key and has_key_for(journey, cover.person, duty)
   }
 
   had_key = any recent in facts.recent_holders {

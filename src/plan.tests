@@ -240,8 +240,7 @@ test "kept keys stay put, and no plan for the others is better" (seed: u64) {
 
 // The planner's answer if it has no time to try other choices of who does each duty.
 fn hurried_plan(facts: Facts) -> Plan {
-  unplanned = facts.keys.map(key => key.unplanned())
-  journeys = planner.best_journeys(facts.rota, facts.now, unplanned, max_work: 0)
+  journeys = planner.best_journeys(facts.rota, facts.now, facts.keys, max_work: 0)
   expect journeys.all(journey => journey.is_sound(facts.rota, facts.now))
   assignments = make(facts).assignments.map(listed => {
     Assignment { ..listed, covers: covers_for(facts, journeys, listed.duty) }
@@ -289,7 +288,7 @@ test "following the plan doesn't change the rest of it" (seed: u64) {
     made = plan.journeys[key].handovers.remove(0)
     facts.now = made.earliest
     facts.keys[key].holder = made.receiver
-    plan.journeys[key].holder = made.receiver
+    plan.journeys[key].key.holder = made.receiver
     expect make(facts).journeys == plan.journeys
   }
 }

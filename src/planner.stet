@@ -9,7 +9,7 @@ part many_keys
 
 import ./day { Day, Relay }
 import ./flow { Arc, Network, Paths }
-import ./journey { Journey }
+import ./journey { Journey, KeyPlace }
 import ./rota { Duty, DutyKind, Rota }
 import ./timing { Draft, TimingId, Timings }
 
@@ -21,24 +21,24 @@ const untrusted_at_closing = 100_000_000_000
 const uncovered_duty = 1_000_000
 const one_handover = 1
 
-// `unplanned` has a journey with no handovers for each key.
+// Returns a journey for each key, in the same order.
 pub fn best_journeys(
   rota: Rota,
   now: Moment,
-  unplanned: [Journey],
+  keys: [KeyPlace],
   max_work: Int = usual_max_work,
 ) -> List<Journey> {
-  claim result.size == unplanned.size
-  claim every i, key in unplanned {
-    if key.is_kept { result[i] == key }
+  claim result.size == keys.size
+  claim every i, key in keys {
+    if key.is_kept { result[i] == Journey { key } }
   }
 
-  days = day.days(rota, now, holders: unplanned.map(key => copy key.holder))
+  days = day.days(rota, now, holders: keys.map(key => copy key.holder))
 
   // A kept key stays put. So does one that can't reach anyone who may keep it, so that it's at
   // least easy to find.
-  var journeys = copy unplanned, movable = List<Size>()
-  for index, key in unplanned {
+  var journeys = keys.map(key => Journey { key }), movable = List<Size>()
+  for index, key in keys {
     if key.is_kept { continue }
 
     alone = copy search(rota, days, [key], others: [])[0]
@@ -46,25 +46,25 @@ pub fn best_journeys(
   }
 
   if movable.size > keys_at_once {
-    replan(edit journeys, movable, (keys, others) => {
-      route_together(rota, now, days, keys, others, max_work)
+    replan(edit journeys, movable, (moving, others) => {
+      route_together(rota, now, days, moving, others, max_work)
     })
   }
 
-  prove every index in movable { not unplanned[index].is_kept }
+  prove every index in movable { not keys[index].is_kept }
   for group in movable.chunks(keys_at_once) {
-    replan(edit journeys, group, (keys, others) => search(rota, days, keys, others))
+    replan(edit journeys, group, (moving, others) => search(rota, days, moving, others))
   }
 
   journeys
 }
 
-// Replaces the journeys at the positions in `group`. `plan` is given those with no handovers, and
-// then the others as they are.
+// Replaces the journeys at the positions in `group`. `plan` is given their keys, and then the other
+// journeys.
 fn replan(
   edit journeys: [Journey],
   group: [Size],
-  plan: fn([Journey], [Journey]) -> List<Journey>,
+  plan: fn([KeyPlace], [Journey]) -> List<Journey>,
 ) {
   claim every i in 0..journeys.size { group.has(i) or journeys[i] == (old journeys)[i] }
 
@@ -73,7 +73,7 @@ fn replan(
     if not group.has(index) { others.push(other) }
   }
 
-  found = plan(group.map(index => Journey { ..journeys[index], handovers: [] }), others)
+  found = plan(group.map(index => copy journeys[index].key), others)
   for slot, index in group { journeys[index] = found[slot] }
 }
 
@@ -231,7 +231,7 @@ fn best_choice(
 }
 
 // Returns the best journeys for `keys`, given that the `others` cover some duties already.
-fn search(rota: Rota, days: [Day], keys: [Journey], others: [Journey]) -> List<Journey> {
+fn search(rota: Rota, days: [Day], keys: [KeyPlace], others: [Journey]) -> List<Journey> {
   holders = Set.of(keys.map(key => copy key.holder))
   placings = Placings(rota.trusted.union(holders).keys().sorted(), keys.size)
 
@@ -253,7 +253,7 @@ fn search(rota: Rota, days: [Day], keys: [Journey], others: [Journey]) -> List<J
     placings.charge_duty(edit costs, today.opening, today.openers, others)
   }
 
-  var journeys = copy keys, placing = 0
+  var journeys = keys.map(key => Journey { key }), placing = 0
   for index, key in keys {
     placing += placings.position(key.holder) * placings.stride(index)
   }

@@ -3,7 +3,7 @@ import ./week { at, handover, rota_of }
 
 // The handovers of each key, which start with these holders.
 fn planned(rota: Rota, holders: [Str]) -> List<List<journey.Handover>> {
-  keys = holders.map(holder => Journey { key: "key", holder })
+  keys = holders.map(holder => KeyPlace { label: "key", holder })
   best_journeys(rota, at("mon 00:00"), keys).map(found => copy found.handovers)
 }
 

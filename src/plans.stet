@@ -72,7 +72,8 @@ pub fn current_plan(state: State, now: Moment) -> PlanView {
 
   // A step for the claims about kept keys, whose proofs are slow without it.
   prove every i, (label, key) in state.keys.entries() {
-    made.journeys[i].key == label and (not key.is_kept or made.journeys[i].handovers.is_empty())
+    made.journeys[i].key.label == label
+      and (not key.is_kept or made.journeys[i].handovers.is_empty())
   }
 
   // Likewise for the claim about days that nobody works.
@@ -103,13 +104,13 @@ fn view(state: State, made: Plan, visits: [Visit]) -> PlanView {
 
   claim every journey in made.journeys {
     every step in journey.handovers {
-      any shown in result.handovers { shows_handover(state, shown, journey.key, step) }
+      any shown in result.handovers { shows_handover(state, shown, journey.key.label, step) }
     }
   }
 
   claim every shown in result.handovers {
     any journey in made.journeys {
-      any step in journey.handovers { shows_handover(state, shown, journey.key, step) }
+      any step in journey.handovers { shows_handover(state, shown, journey.key.label, step) }
     }
   }
 
@@ -121,7 +122,7 @@ fn view(state: State, made: Plan, visits: [Visit]) -> PlanView {
   claim every i, visit in visits { shows_visit(state, result.callouts[i], visit) }
 
   handovers = made.journeys.flat_map(journey => journey.handovers.map(handover => HandoverView {
-    key: journey.key,
+    key: journey.key.label,
     from: state.person(handover.giver).name,
     to: state.person(handover.receiver).name,
     earliest: handover.earliest,

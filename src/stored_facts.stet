@@ -2,8 +2,9 @@
 import server/store
 import ./callout
 import ./deserted
+import ./journey { KeyPlace }
 import ./look_back
-import ./plan { Facts, KeyPlace, RecentHolder }
+import ./plan { Facts, RecentHolder }
 import ./rota { leeway, Rota }
 import ./state { Parting, State }
 import ./stored_rota { rota_at }

@@ -59,9 +59,9 @@ pub fn for_duty_at(state: State, now: Moment, at: Moment) -> SuggestionsView {
   SuggestionsView {
     keys: present.journeys.map(journey => {
       KeyView {
-        label: journey.key,
+        label: journey.key.label,
         holder: state.person(journey.holder_for(duty)).name,
-        kept: journey.is_kept,
+        kept: journey.key.is_kept,
       }
     }),
     people: best_first(helpers(state, callout.outlook_at(state, now), duty, uncovered), at),
