@@ -60,7 +60,7 @@ pub spec fn has_key_for(journey: Journey, person: Str, duty: Duty) -> Bool {
   }
 }
 
-// The planner's answer is used only if it passes this.
+// The search's answer is used only if it passes this.
 pub fn Journey.is_sound(self, rota: Rota, now: Moment) -> Bool {
   claim if result { can_be_made(self, rota, now) }
   claim if result and not @handovers.is_empty() { rota.may_keep_key(@last_holder()) }

@@ -8,29 +8,29 @@ import system
 import server/config
 import server/http
 import server/saved_state
-import ./absences
+import ./absence_routes
 import ./access
-import ./accounts
-import ./alarm_codes
-import ./callouts
-import ./keys
-import ./people
-import ./plans
+import ./account_routes
+import ./alarm_routes
+import ./callout_routes
+import ./key_routes
+import ./people_routes
+import ./plan_routes
 import ./privacy
-import ./shifts
+import ./shift_routes
 import ./state { database, manager_role }
-import ./suggestions
+import ./suggestion_routes
 
 fn add_routes(edit router: http.Router<Text>) {
-  accounts.add_routes(edit router)
-  people.add_routes(edit router)
-  keys.add_routes(edit router)
-  shifts.add_routes(edit router)
-  absences.add_routes(edit router)
-  callouts.add_routes(edit router)
-  suggestions.add_routes(edit router)
-  plans.add_routes(edit router)
-  alarm_codes.add_routes(edit router)
+  account_routes.add_routes(edit router)
+  people_routes.add_routes(edit router)
+  key_routes.add_routes(edit router)
+  shift_routes.add_routes(edit router)
+  absence_routes.add_routes(edit router)
+  callout_routes.add_routes(edit router)
+  suggestion_routes.add_routes(edit router)
+  plan_routes.add_routes(edit router)
+  alarm_routes.add_routes(edit router)
   router.health("/healthz", () => true)
 }
 
@@ -44,7 +44,7 @@ fn main() {
   // Check the settings first, since opening the data may upgrade it, and that can't be undone.
   http_config.validate(host)
   with saved_state.Store = database.open() {
-    accounts.add_manager()
+    account_routes.add_manager()
     cores.each(config.core_count(port), _ => {
       http.serve(
         host,

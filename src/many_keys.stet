@@ -5,7 +5,7 @@
 // If several people could do a duty, a key could go in with one of them and come out with another.
 // That *swap* is a handover that the network doesn't charge for, so it's ruled out by choosing who
 // does the duty. A swap can always be made for real, so ruling it out needn't uncover anything.
-part of planner
+part of search
 
 // Choosing who does each duty can take exponential time, so the search stops once it has looked at
 // this many arcs, which takes about 30 ms. Its plan then still covers all that can be covered, but

@@ -3,13 +3,13 @@
 import random
 import ./absence { Absence }
 import ./alarm
-import ./alarm_codes
-import ./callouts
-import ./plans { PlanView, VisitView }
+import ./alarm_routes
+import ./callout_routes
+import ./plan_routes { PlanView, VisitView }
 import ./rota { Duty, Shift }
 import ./state { Callout, DoorKey, Person, Receipt, Retirement, State }
 import ./stored_facts { facts_at }
-import ./suggestions { Suggestion }
+import ./suggestion_routes { Suggestion }
 import ./week { at }
 
 const staff: [Str] = ["ann", "bo", "cy", "dee"]
@@ -152,7 +152,7 @@ test "at any time, the plan has each worked day's duties, and flags each day tha
   all_duties = model_duties(state)
   for now in all_times() {
     expected = all_duties.filter(listed => now <= listed.duty.at + 30m)
-    shown = plans.current_plan(state, now)
+    shown = plan_routes.current_plan(state, now)
     expect shown.duties.map(it => Duty { kind: it.duty, at: it.at }) == expected.map(it => it.duty)
     expect shown.uncovered == shown.duties.count(it => it.uncovered)
     for index, listed in expected {
@@ -240,7 +240,7 @@ test "a code works around a duty just when its owner could do it and has a key f
       state.receipts.insert((label, "{now}"), Receipt { giver: key.holder, receiver, at: now })
     }
 
-    shown = plans.current_plan(state, now)
+    shown = plan_routes.current_plan(state, now)
     for name in staff {
       is_holder = state.keys.all().values().any(key => key.holder == name)
       own = all_duties.filter(listed => {
@@ -250,7 +250,7 @@ test "a code works around a duty just when its owner could do it and has a key f
             or (is_holder and listed.duty.at - 30m <= now))
       })
 
-      expect alarm_codes.own_alarm(state, name, now).windows.map(it => (it.from, it.until))
+      expect alarm_routes.own_alarm(state, name, now).windows.map(it => (it.from, it.until))
         == own.map(listed => (listed.duty.at - 30m, listed.duty.at + 30m))
       expect alarm.is_active(facts_at(state, now), name)
         == own.any(listed => listed.duty.at - 30m <= now)
@@ -263,7 +263,7 @@ test "a key is left with a leaver only while more shifts count, or if it's to be
 ) {
   state = random_state(seed)
   for now in all_times() {
-    shown = plans.current_plan(state, now)
+    shown = plan_routes.current_plan(state, now)
     for (label, key) in state.keys.all().to_list() {
       last = shown.handovers.last_where(handover => handover.key == label)?.to else key.holder
       may_keep = state.person(last).is_trusted and is_as_if_staying(state, now, last)
@@ -276,7 +276,7 @@ test "a key is left with a leaver only while more shifts count, or if it's to be
 test "at any time, no handover of a kept key is shown" (seed: u64) {
   state = random_state(seed)
   for now in all_times() {
-    for handover in plans.current_plan(state, now).handovers {
+    for handover in plan_routes.current_plan(state, now).handovers {
       expect state.keys.get(handover.key)?.is_kept == false
     }
   }
@@ -287,7 +287,7 @@ test "handovers are listed by their earliest time, and each key's in the order t
 ) {
   state = random_state(seed)
   for now in all_times() {
-    listed = plans.current_plan(state, now).handovers
+    listed = plan_routes.current_plan(state, now).handovers
     expect listed.map(handover => handover.earliest).is_sorted()
 
     var holders = state.keys.all().to_map()
@@ -325,12 +325,12 @@ test "waiting within a window, or making a handover at any time in it, leaves th
 ) {
   // The shifts are long enough to outlast the plan's memory of what came before.
   var state = if each(false, true) { busy_state(seed) } else { random_state(seed, step: 2h) }
-  var rng = random.new(seed), left = plans.current_plan(state, slot(0)).handovers
+  var rng = random.new(seed), left = plan_routes.current_plan(state, slot(0)).handovers
   for now in List.filled_by(8 * slots, n => slot(n, step: 15m)) {
     for edit handover in left { handover.earliest = max(handover.earliest, now) }
 
     loop {
-      expect plans.current_plan(state, now).handovers.sorted_by(it => copy it.key)
+      expect plan_routes.current_plan(state, now).handovers.sorted_by(it => copy it.key)
         == left.sorted_by(it => copy it.key)
 
       next = left.find_where(it => {
@@ -352,7 +352,7 @@ test "at any time, the plan has just the call-outs that count, and the rest have
   all_booked = state.callouts.all().values().sorted_by(it => (it.duty.at, copy it.person))
   for now in all_ticks() {
     current = all_booked.filter(it => now <= it.duty.at + 30m)
-    listed = callouts.listing(state, now).callouts
+    listed = callout_routes.listing(state, now).callouts
     expect listed.map(it => (it.at, copy it.person))
       == current.map(it => (it.duty.at, copy it.person))
     for it in listed {
@@ -361,7 +361,7 @@ test "at any time, the plan has just the call-outs that count, and the rest have
       expect it.lapsed == (hours_of(state, now, booked) is none)
     }
 
-    expect plans.current_plan(state, now).callouts == current.filter_map(booked => {
+    expect plan_routes.current_plan(state, now).callouts == current.filter_map(booked => {
       (from, until) = try hours_of(state, now, booked)
       VisitView { person: booked.person, duty: booked.duty.kind, at: booked.duty.at, from, until }
     })
@@ -378,14 +378,14 @@ test "no call-out changes the duties, and a lapsed one changes no plan and no al
       if hours_of(state, now, booked) is none { fewer.callouts.remove(id) }
     }
 
-    shown = plans.current_plan(state, now)
-    expect plans.current_plan(fewer, now) == shown
+    shown = plan_routes.current_plan(state, now)
+    expect plan_routes.current_plan(fewer, now) == shown
     for name in staff {
-      expect alarm_codes.own_alarm(fewer, name, now) == alarm_codes.own_alarm(state, name, now)
+      expect alarm_routes.own_alarm(fewer, name, now) == alarm_routes.own_alarm(state, name, now)
     }
 
     fewer.callouts.clear()
-    expect plans.current_plan(fewer, now).duties.map(it => (it.duty, it.at))
+    expect plan_routes.current_plan(fewer, now).duties.map(it => (it.duty, it.at))
       == shown.duties.map(it => (it.duty, it.at))
   }
 }
@@ -423,8 +423,8 @@ fn model_suggestions(state: State, now: Moment, duty: Duty, id: Str) -> List<Sug
 
     // allow(lost-edit): each person is booked in a copy
     after.callouts.insert(id, booked)
-    shown = plans.current_plan(after, now)
-    if shown.uncovered < plans.current_plan(state, now).uncovered
+    shown = plan_routes.current_plan(after, now)
+    if shown.uncovered < plan_routes.current_plan(state, now).uncovered
         and shown.duties.all(it => it.at != duty.at or not it.uncovered) {
       found.push(Suggestion {
         person,
@@ -452,9 +452,9 @@ test "the suggestions are everyone whose booking would help, with the counts tha
 
   for _ in 0..4 {
     now = slot(rng.below(slots) - 1, tick)
-    for listed in plans.current_plan(state, now).duties {
+    for listed in plan_routes.current_plan(state, now).duties {
       (duty, id) = (Duty { kind: listed.duty, at: listed.at }, "{rng.below(10)} new")
-      shown = suggestions.for_duty_at(state, now, listed.at)
+      shown = suggestion_routes.for_duty_at(state, now, listed.at)
       expect shown.people == model_suggestions(state, now, duty, id)
       expect shown.keys.map(key => copy key.label) == state.keys.all().keys()
       for key in shown.keys {

@@ -1,7 +1,7 @@
 // The plan. It's never saved, but worked out from the facts whenever someone asks, so it can't be
 // out of date. A handover that nobody confirms in time is simply not among the facts.
 import ./journey { can_be_made, has_key_for, Journey, KeyPlace }
-import ./planner
+import ./search
 import ./rota {
   Duty, finds_nobody_in, is_gone_for_good, is_real_duty, leaves_nobody_in, leeway, Rota,
 }
@@ -219,18 +219,18 @@ fn checked_journeys(facts: Facts) -> List<Journey> {
 
   claim every i, key in facts.keys { not key.is_kept or result[i].handovers.is_empty() }
 
-  proposed = planner.best_journeys(facts.rota, facts.now, facts.keys)
+  proposed = search.best_journeys(facts.rota, facts.now, facts.keys)
   var journeys = List<Journey>()
   for index, key in facts.keys {
     journey = Journey { key, handovers: proposed[index].handovers }
-    if not journey.is_sound(facts.rota, facts.now) { panic("the planner broke a rule") }
+    if not journey.is_sound(facts.rota, facts.now) { panic("the search broke a rule") }
     journeys.push(journey)
   }
 
   journeys
 }
 
-fn covers_for(facts: Facts, journeys: [Journey], duty: Duty) -> List<Cover> {
+pub fn covers_for(facts: Facts, journeys: [Journey], duty: Duty) -> List<Cover> {
   proved require is_real_duty(facts.rota.shifts, duty) or facts.deserted.has(duty)
   proved require every journey in journeys { can_be_made(journey, facts.rota, facts.now) }
   proved require journeys.size == facts.keys.size

@@ -2,15 +2,15 @@
 // this code. Each GET's handler only passes its inputs to the function that's named here.
 import error
 import ./absence { Absence }
-import ./absences
-import ./alarm_codes
-import ./callouts
-import ./keys
-import ./people
-import ./plans
-import ./shifts
+import ./absence_routes
+import ./alarm_routes
+import ./callout_routes
+import ./key_routes
+import ./people_routes
+import ./plan_routes
+import ./shift_routes
 import ./state { AlarmCode, Person, State }
-import ./suggestions
+import ./suggestion_routes
 
 // Every GET route that reads the stored data. Add a case for each new one.
 pub type Get =
@@ -26,31 +26,32 @@ pub type Get =
   | who_to_ring(at: Moment)
 
 type Reply =
-  | person(people.PersonView)
-  | key_list(keys.KeysView)
-  | history(keys.HistoryView)
-  | shift_list(shifts.ShiftsView)
-  | plan(plans.PlanView)
-  | own_alarm(alarm_codes.AlarmView)
-  | staff_list(people.PeopleView)
-  | absence_list(absences.AbsencesView)
-  | callout_list(callouts.CalloutsView)
-  | who_to_ring(suggestions.SuggestionsView)
+  | person(people_routes.PersonView)
+  | key_list(key_routes.KeysView)
+  | history(key_routes.HistoryView)
+  | shift_list(shift_routes.ShiftsView)
+  | plan(plan_routes.PlanView)
+  | own_alarm(alarm_routes.AlarmView)
+  | staff_list(people_routes.PeopleView)
+  | absence_list(absence_routes.AbsencesView)
+  | callout_list(callout_routes.CalloutsView)
+  | who_to_ring(suggestion_routes.SuggestionsView)
   | refused(error.Error)
 
 fn reply_to(state: State, viewer: Str, now: Moment, get: Get) -> Reply {
   match get {
-    :me => :person(people.own_entry(state, viewer))
-    :key_list => :key_list(keys.listing(state))
-    :history(label, cursor) =>
-      :history(keys.history_page(state, label, cursor) catch refusal { return :refused(refusal) })
-    :shift_list => :shift_list(shifts.listing(state, now))
-    :plan => :plan(plans.current_plan(state, now))
-    :own_alarm => :own_alarm(alarm_codes.own_alarm(state, viewer, now))
-    :staff_list => :staff_list(people.listing(state))
-    :absence_list => :absence_list(absences.listing(state, now))
-    :callout_list => :callout_list(callouts.listing(state, now))
-    :who_to_ring(at) => :who_to_ring(suggestions.for_duty_at(state, now, at) catch refusal {
+    :me => :person(people_routes.own_entry(state, viewer))
+    :key_list => :key_list(key_routes.listing(state))
+    :history(label, cursor) => :history(
+      key_routes.history_page(state, label, cursor) catch refusal { return :refused(refusal) }
+    )
+    :shift_list => :shift_list(shift_routes.listing(state, now))
+    :plan => :plan(plan_routes.current_plan(state, now))
+    :own_alarm => :own_alarm(alarm_routes.own_alarm(state, viewer, now))
+    :staff_list => :staff_list(people_routes.listing(state))
+    :absence_list => :absence_list(absence_routes.listing(state, now))
+    :callout_list => :callout_list(callout_routes.listing(state, now))
+    :who_to_ring(at) => :who_to_ring(suggestion_routes.for_duty_at(state, now, at) catch refusal {
       return :refused(refusal)
     })
   }

@@ -8,10 +8,10 @@ import server/slots
 import server/verbs { Verbs }
 import ./access { Manager }
 import ./callout { Outlook }
-import ./callouts
-import ./keys { KeyView }
+import ./callout_routes
+import ./key_routes { KeyView }
 import ./plan
-import ./plans { PlanView }
+import ./plan_routes { PlanView }
 import ./rota { Duty }
 import ./state { Callout, database, State }
 import ./stored_facts { facts_at }
@@ -41,7 +41,7 @@ fn show(_: Manager, request: Request, asked: Asked) -> SuggestionsView {
 
 pub fn for_duty_at(state: State, now: Moment, at: Moment) -> SuggestionsView {
   claim if succeeds {
-    if plans.current_plan(state, now) returns shown {
+    if plan_routes.current_plan(state, now) returns shown {
       every listed in shown.duties {
         duty = Duty { kind: listed.duty, at: listed.at }
         if helpers(state, callout.outlook_at(state, now), duty, shown.uncovered) returns found {
@@ -81,7 +81,7 @@ fn helpers(state: State, outlook: Outlook, duty: Duty, uncovered: Int) -> List<S
   // Each is someone who can be booked, and says what the plan would then be.
   claim every offered in result {
     offered.uncovered < uncovered and any person: Text {
-      callouts.refusal(state, outlook, Callout { person, duty }) is none
+      callout_routes.refusal(state, outlook, Callout { person, duty }) is none
         and offered.person == state.people.row(person)?.name
         and keeps_promise(plan_with(state, outlook.now, Callout { person, duty }), duty.at, offered)
     }
@@ -101,13 +101,13 @@ spec fn keeps_promise(shown: PlanView, at: Moment, offered: Suggestion) -> Bool 
 // Returns none unless this can be booked, covers its duty, and leaves fewer than `uncovered`.
 fn suggestion(state: State, outlook: Outlook, booked: Callout, uncovered: Int) -> Suggestion? {
   claim if result is some(offered) {
-    callouts.refusal(state, outlook, booked) is none
+    callout_routes.refusal(state, outlook, booked) is none
       and offered.person == state.people.row(booked.person)?.name
       and keeps_promise(plan_with(state, outlook.now, booked), booked.duty.at, offered)
       and offered.uncovered < uncovered
   }
 
-  if callouts.refusal(state, outlook, booked) is not none { return none }
+  if callout_routes.refusal(state, outlook, booked) is not none { return none }
 
   shown = plan_with(state, outlook.now, booked)
   is_covered = shown.duties.any(listed => listed.at == booked.duty.at and not listed.uncovered)
@@ -147,7 +147,7 @@ fn plan_with(state: State, now: Moment, booked: Callout) -> PlanView {
 
   // allow(lost-edit): this booking is only a trial
   trial.callouts.insert("trial", booked)
-  plans.current_plan(trial, now)
+  plan_routes.current_plan(trial, now)
 }
 
 // Nothing calls this. It proves that the copy gives the plan that the stored data would.
@@ -156,7 +156,7 @@ pub fn trial_is_faithful(edit state: State, now: Moment, booked: Callout) -> Pro
 
   promised = plan_with(state, now, booked)
   state.callouts.insert("trial", booked)
-  proof_only(identical(promised, plans.current_plan(state, now)))
+  proof_only(identical(promised, plan_routes.current_plan(state, now)))
 }
 
 // Their next arrival on the day of an opening, or their last departure on the day of a closing.

@@ -41,7 +41,7 @@ pub fn best_journeys(
   for index, key in keys {
     if key.is_kept { continue }
 
-    alone = copy search(rota, days, [key], others: [])[0]
+    alone = copy search_placings(rota, days, [key], others: [])[0]
     if rota.may_keep_key(alone.last_holder()) { movable.push(index) }
   }
 
@@ -53,7 +53,7 @@ pub fn best_journeys(
 
   prove every index in movable { not keys[index].is_kept }
   for group in movable.chunks(keys_at_once) {
-    replan(edit journeys, group, (moving, others) => search(rota, days, moving, others))
+    replan(edit journeys, group, (moving, others) => search_placings(rota, days, moving, others))
   }
 
   journeys
@@ -231,7 +231,7 @@ fn best_choice(
 }
 
 // Returns the best journeys for `keys`, given that the `others` cover some duties already.
-fn search(rota: Rota, days: [Day], keys: [KeyPlace], others: [Journey]) -> List<Journey> {
+fn search_placings(rota: Rota, days: [Day], keys: [KeyPlace], others: [Journey]) -> List<Journey> {
   holders = Set.of(keys.map(key => copy key.holder))
   placings = Placings(rota.trusted.union(holders).keys().sorted(), keys.size)
 

@@ -1,7 +1,10 @@
-// Compares plans with a slow model that knows nothing of days, relays or placings. It goes through
-// a small rota an hour at a time, and tries every handover at every hour.
+// Compares the search's plans with a slow model that knows nothing of days, relays or placings. It
+// goes through a small rota an hour at a time, and tries every handover at every hour.
 import random
-import ./rota { Shift, Visit }
+import ./journey { KeyPlace }
+import ./plan { Assignment, covers_for, Facts, make, Plan }
+import ./rota { Rota, Shift, Visit }
+import ./search
 import ./week { at }
 
 const staff: [Str] = ["ann", "bo", "cy", "dee", "ed", "fay", "gus", "hal"]
@@ -238,9 +241,9 @@ test "kept keys stay put, and no plan for the others is better" (seed: u64) {
   }
 }
 
-// The planner's answer if it has no time to try other choices of who does each duty.
+// The search's answer if it has no time to try other choices of who does each duty.
 fn hurried_plan(facts: Facts) -> Plan {
-  journeys = planner.best_journeys(facts.rota, facts.now, facts.keys, max_work: 0)
+  journeys = search.best_journeys(facts.rota, facts.now, facts.keys, max_work: 0)
   expect journeys.all(journey => journey.is_sound(facts.rota, facts.now))
   assignments = make(facts).assignments.map(listed => {
     Assignment { ..listed, covers: covers_for(facts, journeys, listed.duty) }

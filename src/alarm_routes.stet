@@ -9,7 +9,7 @@ import server/verbs { Verbs }
 import ./access { Panel, Worker }
 import ./alarm
 import ./plan
-import ./plans
+import ./plan_routes
 import ./state { AlarmCode, database, State }
 import ./stored_facts { facts_at }
 
@@ -25,7 +25,7 @@ pub data WindowView is Json { from: Moment, until: Moment }
 pub data AlarmView is Json { has_code: Bool, windows: List<WindowView> }
 
 fn show_windows(caller: Worker, request: Request) -> AlarmView {
-  plans.in_turn(now => database.read(request, state => own_alarm(state, caller.id, now)))
+  plan_routes.in_turn(now => database.read(request, state => own_alarm(state, caller.id, now)))
 }
 
 pub fn own_alarm(state: State, viewer: Str, now: Moment) -> AlarmView {
