@@ -52,7 +52,7 @@ pub fn is_active(facts: Facts, person: Str) -> Bool {
     facts.rota.trusted.has(person) and any duty: Duty {
       is_due(facts, duty)
         and (is_at_door(facts.rota.shifts, person, duty)
-          or is_called_out(facts.rota.visits, person, duty))
+          or is_called_out(facts.rota.callouts, person, duty))
         and (facts.now <= duty.at or has_had_key(facts, person, duty.at))
     }
   }

@@ -2,22 +2,22 @@
 // asks, so one that has lapsed counts again if they change back.
 import ./absence { Absence, is_missed }
 import ./look_back
-import ./rota { callout_length, Duty, is_real_duty, leeway, Rota, Shift, Visit }
+import ./rota { callout_length, CountedCallout, Duty, is_real_duty, leeway, Rota, Shift }
 import ./state { Callout, State }
 import ./stored_rota { rota_at }
 
 // The booked call-outs that count, by time and then name.
-pub fn visits(state: State, now: Moment) -> List<Visit> {
-  claim every visit in result {
+pub fn all_counted(state: State, now: Moment) -> List<CountedCallout> {
+  claim every counted in result {
     any id: Text {
-      state.callouts.row(id) is some(booked) and outlook_at(state, now).visit(booked) == visit
+      state.callouts.row(id) is some(booked) and outlook_at(state, now).counted(booked) == counted
     }
   }
 
   claim every id: Text {
     if state.callouts.row(id) is some(booked)
-        and outlook_at(state, now).visit(booked) is some(visit) {
-      result.has(visit)
+        and outlook_at(state, now).counted(booked) is some(counted) {
+      result.has(counted)
     }
   }
 
@@ -25,7 +25,7 @@ pub fn visits(state: State, now: Moment) -> List<Visit> {
   if current.is_empty() { return [] }
 
   outlook = outlook_at(state, now)
-  current.filter_map(((_, booked)) => outlook.visit(booked))
+  current.filter_map(((_, booked)) => outlook.counted(booked))
 }
 
 // What call-outs are judged by.
@@ -61,11 +61,11 @@ pub fn outlook_at(state: State, now: Moment) -> Outlook {
 }
 
 // Returns none if the call-out has lapsed.
-pub fn Outlook.visit(self, booked: Callout) -> Visit? {
-  claim if result is some(visit) {
-    visit.duty == booked.duty
-      and are_its_hours(self, booked, visit.hours)
-      and counts(self, booked.duty, visit.hours)
+pub fn Outlook.counted(self, booked: Callout) -> CountedCallout? {
+  claim if result is some(counted) {
+    counted.duty == booked.duty
+      and are_its_hours(self, booked, counted.hours)
+      and counts(self, booked.duty, counted.hours)
   }
 
   claim every hours: Shift {
@@ -88,7 +88,11 @@ pub fn Outlook.visit(self, booked: Callout) -> Visit? {
     away.person == person and away.from < hours.ends and hours.starts < away.until
   })
 
-  if is_absent or @rota.has_finished_by(person, hours.ends) { none } else { Visit { duty, hours } }
+  if is_absent or @rota.has_finished_by(person, hours.ends) {
+    none
+  } else {
+    CountedCallout { duty, hours }
+  }
 }
 
 // They run inward from the duty for 15 minutes, or until the next duty if that's nearer.

@@ -31,7 +31,7 @@ pub fn listing(state: State, now: Moment) -> CalloutsView {
   outlook = callout.outlook_at(state, now)
   CalloutsView {
     callouts: state.current_callouts(now).map(((id, booked)) => {
-      view(state, id, booked, lapsed: outlook.visit(booked) is none)
+      view(state, id, booked, lapsed: outlook.counted(booked) is none)
     }),
   }
 }
@@ -52,7 +52,7 @@ fn add(manager: Manager, request: Request, new: NewCallout) -> Response {
 
 // Returns none if the call-out can be booked.
 pub fn refusal(state: State, outlook: Outlook, booked: Callout) -> error.Error? {
-  if outlook.visit(booked) is none {
+  if outlook.counted(booked) is none {
     error.conflict("that call-out wouldn't count", code: "would_lapse")
   } else if state.has_callout(booked) {
     error.conflict("that person is already called out for that duty", code: "already_booked")

@@ -18,7 +18,7 @@ pub data Day {
 // `holders` have the keys now. Only they and the trusted can ever carry one, and there may be far
 // more people who can't, so those are left out of the search.
 pub fn days(rota: Rota, now: Moment, holders: [Text]) -> List<Day> {
-  at_work = rota.shifts + rota.visits.map(visit => copy visit.hours)
+  at_work = rota.shifts + rota.callouts.map(counted => copy counted.hours)
   carrying = at_work.filter(shift => rota.trusted.has(shift.person) or holders.has(shift.person))
   var found = List<Day>()
   for pair in duties(rota.shifts).chunks(2) {

@@ -1,4 +1,4 @@
-import ./rota { Visit }
+import ./rota { CountedCallout }
 import ./week { at, handover, rota_of, shift }
 
 fn anns_key() -> KeyPlace { KeyPlace { label: "red", holder: "ann" } }
@@ -42,7 +42,7 @@ test "the check allows a handover during a call-out, unless the restaurant shuts
   rota.trusted.add("ann")
   for name in ["ann", "cy"] {
     duty = Duty { kind: :opening, at: at("mon 08:00") }
-    rota.visits.push(Visit { duty, hours: shift("{name} mon 08:00 08:15") })
+    rota.callouts.push(CountedCallout { duty, hours: shift("{name} mon 08:00 08:15") })
   }
 
   (until, is_open) = each(("08:10", true), ("08:11", false), ("08:15", false))

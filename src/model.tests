@@ -5,7 +5,7 @@ import ./absence { Absence }
 import ./alarm
 import ./alarm_routes
 import ./callout_routes
-import ./plan_routes { PlanView, VisitView }
+import ./plan_routes { CountedCalloutView, PlanView }
 import ./rota { Duty, Shift }
 import ./state { Callout, DoorKey, Person, Receipt, Retirement, State }
 import ./stored_facts { facts_at }
@@ -267,7 +267,7 @@ test "a key is left with a leaver only while more shifts count, or if it's to be
     for (label, key) in state.keys.all().to_list() {
       last = shown.handovers.last_where(handover => handover.key == label)?.to else key.holder
       may_keep = state.person(last).is_trusted and is_as_if_staying(state, now, last)
-      expect shown.to_collect.any(recall => recall.key == label) == not may_keep
+      expect shown.to_collect.any(wanted => wanted.key == label) == not may_keep
       expect may_keep or last == key.holder
     }
   }
@@ -363,7 +363,13 @@ test "at any time, the plan has just the call-outs that count, and the rest have
 
     expect plan_routes.current_plan(state, now).callouts == current.filter_map(booked => {
       (from, until) = try hours_of(state, now, booked)
-      VisitView { person: booked.person, duty: booked.duty.kind, at: booked.duty.at, from, until }
+      CountedCalloutView {
+        person: booked.person,
+        duty: booked.duty.kind,
+        at: booked.duty.at,
+        from,
+        until,
+      }
     })
   }
 }

@@ -17,9 +17,9 @@ pub data Facts {
   deserted: List<Duty> = [],  // The duties of days that were entered, but that nobody works.
 }
   where every duty in deserted { rota.is_empty_at(duty.at) },
-    every visit in rota.visits {
-      not rota.is_empty_at(visit.duty.at)
-        and not rota.has_finished_by(visit.hours.person, visit.hours.ends)
+    every counted in rota.callouts {
+      not rota.is_empty_at(counted.duty.at)
+        and not rota.has_finished_by(counted.hours.person, counted.hours.ends)
     },
     every i in 0..deserted.size {
       every j in 0..i { deserted[j].at < deserted[i].at }
@@ -36,9 +36,13 @@ pub fn Assignment.belongs_to(self, person: Str) -> Bool {
 
 // A key that no handover can get back from someone who mustn't keep it. The manager has to collect
 // it by the time given, which is now if it can't wait.
-pub data Recall { key: Text, holder: Text, by: Moment }
+pub data KeyToCollect { key: Text, holder: Text, by: Moment }
 
-pub data Plan { journeys: List<Journey>, assignments: List<Assignment>, recalls: List<Recall> }
+pub data Plan {
+  journeys: List<Journey>,
+  assignments: List<Assignment>,
+  to_collect: List<KeyToCollect>,
+}
 
 pub fn make(facts: Facts) -> Plan {
   // Each key has one journey, which starts from its recorded holder, and can really be made.
@@ -94,19 +98,19 @@ pub fn make(facts: Facts) -> Plan {
   }
 
   // No key ends up with a leaver or with someone who isn't trusted, unless it stays where it is and
-  // is recalled. No other key is recalled.
+  // is to be collected. No other key is to be collected.
   claim every journey in result.journeys {
     if journey.handovers.last() is some(last) {
       not must_give_up_keys(facts.rota, last.receiver)
     } else if must_give_up_keys(facts.rota, journey.key.holder) {
-      any recall in result.recalls { is_recall_of(recall, journey) }
+      any wanted in result.to_collect { is_to_collect(wanted, journey) }
     }
   }
 
-  claim every recall in result.recalls {
-    must_give_up_keys(facts.rota, recall.holder)
-      and is_deadline(facts, recall.holder, recall.by)
-      and any journey in result.journeys { is_recall_of(recall, journey) }
+  claim every wanted in result.to_collect {
+    must_give_up_keys(facts.rota, wanted.holder)
+      and is_deadline(facts, wanted.holder, wanted.by)
+      and any journey in result.journeys { is_to_collect(wanted, journey) }
   }
 
   // A leaver has no key once their final shift is over, however late each handover is made. And
@@ -119,7 +123,7 @@ pub fn make(facts: Facts) -> Plan {
           if made < journey.handovers.size {
             journey.handovers[made].latest < time
           } else {
-            any recall in result.recalls { is_recall_of(recall, journey) and recall.by < time }
+            any wanted in result.to_collect { is_to_collect(wanted, journey) and wanted.by < time }
           }
         }
       }
@@ -154,7 +158,11 @@ pub fn make(facts: Facts) -> Plan {
   }
 
   stranded = journeys.filter(journey => not facts.rota.may_keep_key(journey.last_holder()))
-  Plan { journeys, assignments, recalls: stranded.map(journey => recall_of(facts, journey)) }
+  Plan {
+    journeys,
+    assignments,
+    to_collect: stranded.map(journey => key_to_collect(facts, journey)),
+  }
 }
 
 fn all_duties(facts: Facts) -> List<Duty> {
@@ -166,7 +174,7 @@ fn all_duties(facts: Facts) -> List<Duty> {
 }
 
 // A leaver who is still trusted can use the key until their final shift ends.
-fn recall_of(facts: Facts, journey: Journey) -> Recall {
+fn key_to_collect(facts: Facts, journey: Journey) -> KeyToCollect {
   claim result.key == journey.key.label and result.holder == journey.key.holder
   claim is_deadline(facts, journey.key.holder, result.by)
 
@@ -178,7 +186,7 @@ fn recall_of(facts: Facts, journey: Journey) -> Recall {
     }
   }
 
-  Recall { key: label, holder, by }
+  KeyToCollect { key: label, holder, by }
 }
 
 // The end of the holder's last shift, or now if that's over or they aren't trusted.
@@ -193,9 +201,9 @@ spec fn is_deadline(facts: Facts, holder: Str, by: Moment) -> Bool {
     and (by == facts.now or any shift in shifts { shift.person == holder and shift.ends == by })
 }
 
-spec fn is_recall_of(recall: Recall, journey: Journey) -> Bool {
-  recall.key == journey.key.label
-    and recall.holder == journey.key.holder
+spec fn is_to_collect(wanted: KeyToCollect, journey: Journey) -> Bool {
+  wanted.key == journey.key.label
+    and wanted.holder == journey.key.holder
     and journey.handovers.is_empty()
 }
 

@@ -9,7 +9,7 @@ import ./callout
 import ./deserted { is_deserted_day }
 import ./journey { Handover }
 import ./plan { Assignment, Plan }
-import ./rota { DutyKind, Visit }
+import ./rota { CountedCallout, DutyKind }
 import ./state { database, State }
 import ./stored_facts { facts_at }
 import ./stored_rota { is_last_shift_final }
@@ -20,15 +20,22 @@ pub data DutyView { duty: DutyKind, at: Moment, uncovered: Bool, person: Text?, 
 DutyView is Json { writes_null = true }
 
 pub data HandoverView is Json { key: Text, from: Text, to: Text, earliest: Moment, latest: Moment }
-pub data RecallView is Json { key: Text, from: Text, by: Moment }
-pub data VisitView is Json { person: Text, duty: DutyKind, at: Moment, from: Moment, until: Moment }
+pub data KeyToCollectView is Json { key: Text, from: Text, by: Moment }
+
+pub data CountedCalloutView is Json {
+  person: Text,
+  duty: DutyKind,
+  at: Moment,
+  from: Moment,
+  until: Moment,
+}
 
 pub data PlanView is Json {
   uncovered: Int,
-  to_collect: List<RecallView>,
+  to_collect: List<KeyToCollectView>,
   handovers: List<HandoverView>,
   duties: List<DutyView>,
-  callouts: List<VisitView>,
+  callouts: List<CountedCalloutView>,
 }
 
 // A plan at the quotas takes a second and 100 MB, so staff take turns at having one made. The alarm
@@ -43,7 +50,7 @@ fn show(_: Worker, request: Request) -> PlanView {
 }
 
 pub fn current_plan(state: State, now: Moment) -> PlanView {
-  claim result == view(state, plan.make(facts_at(state, now)), callout.visits(state, now))
+  claim result == view(state, plan.make(facts_at(state, now)), callout.all_counted(state, now))
 
   // A day that was entered never leaves the plan unflagged because nobody is left to work it.
   claim every opens: Moment {
@@ -68,7 +75,7 @@ pub fn current_plan(state: State, now: Moment) -> PlanView {
 
   facts = facts_at(state, now)
   made = plan.make(facts)
-  shown = view(state, made, facts.rota.visits)
+  shown = view(state, made, facts.rota.callouts)
 
   // A step for the claims about kept keys, whose proofs are slow without it.
   prove every i, (label, key) in state.keys.entries() {
@@ -88,18 +95,18 @@ spec fn PlanView.flags(self, kind: DutyKind, at: Moment) -> Bool {
   any shown in @duties { shown.duty == kind and shown.at == at and shown.uncovered }
 }
 
-fn view(state: State, made: Plan, visits: [Visit]) -> PlanView {
+fn view(state: State, made: Plan, callouts: [CountedCallout]) -> PlanView {
   // The reply shows all of the plan, and nothing else.
   claim result.duties.size == made.assignments.size
   claim every i, listed in made.assignments { shows_duty(state, result.duties[i], listed) }
   claim result.uncovered == made.assignments.count(listed => listed.covers.is_empty())
 
-  claim result.to_collect.size == made.recalls.size
-  claim every i, recall in made.recalls {
+  claim result.to_collect.size == made.to_collect.size
+  claim every i, wanted in made.to_collect {
     shown = result.to_collect[i]
-    shown.key == recall.key
-      and shown.from == name_of(state, recall.holder)
-      and shown.by == recall.by
+    shown.key == wanted.key
+      and shown.from == name_of(state, wanted.holder)
+      and shown.by == wanted.by
   }
 
   claim every journey in made.journeys {
@@ -118,8 +125,8 @@ fn view(state: State, made: Plan, visits: [Visit]) -> PlanView {
     every j in 0..i { result.handovers[j].earliest <= result.handovers[i].earliest }
   }
 
-  claim result.callouts.size == visits.size
-  claim every i, visit in visits { shows_visit(state, result.callouts[i], visit) }
+  claim result.callouts.size == callouts.size
+  claim every i, counted in callouts { shows_callout(state, result.callouts[i], counted) }
 
   handovers = made.journeys.flat_map(journey => journey.handovers.map(handover => HandoverView {
     key: journey.key.label,
@@ -132,17 +139,17 @@ fn view(state: State, made: Plan, visits: [Visit]) -> PlanView {
   duties = made.assignments.map(assignment => duty_view(state, assignment))
   PlanView {
     uncovered: duties.count(duty => duty.uncovered),
-    to_collect: made.recalls.map(recall => {
-      RecallView { key: recall.key, from: state.person(recall.holder).name, by: recall.by }
+    to_collect: made.to_collect.map(wanted => {
+      KeyToCollectView { key: wanted.key, from: state.person(wanted.holder).name, by: wanted.by }
     }),
     handovers: handovers.sorted_by(handover => handover.earliest),
     duties,
-    callouts: visits.map(visit => VisitView {
-      person: state.person(visit.hours.person).name,
-      duty: visit.duty.kind,
-      at: visit.duty.at,
-      from: visit.hours.starts,
-      until: visit.hours.ends,
+    callouts: callouts.map(counted => CountedCalloutView {
+      person: state.person(counted.hours.person).name,
+      duty: counted.duty.kind,
+      at: counted.duty.at,
+      from: counted.hours.starts,
+      until: counted.hours.ends,
     }),
   }
 }
@@ -177,12 +184,12 @@ spec fn shows_handover(state: State, shown: HandoverView, key: Str, step: Handov
     and shown.latest == step.latest
 }
 
-spec fn shows_visit(state: State, shown: VisitView, visit: Visit) -> Bool {
-  shown.person == name_of(state, visit.hours.person)
-    and shown.duty == visit.duty.kind
-    and shown.at == visit.duty.at
-    and shown.from == visit.hours.starts
-    and shown.until == visit.hours.ends
+spec fn shows_callout(state: State, shown: CountedCalloutView, counted: CountedCallout) -> Bool {
+  shown.person == name_of(state, counted.hours.person)
+    and shown.duty == counted.duty.kind
+    and shown.at == counted.duty.at
+    and shown.from == counted.hours.starts
+    and shown.until == counted.hours.ends
 }
 
 spec fn name_of(state: State, id: Str) -> Text? { state.people.row(id)?.name }

@@ -65,8 +65,9 @@ pub spec fn is_real_duty(shifts: [Shift], duty: Duty) -> Bool {
   }
 }
 
-// A call-out that counts. For its `hours`, its person is at work as far as handovers go.
-pub data Visit { duty: Duty, hours: Shift }
+// A call-out that counts, and so hasn't lapsed. For its `hours`, its person is at work as far as
+// handovers go.
+pub data CountedCallout { duty: Duty, hours: Shift }
 
 // For those who are `leaving`, their last shift here is their final one. Someone who has resigned
 // isn't among them while they can still expect more shifts.
@@ -74,7 +75,7 @@ pub data Rota {
   shifts: List<Shift>,
   trusted: Set<Text>,
   leaving: Set<Text>,
-  visits: List<Visit> = [],  // These aren't among the shifts, so they make no duties.
+  callouts: List<CountedCallout> = [],  // These aren't among the shifts, so they make no duties.
 }
 
 // Whether this person can do the duty, if they have a key. Whoever locks up takes the key home, so
@@ -82,12 +83,12 @@ pub data Rota {
 pub fn Rota.can_do(self, person: Str, duty: Duty) -> Bool {
   claim result
     == (@trusted.has(person)
-      and (is_at_door(@shifts, person, duty) or is_called_out(@visits, person, duty))
+      and (is_at_door(@shifts, person, duty) or is_called_out(@callouts, person, duty))
       and (duty.kind is :opening or not is_gone_for_good(self, person, duty.at)))
 
   if not @trusted.has(person) { return false }
 
-  is_called = @visits.any(visit => visit.duty == duty and visit.hours.person == person)
+  is_called = @callouts.any(counted => counted.duty == duty and counted.hours.person == person)
   match duty.kind {
     :opening =>
       is_called or @shifts.any(shift => shift.starts == duty.at and shift.person == person)
@@ -111,8 +112,8 @@ pub spec fn is_at_door(shifts: [Shift], person: Str, duty: Duty) -> Bool {
   }
 }
 
-pub spec fn is_called_out(visits: [Visit], person: Str, duty: Duty) -> Bool {
-  any visit in visits { visit.hours.person == person and visit.duty == duty }
+pub spec fn is_called_out(callouts: [CountedCallout], person: Str, duty: Duty) -> Bool {
+  any counted in callouts { counted.hours.person == person and counted.duty == duty }
 }
 
 pub fn Rota.is_empty_at(self, time: Moment) -> Bool {
@@ -123,7 +124,7 @@ pub fn Rota.is_at_work(self, person: Str, from: Moment, until: Moment) -> Bool {
   claim result == works_through(self, person, from, until)
 
   @shifts.any(shift => shift.includes(person, from, until))
-    or (@visits.any(visit => visit.hours.includes(person, from, until))
+    or (@callouts.any(counted => counted.hours.includes(person, from, until))
       and @stays_open(from, until))
 }
 
@@ -148,11 +149,11 @@ pub spec fn works_through(rota: Rota, person: Str, from: Moment, until: Moment) 
     shift.person == person and shift.starts <= from and until <= shift.ends
   }
 
-  has_visit = any visit in rota.visits {
-    visit.hours.person == person and visit.hours.starts <= from and until <= visit.hours.ends
+  has_callout = any counted in rota.callouts {
+    counted.hours.person == person and counted.hours.starts <= from and until <= counted.hours.ends
   }
 
-  has_shift or (has_visit and has_no_duty_between(rota.shifts, from, until))
+  has_shift or (has_callout and has_no_duty_between(rota.shifts, from, until))
 }
 
 // The restaurant may open at `from` and close at `until`, but does neither in between.

@@ -3,7 +3,7 @@
 import random
 import ./journey { KeyPlace }
 import ./plan { Assignment, covers_for, Facts, make, Plan }
-import ./rota { Rota, Shift, Visit }
+import ./rota { CountedCallout, Rota, Shift }
 import ./search
 import ./week { at }
 
@@ -44,7 +44,10 @@ fn with_callouts(take facts: Facts, seed: u64) -> Facts {
     starts = if duty.kind is :opening { duty.at } else { duty.at - 1h }
     for person in called.trusted.keys() {
       if rng.below(5) > 0 or called.has_finished_by(person, starts + 1h) { continue }
-      called.visits.push(Visit { duty, hours: Shift { person, starts, ends: starts + 1h } })
+      called.callouts.push(CountedCallout {
+        duty,
+        hours: Shift { person, starts, ends: starts + 1h },
+      })
     }
   }
 
@@ -65,7 +68,7 @@ type Score = (Int, Int, Int)
 // ones can't all end up with people who may keep them. The first handover has to be made by the
 // first of any `deadlines`, and so on. With those, it only matters whether the usual score is met.
 fn best_score(facts: Facts, free: [Text], fixed: [Text] = [], deadlines: [Moment] = []) -> Score? {
-  Rota { shifts, trusted, leaving, visits } = facts.rota
+  Rota { shifts, trusted, leaving, callouts } = facts.rota
 
   // Any key opens the door, so the holders are kept sorted.
   var best = Map<List<Text>, Score>()
@@ -75,12 +78,13 @@ fn best_score(facts: Facts, free: [Text], fixed: [Text] = [], deadlines: [Moment
     if present.is_empty() { continue }
 
     working = present.map(shift => copy shift.person)
-    visiting = visits.filter(visit => visit.hours.starts <= now <= visit.hours.ends)
-    there = working + visiting.map(visit => copy visit.hours.person)
+    called_out = callouts.filter(counted => counted.hours.starts <= now <= counted.hours.ends)
+    there = working + called_out.map(counted => copy counted.hours.person)
     receivers = there.filter(person => trusted.has(person))
 
     // Who could do the duty, if there's one now.
-    called = visiting.filter(visit => visit.duty.at == now).map(visit => copy visit.hours.person)
+    called =
+      called_out.filter(counted => counted.duty.at == now).map(counted => copy counted.hours.person)
     at_door = (working + called).filter(person => trusted.has(person))
     if present.all(shift => shift.starts == now) {
       for holders, score in copy best {
@@ -155,7 +159,7 @@ fn score_of(facts: Facts, plan: Plan) -> Score {
 test "with up to three keys, no plan is better" (seed: u64) {
   facts = random_facts(seed, 1 + Int(seed % 3))
   plan = make(facts)
-  expect plan.recalls.is_empty() == facts.keys.all(key => not is_stranded(facts, key.holder))
+  expect plan.to_collect.is_empty() == facts.keys.all(key => not is_stranded(facts, key.holder))
   expect score_of(facts, plan) == model_score(facts)
 }
 
@@ -219,11 +223,11 @@ test "with more keys, no plan is better either" (seed: u64) {
   expect score_of(facts, make(facts)) == model_score(facts)
 }
 
-test "with call-outs, no plan is better, and no other key is recalled" (seed: u64) {
+test "with call-outs, no plan is better, and no other key is to be collected" (seed: u64) {
   facts = with_callouts(random_facts(seed, 1 + Int(seed % 5), staff_count: 7), seed)
   plan = make(facts)
   expect score_of(facts, plan) == model_score(facts)
-  expect plan.recalls.size == facts.keys.count(key => is_stranded(facts, key.holder))
+  expect plan.to_collect.size == facts.keys.count(key => is_stranded(facts, key.holder))
 }
 
 test "kept keys stay put, and no plan for the others is better" (seed: u64) {
@@ -236,7 +240,7 @@ test "kept keys stay put, and no plan for the others is better" (seed: u64) {
     if key.is_kept { expect plan.journeys[index].handovers.is_empty() }
 
     is_in_wrong_hands = facts.rota.leaving.has(key.holder) or not facts.rota.trusted.has(key.holder)
-    expect plan.recalls.any(recall => recall.key == key.label)
+    expect plan.to_collect.any(wanted => wanted.key == key.label)
       == if key.is_kept { is_in_wrong_hands } else { is_stranded(facts, key.holder) }
   }
 }
@@ -249,7 +253,7 @@ fn hurried_plan(facts: Facts) -> Plan {
     Assignment { ..listed, covers: covers_for(facts, journeys, listed.duty) }
   })
 
-  Plan { journeys, assignments, recalls: [] }
+  Plan { journeys, assignments, to_collect: [] }
 }
 
 test "a search that runs out of time covers just as much" (seed: u64) {
@@ -267,10 +271,11 @@ test "choosing who does a shared duty can save a handover" {
   expect score_of(facts, make(facts)) == (0, 1, 2) and model_score(facts) == (0, 1, 2)
 }
 
-test "a key that isn't kept is recalled only if no handovers could get it back" (seed: u64) {
+test "a key that isn't kept is to be collected only if no handovers could get it back" (seed: u64) {
   facts = random_facts(seed, 5)
   stranded = facts.keys.filter(key => is_stranded(facts, key.holder))
-  expect make(facts).recalls.map(recall => copy recall.key) == stranded.map(key => copy key.label)
+  expect make(facts).to_collect.map(wanted => copy wanted.key)
+    == stranded.map(key => copy key.label)
 }
 
 test "more than three keys never cover less than three of them do" (seed: u64) {

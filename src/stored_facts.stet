@@ -13,7 +13,7 @@ pub fn facts_at(state: State, now: Moment) -> Facts {
   claim result.now == now
   claim identical(result.rota, Rota {
     ..rota_at(state, now, look_back.for_plan),
-    visits: callout.visits(state, now),
+    callouts: callout.all_counted(state, now),
   })
 
   claim result.deserted == deserted.duties(state, now)
@@ -34,7 +34,10 @@ pub fn facts_at(state: State, now: Moment) -> Facts {
 
   Facts {
     now,
-    rota: Rota { ..rota_at(state, now, look_back.for_plan), visits: callout.visits(state, now) },
+    rota: Rota {
+      ..rota_at(state, now, look_back.for_plan),
+      callouts: callout.all_counted(state, now),
+    },
     keys,
     recent_holders: recent_givers(state, now) + recently_retired(state, now),
     deserted: deserted.duties(state, now),
