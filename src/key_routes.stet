@@ -6,7 +6,7 @@ import server/rate
 import server/saved_state { Tx }
 import server/verbs { Verbs }
 import ./access { Manager, Worker }
-import ./state { database, DoorKey, Label, Receipt, Retirement, State }
+import ./state { ConfirmedHandover, database, DoorKey, Label, Retirement, State }
 
 pub fn add_routes(edit router: http.Router<Text>) {
   router.read("GET /keys", list)
@@ -46,7 +46,7 @@ fn add(manager: Manager, request: Request, new: NewKey) -> Response {
 }
 
 fn is_in_use(state: State, label: Str) -> Bool {
-  state.keys.has(label) or state.receipts.count_under(label) > 0
+  state.keys.has(label) or state.history.count_under(label) > 0
 }
 
 // For a key that's lost or no longer fits. Its history is kept.
@@ -69,8 +69,8 @@ fn set_kept(manager: Manager, request: Request, label: Str, sent: Marking) -> Re
   })
 }
 
-pub data ReceiptView is Json { from: Text, to: Text, at: Moment }
-pub data HistoryView { handovers: List<ReceiptView>, next: Text? }
+pub data ConfirmedView is Json { from: Text, to: Text, at: Moment }
+pub data HistoryView { handovers: List<ConfirmedView>, next: Text? }
 HistoryView is Json { writes_null = true }
 
 data Paging is http.Query { cursor: Text = "" }
@@ -83,10 +83,10 @@ pub fn history_page(state: State, label: Str, cursor: Str) -> HistoryView {
   if not is_in_use(state, label) { fail error.not_found() }
 
   page =
-    state.receipts.all().under(label).reversed().page(cursor, 100, (_, receipt) => copy receipt)
-  handovers = page.items.map(receipt => {
-    (giver, receiver) = (state.person(receipt.giver), state.person(receipt.receiver))
-    ReceiptView { from: giver.name, to: receiver.name, at: receipt.at }
+    state.history.all().under(label).reversed().page(cursor, 100, (_, confirmed) => copy confirmed)
+  handovers = page.items.map(confirmed => {
+    (giver, receiver) = (state.person(confirmed.giver), state.person(confirmed.receiver))
+    ConfirmedView { from: giver.name, to: receiver.name, at: confirmed.at }
   })
 
   HistoryView { handovers, next: page.next }
@@ -147,7 +147,7 @@ fn receive(edit state: State, edit tx: Tx, label: Str, giver_name: Str) {
     fail error.conflict("that isn't the key's recorded holder", code: "wrong_holder")
   }
 
-  receipt = Receipt { giver: key.holder, receiver: tx.user_id, at: tx.now }
+  confirmed = ConfirmedHandover { giver: key.holder, receiver: tx.user_id, at: tx.now }
   state.keys.put(label, DoorKey { holder: tx.user_id, is_kept: false })
-  state.receipts.insert((label, tx.new_id()), receipt)
+  state.history.insert((label, tx.new_id()), confirmed)
 }

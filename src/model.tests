@@ -7,7 +7,7 @@ import ./alarm_routes
 import ./callout_routes
 import ./plan_routes { CountedCalloutView, PlanView }
 import ./rota { Duty, Shift }
-import ./state { Callout, DoorKey, Person, Receipt, Retirement, State }
+import ./state { Callout, ConfirmedHandover, DoorKey, Person, Retirement, State }
 import ./stored_facts { facts_at }
 import ./suggestion_routes { Suggestion }
 import ./week { at }
@@ -216,7 +216,7 @@ fn has_key(state: State, now: Moment, shown: PlanView, name: Str, duty: Duty) ->
   }
 
   holders.any((_, key) => key.holder == name)
-    or state.receipts.all().values().any(it => it.giver == name and duty.at <= it.at)
+    or state.history.all().values().any(it => it.giver == name and duty.at <= it.at)
     or state.retirements.all().values().any(it => it.holder == name and duty.at <= it.at)
 }
 
@@ -237,7 +237,11 @@ test "a code works around a duty just when its owner could do it and has a key f
       if rng.below(4) > 0 or receiver == key.holder { continue }
 
       state.keys.put(label, DoorKey { holder: receiver })
-      state.receipts.insert((label, "{now}"), Receipt { giver: key.holder, receiver, at: now })
+      state.history.insert((label, "{now}"), ConfirmedHandover {
+        giver: key.holder,
+        receiver,
+        at: now,
+      })
     }
 
     shown = plan_routes.current_plan(state, now)

@@ -55,12 +55,12 @@ pub type Label = Text
 pub data DoorKey { holder: Text, is_kept: Bool = false }
 
 // A handover that its receiver has confirmed.
-pub data Receipt { giver: Text, receiver: Text, at: Moment }
+pub data ConfirmedHandover { giver: Text, receiver: Text, at: Moment }
 
-pub data ReceiptIndexes { at: store.Index<Moment> }
+pub data HistoryIndexes { at: store.Index<Moment> }
 
-pub ReceiptIndexes is store.Indexes<(Text, Text), Receipt> {
-  fn add_keys(edit self, _id: (Text, Text), receipt: Receipt) { @at.add(receipt.at) }
+pub HistoryIndexes is store.Indexes<(Text, Text), ConfirmedHandover> {
+  fn add_keys(edit self, _id: (Text, Text), confirmed: ConfirmedHandover) { @at.add(confirmed.at) }
 }
 
 // Who had a key when it was retired. That's no handover, so it isn't in the key's history.
@@ -78,7 +78,7 @@ pub trait Parting {
   time(self) -> Moment
 }
 
-pub Receipt is Parting {
+pub ConfirmedHandover is Parting {
   fn last_holder(self) -> Str {
     claim result == @giver
 
@@ -136,7 +136,8 @@ pub type State {
   pub callouts: store.Table<Text, Callout, store.InMemory, CalloutIndexes> = store.Table(),
 
   // By the key's label, and then oldest first.
-  pub receipts: store.Table<(Text, Text), Receipt, store.InMemory, ReceiptIndexes> = store.Table(),
+  pub history: store.Table<(Text, Text), ConfirmedHandover, store.InMemory, HistoryIndexes> =
+    store.Table(),
 
   // Likewise, since a label can be used again if its key was never handed over.
   pub retirements: store.Table<(Text, Text), Retirement, store.InMemory, RetirementIndexes> =
@@ -146,7 +147,8 @@ pub type State {
   pub alarm_codes: store.Table<Text, AlarmCode, store.InMemory, AlarmCodeIndexes> = store.Table(),
 }
 
-pub State is store.Tables
+// The history was first stored under another name, which the saved data still has.
+pub State is store.Tables { history as "receipts" }
 
 pub fn State.person(self, id: Str) -> Person {
   @people.get(id) else panic("every account is on the staff list, and stays there")

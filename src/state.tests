@@ -12,8 +12,13 @@ fn restaurant() -> State {
 
   state.keys.insert("red", DoorKey { holder: "ann" })
   state.keys.insert("green", DoorKey { holder: "bo", is_kept: true })
-  state.receipts.insert(("red", "1"), Receipt { giver: "meg", receiver: "ann", at: Moment.epoch() })
-  state.receipts.insert(("lost", "1"), receipt("meg", "bo"))
+  state.history.insert(("red", "1"), ConfirmedHandover {
+    giver: "meg",
+    receiver: "ann",
+    at: Moment.epoch(),
+  })
+
+  state.history.insert(("lost", "1"), confirmed("meg", "bo"))
   state.retirements.insert(("lost", "1"), retirement("bo"))
   state.alarm_codes.insert("ann", AlarmCode { hash: "old" })
   state
@@ -39,41 +44,45 @@ test "nobody is removed from the staff list" {
   expect not is_allowed("meg", state => state.people.remove("cy"))
 }
 
-fn receipt(giver: Str, receiver: Str) -> Receipt { Receipt { giver, receiver, at: Moment.epoch() } }
+fn confirmed(giver: Str, receiver: Str) -> ConfirmedHandover {
+  ConfirmedHandover { giver, receiver, at: Moment.epoch() }
+}
 
 // Returns whether `user_id` may give the red key this holder, and add these to its history.
-fn may_record(user_id: Str, holder: Str, receipts: [Receipt]) -> Bool {
+fn may_record(user_id: Str, holder: Str, history: [ConfirmedHandover]) -> Bool {
   is_allowed(user_id, state => {
     state.keys.put("red", DoorKey { holder })
-    for index, added in receipts { state.receipts.insert(("red", "new {index}"), added) }
+    for index, added in history { state.history.insert(("red", "new {index}"), added) }
   })
 }
 
 test "only the receiver changes a key's holder" {
-  expect may_record("bo", "bo", [receipt("ann", "bo")])
-  expect not may_record(each("ann", "meg"), "bo", [receipt("ann", "bo")])
+  expect may_record("bo", "bo", [confirmed("ann", "bo")])
+  expect not may_record(each("ann", "meg"), "bo", [confirmed("ann", "bo")])
   expect not is_allowed("meg", state => state.keys.put("blue", DoorKey { holder: "bo" }))
 }
 
 test "a change of holder is recorded once, under that key" {
   expect not may_record("bo", "bo", [])
-  expect not may_record("bo", "bo", [receipt("ann", "bo"), receipt("ann", "bo")])
+  expect not may_record("bo", "bo", [confirmed("ann", "bo"), confirmed("ann", "bo")])
   expect not is_allowed("bo", state => {
     state.keys.put("red", DoorKey { holder: "bo" })
-    state.receipts.insert(("blue", "1"), receipt("ann", "bo"))
+    state.history.insert(("blue", "1"), confirmed("ann", "bo"))
   })
 }
 
 test "a recorded handover says what really happened" {
-  expect not may_record("bo", "bo", [receipt("meg", "bo")])
-  expect not may_record("bo", "bo", [receipt("ann", "meg")])
-  expect not may_record("bo", "bo", [Receipt { ..receipt("ann", "bo"), at: Moment.epoch() - 1s }])
-  expect not may_record("bo", "ann", [receipt("ann", "bo")])
-  expect not may_record("ann", "ann", [receipt("ann", "ann")])
+  expect not may_record("bo", "bo", [confirmed("meg", "bo")])
+  expect not may_record("bo", "bo", [confirmed("ann", "meg")])
+  expect not may_record("bo", "bo", [
+    ConfirmedHandover { ..confirmed("ann", "bo"), at: Moment.epoch() - 1s },
+  ])
+  expect not may_record("bo", "ann", [confirmed("ann", "bo")])
+  expect not may_record("ann", "ann", [confirmed("ann", "ann")])
 }
 
 test "a key is handed over only to someone who is trusted" {
-  expect not may_record("cy", "cy", [receipt("ann", "cy")])
+  expect not may_record("cy", "cy", [confirmed("ann", "cy")])
 }
 
 fn retirement(holder: Str) -> Retirement { Retirement { holder, at: Moment.epoch() } }
@@ -115,7 +124,7 @@ test "a kept key is unmarked by a manager or by a change of holder, and by nothi
   (receiver, is_kept) = (each("ann", "meg"), each(false, true))
   expect is_kept != is_allowed(receiver, state => {
     state.keys.put("green", DoorKey { holder: receiver, is_kept })
-    state.receipts.insert(("green", "1"), receipt("bo", receiver))
+    state.history.insert(("green", "1"), confirmed("bo", receiver))
   })
 }
 
@@ -130,7 +139,7 @@ test "a new key starts with no history" {
 }
 
 test "a confirmed handover is never removed" {
-  expect not is_allowed("meg", state => state.receipts.remove(("red", "1")))
+  expect not is_allowed("meg", state => state.history.remove(("red", "1")))
 }
 
 test "only a manager changes the rota" {

@@ -72,7 +72,7 @@ fn history_rules(before: State, after: State, edit tx: Tx) {
     "each change of holder adds one handover to the key's history",
     after.keys.all_changes(before.keys, (label, was, key) => match (was, key) {
       (some(from), some(to)) if from.holder != to.holder => {
-        after.receipts.count_under(label) == before.receipts.count_under(label) + 1
+        after.history.count_under(label) == before.history.count_under(label) + 1
       }
       else => true
     }),
@@ -83,28 +83,28 @@ fn history_rules(before: State, after: State, edit tx: Tx) {
   history_starts_empty = tx.keeps_rule(
     "a new key starts with no history",
     after.keys.all_changes(before.keys, (label, was, _) => {
-      was is not none or after.receipts.count_under(label) == 0
+      was is not none or after.history.count_under(label) == 0
     }),
   )
   proved require history_starts_empty
 
   handover_is_true = tx.keeps_rule(
     "a new handover is from the key's old holder to its new one, and is dated now",
-    after.receipts.all_changes(before.receipts, ((label, _), _, added) => {
-      receipt = added else return true
-      before.keys.get(label)?.holder == receipt.giver
-        and after.keys.get(label)?.holder == receipt.receiver
-        and receipt.giver != receipt.receiver
-        and receipt.at == tx.now
+    after.history.all_changes(before.history, ((label, _), _, added) => {
+      confirmed = added else return true
+      before.keys.get(label)?.holder == confirmed.giver
+        and after.keys.get(label)?.holder == confirmed.receiver
+        and confirmed.giver != confirmed.receiver
+        and confirmed.at == tx.now
     }),
   )
   proved require handover_is_true
 
   receiver_is_trusted = tx.keeps_rule(
     "a key is handed over only to someone who is trusted, and hasn't left",
-    after.receipts.all_new_values(
-      before.receipts,
-      receipt => receipt.receiver,
+    after.history.all_new_values(
+      before.history,
+      confirmed => confirmed.receiver,
       receiver => {
         before.people.get(receiver) is some(person) and person.may_carry_key(tx.now)
       },
@@ -114,7 +114,7 @@ fn history_rules(before: State, after: State, edit tx: Tx) {
 
   history_is_fixed = tx.keeps_rule(
     "a confirmed handover is never edited or removed",
-    after.receipts.all_old_rows(before.receipts, _ => false),
+    after.history.all_old_rows(before.history, _ => false),
   )
   proved require history_is_fixed
 }

@@ -45,7 +45,7 @@ pub fn facts_at(state: State, now: Moment) -> Facts {
 }
 
 fn recent_givers(state: State, now: Moment) -> List<RecentHolder> {
-  recent_holders(state.receipts, it => it.at, now)
+  recent_holders(state.history, it => it.at, now)
 }
 
 fn recently_retired(state: State, now: Moment) -> List<RecentHolder> {

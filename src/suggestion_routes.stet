@@ -127,7 +127,7 @@ fn plan_with(state: State, now: Moment, booked: Callout) -> PlanView {
   State {
     people,
     keys,
-    receipts,
+    history,
     retirements,
     shifts,
     absences,
@@ -138,7 +138,7 @@ fn plan_with(state: State, now: Moment, booked: Callout) -> PlanView {
   var trial = State {
     people: copy people,
     keys: copy keys,
-    receipts: copy receipts,
+    history: copy history,
     retirements: copy retirements,
     shifts: copy shifts,
     absences: copy absences,
