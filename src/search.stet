@@ -96,8 +96,12 @@ fn Placings.new(take people: List<Text>, key_count: Size) -> Placings {
     List.filled_by(size, placing => Size(placing / people.size.pow(key) % people.size))
   })
 
-  bases = digits.map(holders => {
-    List.filled_by(size, placing => Size(placing)).filter(placing => holders[placing] == 0)
+  // `others` has the other keys' digits, and those above this key's move up to make room for its 0.
+  bases = List.filled_by(key_count, key => {
+    stride = people.size.pow(key)
+    List.filled_by(size / people.size, others => {
+      Size(others / stride * stride * people.size + others % stride)
+    })
   })
 
   Placings { people, digits, bases, size }
@@ -141,13 +145,13 @@ type Chance {
 
 type Move { receiver: Size, relay: Relay }
 
-// This order settles exact ties, with staying put last. It's still the same once a relay's first
-// handover has been made, so following a plan doesn't change the rest of it.
+// An exact tie goes to the move that's later in this order. The order is still the same once a
+// relay's first handover has been made, so following a plan doesn't change the rest of it.
 fn Placings.moves_on(self, today: Day) -> List<List<Move>> {
   @people.map(holder => {
     relays = today.relays.get(holder) else return List<Move>()
     moves = relays.map(relay => Move { receiver: @position(relay.receiver), relay })
-    moves.sorted_by(move => (-move.relay.handovers.size, move.receiver))
+    moves.sorted_by(move => (move.relay.handovers.size, -move.receiver))
   })
 }
 
@@ -201,7 +205,7 @@ fn Placings.weigh(
 data Choice { move: u8?, cost: Int, draft: Draft }
 
 // What `holder` should do with the key. `if_held_by` says what follows if each person ends up with
-// it. The moves are tried from last to first, so an exact tie goes to the first.
+// it. An exact tie goes to the last of the moves.
 fn best_choice(
   holder: Int,
   moves: [Move],
@@ -215,7 +219,7 @@ fn best_choice(
     draft: Draft { timing: staying.timing, starts: [] },
   }
 
-  for index, move in reverse moves {
+  for index, move in moves {
     afterward = if_held_by[move.receiver]
     cost = afterward.cost + move.relay.handovers.size * one_handover
     if cost > best.cost { continue }

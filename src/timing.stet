@@ -32,7 +32,8 @@ pub fn Timings.new(placing_count: Int) -> Timings {
 // A plan that has a known timing, and more handovers today at these times, with the latest first.
 pub data Draft { timing: TimingId, starts: [Moment] }
 
-pub fn Timings.id_of(edit self, draft: Draft) -> TimingId {
+// It's inline since the search calls it for nearly every placing.
+pub inline fn Timings.id_of(edit self, draft: Draft) -> TimingId {
   var id = draft.timing
   for start in draft.starts {
     id = @with_start.get_or_insert_by((id, start), () => {
