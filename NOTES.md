@@ -58,8 +58,6 @@ None.
   counted, until its shifts are deleted. They bring no handover and no working code.
 - A shift or an absence counts towards its limit until 30 minutes after its end, and a call-out
   until 30 minutes after its duty. Absences and call-outs are listed for just that long.
-- For someone who comes or goes more than 30 minutes off their time, the manager changes the shift
-  or enters an absence.
 
 ### Keys
 - Any trusted person can confirm that they have any key, at any time, planned or not. They have to
@@ -73,8 +71,6 @@ None.
   can get it to someone who is trusted and staying. It's due when the leaver's final shift ends, or
   now if that's over or its holder isn't trusted. It stays put, even if another leaver could use it,
   and its holder can use it until it's due.
-- A new key is with the manager who adds it. A lost key is retired, and its history stays. If it
-  was ever handed over, its label can't be used again, even if the key turns up.
 
 ### Call-outs
 - A call-out lasts for the 15 minutes after an opening or before a closing, or for the whole day if
@@ -101,7 +97,7 @@ None.
 - A manager is fully trusted until they leave. One can use someone's invitation to act as them, and
   can withdraw their own resignation before it takes effect, even if another manager recorded it.
 - Whoever holds an invitation can choose that person's password. It stops working when the manager
-  who made it leaves. Inviting someone again ends their password, sessions and alarm code.
+  who made it leaves.
 - A wrong `old_password` gets 403 and changes nothing. Guesses are limited as at logging in, so
   after five they wait or get 429. The new password may be the same as the old. Changing it undoes
   nothing that was done with the old one, such as inviting someone.
